@@ -1,0 +1,15 @@
+// What a core records, once its timestamps have been extended.
+
+// A time on a core's own clock is at most this many nanoseconds, which is 13 days. That leaves room
+// in an Int for offsets that add up along a chain of 256 cores.
+pub const max_local_time = 1 << 50
+pub const max_value = 1 << 62
+
+pub type Core = u8
+pub type LocalTime = Int where 0 <= it <= max_local_time
+pub type Value = Int where 0 <= it <= max_value
+pub type Kind = mark | send | receive
+
+// A mark's value is a label, and it has no peer. A message's value is its number: each core counts
+// the messages that it sends to each peer.
+pub data Event { time: LocalTime, value: Value, kind: Kind, peer: Core = 0 }
