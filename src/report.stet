@@ -1,0 +1,31 @@
+// The text that the commands print. Columns are separated by tabs.
+import ./events { Event }
+import ./packed { Header }
+
+pub fn dump_heading(header: Header) -> Text {
+  "# core {header.core}: {header.stamp_bits}-bit stamps at {header.hertz} Hz\n"
+    + "# local_ns\tindex\tevent\tpeer\tvalue\n"
+}
+
+pub fn add_dump_line(edit out: List<u8>, index: Int, event: Event) {
+  add_column(edit out, event.time)
+  add_column(edit out, index)
+  add_event(edit out, event)
+  out.push('\n')
+}
+
+inline fn add_column(edit out: List<u8>, number: Int) {
+  out.extend_number(number, 10)
+  out.push('\t')
+}
+
+inline fn add_event(edit out: List<u8>, event: Event) {
+  match event.kind {
+    :mark => out.extend("mark\t-\t")
+    :send => out.extend("send\t")
+    :receive => out.extend("receive\t")
+  }
+
+  if event.kind is not :mark { add_column(edit out, event.peer) }
+  out.extend_number(event.value, 10)
+}

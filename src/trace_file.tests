@@ -1,0 +1,45 @@
+import system { FakeDisk }
+import ./packed { Encoder }
+
+with Fs, Disk, FileInfo, FileControl = FakeDisk.new()
+
+fn marks(count: Int) -> List<u8> {
+  var file = List<u8>()
+  var encoder = Encoder.start(Header { core: 0, stamp_bits: 8, hertz: 1_000_000_000 }, edit file)
+  for i in 0..count { encoder.add(100 * i, :mark, 0, i, edit file) }
+  encoder.finish(edit file)
+  file
+}
+
+fn TraceFile.read_rest(edit self) -> List<Event> {
+  var all = List<Event>(), batch = List<Event>()
+  loop {
+    @read_batch(edit batch)
+    if batch.is_empty() { return all }
+    all.extend(batch)
+  }
+}
+
+test "a trace of several pieces is read whole, and again after a rewind" {
+  io.save("t", marks(5000))
+  expected = List.filled_by(5000, i => Event { time: 100 * i, value: i, kind: :mark })
+  var trace = open("t")
+  expect trace.read_rest() == expected
+  trace.rewind()
+  expect trace.read_rest() == expected
+}
+
+test "extra bytes are noticed, even at the edge of a piece" {
+  io.save("t", marks(each(2070..2085)) + [0])
+  var trace = open("t")
+  expect trace.read_rest() fails BadTrace { problem: :trailing_bytes, .. }
+}
+
+test "a trace that changes between passes is refused" {
+  io.save("t", marks(3))
+  var trace = open("t")
+  expect trace.read_rest().size == 3
+  io.open_to_write("t").write_at(0, marks(4))
+  trace.rewind()
+  expect trace.read_rest() fails io.Error { reason: :changed, .. }
+}
