@@ -46,3 +46,21 @@ test "a file that's missing or isn't a trace is refused" with scenarios {
     expect run_command("dump x") == refusal(2, "x: no such file or folder")
   })
 }
+
+test "simulate writes a trace for each core, but not among other files" with scenarios {
+  with_tool(() => {
+    expect run_command("simulate -o board --cores 2 --events 50 --drift 0") == CommandResult {
+      stdout: """
+        core 0: 1000000000 Hz, true drift +0.000 ppm against core 0
+        core 1: 100000000 Hz, true drift +0.000 ppm against core 0
+
+        """,
+    }
+
+    dumps =
+      run_command("dump board/core0.trace").stdout + run_command("dump board/core1.trace").stdout
+    expect dumps.lines().count(line => not line.starts_with("#")) == 50
+    expect run_command("simulate -o board") == refusal(2, "board: the folder isn't empty")
+    expect run_command("simulate -o other --cores 2 --silent 3").exit_code == 2
+  })
+}
