@@ -1,7 +1,6 @@
 import cli
 import io
 import system
-import ./events { Event }
 import ./machine { Design, Machine }
 import ./packed { Encoder }
 import ./report
@@ -25,17 +24,12 @@ fn dump(path: Path) {
   var trace = trace_file.open(path)
   io.with_stdout(add => {
     add(report.dump_heading(trace.header()))
-    var batch = List<Event>(), lines = List<u8>(), index = 0
-    loop {
-      trace.read_batch(edit batch)
-      if batch.is_empty() { break }
-      lines.clear()
-      for event in batch {
-        report.add_dump_line(edit lines, index, event)
-        index += 1
-      }
-
-      add(lines)
+    var line = List<u8>()
+    while trace.peek() is some(event) {
+      line.clear()
+      report.add_dump_line(edit line, trace.index, event)
+      add(line)
+      trace.advance()
     }
   })
 }

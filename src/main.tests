@@ -1,16 +1,6 @@
 // These tests run the real main on a simulated machine.
 import server/scenarios { CommandResult, read_file, run_command, write_file }
-import ./events { Core, Kind }
-import ./packed { Encoder, Header }
-
-// A trace with 8-bit stamps and a tick of 1 ns. Each row is a time, a kind, a peer and a value.
-fn trace_of(core: Core, rows: [(Int, Kind, Core, Int)]) -> List<u8> {
-  var file = List<u8>()
-  var encoder = Encoder.start(Header { core, stamp_bits: 8, hertz: 1_000_000_000 }, edit file)
-  for (time, kind, peer, value) in rows { encoder.add(time, kind, peer, value, edit file) }
-  encoder.finish(edit file)
-  file
-}
+import ./samples { trace_of }
 
 fn with_tool(scene: fn()) {
   scenarios.run(main, autostart: false, () => {

@@ -1,13 +1,24 @@
-// Reads a core's trace from disk a batch at a time, as often as it's needed.
+// Reads a core's trace from disk a piece at a time, as often as it's needed.
+import hint
 import io
-import ./events { Event }
+import ./events { Core, Event }
 import ./packed { Decoder, Header }
 
 const piece_size = 8192
 
 pub data BadTrace { name: Text, offset: Int, problem: packed.Problem }
 
-pub type TraceFile { file: io.File, stat: io.Stat, at_start: Decoder, decoder: Decoder }
+pub data SameCore { core: Core, first: Text, second: Text }
+
+pub type TraceFile {
+  pub readonly index: Int = 0,  // of the event that `peek` returns
+  file: io.File,
+  stat: io.Stat,
+  at_start: Decoder,
+  decoder: Decoder,
+  batch: List<Event> = [],
+  at: Size = 0,
+}
 
 pub fn open(path: Path) -> TraceFile {
   file = io.open(path)
@@ -20,25 +31,60 @@ pub fn open(path: Path) -> TraceFile {
   TraceFile { file, stat, at_start: decoder, decoder }
 }
 
+// Returns the traces in order of their cores.
+pub fn open_all(paths: [Path]) -> List<TraceFile> {
+  var traces = List<TraceFile>()
+  for path in paths {
+    trace = open(path)
+    core = trace.header().core
+    if traces.first_where(other => other.header().core == core) is some(other) {
+      fail SameCore { core, first: other.name(), second: trace.name() }
+    }
+
+    traces.push(trace)
+  }
+
+  traces.sort_by(trace => trace.header().core)
+  traces
+}
+
 fn bad_trace(file: io.File, damage: packed.Damaged) -> BadTrace {
   BadTrace { name: file.name, offset: damage.offset, problem: damage.problem }
 }
 
 pub fn TraceFile.name(self) -> Str { @file.name }
 pub fn TraceFile.header(self) -> Header { @decoder.header }
-pub fn TraceFile.rewind(edit self) { @decoder = @at_start }
 
-// Replaces the batch with the next events. It's left empty only at the end of the trace.
-pub fn TraceFile.read_batch(edit self, edit batch: List<Event>) {
-  batch.clear()
+pub fn TraceFile.rewind(edit self) {
+  @decoder = @at_start
+  @batch.clear()
+  @at = 0
+  @index = 0
+}
+
+// Returns the next event without passing it, or none at the end of the trace.
+pub inline fn TraceFile.peek(edit self) -> Event? {
+  if @at == @batch.size { @read_batch() }
+  @batch.get(@at)
+}
+
+// Passes the event that `peek` returned.
+pub inline fn TraceFile.advance(edit self) {
+  @at += 1
+  @index += 1
+}
+
+fn TraceFile.read_batch(edit self) {
+  hint.no_inline()
+  @batch.clear()
+  @at = 0
   var piece = [u8(0); piece_size]
-  while batch.is_empty() and not @decoder.is_finished {
-    offset = @decoder.offset
-    size = @file.read_at(offset, edit piece)
+  while @batch.is_empty() and not @decoder.is_finished {
+    size = @file.read_at(@decoder.offset, edit piece)
 
     // Each pass over the trace relies on what the earlier ones found.
     if @file.stat() != @stat { fail @file.error(:changed) }
-    @decoder.decode(piece[..size], size < piece_size, edit batch) catch damage {
+    @decoder.decode(piece[..size], size < piece_size, edit @batch) catch damage {
       fail bad_trace(@file, damage)
     }
   }

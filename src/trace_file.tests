@@ -12,12 +12,13 @@ fn marks(count: Int) -> List<u8> {
 }
 
 fn TraceFile.read_rest(edit self) -> List<Event> {
-  var all = List<Event>(), batch = List<Event>()
-  loop {
-    @read_batch(edit batch)
-    if batch.is_empty() { return all }
-    all.extend(batch)
+  var all = List<Event>()
+  while @peek() is some(event) {
+    all.push(event)
+    @advance()
   }
+
+  all
 }
 
 test "a trace of several pieces is read whole, and again after a rewind" {
@@ -42,4 +43,9 @@ test "a trace that changes between passes is refused" {
   io.open_to_write("t").write_at(0, marks(4))
   trace.rewind()
   expect trace.read_rest() fails io.Error { reason: :changed, .. }
+}
+
+test "two traces of one core are refused" {
+  for name in ["a", "b"] { io.save("./{name}", marks(1)) }
+  expect open_all(["a", "b"]) fails SameCore { core: 0, first: "a", second: "b" }
 }
