@@ -1,6 +1,7 @@
 // Traces for other tests to read.
 import io
 import ./events { Core, Kind }
+import ./machine { Clock, Design, Happening, Machine }
 import ./packed { Encoder, Header }
 import ./trace_file { TraceFile }
 
@@ -30,3 +31,21 @@ pub fn open_files(files: [List<u8>]) -> List<TraceFile> {
 pub fn open_rows(cores: [List<Row>]) -> List<TraceFile> {
   open_files(List.filled_by(cores.size, core => trace_of(u8(core), cores[core])))
 }
+
+// A simulated run, with the truth about it.
+pub data Board { clocks: List<Clock>, history: List<Happening>, files: List<List<u8>> }
+
+pub fn run_board(design: Design) -> Board {
+  var board = Machine(design), files = List.filled(design.cores, List<u8>())
+  var encoders =
+    List.filled_by(design.cores, i => Encoder.start(board.header(u8(i)), edit files[i]))
+  history = List.filled_by(design.events, _ => board.step())
+  for next in history {
+    encoders[next.core].add(next.ticks, next.kind, next.peer, next.value, edit files[next.core])
+  }
+
+  for core, encoder in encoders { encoder.finish(edit files[core]) }
+  Board { clocks: board.clocks, history, files }
+}
+
+pub fn Board.open(self) -> List<TraceFile> { open_files(@files) }

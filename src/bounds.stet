@@ -1,0 +1,100 @@
+// Bounds each clock against the reference, for the cores in the reference's circle.
+//
+// A message can't arrive before it's sent, so the earliest that its send can be is a floor for the
+// receiver's clock, and the latest that its receive can be is a ceiling for the sender's. Passing
+// these from core to core uses every route, so even a ring of one-way links gets both bounds.
+import ./census { Tally }
+import ./corridor { Corridor }
+import ./hull { Point, Slope }
+import ./network { Circle, Network }
+
+// The bounds are true after every round. Later rounds only tighten them, and by less each time.
+const max_rounds = 4
+
+// `wander` is how many nanoseconds each clock may stray from a steady rate.
+pub data Tolerance { max_slope: Slope, wander: Int }
+
+// There's a corridor for each core in the circle. `wander` is what had to be allowed to get them.
+pub data Bounds { corridors: List<Corridor?>, wander: Int }
+
+type Contradiction { overlap: Int }
+
+// If no steady clocks can explain the messages, this allows more and more wander until some can.
+pub fn find_bounds(
+  network: Network,
+  tallies: [Tally],
+  circle: Circle,
+  tolerance: Tolerance,
+) -> Bounds {
+  var wander = tolerance.wander
+  loop {
+    _ = propagate(network, tallies, circle, Tolerance { ..tolerance, wander }) catch contradiction {
+      wander += max(wander / 2, contradiction.overlap.ceil_div(4 * circle.outward.size))
+      continue
+    }
+
+    // The messages show only the least that the clocks wandered, so allow for as much again.
+    if wander > tolerance.wander { wander *= 2 }
+    corridors = propagate(network, tallies, circle, Tolerance { ..tolerance, wander }) catch _ {
+      continue
+    }
+
+    return Bounds { corridors, wander }
+  }
+}
+
+fn propagate(
+  network: Network,
+  tallies: [Tally],
+  circle: Circle,
+  tolerance: Tolerance,
+) -> List<Corridor?> {
+  var corridors: List<Corridor?> = List.filled(tallies.size, none)
+  origin = Point { x: 0, y: 0 }
+  corridors[circle.outward[0]] = Corridor([origin], [origin], 0)
+
+  // Going outward gives every core a floor, and going inward gives it a ceiling.
+  order = circle.outward[1..] + circle.inward[1..]
+  for _ in 0..max_rounds {
+    for core in order {
+      narrowed = corridor_of(core, network, tallies, corridors, tolerance)
+      if narrowed.overlap > 0 { fail Contradiction { overlap: narrowed.overlap } }
+      corridors[core] = narrowed
+    }
+  }
+
+  corridors
+}
+
+fn corridor_of(
+  core: Size,
+  network: Network,
+  tallies: [Tally],
+  corridors: [Corridor?],
+  tolerance: Tolerance,
+) -> Corridor {
+  // Both clocks may have strayed, and 1 more covers the rounding of times and slopes.
+  slack = 2 * tolerance.wander + 1
+  var floor = List<Point>(), ceiling = List<Point>()
+  for index in network.incoming[core] {
+    link = network.traffic[index]
+    sender = corridors[link.sender] else continue
+    for Point { x: sent, y: delay } in link.delays.corners {
+      received = sent + delay + tallies[core].resolution
+      earliest = sent + (sender.lowest(sent) else break)
+      floor.push(Point { x: received, y: earliest - received - slack })
+    }
+  }
+
+  for index in network.outgoing[core] {
+    link = network.traffic[index]
+    receiver = corridors[link.receiver] else continue
+    for Point { x: sent, y: delay } in link.delays.corners {
+      received = sent + delay + tallies[link.receiver].resolution
+      latest = received + (receiver.highest(received) else break)
+      ceiling.push(Point { x: sent, y: latest - sent + slack })
+    }
+  }
+
+  Corridor(floor, ceiling, tolerance.max_slope)
+}

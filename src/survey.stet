@@ -1,0 +1,153 @@
+// The second pass. It pairs each receive with its send, and keeps a hull of their times for each
+// link.
+//
+// The clocks aren't aligned yet, so the traces can't be read in step by time. Instead each is read
+// until it needs a send that hasn't been seen, or has got too far ahead of one of its receivers.
+import ./census { Census, Link }
+import ./events { Event, LocalTime, Value }
+import ./hull { Hull, Point }
+import ./trace_file { TraceFile }
+
+const max_backlog_per_link = 4096
+const max_backlog_in_all = 1 << 20
+
+// This receive can only come after a send that can only come after it.
+pub data Circular { name: Text, index: Int }
+
+// A link's matched messages. Each is a point whose x is its send time, and whose y is how long it
+// seems to take, going by the two cores' own clocks.
+pub data Traffic { sender: Size, receiver: Size, messages: Int = 0, delays: Hull = Hull.of([]) }
+
+data Sent { number: Value, time: LocalTime }
+
+// The sends that have been read, from the latest one that a receive has used.
+type Backlog { sends: Deque<Sent> = Deque(), highest: Int = -1 }
+
+type Survey {
+  traffic: List<Traffic>,
+  backlogs: List<Backlog>,
+  max_backlog: Int,
+  ready: List<Size>,
+  awaited_links: List<Size?>,  // for each core
+}
+
+// Returns the traffic of each of the census's links.
+pub fn survey_traffic(edit traces: [TraceFile], census: Census) -> List<Traffic> {
+  share = max_backlog_in_all / max(census.links.size, 1)
+  survey_with_backlog(edit traces, census, min(share, max_backlog_per_link))
+}
+
+fn survey_with_backlog(
+  edit traces: [TraceFile],
+  census: Census,
+  max_backlog: Int,
+) -> List<Traffic> {
+  require max_backlog >= 2
+
+  for edit trace in traces { trace.rewind() }
+  var survey = Survey {
+    traffic: census.links.map(link => Traffic { sender: link.sender, receiver: link.receiver }),
+    backlogs: List.filled(census.links.size, Backlog {}),
+    max_backlog,
+    ready: List.filled_by(traces.size, core => core),
+    awaited_links: List.filled(traces.size, none),
+  }
+
+  loop {
+    while survey.ready.pop() is some(core) {
+      survey.read_until_blocked(core, edit traces[core], census)
+    }
+
+    stuck = survey.awaited_links.find_where(link => link is not none) else break
+    if not survey.thin_full_backlogs(census) {
+      trace = traces[survey.core_in_circle(stuck, census)]
+      fail Circular { name: trace.name(), index: trace.index }
+    }
+  }
+
+  take survey.traffic
+}
+
+fn Survey.read_until_blocked(edit self, core: Size, edit trace: TraceFile, census: Census) {
+  while trace.peek() is some(event) {
+    if census.link_of(core, event) is some(index) {
+      link = census.links[index]
+      is_done = if event.kind is :send {
+        @try_send(index, link, event)
+      } else {
+        @try_receive(index, link, event)
+      }
+
+      if not is_done {
+        @awaited_links[core] = index
+        return
+      }
+    }
+
+    trace.advance()
+  }
+}
+
+fn Survey.try_send(edit self, index: Size, link: Link, event: Event) -> Bool {
+  // Sends from before the receiver's trace began would only fill the backlog.
+  if event.value < link.awaited_send(link.received.first) { return true }
+
+  edit backlog = @backlogs[index]
+  if backlog.sends.size >= @max_backlog { return false }
+  backlog.sends.push_back(Sent { number: event.value, time: event.time })
+  backlog.highest = event.value
+  @wake(link.receiver, index)
+  true
+}
+
+fn Survey.try_receive(edit self, index: Size, link: Link, event: Event) -> Bool {
+  edit backlog = @backlogs[index]
+  if backlog.highest < link.awaited_send(event.value) { return false }
+  while backlog.sends.get(1) is some(next) and next.number <= event.value {
+    backlog.sends.pop_front()
+  }
+
+  if event.value <= link.sent.last {
+    // If the send was thinned out, an earlier one stands in for it. The receive came after that
+    // too.
+    sent_at = backlog.sends[0].time
+    @traffic[index].delays.add(Point { x: sent_at, y: event.time - sent_at })
+    @traffic[index].messages += 1
+  }
+
+  @wake(link.sender, index)
+  true
+}
+
+fn Survey.wake(edit self, core: Size, link_index: Size) {
+  if @awaited_links[core] == link_index {
+    @awaited_links[core] = none
+    @ready.push(core)
+  }
+}
+
+// When every core is blocked, makes room by forgetting every other send in the backlogs that hold
+// up a sender. Returns false if there's no such backlog.
+fn Survey.thin_full_backlogs(edit self, census: Census) -> Bool {
+  for core in 0..@awaited_links.size {
+    index = @awaited_links[core] else continue
+    sends = @backlogs[index].sends
+    if census.links[index].sender == core and sends.size >= @max_backlog {
+      @backlogs[index].sends = Deque.of(List.filled_by(sends.size.ceil_div(2), i => sends[2 * i]))
+      @wake(core, index)
+    }
+  }
+
+  not @ready.is_empty()
+}
+
+// A blocked core may only be downstream of the circle, so this follows the waits until it's inside.
+fn Survey.core_in_circle(self, blocked: Size, census: Census) -> Size {
+  var core = blocked
+  for _ in @awaited_links {
+    index = @awaited_links[core] else panic("a core that owes a send is blocked too")
+    core = census.links[index].sender
+  }
+
+  core
+}
