@@ -1,0 +1,148 @@
+// Chooses a straight line for each core's clock, and says how far it can be trusted.
+import ./bounds { Tolerance }
+import ./census { Tally }
+import ./corridor { Corridor, Line }
+import ./hull { Point, Slope, Slopes, slope_bits }
+import ./network { Network }
+
+const settling_rounds = 4
+
+// How far inside its limits a line is kept, so that rounding can't make a message arrive too soon.
+const clearance = 3
+
+pub type Standing =
+  | unaligned                 // it exchanged no messages, and keeps its own clock
+  | reference                 // the others in its group are put on its clock
+  | one_way(reference: Size)  // messages don't go both to the reference and back
+  | bounded(Bound)
+
+// `error` limits how far the line puts any event from its true time, in nanoseconds. That holds if
+// no clock strays from a steady rate by more than `wander`. A bound is strained if the wander that
+// the user allowed wasn't enough, and then it's only an estimate.
+pub data Bound { reference: Size, error: Int, slopes: Slopes, wander: Int, is_strained: Bool }
+
+pub data Fit { line: Line, standing: Standing }
+
+pub type Ppm = Int where 0 <= it <= 100_000
+
+// A clock that's slow by some fraction needs a slightly larger correction than one that's fast.
+pub fn slope_for_drift(ppm: Ppm) -> Slope { Int((i128(ppm) << slope_bits) / (1_000_000 - ppm)) + 1 }
+
+type Fitter {
+  network: Network,
+  tallies: [Tally],
+  tolerance: Tolerance,
+  lines: List<Line?>,
+  standings: List<Standing>,
+}
+
+pub fn fit_clocks(take network: Network, tallies: [Tally], tolerance: Tolerance) -> List<Fit> {
+  // Cores that are joined by messages make a group. The lowest core of its largest circle is its
+  // reference, since only the cores in that circle can be bounded.
+  circle_sizes = List.filled_by(tallies.size, core => network.circle(core).outward.size)
+  candidates = List.filled_by(tallies.size, core => core).sorted_by(core => -circle_sizes[core])
+
+  var fitter = Fitter {
+    network,
+    tallies,
+    tolerance,
+    lines: List.filled(tallies.size, none),
+    standings: List.filled(tallies.size, :unaligned),
+  }
+
+  for core in candidates {
+    if fitter.lines[core] is none and not fitter.network.is_isolated(core) {
+      fitter.fit_circle(core)
+      fitter.fit_rest_of_group(core)
+    }
+  }
+
+  // Only an unaligned core has no line, and it keeps its own clock.
+  List.filled_by(tallies.size, core => {
+    Fit { line: fitter.lines[core] else Line {}, standing: fitter.standings[core] }
+  })
+}
+
+fn Fitter.fit_circle(edit self, reference: Size) {
+  circle = @network.circle(reference)
+  found = bounds.find_bounds(@network, @tallies, circle, @tolerance)
+  others = circle.outward[1..]
+  corridors = others.map(core => found.corridors[core] else panic("the circle is bounded"))
+
+  @lines[reference] = Line {}
+  for i, core in others { @lines[core] = corridors[i].middle() }
+  @settle(others)
+
+  @standings[reference] = :reference
+  for i, core in others {
+    line = @lines[core] else panic("it was just placed")
+    @standings[core] = :bounded(Bound {
+      reference,
+      error: worst_error(line, corridors[i], @tallies[core]) + 2 * found.wander,
+      slopes: corridors[i].slopes,
+      wander: found.wander,
+      is_strained: found.wander > @tolerance.wander,
+    })
+  }
+}
+
+// Two lines are furthest apart at an end, so only the first and last events need to be tried.
+fn worst_error(line: Line, corridor: Corridor, tally: Tally) -> Int {
+  var worst = 0
+  for time in [tally.first_time, tally.last_time] {
+    lowest = corridor.lowest(time) else panic("a core in the circle has a floor")
+    highest = corridor.highest(time) else panic("a core in the circle has a ceiling")
+    worst = max(worst, max(line.offset_at(time) - lowest, highest - line.offset_at(time)))
+  }
+
+  // The event may have been at the end of its tick, and 2 more covers rounding.
+  worst + Line { slope: corridor.slopes.high }.convert(tally.resolution) + 2
+}
+
+// Adds the other circles one at a time, taking first the one with the best evidence.
+fn Fitter.fit_rest_of_group(edit self, reference: Size) {
+  loop {
+    evidence = List.filled_by(@lines.size, core => {
+      if @lines[core] is none {
+        @network.messages_with(core, other => @lines[other] is not none)
+      } else {
+        0
+      }
+    })
+
+    next = evidence.find_max_by(messages => messages) else return
+    if evidence[next] == 0 { return }
+    circle = @network.circle(next).outward
+    @settle(circle)
+    for core in circle { @standings[core] = :one_way(reference) }
+  }
+}
+
+// Moves each core in turn to the middle of the room that its placed neighbors leave it.
+fn Fitter.settle(edit self, cores: [Size]) {
+  for _ in 0..settling_rounds {
+    for core in cores { @lines[core] = @room_among_neighbors(core).middle() }
+  }
+}
+
+fn Fitter.room_among_neighbors(self, core: Size) -> Corridor {
+  var floor = List<Point>(), ceiling = List<Point>()
+  for index in @network.incoming[core] {
+    link = @network.traffic[index]
+    sender = @lines[link.sender] else continue
+    for Point { x: sent, y: delay } in link.delays.corners {
+      received = sent + delay
+      floor.push(Point { x: received, y: sender.convert(sent) + clearance - received })
+    }
+  }
+
+  for index in @network.outgoing[core] {
+    link = @network.traffic[index]
+    receiver = @lines[link.receiver] else continue
+    for Point { x: sent, y: delay } in link.delays.corners {
+      ceiling.push(Point { x: sent, y: receiver.convert(sent + delay) - clearance - sent })
+    }
+  }
+
+  Corridor(floor, ceiling, @tolerance.max_slope)
+}

@@ -1,0 +1,90 @@
+import system { FakeDisk }
+import ./census
+import ./machine { Design, Shape }
+import ./samples { Board, Row, open_rows, run_board }
+import ./survey
+import ./trace_file { TraceFile }
+
+with Fs, Disk, FileInfo, FileControl = FakeDisk.new()
+
+fn fits_of(take traces: List<TraceFile>, max_drift: Ppm = 1000) -> List<Fit> {
+  counted = census.take_census(edit traces)
+  links = Network(traces.size, survey.survey_traffic(edit traces, counted))
+  fit_clocks(links, counted.tallies, Tolerance { max_slope: slope_for_drift(max_drift), wander: 0 })
+}
+
+test "one round trip puts the other clock halfway" {
+  fits = fits_of(open_rows([
+    [(1000, :send, 1, 0), (1300, :receive, 1, 0)],
+    [(100, :receive, 0, 0), (200, :send, 0, 0)],
+    [(5, :mark, 0, 0)],
+    [],
+  ]))
+  expect fits[0] == Fit { line: Line {}, standing: :reference }
+  expect fits[1].line == Line { offset: 1000, slope: 0 }
+  expect fits[1].standing is :bounded(bound) and 100 <= bound.error <= 115 and not bound.is_strained
+  expect fits[2..].all(fit => fit == Fit { line: Line {}, standing: :unaligned })
+}
+
+test "each group's reference is in its largest circle" {
+  fits = fits_of(open_rows([
+    [(0, :send, 2, 0)],
+    [(0, :send, 2, 0), (90, :receive, 2, 0)],
+    [(0, :receive, 0, 0), (10, :receive, 1, 0), (20, :send, 1, 0)],
+    [(7, :receive, 4, 0)],
+    [(500, :send, 3, 0)],
+  ]))
+  expect fits[0].standing == :one_way(1) and fits[1].standing == :reference
+  expect fits[2].standing is :bounded(Bound { reference: 1, .. })
+  expect fits[3].standing == :reference and fits[4].standing == :one_way(3)
+  expect fits[4].line.convert(500) == 7 - clearance
+}
+
+// The most that the line misplaces any of the core's events, on core 0's clock.
+fn Board.worst_miss(self, core: Size, line: Line) -> Int {
+  var worst = 0
+  for happening in @history {
+    if happening.core != core { continue }
+    recorded = Int(i128(happening.ticks) * 1_000_000_000 / @clocks[core].hertz)
+    worst = max(worst, (line.convert(recorded) - @clocks[0].reading(happening.true_time)).abs())
+  }
+
+  worst
+}
+
+test "with plenty of messages, offset and drift are found closely" {
+  (shape, hops) = each((Shape.mesh, 1), (Shape.ring, 3))
+  board = run_board(Design { shape, events: 10_000, seed: each(1, 2) })
+  for core, fit in fits_of(board.open()) {
+    expect board.worst_miss(core, fit.line) < 100
+    if core == 0 { continue }
+
+    // Each hop takes at least 200 ns. The rest is for ticks, and the thin evidence at each end.
+    expect fit.standing is :bounded(bound)
+      and bound.error < 200 * hops + 400
+      and not bound.is_strained
+    true_rate = F64(1_000_000_000 + board.clocks[0].parts_per_billion)
+      / F64(1_000_000_000 + board.clocks[core].parts_per_billion)
+    true_slope = ((true_rate - 1.0) * F64(1 << 56)).to_int() else panic("it's small")
+    expect fit.standing is :bounded(bound) and bound.slopes.low <= true_slope <= bound.slopes.high
+  }
+}
+
+test "a pipeline has no bounds, but is off by little more than the latency of each hop" {
+  board = run_board(Design { shape: :pipeline, events: 10_000 })
+  for core, fit in fits_of(board.open()) {
+    expect fit.standing == if core == 0 { :reference } else { :one_way(0) }
+    expect board.worst_miss(core, fit.line) <= 300 * core
+  }
+}
+
+test "clocks that wander, or drift more than is allowed, are reported as strained" {
+  // Wander only shows in a run that's long enough for it to turn around.
+  design = each(Design { wander: 1000, events: 30_000 }, Design { drift: 20_000, events: 10_000 })
+  board = run_board(design)
+  for core, fit in fits_of(board.open()) {
+    if core == 0 { continue }
+    expect fit.standing is :bounded(bound) and bound.is_strained
+    expect fit.standing is :bounded(bound) and board.worst_miss(core, fit.line) <= bound.error
+  }
+}
