@@ -1,5 +1,6 @@
 // Traces for other tests to read.
 import io
+import random
 import ./events { Core, Kind }
 import ./machine { Clock, Design, Happening, Machine }
 import ./packed { Encoder, Header }
@@ -49,3 +50,54 @@ pub fn run_board(design: Design) -> Board {
 }
 
 pub fn Board.open(self) -> List<TraceFile> { open_files(@files) }
+
+// A step of a made-up run on three cores, whose clocks jump ahead by any amount.
+pub type Act = mark | send | send_and_lose | receive | relay
+pub type Who = Int where 0 <= it <= 2
+pub data Step { act: Act, core: Who, peer: Who, gap: u16 }
+
+// Returns each core's row, in an order in which they could have happened. Core 1's trace misses the
+// first `late` of them, and core 2's the last `early`.
+pub fn act_out(steps: [Step], late: Who = 0, early: Who = 0) -> List<(Who, Row)> {
+  var history = List<(Who, Row)>(), times = [0; 3], counts = [[0; 3]; 3]
+  var mail = List<(Who, Who, Int)>()
+  for Step { act, core, peer, gap } in steps {
+    times[core] += gap
+    if act is :mark { history.push((core, (times[core], :mark, 0, gap))) }
+    if act is :receive | :relay and mail.find_where(letter => letter.1 == core) is some(at) {
+      (sender, _, number) = mail.remove(at)
+      history.push((core, (times[core], :receive, u8(sender), number)))
+    }
+
+    if act is :send | :send_and_lose | :relay {
+      history.push((core, (times[core], :send, u8(peer), counts[core][peer])))
+      if act is not :send_and_lose { mail.push((core, peer, counts[core][peer])) }
+      counts[core][peer] += 1
+    }
+  }
+
+  for _ in 0..late {
+    if history.find_where(entry => entry.0 == 1) is some(at) { history.remove(at) }
+  }
+
+  for _ in 0..early {
+    if history.find_last_where(entry => entry.0 == 2) is some(at) { history.remove(at) }
+  }
+
+  history
+}
+
+// Generated lists are too short for messages to pile up, so a seed adds more steps.
+pub fn busy_steps(first: [Step], seed: u64) -> List<Step> {
+  var rng = random.new(seed)
+  first + List.filled_by(rng.below(80), _ => Step {
+    act: Act.all[rng.below(Act.all.size)],
+    core: rng.below(3),
+    peer: rng.below(3),
+    gap: u16(rng.below(1 << rng.below(14))),
+  })
+}
+
+pub fn rows_by_core(history: [(Who, Row)]) -> List<List<Row>> {
+  List.filled_by(3, core => history.filter(entry => entry.0 == core).map(entry => entry.1))
+}
