@@ -1,0 +1,94 @@
+import system { FakeDisk }
+import ./census
+import ./corridor { Line }
+import ./samples { Row, Step, Who, act_out, busy_steps, open_rows, rows_by_core }
+
+with Fs, Disk, FileInfo, FileControl = FakeDisk.new()
+
+// Returns the timeline before and after smoothing, with the clocks left as they are.
+fn smoothed(cores: [List<Row>], capacity: Capacity) -> (List<Placed>, List<Placed>) {
+  var traces = open_rows(cores), before = List<Placed>(), after = List<Placed>()
+  counted = census.take_census(edit traces)
+  var window = Window(capacity, counted.links.size)
+  merge.merge_traces(edit traces, counted, List.filled(cores.size, Line {}), placed => {
+    before.push(placed)
+    window.add(placed, released => after.extend(released))
+    expect window.held.size < capacity
+  })
+
+  window.finish(released => after.extend(released))
+  (before, after)
+}
+
+fn shifts_on(core: Int, timeline: [Placed]) -> List<Int> {
+  timeline.filter(placed => placed.core == core).map(placed => placed.shift)
+}
+
+fn marks_at(times: [Int]) -> List<Row> { times.map(time => (time, :mark, 0, 0)) }
+
+test "a jump becomes a ramp, as far back as the window reaches" {
+  sender: List<Row> = [(5129, :send, 1, 0)]
+  receiver = marks_at([0, 3840, 4480, 4992]) + [(5120, :receive, 0, 0)]
+  expect shifts_on(1, smoothed([sender, receiver], 100).1) == [0, 0, 5, 9, 10]
+  expect shifts_on(1, smoothed([sender, receiver], 3).1) == [0, 0, 0, 9, 10]
+}
+
+test "a send stops short of its receive, and holds back what came before it" {
+  other: List<Row> = [(1284, :receive, 1, 0), (1400, :send, 1, 0)]
+  jumper = marks_at([1024]) + [(1280, :send, 0, 0), (1300, :receive, 0, 0)]
+  expect shifts_on(1, smoothed([other, jumper], 100).1) == [1, 3, 101]
+}
+
+// Whether `later` has to come after `send`.
+fn follows(later: Placed, send: Placed) -> Bool {
+  send.event.kind is :send
+    and later.event.kind is :receive
+    and later.core == send.event.peer
+    and later.event.peer == send.core
+    and later.event.value >= send.event.value
+}
+
+test "a large window agrees with nudging events until none can move" (
+  steps: List<Step>,
+  seed: u64,
+  late: Who,
+  early: Who,
+) {
+  (before, after) = smoothed(rows_by_core(act_out(busy_steps(steps, seed), late, early)), 1 << 20)
+  var model = copy before, has_moved = true
+  while has_moved {
+    has_moved = false
+    for at in 0..model.size {
+      placed = model[at]
+      next = model[at + 1..].first_where(other => other.core == placed.core) else continue
+      var shift = next.shift - (next.fitted / 128 - placed.fitted / 128)
+      for other in model {
+        if follows(other, placed) { shift = min(shift, other.time() - 1 - placed.fitted) }
+      }
+
+      if shift > placed.shift {
+        model[at].shift = shift
+        has_moved = true
+      }
+    }
+  }
+
+  expect after == model.sorted_by(placed => placed.time())
+}
+
+test "any window keeps every event, in an order that could have happened" (
+  steps: List<Step>,
+  seed: u64,
+  spare: u8,
+) {
+  (before, after) = smoothed(rows_by_core(act_out(busy_steps(steps, seed))), 2 + spare % 32)
+  expect after.map(placed => placed.time()).is_sorted()
+  for core in 0..3 {
+    expect after.filter(placed => placed.core == core).map(placed => placed.event)
+      == before.filter(placed => placed.core == core).map(placed => placed.event)
+  }
+
+  for send in after {
+    expect after.all(later => not follows(later, send) or later.time() > send.time())
+  }
+}
