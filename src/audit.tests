@@ -1,0 +1,29 @@
+import ./events { Kind }
+
+// Each row is a time, a core, an index, a kind and a number. Cores 0 and 1 are each other's peers.
+fn accepts(rows: [(Int, Core, Int, Kind, Value)]) -> Bool {
+  var audit = Audit()
+  for (time, core, index, kind, value) in rows {
+    event = Event { time: 0, value, kind, peer: 1 - core }
+    if not audit.accept(Entry { time, core, index, event, shift: 0 }) { return false }
+  }
+
+  true
+}
+
+test "a possible timeline is accepted" {
+  expect accepts([
+    (-5, 0, 0, :send, 0),
+    (1, 0, 1, :send, 1),
+    (1, 1, 0, :receive, 0),
+    (2, 1, 1, :receive, 1),
+  ])
+  expect accepts([(0, 1, 0, :receive, 3), (0, 0, 0, :send, 4), (0, 0, 1, :mark, 0)])
+}
+
+test "each kind of mistake is refused" {
+  expect not accepts([(1, 0, 0, :send, 0), (1, 1, 0, :receive, 0)])
+  expect not accepts([(1, 1, 0, :receive, 0), (2, 0, 0, :send, 0)])
+  expect not accepts([(2, 0, 0, :mark, 0), (1, 1, 0, :mark, 0)])
+  expect not accepts([(1, 0, 0, :mark, 0), (2, 0, each(0, 2), :mark, 0)])
+}
