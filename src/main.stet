@@ -1,24 +1,85 @@
 import cli
 import io
 import system
+import ./bounds { Tolerance }
+import ./census { Misnumbered }
+import ./events
+import ./fit
 import ./machine { Design, Machine }
+import ./mend
 import ./packed { Encoder }
 import ./report
-import ./trace_file { BadTrace }
+import ./survey { Circular }
+import ./trace_file { BadTrace, SameCore }
+import ./window
 
 // Merges per-core traces into one timeline, in which every message is received after it was sent.
 type Command =
+  | mend(traces: Traces, Mending)  // write one timeline from a trace of each core
   | dump(trace: cli.File)          // list one trace's events, by its own clock
   | simulate(Destination, Design)  // write a simulated board's traces to a new folder
+
+type Traces = List<cli.File> where it.size > 0
+type Wander = Int where 0 <= it <= events.max_local_time
+
+data Mending {
+  out: cli.File?,                    // save the timeline there, and print only its summary
+  max_drift: fit.Ppm = 1000,         // how far a clock's rate may be from the reference's
+  wander: Wander = 0,                // how far a clock may stray from a steady rate
+  window: window.Capacity = 65_536,  // how many events to hold for smoothing
+}
 
 data Destination {
   out: cli.File,  // where to put the traces
 }
 
 Command is cli.Cli
+
+Mending is cli.Cli {
+  out as "-o --out FILE", max_drift as "--max-drift PPM", wander as "--wander NS"
+}
+
 Destination is cli.Cli { out as "-o --out FOLDER" }
 
 const write_size = 1 << 16
+
+type WouldReplaceTrace {}
+
+fn mend_traces(paths: [Path], out: Path?, options: Mending) {
+  if out is some(path) and is_trace(path) { fail WouldReplaceTrace {} }
+
+  var traces = trace_file.open_all(paths)
+  tolerance = Tolerance {
+    max_slope: fit.slope_for_drift(options.max_drift),
+    wander: options.wander,
+  }
+
+  plan = mend.make_plan(edit traces, tolerance)
+
+  var summary_text = ""
+  io.save_or_print(out, add => {
+    var lines = copy report.timeline_heading.bytes
+    summary = plan.write_timeline(edit traces, options.window, entry => {
+      report.add_timeline_line(edit lines, entry)
+      if lines.size >= write_size {
+        add(lines)
+        lines.clear()
+      }
+    })
+
+    summary_text = report.summary_text(summary)
+    add(lines)
+    add(summary_text)
+  })
+
+  if out is not none { io.print_error(summary_text.trim_end()) }
+}
+
+// This catches an output that's also an input, and `-o *.trace`, where the first trace isn't one.
+fn is_trace(path: Path) -> Bool {
+  if io.stat(path)?.kind != :file { return false }
+  io.open(path).read_exact(0, packed.magic.size) is some(start) and start == packed.magic.bytes
+}
 
 fn dump(path: Path) {
   var trace = trace_file.open(path)
@@ -66,6 +127,8 @@ fn simulate_board(folder: Path, design: Design) {
 
 fn run(command: Command) {
   match command {
+    :mend(files, options) =>
+      mend_traces(files.map(file => file.path()), options.out?.path(), options)
     :dump(trace) => dump(trace.path())
     :simulate(destination, design) => simulate_board(destination.out.path(), design)
   }
@@ -80,6 +143,17 @@ fn main() -> u8 {
   run(command) catch failure {
     return match failure {
       BadTrace(bad) => complain(1, "{bad.name}: byte {bad.offset}: {bad.problem.message}")
+      SameCore(same) =>
+        complain(1, "{same.first} and {same.second} are both traces of core {same.core}")
+      Misnumbered(bad) => complain(
+        1,
+        "{bad.name}: event {bad.index}: a {bad.kind.name} of message {bad.number} can't follow one of message {bad.previous}",
+      )
+      Circular(at) => complain(
+        1,
+        "{at.name}: event {at.index}: no order is possible, since this receive comes before its own send",
+      )
+      WouldReplaceTrace(_) => complain(2, "--out names a trace, which won't be replaced")
       io.Error(e) => complain(2, "{e.unquoted()}")
     }
   }

@@ -1,5 +1,7 @@
 // These tests run the real main on a simulated machine.
-import server/scenarios { CommandResult, read_file, run_command, write_file }
+import server/scenarios {
+  CommandResult, check_all_or_nothing, read_file, read_file_bytes, run_command, write_file,
+}
 import ./samples { trace_of }
 
 fn with_tool(scene: fn()) {
@@ -52,5 +54,119 @@ test "simulate writes a trace for each core, but not among other files" with sce
     expect dumps.lines().count(line => not line.starts_with("#")) == 50
     expect run_command("simulate -o board") == refusal(2, "board: the folder isn't empty")
     expect run_command("simulate -o other --cores 2 --silent 3").exit_code == 2
+  })
+}
+
+// Core 1's reply is stamped before core 0's question. The round trip leaves 500 ns to share.
+const timeline = """
+  # time_ns\tcore\tindex\tevent\tpeer\tvalue\tshift_ns
+  40\t9\t0\tsend\t8\t0\t0
+  200\t0\t0\tmark\t-\t7\t0
+  300\t0\t1\tsend\t1\t0\t0
+  550\t1\t0\treceive\t0\t0\t0
+  650\t1\t1\tsend\t0\t0\t0
+  900\t0\t2\treceive\t1\t0\t0
+
+  """
+
+const summary = """
+  #  core  status     reference  events  uncertainty_ns  offset_ns  drift_ppm    min_ppm    max_ppm  wander_ns  moved  max_shift_ns
+  #     0  reference          -       3               2          -          -          -          -          -      0             0
+  #     1  aligned            0       2             261        540     +0.000  -1000.000  +1002.004          0      0             0
+  #     9  unaligned          -       1       unbounded          -          -          -          -          -      0             0
+  # events: 6, matched messages: 2, unmatched sends: 1, unmatched receives: 0
+
+  """
+
+test "mend prints or saves a timeline, whatever order the traces are named in" with scenarios {
+  with_tool(() => {
+    write_file("c", trace_of(9, [(40, :send, 8, 0)]))
+    expect run_command("mend a b c") == CommandResult { stdout: timeline + summary }
+    expect run_command("mend c b a -o merged") == CommandResult { stderr: summary }
+    expect read_file("merged") == timeline + summary
+  })
+}
+
+test "the summary shows drift, smoothing, and clocks that can't be bounded" with scenarios {
+  with_tool(() => {
+    // Core 1's clock gains 100 ns in 1 ms, and core 2 only listens.
+    write_file("a", trace_of(0, [
+      (0, :send, 1, 0),
+      (20, :receive, 1, 0),
+      (1_000_000, :send, 1, 1),
+      (1_000_020, :receive, 1, 1),
+    ]))
+    write_file("b", trace_of(1, [
+      (10, :receive, 0, 0),
+      (10, :send, 0, 0),
+      (1_000_110, :receive, 0, 1),
+      (1_000_110, :send, 0, 1),
+      (1_000_200, :send, 2, 0),
+    ]))
+    write_file("c", trace_of(2, [(0, :receive, 1, 0)]))
+    rows = run_command("mend a b c -o merged").stderr
+      .lines()
+      .map(line => line.words().map(word => "{word}"))
+    expect rows[2][2] == "aligned" and rows[2][7].to_float() is some(ppm) and 99.9 < ppm < 100.1
+    expect rows[3][1..6].join(" ") == "2 one-way 0 1 unbounded"
+
+    strained = run_command("mend a b --max-drift 0").stdout
+    expect strained.contains("strained") and strained.contains("\n1\t1\t0\treceive\t0\t0\t42\n")
+    expect not run_command("mend a b --max-drift 0 --wander 50").stdout.contains("strained")
+  })
+}
+
+test "traces that can't be merged are refused, and nothing is written" with scenarios {
+  with_tool(() => {
+    (other, message) = each(
+      (trace_of(0, []), "a and b are both traces of core 0"),
+      (copy trace_of(1, [])[..15], "b: byte 14: the trace is cut short"),
+      (
+        trace_of(1, [(0, :send, 0, 0), (1, :send, 0, 2)]),
+        "b: event 1: a send of message 2 can't follow one of message 0",
+      ),
+      (
+        trace_of(1, [(0, :receive, 1, 0), (1, :send, 1, 0)]),
+        "b: event 0: no order is possible, since this receive comes before its own send",
+      ),
+    )
+    write_file("b", other)
+    write_file("merged", "earlier")
+    expect run_command("mend a b") == refusal(1, message)
+    expect run_command("mend a b -o merged") == refusal(1, message)
+    expect read_file("merged") == "earlier"
+  })
+}
+
+test "a trace is never replaced by the output" with scenarios {
+  with_tool(() => {
+    before = read_file_bytes("a")
+    expect run_command(each("mend -o a b", "mend -o a a b"))
+      == refusal(2, "--out names a trace, which won't be replaced")
+    expect read_file_bytes("a") == before
+  })
+}
+
+test "a wrong command line is refused" with scenarios {
+  with_tool(() => {
+    expect run_command(each("mend", "mend a --window 1", "mend a --max-drift 100001")).exit_code
+      == 2
+  })
+}
+
+test "whatever fails, the saved timeline is the old one or the new one" with scenarios {
+  with_tool(() => {
+    write_file("merged", "earlier")
+    check_all_or_nothing("mend a b -o merged")
+  })
+}
+
+test "a damaged trace is mended or refused" (position: u8, byte: u8) with scenarios {
+  with_tool(() => {
+    var damaged = read_file_bytes("a") else panic("it was written")
+    damaged[position % damaged.size] = byte
+    write_file("a", damaged)
+    outcome = run_command("mend a b")
+    expect outcome.exit_code == 0 or (outcome.exit_code == 1 and outcome.stdout == "")
   })
 }

@@ -1,7 +1,73 @@
-// The text that the commands print. Columns are separated by tabs.
+// The text that the commands print. An event's columns are separated by tabs.
+import unicode
+import ./audit { Entry }
 import ./events { Event }
+import ./fit { Bound }
+import ./hull { Slope, slope_bits }
 import ./machine
+import ./mend { CoreSummary, Summary }
 import ./packed { Header }
+
+pub const timeline_heading = "# time_ns\tcore\tindex\tevent\tpeer\tvalue\tshift_ns\n"
+
+const summary_columns = "# core status reference events uncertainty_ns offset_ns drift_ppm "
+  + "min_ppm max_ppm wander_ns moved max_shift_ns"
+
+pub inline fn add_timeline_line(edit out: List<u8>, entry: Entry) {
+  add_column(edit out, entry.time)
+  add_column(edit out, entry.core)
+  add_column(edit out, entry.index)
+  add_event(edit out, entry.event)
+  out.push('\t')
+  out.extend_number(entry.shift, 10)
+  out.push('\n')
+}
+
+// Each line begins with #, so that the summary can end the timeline.
+pub fn summary_text(summary: Summary) -> Text {
+  var rows: List<List<Text>> = [summary_columns.words().map(word => "{word}")]
+  for core in summary.cores { rows.push(summary_row(core, summary)) }
+  var alignments = List.filled(rows[0].size, unicode.Align.right)
+  alignments[2] = :left
+
+  matched = summary.matched_messages
+  events = summary.cores.sum(core => core.tally.events)
+  sends = summary.cores.sum(core => core.tally.sends)
+  receives = summary.cores.sum(core => core.tally.receives)
+  unicode.format_table(rows, alignments)
+    + "# events: {events}, matched messages: {matched}, "
+    + "unmatched sends: {sends - matched}, unmatched receives: {receives - matched}\n"
+}
+
+fn summary_row(core: CoreSummary, summary: Summary) -> List<Text> {
+  CoreSummary { tally, fit, smoothing } = core
+  (status, reference, bound): (Str, Size?, Bound?) = match fit.standing {
+    :unaligned => ("unaligned", none, none)
+    :reference => ("reference", none, none)
+    :one_way(reference) => ("one-way", reference, none)
+    :bounded(bound) =>
+      (if bound.is_strained { "strained" } else { "aligned" }, bound.reference, bound)
+  }
+
+  [
+    "#",
+    "{tally.core}",
+    "{status}",
+    reference.map(index => "{summary.cores[index].tally.core}") else "-",
+    "{tally.events}",
+    core.uncertainty().map(uncertainty => "{uncertainty}") else "unbounded",
+    reference.map(_ => "{fit.line.offset_at(tally.first_time)}") else "-",
+    reference.map(_ => drift(fit.line.slope)) else "-",
+    bound.map(known => drift(known.slopes.high)) else "-",
+    bound.map(known => drift(known.slopes.low)) else "-",
+    bound.map(known => "{known.wander}") else "-",
+    "{smoothing.moved_events}",
+    "{smoothing.largest_shift}",
+  ]
+}
+
+// How fast a clock runs if it needs this correction. A fast clock's slope is negative.
+fn drift(slope: Slope) -> Text { signed(-1e6 * F64(slope) / F64((1 << slope_bits) + slope)) }
 
 pub fn dump_heading(header: Header) -> Text {
   "# core {header.core}: {header.stamp_bits}-bit stamps at {header.hertz} Hz\n"
