@@ -97,9 +97,16 @@ pub fn Corridor.middle(self) -> Line {
     return Line { offset: -line.offset, slope: -line.slope }
   }
 
+  @dividing_line(1, 1)
+}
+
+// The line that divides the room below it and above it in this ratio.
+pub fn Corridor.dividing_line(self, below: Int, above: Int) -> Line {
+  require below > 0, above > 0
+
   slope = (@slopes.low + @slopes.high) / 2
-  twice_offset = @ceiling.support(slope, 0) - @mirrored_floor.support(-slope, 0)
-  Line { offset: Int(twice_offset >> (slope_bits + 1)), slope }
+  floor = -@mirrored_floor.support(-slope, 0)
+  Line { offset: Int((floor + @room(slope) * below / (below + above)) >> slope_bits), slope }
 }
 
 fn closest_under(hull: Hull, slopes: Slopes) -> Line {

@@ -70,7 +70,12 @@ fn Fitter.fit_circle(edit self, reference: Size) {
   corridors = others.map(core => found.corridors[core] else panic("the circle is bounded"))
 
   @lines[reference] = Line {}
-  for i, core in others { @lines[core] = corridors[i].middle() }
+  for i, core in others {
+    // Each link's latency loosens a bound, so the truth is likely nearer the one with fewer links.
+    (hops_out, hops_back) = circle.hops(core)
+    @lines[core] = corridors[i].dividing_line(hops_out, hops_back)
+  }
+
   @settle(others)
 
   @standings[reference] = :reference

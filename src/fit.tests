@@ -88,3 +88,8 @@ test "clocks that wander, or drift more than is allowed, are reported as straine
     expect fit.standing is :bounded(bound) and board.worst_miss(core, fit.line) <= bound.error
   }
 }
+
+test "a long ring's latency is shared among its links" {
+  board = run_board(Design { shape: :ring, cores: 24, events: 50_000 })
+  for core, fit in fits_of(board.open()) { expect board.worst_miss(core, fit.line) < 300 }
+}

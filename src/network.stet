@@ -26,31 +26,49 @@ pub fn Network.is_isolated(self, core: Size) -> Bool {
 
 // The cores that this one can reach by a chain of messages, and hear back from. Each list begins
 // with the core itself, and has the nearest first.
-pub data Circle { outward: List<Size>, inward: List<Size> }
+pub type Circle {
+  pub readonly outward: List<Size>,
+  pub readonly inward: List<Size>,
+  hops_out: Map<Size, Int>,
+  hops_back: Map<Size, Int>,
+}
 
 pub fn Network.circle(self, core: Size) -> Circle {
-  outward = reach(core, @outgoing, link => @traffic[link].receiver)
-  inward = reach(core, @incoming, link => @traffic[link].sender)
-  both = Set.of(outward).intersection(Set.of(inward))
+  hops_out = reach(core, @outgoing, link => @traffic[link].receiver)
+  hops_back = reach(core, @incoming, link => @traffic[link].sender)
   Circle {
-    outward: outward.filter(other => both.has(other)),
-    inward: inward.filter(other => both.has(other)),
+    outward: hops_out.keys().filter(other => hops_back.has(other)),
+    inward: hops_back.keys().filter(other => hops_out.has(other)),
+    hops_out,
+    hops_back,
   }
 }
 
-fn reach(start: Size, links: [List<Size>], far_end: fn(Size) -> Size) -> List<Size> {
-  var found: List<Size> = [start], is_found = List.filled(links.size, false), at = 0
-  is_found[start] = true
-  while at < found.size {
-    for link in links[found[at]] {
+// Returns the distance to each core that can be reached, nearest first.
+fn reach(start: Size, links: [List<Size>], far_end: fn(Size) -> Size) -> Map<Size, Int> {
+  var found = Map<Size, Int>()
+  var queue = Deque<(Size, Int)>()
+  var is_seen = List.filled(links.size, false)
+  queue.push_back((start, 0))
+  is_seen[start] = true
+  while queue.pop_front() is some((core, hops)) {
+    found[core] = hops
+    for link in links[core] {
       next = far_end(link)
-      if not replace(edit is_found[next], true) { found.push(next) }
+      if not replace(edit is_seen[next], true) { queue.push_back((next, hops + 1)) }
     }
-
-    at += 1
   }
 
   found
+}
+
+// How many of the links on the shortest round trip through this member are on the way out to it,
+// and how many on the way back.
+pub fn Circle.hops(self, member: Size) -> (Int, Int) {
+  (
+    @hops_out.get(member) else panic("it's a member"),
+    @hops_back.get(member) else panic("it's a member"),
+  )
 }
 
 // How many messages the core exchanged with those that pass the test.

@@ -4,8 +4,10 @@ fn network_of(links: [(Size, Size, Int)]) -> Network {
 
 test "a circle has the cores that messages reach and return from" {
   network = network_of([(0, 1, 1), (1, 2, 1), (2, 3, 1), (3, 1, 1), (3, 4, 1)])
-  expect network.circle(1) == Circle { outward: [1, 2, 3], inward: [1, 3, 2] }
-  expect network.circle(0) == Circle { outward: [0], inward: [0] }
+  circle = network.circle(1)
+  expect circle.outward == [1, 2, 3] and circle.inward == [1, 3, 2]
+  expect circle.hops(2) == (1, 2)
+  expect network.circle(0).outward == [0] and network.circle(0).inward == [0]
 }
 
 test "messages to itself, or that were never matched, leave a core isolated" {
