@@ -18,7 +18,9 @@ pub inline fn fade(earlier: Int, later: Int) -> Int { (later >> 7) - (earlier >>
 
 data Turn { time: Int, core: u8 }
 
-fn comes_first(a: Turn, b: Turn) -> Bool { (a.time, a.core) < (b.time, b.core) }
+fn comes_first(a: Turn, b: Turn) -> Bool {
+  (a.time < b.time) | ((a.time == b.time) & (a.core < b.core))
+}
 
 // What's been placed of a link's sends. Those from `first_at_latest_time` on share the latest time.
 data Sends {

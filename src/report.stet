@@ -19,7 +19,7 @@ pub inline fn add_timeline_line(edit out: List<u8>, entry: Entry) {
   add_column(edit out, entry.index)
   add_event(edit out, entry.event)
   out.push('\t')
-  out.extend_number(entry.shift, 10)
+  add_number(edit out, entry.shift)
   out.push('\n')
 }
 
@@ -94,8 +94,13 @@ pub fn true_clocks(clocks: [machine.Clock]) -> Text {
 
 fn signed(ppm: F64) -> Text { "{if ppm < 0.0 { "-" } else { "+" }}{ppm.abs().to_fixed(3)}" }
 
+// Cores, peers and shifts are often one digit.
+inline fn add_number(edit out: List<u8>, number: Int) {
+  if 0 <= number <= 9 { out.push('0' + u8(number)) } else { out.extend_number(number, 10) }
+}
+
 inline fn add_column(edit out: List<u8>, number: Int) {
-  out.extend_number(number, 10)
+  add_number(edit out, number)
   out.push('\t')
 }
 
@@ -107,5 +112,5 @@ inline fn add_event(edit out: List<u8>, event: Event) {
   }
 
   if event.kind is not :mark { add_column(edit out, event.peer) }
-  out.extend_number(event.value, 10)
+  add_number(edit out, event.value)
 }
