@@ -26,20 +26,20 @@ pub fn find_bounds(
   circle: Circle,
   tolerance: Tolerance,
 ) -> Bounds {
-  var wander = tolerance.wander
+  var wander = tolerance.wander, needs_margin = false
   loop {
-    _ = propagate(network, tallies, circle, Tolerance { ..tolerance, wander }) catch contradiction {
-      wander += max(wander / 2, contradiction.overlap.ceil_div(4 * circle.outward.size))
+    corridors = propagate(network, tallies, circle, Tolerance { ..tolerance, wander }) catch e {
+      // Each link of a round trip takes up some of the overlap, so start low.
+      wander += max(wander / 2, e.overlap.ceil_div(4 * circle.outward.size))
+      needs_margin = true
       continue
     }
+
+    if not needs_margin { return Bounds { corridors, wander } }
 
     // The messages show only the least that the clocks wandered, so allow for as much again.
-    if wander > tolerance.wander { wander *= 2 }
-    corridors = propagate(network, tallies, circle, Tolerance { ..tolerance, wander }) catch _ {
-      continue
-    }
-
-    return Bounds { corridors, wander }
+    wander *= 2
+    needs_margin = false
   }
 }
 

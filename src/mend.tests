@@ -1,6 +1,6 @@
 import system { FakeDisk }
 import ./counter
-import ./events { Core, Kind }
+import ./events { Core, Kind, LocalTime }
 import ./machine { Design, Shape }
 import ./samples { Step, Who, act_out, busy_steps, open_rows, rows_by_core, run_board }
 
@@ -18,8 +18,21 @@ fn mended(
   (timeline, summary)
 }
 
+// Each core's events, as a kind, a peer and a value.
+type Recorded = List<List<(Kind, Core, Int)>>
+
+fn recorded_in(rows: [List<samples.Row>]) -> Recorded {
+  rows.map(own => own.map(((_, kind, peer, value)) => (kind, peer, value)))
+}
+
+fn recorded_on(board: samples.Board) -> Recorded {
+  List.filled_by(board.clocks.size, core => {
+    board.history.filter(event => event.core == core).map(event => (event.kind, event.peer, event.value))
+  })
+}
+
 // The spec's rules, given what each core recorded.
-fn check_rules(recorded: [List<(Kind, Core, Int)>], timeline: [Entry], summary: Summary) {
+fn check_rules(recorded: Recorded, timeline: [Entry], summary: Summary) {
   expect timeline.map(entry => entry.time).is_sorted()
   expect timeline.size == recorded.sum(events => events.size)
   for core, events in recorded {
@@ -56,8 +69,22 @@ test "the rules hold however wrong the clocks are" (
 ) {
   rows = rows_by_core(act_out(busy_steps(steps, seed), late, early))
   (timeline, summary) = mended(open_rows(rows), 2 + spare, max_drift)
-  recorded = rows.map(own => own.map(((_, kind, peer, value)) => (kind, peer, value)))
-  check_rules(recorded, timeline, summary)
+  check_rules(recorded_in(rows), timeline, summary)
+}
+
+// At the slowest of these rates, a run takes days.
+type Rate = Int where 32 <= it <= 100_000_000_000
+
+test "the rules hold when the clocks' rates are wildly apart" (
+  seed: u64,
+  rates: [Rate; 3],
+  max_drift: fit.Ppm,
+  wander: LocalTime,
+) {
+  rows = rows_by_core(act_out(busy_steps([], seed)))
+  files = List.filled_by(3, core => samples.trace_of(u8(core), rows[core], rates[core]))
+  (timeline, summary) = mended(samples.open_files(files), 16, max_drift, wander)
+  check_rules(recorded_in(rows), timeline, summary)
 }
 
 type CoreCount = Int where 1 <= it <= 7
@@ -85,11 +112,7 @@ test "on a simulated board, every event is within its core's uncertainty" (
   (timeline, summary) =
     mended(board.open(), 64, (drift * 21).ceil_div(10), (wander * 11).ceil_div(10))
   histories = List.filled_by(cores, core => board.history.filter(event => event.core == core))
-  check_rules(
-    histories.map(own => own.map(event => (event.kind, event.peer, event.value))),
-    timeline,
-    summary,
-  )
+  check_rules(recorded_on(board), timeline, summary)
 
   for entry in timeline {
     found = summary.cores[entry.core]
@@ -108,12 +131,7 @@ test "on a simulated board, every event is within its core's uncertainty" (
 test "a board whose clocks wander is smoothed, and keeps the rules" {
   board = run_board(Design { wander: 1000, events: 30_000, shape: each(Shape.all) })
   (timeline, summary) = mended(board.open(), 4096, 1000)
-  histories = List.filled_by(4, core => board.history.filter(event => event.core == core))
-  check_rules(
-    histories.map(own => own.map(event => (event.kind, event.peer, event.value))),
-    timeline,
-    summary,
-  )
+  check_rules(recorded_on(board), timeline, summary)
   expect summary.cores.all(core => core.smoothing.largest_shift < 4000)
 }
 
@@ -131,9 +149,5 @@ test "a chain of all 256 cores, each as late as it can be, doesn't overflow" {
   })
 
   (timeline, summary) = mended(open_rows(rows), 16, 100_000)
-  check_rules(
-    rows.map(own => own.map(((_, kind, peer, value)) => (kind, peer, value))),
-    timeline,
-    summary,
-  )
+  check_rules(recorded_in(rows), timeline, summary)
 }

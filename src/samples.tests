@@ -1,6 +1,7 @@
 // Traces for other tests to read.
 import io
 import random
+import ./counter { Hertz }
 import ./events { Core, Kind }
 import ./machine { Clock, Design, Happening, Machine }
 import ./packed { Encoder, Header }
@@ -9,10 +10,10 @@ import ./trace_file { TraceFile }
 // A time, a kind, a peer and a value.
 pub type Row = (Int, Kind, Core, Int)
 
-// A trace with 8-bit stamps and a tick of 1 ns.
-pub fn trace_of(core: Core, rows: [Row]) -> List<u8> {
+// A trace with 8-bit stamps. The rows' times are in ticks.
+pub fn trace_of(core: Core, rows: [Row], hertz: Hertz = 1_000_000_000) -> List<u8> {
   var file = List<u8>()
-  var encoder = Encoder.start(Header { core, stamp_bits: 8, hertz: 1_000_000_000 }, edit file)
+  var encoder = Encoder.start(Header { core, stamp_bits: 8, hertz }, edit file)
   for (time, kind, peer, value) in rows { encoder.add(time, kind, peer, value, edit file) }
   encoder.finish(edit file)
   file
