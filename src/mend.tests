@@ -27,7 +27,9 @@ fn recorded_in(rows: [List<samples.Row>]) -> Recorded {
 
 fn recorded_on(board: samples.Board) -> Recorded {
   List.filled_by(board.clocks.size, core => {
-    board.history.filter(event => event.core == core).map(event => (event.kind, event.peer, event.value))
+    board.history
+      .filter(event => event.core == core)
+      .map(event => (event.kind, event.peer, event.value))
   })
 }
 

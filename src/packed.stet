@@ -97,8 +97,9 @@ pub fn Decoder.new(start: [u8]) -> Decoder {
 }
 
 // Appends the piece's events. Unless the piece ends the file, its last few bytes are left for the
-// next one, so it has to be longer than `max_record_size`.
+// next one.
 pub fn Decoder.decode(edit self, piece: [u8], ends_file: Bool, edit out: List<Event>) {
+  require ends_file or piece.size > max_record_size
   require @offset <= 1 << 62  // No file is read past this.
 
   var at: Size = 0

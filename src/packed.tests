@@ -17,7 +17,7 @@ fn decode_in_pieces(file: [u8], piece_size: Int) -> List<Event> {
   decoded
 }
 
-fn decode_all(file: [u8]) -> List<Event> { decode_in_pieces(file, file.size + 1) }
+fn decode_all(file: [u8]) -> List<Event> { decode_in_pieces(file, 1000) }
 
 // A mark at 0xffe, a send after the stamp wraps, two idle turns, a receive, and the end.
 const sample: List<u8> = [1, 0xfe, 0x0f, 9, 2, 1, 0, 3, 0xac, 2, 4, 2, 3, 1, 0, 4, 0, 5, 3]
