@@ -1,5 +1,4 @@
 // Reads a core's trace from disk a piece at a time, as often as it's needed.
-import hint
 import io
 import ./events { Core, Event }
 import ./packed { Decoder, Header }
@@ -75,7 +74,6 @@ pub inline fn TraceFile.advance(edit self) {
 }
 
 fn TraceFile.read_batch(edit self) {
-  hint.no_inline()
   @batch.clear()
   @at = 0
   var piece = [u8(0); piece_size]
