@@ -13,7 +13,20 @@
 2. Each core's events keep their order, and the timeline never runs backward.
 3. No event is lost or duplicated. A trace that's cut short is refused.
 4. A core is marked as unaligned exactly when it exchanged no messages with another core.
-5. If the clocks run at steady rates, no event is further from its true time than its core's
-   uncertainty says.
+5. If the clocks run at steady rates within `--max-drift`, no event is further from its true time
+   than its core's uncertainty says.
 6. A longer trace doesn't need more memory.
 7. A damaged trace never crashes the command, and a failed run never spoils a file.
+
+## Other rules
+- A send with no receive, or a receive with no send, stays on the timeline and is counted in the
+  summary. Neither counts as an exchange, and nor does a core's message to itself.
+- A receive whose send came after the sender's trace ended still follows that link's recorded sends.
+- Cores that no messages join form separate groups, each with its own reference. Times can't be
+  compared between groups.
+- A group's reference is the lowest core in its largest set of cores that can all reach each other.
+- A time can be negative, if the event came before the reference's counter was 0.
+- Smoothing only moves events later, and may move the reference's too.
+- If thousands of messages are under way on one link (as few as 16, on a board with very many links),
+  some of their send times are forgotten. That can worsen the fit, but the bounds stay true.
+- `mend -o` won't replace a trace, and `simulate` won't write into a folder that has files.
