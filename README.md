@@ -85,7 +85,7 @@ though some may be lost. There's no checksum, so a flipped bit can go unnoticed.
 **Proved**
 - Extending a stamp gives the true count, if less than a whole turn has passed.
 - Correcting a clock's offset and drift never swaps two of its events.
-- The decoder can't index out of range or overflow, whatever bytes it's given.
+- No bytes can make the decoder index out of range or overflow, short of a file of 2^63 events.
 - In any series of events that the audit accepts, every receive is later than its send, time never
   runs backward, and each core's indexes go 0, 1, 2 and so on.
 
