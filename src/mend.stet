@@ -18,9 +18,13 @@ pub data Smoothing { moved_events: Int = 0, largest_shift: Int = 0 }
 pub data CoreSummary { tally: Tally, fit: Fit, smoothing: Smoothing }
 pub data Summary { cores: List<CoreSummary>, matched_messages: Int }
 
-pub fn make_plan(edit traces: [TraceFile], tolerance: Tolerance) -> Plan {
+pub fn make_plan(
+  edit traces: [TraceFile],
+  tolerance: Tolerance,
+  backlog_limit: survey.BacklogLimit = survey.max_backlog_per_link,
+) -> Plan {
   counted = census.take_census(edit traces)
-  traffic = survey.survey_traffic(edit traces, counted)
+  traffic = survey.survey_traffic(edit traces, counted, backlog_limit)
   fits = fit.fit_clocks(Network(traces.size, traffic), counted.tallies, tolerance)
   Plan { census: counted, fits, matched_messages: traffic.sum(link => link.messages) }
 }

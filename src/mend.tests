@@ -3,6 +3,7 @@ import ./counter
 import ./events { Core, Kind, LocalTime }
 import ./machine { Design, Shape }
 import ./samples { Step, Who, act_out, busy_steps, open_rows, rows_by_core, run_board }
+import ./true_runs { SteadyClock, TrueTrace, random_run }
 
 with Fs, Disk, FileInfo, FileControl = FakeDisk.new()
 
@@ -11,8 +12,10 @@ fn mended(
   capacity: Capacity,
   max_drift: fit.Ppm,
   wander: Int = 0,
+  backlog_limit: survey.BacklogLimit = survey.max_backlog_per_link,
 ) -> (List<Entry>, Summary) {
-  plan = make_plan(edit traces, Tolerance { max_slope: fit.slope_for_drift(max_drift), wander })
+  tolerance = Tolerance { max_slope: fit.slope_for_drift(max_drift), wander }
+  plan = make_plan(edit traces, tolerance, backlog_limit)
   var timeline = List<Entry>()
   summary = plan.write_timeline(edit traces, capacity, entry => timeline.push(entry))
   (timeline, summary)
@@ -38,7 +41,7 @@ fn check_rules(recorded: Recorded, timeline: [Entry], summary: Summary) {
   expect timeline.map(entry => entry.time).is_sorted()
   expect timeline.size == recorded.sum(events => events.size)
   for core, events in recorded {
-    own = timeline.filter(entry => entry.core == core)
+    own = timeline.filter(entry => entry.core == summary.cores[core].tally.core)
     expect own.map(entry => (entry.event.kind, entry.event.peer, Int(entry.event.value))) == events
   }
 
@@ -56,8 +59,8 @@ fn check_rules(recorded: Recorded, timeline: [Entry], summary: Summary) {
   }
 
   expect summary.matched_messages == matched
-  for core, found in summary.cores {
-    expect (found.fit.standing is :unaligned) == not talkers.has(core)
+  for found in summary.cores {
+    expect (found.fit.standing is :unaligned) == not talkers.has(found.tally.core)
   }
 }
 
@@ -128,6 +131,87 @@ test "on a simulated board, every event is within its core's uncertainty" (
     true_time = board.clocks[reference].reading(histories[entry.core][entry.index].true_time)
     expect (entry.time - true_time).abs() <= uncertainty
   }
+}
+
+// Mends the run, and checks every rule against its true times.
+fn check_true_run(
+  run: [TrueTrace],
+  max_drift: fit.Ppm,
+  backlog_limit: survey.BacklogLimit = survey.max_backlog_per_link,
+) -> Summary {
+  files = samples.open_files(run.map(trace => trace.file()))
+  (timeline, summary) = mended(files, 64, max_drift, backlog_limit: backlog_limit)
+  check_rules(recorded_in(run.map(trace => trace.rows)), timeline, summary)
+
+  var positions = [0; 256]
+  for position, trace in run { positions[trace.core] = position }
+  for entry in timeline {
+    position = positions[entry.core]
+    uncertainty = summary.cores[position].uncertainty() else continue
+    var reference = position
+    if summary.cores[position].fit.standing is :bounded(bound) {
+      expect not bound.is_strained
+      reference = bound.reference
+    }
+
+    truth = run[reference].clock.reading(run[position].true_times[entry.index])
+    expect (i128(entry.time) * 1_000_000_000 - truth).abs() <= i128(uncertainty) * 1_000_000_000
+  }
+
+  summary
+}
+
+type FewCores = Int where 1 <= it <= 12
+type ShortBacklog = Int where 2 <= it <= 9
+
+test "the uncertainty holds when traces start late, end early and back up" (
+  cores: FewCores,
+  max_drift: fit.Ppm,
+  backlog_limit: ShortBacklog,
+  seed: u64,
+) {
+  _ = check_true_run(random_run(cores, 60 * cores, max_drift, seed), max_drift, backlog_limit)
+}
+
+test "the uncertainty holds on a board of 64 cores" {
+  summary = check_true_run(random_run(64, 20_000, 200, each(1, 2)), 200)
+  expect summary.cores.count(core => core.fit.standing is :bounded(_)) >= 32
+}
+
+// Core 1's clock is off by this many ppm, and the others' are exact.
+fn empty_run(cores: Int, drift: Int) -> List<TrueTrace> {
+  List.filled_by(cores, core => {
+    parts_per_billion = if core == 1 { 1000 * drift } else { 0 }
+    clock = SteadyClock { hertz: 1_000_000_000, head_start: 5000 * core, parts_per_billion }
+    TrueTrace { core: u8(core), clock }
+  })
+}
+
+test "the uncertainty holds days after the only messages, at the most drift that's allowed" {
+  max_drift = each(0, 1, 1000, 100_000)
+  var run = empty_run(2, each(-max_drift, max_drift))
+  run[0].record(0, :send, 1, 0)
+  run[1].record(0, :receive, 0, 0)
+  run[1].record(0, :send, 0, 0)
+  run[0].record(0, :receive, 1, 0)
+  run[1].record(1 << 49, :mark, 0, 0)
+  expect check_true_run(run, max_drift).cores[1].fit.standing is :bounded(_)
+}
+
+// Core 1 takes none of core 0's messages until core 2 has passed on a later one.
+test "the uncertainty holds when a link forgets send times at the real limit" {
+  count = 3 * survey.max_backlog_per_link
+  relayed = 100 * count
+  var run = empty_run(3, each(-1000, 1000))
+  for i in 0..count { run[0].record(100 * i, :send, 1, i) }
+  run[0].record(relayed, :send, 2, 0)
+  run[2].record(relayed, :receive, 0, 0)
+  run[2].record(relayed, :send, 1, 0)
+  run[1].record(relayed, :receive, 2, 0)
+  for i in 0..count { run[1].record(relayed + i, :receive, 0, i) }
+  run[1].record(relayed + count, :send, 0, 0)
+  run[0].record(relayed + count, :receive, 1, 0)
+  expect check_true_run(run, 1000).cores[1].fit.standing is :bounded(_)
 }
 
 test "a board whose clocks wander is smoothed, and keeps the rules" {

@@ -8,8 +8,11 @@ import ./events { Event, LocalTime, Value }
 import ./hull { Hull, Point }
 import ./trace_file { TraceFile }
 
-const max_backlog_per_link = 4096
+pub const max_backlog_per_link = 4096
 const max_backlog_in_all = 1 << 20
+
+// How many send times a link may keep. Tests lower it, so that a short run forgets some.
+pub type BacklogLimit = Int where 2 <= it <= max_backlog_per_link
 
 // This receive can only come after a send that can only come after it.
 pub data Circular { name: Text, index: Int }
@@ -32,18 +35,12 @@ type Survey {
 }
 
 // Returns the traffic of each of the census's links.
-pub fn survey_traffic(edit traces: [TraceFile], census: Census) -> List<Traffic> {
-  share = max_backlog_in_all / max(census.links.size, 1)
-  survey_with_backlog(edit traces, census, min(share, max_backlog_per_link))
-}
-
-fn survey_with_backlog(
+pub fn survey_traffic(
   edit traces: [TraceFile],
   census: Census,
-  max_backlog: Int,
+  backlog_limit: BacklogLimit = max_backlog_per_link,
 ) -> List<Traffic> {
-  require max_backlog >= 2
-
+  max_backlog = min(backlog_limit, max_backlog_in_all / max(census.links.size, 1))
   for edit trace in traces { trace.rewind() }
   var survey = Survey {
     traffic: census.links.map(link => Traffic { sender: link.sender, receiver: link.receiver }),

@@ -7,7 +7,7 @@ with Fs, Disk, FileInfo, FileControl = FakeDisk.new()
 fn traffic_of(cores: [List<Row>], max_backlog: Int = 100) -> List<Traffic> {
   var traces = open_rows(cores)
   counted = census.take_census(edit traces)
-  survey_with_backlog(edit traces, counted, max_backlog)
+  survey_traffic(edit traces, counted, max_backlog)
 }
 
 test "lost messages and those outside a trace aren't paired" {
@@ -31,7 +31,7 @@ test "the hulls are those of all the messages, paired by a map" (shape: Shape, s
 
   var traces = board.open()
   counted = census.take_census(edit traces)
-  found = survey_with_backlog(edit traces, counted, 20)
+  found = survey_traffic(edit traces, counted, 20)
   expect found.size == points.size
   for traffic in found {
     expected = points.get((traffic.sender, traffic.receiver)) else panic("no such link")

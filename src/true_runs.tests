@@ -1,0 +1,109 @@
+// Made-up runs whose true times are known. They share nothing with the built-in simulator, and do
+// what it doesn't: traces start late and end early, links back up, messages take no time at all,
+// and clocks are days apart.
+import random { Rng }
+import ./counter { Hertz }
+import ./events { Core }
+import ./samples { Row }
+
+const billion = 1_000_000_000
+
+const rates: [Hertz] = [
+  1_000_000_000, 1_000_000_000, 3_300_000_000, 100_000_000_000, 19_200_000, 32_768,
+]
+
+pub data SteadyClock { hertz: Hertz, head_start: Int, parts_per_billion: Int }
+
+// What the clock shows at a true time, exactly, in billionths of a nanosecond.
+pub fn SteadyClock.reading(self, true_time: Int) -> i128 {
+  i128(@head_start) * billion + i128(true_time) * (billion + @parts_per_billion)
+}
+
+pub data TrueTrace {
+  core: Core,
+  clock: SteadyClock,
+  rows: List<Row> = [],
+  true_times: List<Int> = [],
+}
+
+pub fn TrueTrace.record(edit self, true_time: Int, kind: events.Kind, peer: Core, value: Int) {
+  ticks = Int(@clock.reading(true_time) * @clock.hertz / billion / billion)
+  @rows.push((ticks, kind, peer, value))
+  @true_times.push(true_time)
+}
+
+pub fn TrueTrace.file(self) -> List<u8> { samples.trace_of(@core, @rows, @clock.hertz) }
+
+// A one-way link, with the numbers of the messages that are under way and when each is due.
+data Wire { sender: Size, receiver: Size, latency: Int, next_number: Int, mail: Deque<(Int, Int)> }
+
+// No clock's rate is more than `max_drift` ppm from another's, and many are exactly that far.
+pub fn random_run(cores: Int, steps: Int, max_drift: Int, seed: u64) -> List<TrueTrace> {
+  var rng = random.new(seed), numbers = List.filled_by(256, number => u8(number))
+  rng.shuffle(edit numbers)
+  var traces = numbers[..cores].sorted()
+    .map(core => { TrueTrace { core, clock: random_clock(max_drift, edit rng) } })
+
+  // About half of the traces start late, and half end early.
+  spans = List.filled_by(cores, _ => {
+    (rng.below(2) * rng.below(1 + steps / 2), steps - rng.below(2) * rng.below(1 + steps / 2))
+  })
+
+  gap = 1 << rng.below(30)
+  loss = rng.below(2) * rng.below(50)
+  var wires = random_wires(cores, gap * (1 + steps / 4), edit rng), now = 0
+  for step in 0..steps {
+    now += rng.below(gap + 1)
+    edit wire = wires[rng.below(wires.size)]
+    var core = wire.sender, kind = events.Kind.send, peer = wire.receiver, number = wire.next_number
+    if rng.below(8) == 0 {
+      (kind, number) = (:mark, step)
+    } else if wire.mail.first() is some((first, due)) and due <= now {
+      (core, kind, peer, number) = (wire.receiver, :receive, wire.sender, first)
+      wire.mail.pop_front()
+    } else {
+      wire.next_number += 1
+      if rng.below(100) >= loss { wire.mail.push_back((number, now + wire.latency)) }
+    }
+
+    if spans[core].0 <= step < spans[core].1 {
+      traces[core].record(now, kind, if kind is :mark { 0 } else { traces[peer].core }, number)
+    }
+
+    // A message with no latency may be taken in the instant that it's sent.
+    if kind is :send and wire.mail.size == 1 and wire.mail[0].1 == now and rng.below(2) == 0 {
+      if spans[peer].0 <= step < spans[peer].1 {
+        traces[peer].record(now, :receive, traces[core].core, wire.mail[0].0)
+      }
+
+      wire.mail.clear()
+    }
+  }
+
+  traces
+}
+
+fn random_clock(max_drift: Int, edit rng: Rng) -> SteadyClock {
+  SteadyClock {
+    hertz: rates[rng.below(rates.size)],
+    head_start: rng.below(1 << rng.below(50)),
+    parts_per_billion: [0, 1000 * max_drift, rng.below(1 + 1000 * max_drift)][rng.below(3)],
+  }
+}
+
+// Most of a ring, and some links across it. One in four is slow enough to back up.
+fn random_wires(cores: Int, long_wait: Int, edit rng: Rng) -> List<Wire> {
+  var ends = Set<(Int, Int)>()
+  for core in 0..cores {
+    if rng.below(4 * cores) > 0 { ends.add((core, (core + 1) % cores)) }
+  }
+
+  for _ in 0..1 + rng.below(2 * cores) { ends.add((rng.below(cores), rng.below(cores))) }
+  ends.keys().map(((sender, receiver)) => Wire {
+    sender,
+    receiver,
+    latency: [0, 0, rng.below(1000), long_wait][rng.below(4)],
+    next_number: rng.below(2) * rng.below(1 << 61),
+    mail: Deque(),
+  })
+}
