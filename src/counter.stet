@@ -43,6 +43,26 @@ pub fn Tick.time_of(self, ticks: Ticks) -> LocalTime? {
   if time > events.max_local_time { none } else { Int(time) }
 }
 
+// A count becomes a time that's less than a nanosecond from the exact one, and is only refused if
+// that's too late.
+pub proof fn times_are_exact(hertz: Hertz, ticks: Ticks) {
+  claim match Tick(hertz).time_of(ticks) {
+    some(time) => (time - 1) * hertz < ticks * 1_000_000_000 < (time + 1) * hertz
+    none => ticks * 1_000_000_000 > events.max_local_time * hertz
+  }
+
+  spec tick = Tick(hertz)
+  spec one = 1 << 64
+  spec length = tick.whole * one + tick.fraction
+  spec excess = length * hertz - 1_000_000_000 * one
+  prove 0 <= excess < hertz
+  spec time = ticks * tick.whole + ticks * tick.fraction / one
+  prove time * one <= ticks * length < (time + 1) * one
+  prove ticks * length * hertz == ticks * 1_000_000_000 * one + ticks * excess
+  prove 0 <= ticks * excess < one * hertz
+  prove time * one * hertz <= ticks * length * hertz < (time + 1) * one * hertz
+}
+
 // An event happened less than this many nanoseconds after its recorded time: a tick, rounded up,
 // and the nanosecond that `time_of` may drop.
 pub fn Tick.resolution(self) -> Int { Int(@whole) + Int(@fraction > 0) + 1 }

@@ -1,9 +1,12 @@
 // The packed file that holds one core's events. README.md describes the format.
 must only panic explicitly
 
+part proofs/packed
+
 import leb128
 import ./counter { Hertz, StampBits, Tick, Ticks }
 import ./events { Core, Event, Kind, Value }
+import ./layout { Recorded }
 
 pub const magic = "MCT1"
 pub const header_size = 14
@@ -53,6 +56,9 @@ pub fn Encoder.add(
   edit out: List<u8>,
 ) {
   require ticks >= @ticks
+  claim out
+    == old out + layout.records_of(old @ticks, Recorded { ticks, kind, peer, value }, @stamp_bits)
+  claim @ticks == ticks and @stamp_bits == old @stamp_bits and @count == old @count + 1
 
   turns = (ticks - @ticks) >> @stamp_bits
   if turns > 0 {
@@ -74,6 +80,8 @@ pub fn Encoder.add(
 }
 
 pub fn Encoder.finish(self, edit out: List<u8>) {
+  claim if @count <= events.max_value { out == old out + layout.end_record(Int(@count)) }
+
   out.push(end_tag)
   leb128.put(edit out, @count)
 }
@@ -87,8 +95,48 @@ pub type Decoder {
   ticks: Ticks = 0,
   count: Int = 0,
 }
+  claim @tick == Tick(@header.hertz)
+
+spec fn is_decoded(event: Event, recorded: Recorded, tick: Tick) -> Bool {
+  tick.time_of(recorded.ticks) == event.time
+    and event.kind == recorded.kind
+    and event.value == recorded.value
+    and (event.kind is :mark or event.peer == recorded.peer)
+}
+
+// Whether the file has the events that haven't been decoded yet, from this position on.
+spec fn Decoder.is_reading(self, file: [u8], position: Int, recorded: [Recorded]) -> Bool {
+  if any event in recorded { @tick.time_of(event.ticks) is none } { return false }
+  if @is_finished { return @count == recorded.size and position == file.size }
+  0 <= @count <= recorded.size
+    and layout.has_records(file, position, @ticks, recorded, @count, @header.stamp_bits)
+}
+
+spec fn is_piece(piece: [u8], ends_file: Bool, file: [u8], offset: Int) -> Bool {
+  appears_at(file, piece, offset) and (not ends_file or offset + piece.size == file.size)
+}
+
+// Whether `out` is `before` and then the events from `first` up to the latest that was decoded.
+spec fn Decoder.has_added(
+  self,
+  out: [Event],
+  before: [Event],
+  first: Int,
+  recorded: [Recorded],
+) -> Bool {
+  0 <= first <= @count <= recorded.size
+    and out.size == before.size + @count - first
+    and out[..before.size] == before
+    and every i in before.size..out.size {
+      is_decoded(out[i], recorded[first + i - before.size], @tick)
+    }
+}
 
 pub fn Decoder.new(start: [u8]) -> Decoder {
+  claim if succeeds {
+    result.offset == 14 and result.ticks == 0 and result.count == 0 and not result.is_finished
+  }
+
   if not start.starts_with(magic) { fail Damaged { offset: 0, problem: :not_a_trace } }
   if start.size < header_size { fail Damaged { offset: 4, problem: :cut_short } }
   stamp_bits = StampBits.of(start[5]) else fail Damaged { offset: 5, problem: :bad_stamp_bits }
@@ -101,9 +149,46 @@ pub fn Decoder.new(start: [u8]) -> Decoder {
 pub fn Decoder.decode(edit self, piece: [u8], ends_file: Bool, edit out: List<Event>) {
   require ends_file or piece.size > max_record_size
   require @offset <= 1 << 62  // No file is read past this.
+  claim @header == old @header and @tick == old @tick
+
+  // A good file is never refused, and each event gets the time of its true count, however many
+  // turns its core was quiet for and wherever the pieces are cut.
+  claim every file: List<u8> {
+    every recorded: List<Recorded> {
+      if (old self).is_reading(file, old @offset, recorded)
+          and is_piece(piece, ends_file, file, old @offset) {
+        succeeds
+          and @is_reading(file, @offset, recorded)
+          and (@is_finished or not ends_file)
+          and @has_added(out, old out, old @count, recorded)
+      }
+    }
+  }
 
   var at: Size = 0
   while not @is_finished and (ends_file or at < piece.size - max_record_size) {
+    invariant @header == old @header and @tick == old @tick and @offset == old @offset
+    invariant every file: List<u8> {
+      every recorded: List<Recorded> {
+        if (old self).is_reading(file, @offset, recorded)
+            and is_piece(piece, ends_file, file, @offset) {
+          @is_reading(file, @offset + at, recorded)
+            and @has_added(out, old out, old @count, recorded)
+            and at <= piece.size
+        }
+      }
+    }
+
+    prove every file: List<u8> {
+      every recorded: List<Recorded> {
+        if @is_reading(file, @offset + at, recorded) and is_piece(piece, ends_file, file, @offset) {
+          @has_next_record(piece, at, file, recorded)
+        }
+      }
+    } by {
+      next_record_is_in_piece(self, piece, ends_file, at, file, recorded)
+    }
+
     start = at
     @decode_record(piece, edit at, edit out) catch problem {
       fail Damaged { offset: @offset + start, problem }
@@ -115,6 +200,42 @@ pub fn Decoder.decode(edit self, piece: [u8], ends_file: Bool, edit out: List<Ev
 }
 
 inline fn Decoder.decode_record(edit self, piece: [u8], edit at: Size, edit out: List<Event>) {
+  claim @header == old @header and @tick == old @tick and @offset == old @offset
+  claim every turns: Ticks {
+    if appears_at(piece, layout.turns_record(turns), old at)
+        and old @ticks + (turns << @header.stamp_bits) <= counter.max_ticks {
+      succeeds
+        and at == old at + layout.turns_record(turns).size
+        and @ticks == old @ticks + (turns << @header.stamp_bits)
+        and out == old out
+        and @count == old @count
+        and @is_finished == old @is_finished
+    }
+  }
+
+  claim every event: Recorded {
+    if appears_at(piece, layout.event_record(event, @header.stamp_bits), old at)
+        and (old self).can_extend_to(event.ticks) {
+      succeeds
+        and at == old at + layout.event_record(event, @header.stamp_bits).size
+        and @ticks == event.ticks
+        and out.size == old out.size + 1
+        and out[..old out.size] == old out
+        and is_decoded(out[old out.size], event, @tick)
+        and @count == old @count + 1
+        and @is_finished == old @is_finished
+    }
+  }
+
+  claim if 0 <= old @count <= events.max_value
+      and appears_at(piece, layout.end_record(old @count), old at) {
+    succeeds
+      and at == old at + layout.end_record(old @count).size
+      and @is_finished
+      and out == old out
+      and @count == old @count
+  }
+
   match read_byte(piece, edit at) {
     packed.mark_tag => out.push(@decode_event(:mark, piece, edit at))
     packed.send_tag => out.push(@decode_event(:send, piece, edit at))
@@ -133,10 +254,44 @@ inline fn Decoder.decode_record(edit self, piece: [u8], edit at: Size, edit out:
 }
 
 inline fn Decoder.decode_event(edit self, kind: Kind, piece: [u8], edit at: Size) -> Event {
+  claim @header == old @header
+    and @tick == old @tick
+    and @offset == old @offset
+    and @is_finished == old @is_finished
+  claim every event: Recorded {
+    if event.kind == kind
+        and appears_at(piece, layout.fields(event, @header.stamp_bits), old at)
+        and (old self).can_extend_to(event.ticks) {
+      succeeds
+        and at == old at + layout.fields(event, @header.stamp_bits).size
+        and @ticks == event.ticks
+        and @count == old @count + 1
+        and is_decoded(result, event, @tick)
+    }
+  }
+
   bits = @header.stamp_bits
-  var stamp = u32(0)
-  for i in 0..stamp_size(bits) { stamp |= u32(read_byte(piece, edit at)) << (8 * i) }
-  if Int(stamp) >> bits != 0 { fail Problem.wide_stamp }
+  prove every ticks: Ticks {
+    if @ticks <= ticks < @ticks + (1 << bits) {
+      counter.extend(@ticks, counter.stamp_of(ticks, bits), bits) == ticks
+    }
+  } by {
+    counter.extending_recovers_the_count(@ticks, ticks, bits)
+  }
+
+  prove every event: Recorded {
+    if event.kind == kind and appears_at(piece, layout.fields(event, bits), at) {
+      appears_at(piece, layout.stamp_bytes(event.ticks, bits), at)
+        and (kind is :mark or piece.get(at + (bits + 7) / 8) == event.peer)
+        and appears_at(
+          piece,
+          leb128.encoding(event.value),
+          at + (bits + 7) / 8 + Int(kind is not :mark),
+        )
+    }
+  }
+
+  stamp = read_stamp(piece, bits, edit at)
   peer = if kind is :mark { 0 } else { read_byte(piece, edit at) }
   value = read_number(piece, edit at)
 
@@ -146,6 +301,19 @@ inline fn Decoder.decode_event(edit self, kind: Kind, piece: [u8], edit at: Size
   Event { time, value, kind, peer }
 }
 
+inline fn read_stamp(piece: [u8], bits: StampBits, edit at: Size) -> u32 {
+  claim every ticks: Ticks {
+    if appears_at(piece, layout.stamp_bytes(ticks, bits), old at) {
+      succeeds and result == counter.stamp_of(ticks, bits) and at == old at + (bits + 7) / 8
+    }
+  }
+
+  var stamp = u32(0)
+  for i in 0..stamp_size(bits) { stamp |= u32(read_byte(piece, edit at)) << (8 * i) }
+  if Int(stamp) >> bits != 0 { fail Problem.wide_stamp }
+  stamp
+}
+
 inline fn read_byte(piece: [u8], edit at: Size) -> u8 {
   byte = piece.get(at) else fail Problem.cut_short
   at += 1
@@ -153,6 +321,12 @@ inline fn read_byte(piece: [u8], edit at: Size) -> u8 {
 }
 
 inline fn read_number(piece: [u8], edit at: Size) -> Value {
+  claim every value: Value {
+    if appears_at(piece, leb128.encoding(value), old at) {
+      succeeds and result == value and at == old at + leb128.encoding(value).size
+    }
+  }
+
   var end: Int = at
   number = leb128.read(piece, edit end) else {
     fail if piece.size - at < leb128.max_size { Problem.cut_short } else { Problem.large_number }

@@ -1,0 +1,120 @@
+// Why the decoder follows the layout, one record at a time.
+part of packed
+
+spec fn Decoder.can_extend_to(self, ticks: Ticks) -> Bool {
+  @ticks <= ticks < @ticks + (1 << @header.stamp_bits) and @tick.time_of(ticks) is not none
+}
+
+// Whether the piece has the whole of the file's next record, and what's left once that's been read.
+spec fn Decoder.has_next_record(
+  self,
+  piece: [u8],
+  at: Int,
+  file: [u8],
+  recorded: [Recorded],
+) -> Bool {
+  bits = @header.stamp_bits
+  if not 0 <= @count <= min(recorded.size, events.max_value) { return false }
+  if @count == recorded.size {
+    record = layout.end_record(@count)
+    return appears_at(piece, record, at) and @offset + at + record.size == file.size
+  }
+
+  event = recorded[@count]
+  turns = layout.whole_turns(@ticks, event.ticks, bits)
+  record = if turns > 0 { layout.turns_record(turns) } else { layout.event_record(event, bits) }
+  after = @offset + at + record.size
+  appears_at(piece, record, at)
+    and if turns > 0 {
+      @ticks + (turns << bits) <= event.ticks
+        and layout.has_records(file, after, @ticks + (turns << bits), recorded, @count, bits)
+    } else {
+      @can_extend_to(event.ticks)
+        and layout.has_records(file, after, event.ticks, recorded, @count + 1, bits)
+    }
+}
+
+proof fn next_record_is_in_piece(
+  decoder: Decoder,
+  piece: [u8],
+  ends_file: Bool,
+  at: Size,
+  file: [u8],
+  recorded: [Recorded],
+) {
+  require not decoder.is_finished, ends_file or at < piece.size - max_record_size
+  require decoder.is_reading(file, decoder.offset + at, recorded),
+    is_piece(piece, ends_file, file, decoder.offset)
+  claim decoder.has_next_record(piece, at, file, recorded)
+
+  if decoder.count < recorded.size {
+    first_record(
+      file,
+      decoder.offset + at,
+      decoder.ticks,
+      recorded,
+      decoder.count,
+      decoder.header.stamp_bits,
+    )
+  } else {
+    varints_are_short(decoder.count)
+  }
+}
+
+proof fn varints_are_short(n: Value) {
+  claim leb128.encoding(n).size <= 10
+
+  leb128.reads_back(leb128.encoding(n), u64(n))
+}
+
+// After a turns record, the event is less than a turn away, so it needs no other.
+proof fn turns_come_within_a_turn(previous: Ticks, ticks: Ticks, bits: StampBits) {
+  require previous <= ticks
+
+  spec passed = previous + (layout.whole_turns(previous, ticks, bits) << bits)
+  claim passed <= ticks < passed + (1 << bits) by { cases bits }
+  claim (layout.whole_turns(previous, ticks, bits) == 0) == (ticks < previous + (1 << bits)) by {
+    cases bits
+  }
+}
+
+// Splits off the first record of an event that's still to come.
+proof fn first_record(
+  file: [u8],
+  at: Int,
+  previous: Ticks,
+  recorded: [Recorded],
+  next: Size,
+  bits: StampBits,
+) {
+  require next < recorded.size, layout.has_records(file, at, previous, recorded, next, bits)
+
+  spec event = recorded[next]
+  spec turns = layout.whole_turns(previous, event.ticks, bits)
+  spec record = if turns > 0 {
+    layout.turns_record(turns)
+  } else {
+    layout.event_record(event, bits)
+  }
+
+  claim appears_at(file, record, at) and record.size <= 16
+  claim if turns > 0 {
+    previous + (turns << bits) <= event.ticks
+      and layout.has_records(
+        file,
+        at + record.size,
+        previous + (turns << bits),
+        recorded,
+        next,
+        bits,
+      )
+  } else {
+    previous <= event.ticks < previous + (1 << bits)
+      and layout.has_records(file, at + record.size, event.ticks, recorded, next + 1, bits)
+  }
+
+  varints_are_short(turns)
+  varints_are_short(event.value)
+  turns_come_within_a_turn(previous, event.ticks, bits)
+  turns_come_within_a_turn(previous + (turns << bits), event.ticks, bits)
+}
