@@ -36,7 +36,33 @@ type Fitter {
   standings: List<Standing>,
 }
 
+// Only cores that exchanged messages have been given a line, and those cores have a standing.
+spec fn Fitter.is_settled(self) -> Bool {
+  @lines.size == @network.outgoing.size
+    and @standings.size == @lines.size
+    and every core, line in @lines {
+      (line is none) == (@standings[core] is :unaligned)
+        and (line is none or not @network.is_isolated(core))
+    }
+}
+
+spec fn Fitter.keeps_lines_of(self, earlier: Fitter) -> Bool {
+  identical(@network, earlier.network)
+    and @lines.size == earlier.lines.size
+    and every core, line in earlier.lines { line is none or @lines[core] is not none }
+}
+
 pub fn fit_clocks(take network: Network, tallies: [Tally], tolerance: Tolerance) -> List<Fit> {
+  require network.outgoing.size == tallies.size
+  claim result.size == tallies.size
+  claim every core, fit in result {
+    (fit.standing is :unaligned) == (old network).is_isolated(core)
+  }
+
+  claim every fit in result {
+    if fit.standing is :unaligned { fit.line == Line {} }
+  }
+
   // Cores that are joined by messages make a group. The lowest core of its largest circle is its
   // reference, since only the cores in that circle can be bounded.
   circle_sizes = List.filled_by(tallies.size, core => network.circle(core).outward.size)
@@ -50,7 +76,13 @@ pub fn fit_clocks(take network: Network, tallies: [Tally], tolerance: Tolerance)
     standings: List.filled(tallies.size, :unaligned),
   }
 
-  for core in candidates {
+  for done, core in candidates {
+    invariant fitter.is_settled() and identical(fitter.network, old network)
+    invariant every tried in candidates[..done] {
+      tried < tallies.size
+        and (fitter.lines[tried] is not none or fitter.network.is_isolated(tried))
+    }
+
     if fitter.lines[core] is none and not fitter.network.is_isolated(core) {
       fitter.fit_circle(core)
       fitter.fit_rest_of_group(core)
@@ -64,6 +96,9 @@ pub fn fit_clocks(take network: Network, tallies: [Tally], tolerance: Tolerance)
 }
 
 fn Fitter.fit_circle(edit self, reference: Size) {
+  proved require @is_settled(), reference < @lines.size, not @network.is_isolated(reference)
+  claim @is_settled() and @keeps_lines_of(old self) and @lines[reference] is not none
+
   circle = @network.circle(reference)
   found = bounds.find_bounds(@network, @tallies, circle, @tolerance)
   others = circle.outward[1..]
@@ -71,6 +106,13 @@ fn Fitter.fit_circle(edit self, reference: Size) {
 
   @lines[reference] = Line {}
   for i, core in others {
+    invariant @keeps_lines_of(old self)
+      and @lines[reference] is not none
+      and @standings == old @standings
+    invariant every other, line in @lines {
+      line is none or (old @lines)[other] is not none or other == reference or others.has(other)
+    }
+
     // Each link's latency loosens a bound, so the truth is likely nearer the one with fewer links.
     (hops_out, hops_back) = circle.hops(core)
     @lines[core] = corridors[i].dividing_line(hops_out, hops_back)
@@ -79,7 +121,18 @@ fn Fitter.fit_circle(edit self, reference: Size) {
   @settle(others)
 
   @standings[reference] = :reference
+  spec placed = self
   for i, core in others {
+    invariant @lines == placed.lines
+      and identical(@network, old @network)
+      and @standings.size == @lines.size
+    invariant every other, standing in @standings {
+      (standing is :unaligned)
+        == ((old @standings)[other] is :unaligned
+          and other != reference
+          and not others[..i].has(other))
+    }
+
     line = @lines[core] else panic("it was just placed")
     @standings[core] = :bounded(Bound {
       reference,
@@ -106,7 +159,12 @@ fn worst_error(line: Line, corridor: Corridor, tally: Tally) -> Int {
 
 // Adds the other circles one at a time, taking first the one with the best evidence.
 fn Fitter.fit_rest_of_group(edit self, reference: Size) {
+  proved require @is_settled()
+  claim @is_settled() and @keeps_lines_of(old self)
+
   loop {
+    invariant @is_settled() and @keeps_lines_of(old self)
+
     evidence = List.filled_by(@lines.size, core => {
       if @lines[core] is none {
         @network.messages_with(core, other => @lines[other] is not none)
@@ -125,6 +183,11 @@ fn Fitter.fit_rest_of_group(edit self, reference: Size) {
 
 // Moves each core in turn to the middle of the room that its placed neighbors leave it.
 fn Fitter.settle(edit self, cores: [Size]) {
+  claim @keeps_lines_of(old self) and @standings == old @standings
+  claim every core, line in @lines {
+    (line is not none) == (cores.has(core) or (old @lines)[core] is not none)
+  }
+
   for _ in 0..settling_rounds {
     for core in cores { @lines[core] = @room_among_neighbors(core).middle() }
   }

@@ -7,12 +7,50 @@ pub type Network {
   pub readonly outgoing: List<List<Size>>,
   pub readonly incoming: List<List<Size>>,
 }
+  claim @outgoing.size == @incoming.size
+  claim every own in @outgoing {
+    every index in own { index < @traffic.size }
+  }
+  claim every link in @traffic {
+    link.sender < @outgoing.size and link.receiver < @outgoing.size
+  }
+  claim every link in @traffic {
+    @outgoing[link.sender].size > 0 and @incoming[link.receiver].size > 0
+  }
+
+// Whether the core sent a message that another core received, or received one that another sent.
+pub spec fn has_exchanged(core: Int, traffic: [Traffic]) -> Bool {
+  any link in traffic {
+    link.messages > 0 and (link.sender == core) != (link.receiver == core)
+  }
+}
 
 // A core's messages to itself say nothing about its clock, so they're left out.
 pub fn Network.new(core_count: Size, all_traffic: [Traffic]) -> Network {
+  claim result.outgoing.size == core_count
+  claim every core in 0..core_count {
+    result.is_isolated(core) == not has_exchanged(core, all_traffic)
+  }
+
   traffic = all_traffic.filter(link => link.messages > 0 and link.sender != link.receiver)
   var outgoing = List.filled(core_count, List<Size>()), incoming = outgoing
   for index, link in traffic {
+    invariant outgoing.size == core_count and incoming.size == core_count
+    invariant every own in outgoing {
+      every earlier in own { earlier < traffic.size }
+    }
+
+    invariant every done in traffic[..index] {
+      done.sender < core_count
+        and done.receiver < core_count
+        and outgoing[done.sender].size > 0
+        and incoming[done.receiver].size > 0
+    }
+
+    invariant every core in 0..core_count {
+      if outgoing[core].size > 0 or incoming[core].size > 0 { has_exchanged(core, all_traffic) }
+    }
+
     outgoing[link.sender].push(index)
     incoming[link.receiver].push(index)
   }
@@ -34,6 +72,10 @@ pub type Circle {
 }
 
 pub fn Network.circle(self, core: Size) -> Circle {
+  claim every member in result.outward {
+    member == core or (member < @outgoing.size and not @is_isolated(member))
+  }
+
   hops_out = reach(core, @outgoing, link => @traffic[link].receiver)
   hops_back = reach(core, @incoming, link => @traffic[link].sender)
   Circle {
@@ -44,16 +86,29 @@ pub fn Network.circle(self, core: Size) -> Circle {
   }
 }
 
+spec fn is_far_end(core: Int, links: [List<Size>], far_end: fn(Size) -> Size) -> Bool {
+  any own in links {
+    any link in own { far_end(link) == core }
+  }
+}
+
 // Returns the distance to each core that can be reached, nearest first.
 fn reach(start: Size, links: [List<Size>], far_end: fn(Size) -> Size) -> Map<Size, Int> {
+  claim every core, _ in result { core == start or is_far_end(core, links, far_end) }
+
   var found = Map<Size, Int>()
   var queue = Deque<(Size, Int)>()
   var is_seen = List.filled(links.size, false)
   queue.push_back((start, 0))
   is_seen[start] = true
   while queue.pop_front() is some((core, hops)) {
+    invariant every seen, _ in found { seen == start or is_far_end(seen, links, far_end) }
+    invariant every entry in queue { entry.0 == start or is_far_end(entry.0, links, far_end) }
+
     found[core] = hops
     for link in links[core] {
+      invariant every entry in queue { entry.0 == start or is_far_end(entry.0, links, far_end) }
+
       next = far_end(link)
       if not replace(edit is_seen[next], true) { queue.push_back((next, hops + 1)) }
     }
@@ -73,6 +128,8 @@ pub fn Circle.hops(self, member: Size) -> (Int, Int) {
 
 // How many messages the core exchanged with those that pass the test.
 pub fn Network.messages_with(self, core: Size, counts: fn(Size) -> Bool) -> Int {
+  claim result == 0 or not @is_isolated(core)
+
   var total = 0
   for index in @outgoing[core] {
     if counts(@traffic[index].receiver) { total += @traffic[index].messages }
