@@ -2,8 +2,10 @@
 // link has. The later passes can then tell, without looking ahead, whether a receive has a send.
 //
 // From here on, a core is known by its position in the list of traces.
+part proofs/census
+
 import ./counter { Tick }
-import ./events { Core, Event, Kind, LocalTime, Value }
+import ./events { Core, Event, Kind, LocalTime, Value, has_message }
 import ./trace_file { TraceFile }
 
 const possible_cores = 256
@@ -37,19 +39,84 @@ pub type Census {
   pub readonly tallies: List<Tally>,
   pub readonly links: List<Link>,
   link_indexes: List<ByPeer<u16>>,
+  pub readonly recorded: ProofOnly<List<List<Event>>>,  // each core's events, as read here
+}
+  claim @recorded.size == @tallies.size and is_indexed(@links, @link_indexes, @tallies)
+
+  // A link's ranges are those of the messages between its cores.
+  claim every link in @links {
+    covers(link.sent, @recorded[link.sender], :send, @tallies[link.receiver].core)
+      and covers(link.received, @recorded[link.receiver], :receive, @tallies[link.sender].core)
+  }
+
+  // Two cores have a link if one has a send to the other, and that has a receive from it.
+  claim every sender, from in @tallies {
+    every receiver, to in @tallies {
+      @link_indexes[sender].outgoing[to.core] is not none
+        or covers(none, @recorded[sender], :send, to.core)
+        or covers(none, @recorded[receiver], :receive, from.core)
+    }
+  }
+
+// Whether the range has every number that was sent to the peer, or received from it. A range of
+// sends has no others.
+spec fn covers(range: Numbers?, events: [Event], kind: Kind, peer: Core) -> Bool {
+  every number: Value {
+    is_inside = range is some(numbers) and numbers.first <= number <= numbers.last
+    if has_message(events, kind, peer, number) {
+      is_inside
+    } else {
+      kind is :receive or not is_inside
+    }
+  } and (range is none or (range is some(all) and all.first <= all.last))
 }
 
 pub fn take_census(edit traces: [TraceFile]) -> Census {
+  proved require trace_file.has_distinct_cores(traces)
+  claim traces.size == old traces.size
+  claim if succeeds {
+    result.tallies.size == traces.size
+      and result.recorded.size == traces.size
+      and every core, trace in traces {
+        trace.is_at_end()
+          and result.recorded[core] == trace.passed
+          and result.tallies[core].core == trace.header().core
+          and result.tallies[core].events == trace.passed.size
+          and trace.header() == (old traces)[core].header()
+      }
+  }
+
   var tallies = List<Tally>(), numbers = List<ByPeer<Numbers>>()
-  for edit trace in traces {
+  for done, edit trace in traces {
+    invariant traces.size == old traces.size and tallies.size == done and numbers.size == done
+    invariant every core, each in traces { each.header() == (old traces)[core].header() }
+    invariant every core in 0..done {
+      traces[core].is_at_end()
+        and tallies[core].core == traces[core].header().core
+        and tallies[core].events == traces[core].passed.size
+        and covers_all(numbers[core], traces[core].passed)
+    }
+
     var seen = nothing_by_peer<Numbers>()
     tallies.push(count_events(edit trace, edit seen))
     numbers.push(seen)
   }
 
-  var links = List<Link>(), link_indexes = List.filled(traces.size, nothing_by_peer<u16>())
+  (links, link_indexes) = find_links(tallies, numbers)
+  Census { tallies, links, link_indexes, recorded: proof_only(traces.map(trace => trace.passed)) }
+}
+
+fn find_links(tallies: [Tally], numbers: [ByPeer<Numbers>]) -> (List<Link>, List<ByPeer<u16>>) {
+  proved require are_distinct(tallies), numbers.size == tallies.size
+  claim has_links_before(tallies.size, 0, result.0, result.1, tallies, numbers)
+
+  var links = List<Link>(), link_indexes = List.filled(tallies.size, nothing_by_peer<u16>())
   for sender, from in tallies {
+    invariant has_links_before(sender, 0, links, link_indexes, tallies, numbers)
+
     for receiver, to in tallies {
+      invariant has_links_before(sender, receiver, links, link_indexes, tallies, numbers)
+
       sent = numbers[sender].outgoing[to.core] else continue
       received = numbers[receiver].incoming[from.core] else continue
       link_indexes[sender].outgoing[to.core] = u16(links.size)
@@ -58,7 +125,7 @@ pub fn take_census(edit traces: [TraceFile]) -> Census {
     }
   }
 
-  Census { tallies, links, link_indexes }
+  (links, link_indexes)
 }
 
 fn nothing_by_peer<T: Plain>() -> ByPeer<T> {
@@ -66,11 +133,24 @@ fn nothing_by_peer<T: Plain>() -> ByPeer<T> {
 }
 
 fn count_events(edit trace: TraceFile, edit seen: ByPeer<Numbers>) -> Tally {
+  proved require covers_all(seen, [])
+  claim trace.header() == (old trace).header()
+  claim if succeeds {
+    trace.is_at_end()
+      and covers_all(seen, trace.passed)
+      and result.core == trace.header().core
+      and result.events == trace.passed.size
+  }
+
   header = trace.header()
   var tally = Tally { core: header.core, resolution: Tick(header.hertz).resolution() }
   trace.rewind()
   if trace.peek() is some(first) { tally.first_time = first.time }
   while trace.peek() is some(event) {
+    invariant covers_all(seen, trace.passed)
+      and trace.header() == header
+      and tally.core == header.core
+
     match event.kind {
       :mark => {}
       :send => {
@@ -115,6 +195,12 @@ inline fn note_number(edit seen: Numbers?, event: Event, trace: TraceFile) {
 // Returns the index of the event's link. That's none if the event puts no limit on the order: for a
 // mark, a receive from before the sender's trace began, or a send after the last that arrived.
 pub inline fn Census.link_of(self, core: Size, event: Event) -> Size? {
+  claim if result is some(index) {
+    index < @links.size
+      and event.kind is not :mark
+      and core == if event.kind is :send { @links[index].sender } else { @links[index].receiver }
+  }
+
   match event.kind {
     :mark => none
     :send => {
@@ -125,5 +211,31 @@ pub inline fn Census.link_of(self, core: Size, event: Event) -> Size? {
       index = try @link_indexes[core].incoming[event.peer]
       if event.value >= @links[index].sent.first { Int(index) } else { none }
     }
+  }
+}
+
+// Whether this is a receive on that link, whose own send is in the sender's trace.
+pub spec fn Census.is_matched(self, index: Size, event: Event) -> Bool {
+  link = @links.get(index) else return false
+  event.kind is :receive
+    and @link_of(link.receiver, event) == index
+    and event.value <= link.sent.last
+}
+
+// Whether a message that the first core recorded sending was recorded as received by the second.
+pub spec fn Census.has_delivery(self, sender: Size, receiver: Size) -> Bool {
+  sender < @tallies.size and receiver < @tallies.size and any event in @recorded[receiver] {
+    event.kind is :receive
+      and event.peer == @tallies[sender].core
+      and has_message(@recorded[sender], :send, @tallies[receiver].core, event.value)
+  }
+}
+
+// Going by the ranges finds just the messages that both cores recorded.
+pub proof fn matches_are_deliveries(census: Census, sender: Size, receiver: Size) {
+  claim census.has_delivery(sender, receiver) == any index, link in census.links {
+    link.sender == sender
+      and link.receiver == receiver
+      and any event in census.recorded[receiver] { census.is_matched(index, event) }
   }
 }

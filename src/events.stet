@@ -13,3 +13,10 @@ pub type Kind = mark | send | receive
 // A mark's value is a label, and it has no peer. A message's value is its number: each core counts
 // the messages that it sends to each peer.
 pub data Event { time: LocalTime, value: Value, kind: Kind, peer: Core = 0 }
+
+// Whether these events include the send of this number to the peer, or its receive from the peer.
+pub spec fn has_message(events: [Event], kind: Kind, peer: Core, number: Int) -> Bool {
+  any event in events {
+    event.kind == kind and event.peer == peer and event.value == number
+  }
+}

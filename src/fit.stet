@@ -1,4 +1,6 @@
 // Chooses a straight line for each core's clock, and says how far it can be trusted.
+part proofs/fit
+
 import ./bounds { Tolerance }
 import ./census { Tally }
 import ./corridor { Corridor, Line }
@@ -34,22 +36,6 @@ type Fitter {
   tolerance: Tolerance,
   lines: List<Line?>,
   standings: List<Standing>,
-}
-
-// Only cores that exchanged messages have been given a line, and those cores have a standing.
-spec fn Fitter.is_settled(self) -> Bool {
-  @lines.size == @network.outgoing.size
-    and @standings.size == @lines.size
-    and every core, line in @lines {
-      (line is none) == (@standings[core] is :unaligned)
-        and (line is none or not @network.is_isolated(core))
-    }
-}
-
-spec fn Fitter.keeps_lines_of(self, earlier: Fitter) -> Bool {
-  identical(@network, earlier.network)
-    and @lines.size == earlier.lines.size
-    and every core, line in earlier.lines { line is none or @lines[core] is not none }
 }
 
 pub fn fit_clocks(take network: Network, tallies: [Tally], tolerance: Tolerance) -> List<Fit> {

@@ -1,4 +1,6 @@
 // The whole job: a census, a survey and a fit, and then a merge that's smoothed and audited.
+part proofs/mend
+
 import ./audit { Audit, Entry }
 import ./bounds { Tolerance }
 import ./census { Census, Tally }
@@ -18,13 +20,47 @@ pub data Smoothing { moved_events: Int = 0, largest_shift: Int = 0 }
 pub data CoreSummary { tally: Tally, fit: Fit, smoothing: Smoothing }
 pub data Summary { cores: List<CoreSummary>, matched_messages: Int }
 
+// Whether the latest pass over the traces found the events that the census did.
+spec fn is_read_alike(traces: [TraceFile], counted: Census) -> Bool {
+  traces.size == counted.recorded.size
+    and every core, trace in traces { trace.passed == counted.recorded[core] }
+}
+
+spec fn has_exchanged(core: Size, counted: Census) -> Bool {
+  any other in 0..counted.tallies.size {
+    other != core and (counted.has_delivery(core, other) or counted.has_delivery(other, core))
+  }
+}
+
 pub fn make_plan(
   edit traces: [TraceFile],
   tolerance: Tolerance,
   backlog_limit: survey.BacklogLimit = survey.max_backlog_per_link,
 ) -> Plan {
+  proved require trace_file.has_distinct_cores(traces)
+  claim if succeeds {
+    result.fits.size == traces.size
+      and result.census.tallies.size == traces.size
+      and every trace in traces { trace.is_at_end() }
+  }
+
+  // A core is unaligned exactly when no message passed between it and another core.
+  claim if succeeds and is_read_alike(traces, result.census) {
+    every core, fit in result.fits {
+      (fit.standing is :unaligned) == not has_exchanged(core, result.census)
+    }
+  }
+
   counted = census.take_census(edit traces)
   traffic = survey.survey_traffic(edit traces, counted, backlog_limit)
+  prove every core in 0..traces.size {
+    if is_read_alike(traces, counted) {
+      network.has_exchanged(core, traffic) == has_exchanged(core, counted)
+    }
+  } by {
+    traffic_shows_exchanges(traffic, traces, counted, core)
+  }
+
   fits = fit.fit_clocks(Network(traces.size, traffic), counted.tallies, tolerance)
   Plan { census: counted, fits, matched_messages: traffic.sum(link => link.messages) }
 }

@@ -3,6 +3,8 @@
 //
 // The clocks aren't aligned yet, so the traces can't be read in step by time. Instead each is read
 // until it needs a send that hasn't been seen, or has got too far ahead of one of its receivers.
+part proofs/survey
+
 import ./census { Census, Link }
 import ./events { Event, LocalTime, Value }
 import ./hull { Hull, Point }
@@ -34,14 +36,41 @@ type Survey {
   awaited_links: List<Size?>,  // for each core
 }
 
+// Whether each link's count is that of the matched receives that have been read.
+pub spec fn has_counted(traffic: [Traffic], traces: [TraceFile], census: Census) -> Bool {
+  traffic.size == census.links.size
+    and traces.size == census.tallies.size
+    and every index, link in census.links {
+      traffic[index].sender == link.sender
+        and traffic[index].receiver == link.receiver
+        and traffic[index].messages == matches_in(traces[link.receiver].passed, index, census)
+    }
+}
+
+pub spec fn matches_in(passed: [Event], index: Size, census: Census) -> Int {
+  passed.count(event => census.is_matched(index, event))
+}
+
 // Returns the traffic of each of the census's links.
 pub fn survey_traffic(
   edit traces: [TraceFile],
   census: Census,
   backlog_limit: BacklogLimit = max_backlog_per_link,
 ) -> List<Traffic> {
+  proved require traces.size == census.tallies.size
+  claim traces.size == old traces.size
+  claim if succeeds {
+    has_counted(result, traces, census) and every trace in traces { trace.is_at_end() }
+  }
+
   max_backlog = min(backlog_limit, max_backlog_in_all / max(census.links.size, 1))
-  for edit trace in traces { trace.rewind() }
+  for done, edit trace in traces {
+    invariant traces.size == old traces.size
+      and every rewound in traces[..done] { rewound.passed.size == 0 }
+
+    trace.rewind()
+  }
+
   var survey = Survey {
     traffic: census.links.map(link => Traffic { sender: link.sender, receiver: link.receiver }),
     backlogs: List.filled(census.links.size, Backlog {}),
@@ -51,7 +80,15 @@ pub fn survey_traffic(
   }
 
   loop {
+    invariant has_counted(survey.traffic, traces, census)
+      and survey.awaited_links.size == traces.size
+    invariant every core, trace in traces { trace.is_at_end() or survey.is_pending(core) }
+
     while survey.ready.pop() is some(core) {
+      invariant has_counted(survey.traffic, traces, census)
+        and survey.awaited_links.size == traces.size
+      invariant every other, trace in traces { trace.is_at_end() or survey.is_pending(other) }
+
       survey.read_until_blocked(core, edit traces[core], census)
     }
 
@@ -66,7 +103,14 @@ pub fn survey_traffic(
 }
 
 fn Survey.read_until_blocked(edit self, core: Size, edit trace: TraceFile, census: Census) {
+  proved require @traffic.size == census.links.size, core < @awaited_links.size
+  claim @keeps_pending(old self) and (fails or trace.is_at_end() or @is_pending(core))
+  claim @has_counted_since(old self, core, trace.passed, old trace.passed, census)
+
   while trace.peek() is some(event) {
+    invariant @keeps_pending(old self)
+      and @has_counted_since(old self, core, trace.passed, old trace.passed, census)
+
     if census.link_of(core, event) is some(index) {
       link = census.links[index]
       is_done = if event.kind is :send {
@@ -86,6 +130,8 @@ fn Survey.read_until_blocked(edit self, core: Size, edit trace: TraceFile, censu
 }
 
 fn Survey.try_send(edit self, index: Size, link: Link, event: Event) -> Bool {
+  claim @keeps_pending(old self) and @traffic == old @traffic
+
   // Sends from before the receiver's trace began would only fill the backlog.
   if event.value < link.awaited_send(link.received.first) { return true }
 
@@ -98,6 +144,15 @@ fn Survey.try_send(edit self, index: Size, link: Link, event: Event) -> Bool {
 }
 
 fn Survey.try_receive(edit self, index: Size, link: Link, event: Event) -> Bool {
+  claim @keeps_pending(old self) and @traffic.size == old @traffic.size
+  claim every other, traffic in @traffic {
+    was = (old @traffic)[other]
+    traffic.sender == was.sender
+      and traffic.receiver == was.receiver
+      and traffic.messages
+        == was.messages + Int(result and other == index and event.value <= link.sent.last)
+  }
+
   edit backlog = @backlogs[index]
   if backlog.highest < link.awaited_send(event.value) { return false }
   while backlog.sends.get(1) is some(next) and next.number <= event.value {
@@ -117,6 +172,8 @@ fn Survey.try_receive(edit self, index: Size, link: Link, event: Event) -> Bool 
 }
 
 fn Survey.wake(edit self, core: Size, link_index: Size) {
+  claim @keeps_pending(old self) and @traffic == old @traffic
+
   if @awaited_links[core] == link_index {
     @awaited_links[core] = none
     @ready.push(core)
@@ -126,7 +183,11 @@ fn Survey.wake(edit self, core: Size, link_index: Size) {
 // When every core is blocked, makes room by forgetting every other send in the backlogs that hold
 // up a sender. Returns false if there's no such backlog.
 fn Survey.thin_full_backlogs(edit self, census: Census) -> Bool {
+  claim @keeps_pending(old self) and @traffic == old @traffic
+
   for core in 0..@awaited_links.size {
+    invariant @keeps_pending(old self) and @traffic == old @traffic
+
     index = @awaited_links[core] else continue
     sends = @backlogs[index].sends
     if census.links[index].sender == core and sends.size >= @max_backlog {

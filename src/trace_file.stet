@@ -17,6 +17,20 @@ pub type TraceFile {
   decoder: Decoder,
   batch: List<Event> = [],
   at: Size = 0,
+  pub readonly passed: ProofOnly<List<Event>> = proof_only([]),  // since the last rewind
+}
+  claim @index == @passed.size and @at <= @batch.size
+  claim @decoder.header == @at_start.header
+
+// The event that `peek` returned, until it's passed.
+pub spec fn TraceFile.peeked(self) -> Event? { @batch.get(@at) }
+
+pub spec fn TraceFile.is_at_end(self) -> Bool { @at == @batch.size and @decoder.is_finished }
+
+pub spec fn has_distinct_cores(traces: [TraceFile]) -> Bool {
+  every i, a in traces {
+    every j, b in traces { i == j or a.header().core != b.header().core }
+  }
 }
 
 pub fn open(path: Path) -> TraceFile {
@@ -32,8 +46,12 @@ pub fn open(path: Path) -> TraceFile {
 
 // Returns the traces in order of their cores.
 pub fn open_all(paths: [Path]) -> List<TraceFile> {
+  claim if succeeds { has_distinct_cores(result) }
+
   var traces = List<TraceFile>()
   for path in paths {
+    invariant has_distinct_cores(traces)
+
     trace = open(path)
     core = trace.header().core
     if traces.first_where(other => other.header().core == core) is some(other) {
@@ -55,25 +73,40 @@ pub fn TraceFile.name(self) -> Str { @file.name }
 pub fn TraceFile.header(self) -> Header { @decoder.header }
 
 pub fn TraceFile.rewind(edit self) {
+  claim @passed.size == 0 and @header() == (old self).header()
+
   @decoder = @at_start
   @batch.clear()
   @at = 0
   @index = 0
+  @passed = proof_only([])
 }
 
 // Returns the next event without passing it, or none at the end of the trace.
 pub inline fn TraceFile.peek(edit self) -> Event? {
+  claim @passed == old @passed and @header() == (old self).header()
+  claim if succeeds { result == @peeked() and (result is not none or @is_at_end()) }
+  claim if succeeds and (old self).peeked() is some(event) { result == event }
+
   if @at == @batch.size { @read_batch() }
   @batch.get(@at)
 }
 
 // Passes the event that `peek` returned.
 pub inline fn TraceFile.advance(edit self) {
+  proved require @peeked() is not none
+  claim (old self).peeked() is some(event) and @passed == old @passed + [event]
+  claim @header() == (old self).header()
+
+  @passed = proof_only(@passed + [@batch[@at]])
   @at += 1
   @index += 1
 }
 
 fn TraceFile.read_batch(edit self) {
+  claim @passed == old @passed and @header() == (old self).header()
+  claim if succeeds { @peeked() is not none or @is_at_end() }
+
   @batch.clear()
   @at = 0
   var piece = [u8(0); piece_size]
