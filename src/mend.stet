@@ -5,7 +5,7 @@ import ./audit { Audit, Entry }
 import ./bounds { Tolerance }
 import ./census { Census, Tally }
 import ./fit { Fit }
-import ./merge { Placed }
+import ./merge { Merge, Placed }
 import ./network { Network }
 import ./survey
 import ./trace_file { TraceFile }
@@ -80,9 +80,11 @@ pub fn Plan.write_timeline<E>(
     smoothings: List.filled(tallies.size, Smoothing {}),
   }
 
-  merge.merge_traces(edit traces, @census, @fits.map(each_fit => each_fit.line), placed => {
+  lines = @fits.map(each_fit => each_fit.line)
+  var merging = Merge.start(edit traces, @census, lines)
+  while merging.next(edit traces, @census, lines) is some(placed) {
     window.add(placed, released => outlet.release(released, write))
-  })
+  }
 
   window.finish(released => outlet.release(released, write))
   if tallies.any(tally => outlet.audit.count(tally.core) != tally.events) {

@@ -2,7 +2,7 @@
 //
 // A receive that would still come too soon is held until just after its send. The core's later
 // events move with it, by a shift that fades, so that the intervals between them hardly change.
-import ./census { Census }
+import ./census { Census, Link }
 import ./corridor { Line }
 import ./events { Event }
 import ./trace_file { TraceFile }
@@ -30,55 +30,86 @@ data Sends {
   is_receiver_waiting: Bool = false,
 }
 
-// Passes each event to `place`, in order. The traces must have got through the survey, which shows
-// that no receive will wait forever.
-pub fn merge_traces<E>(
+// Each core that has events left has the next in `heads`, and has a turn unless it's waiting.
+pub type Merge { heads: List<Placed?>, turns: Heap<Turn>, sends: List<Sends> }
+
+// The traces must have got through the survey, which shows that no receive will wait forever.
+pub fn Merge.start(edit traces: [TraceFile], census: Census, lines: [Line]) -> Merge {
+  var merge = Merge {
+    heads: List.filled(traces.size, none),
+    turns: Heap(),
+    sends: List.filled(census.links.size, Sends {}),
+  }
+
+  for core, edit trace in traces {
+    trace.rewind()
+    if next_event(edit trace, u8(core), census, lines[core]) is some(head) { merge.enter(head) }
+  }
+
+  merge
+}
+
+// Returns the next event in order of time, or none at the end.
+pub inline fn Merge.next(
+  edit self,
   edit traces: [TraceFile],
   census: Census,
   lines: [Line],
-  place: fn(Placed) fails E,
-) {
-  // Each core that has events left has the next in `heads`, and has a turn unless it's waiting.
-  var heads: List<Placed?> = List.filled(traces.size, none), turns = Heap<Turn>()
-  var sends = List.filled(census.links.size, Sends {})
-  for core, edit trace in traces {
-    trace.rewind()
-    heads[core] = next_event(edit trace, u8(core), census, lines[core])
-    if heads[core] is some(head) { turns.push(head.turn(), comes_first) }
-  }
+) -> Placed? {
+  head = try @first_ready(census.links)
+  following = next_event(edit traces[head.core], head.core, census, lines[head.core])
+  @pass(head, following, census.links)
+  head
+}
 
-  while turns.peek() is some(Turn { core, .. }) {
-    var head = heads[core] else panic("a core with a turn has an event")
-    if head.event.kind is :receive and head.link is some(link) {
-      awaited = census.links[link].awaited_send(head.event.value)
-      if sends[link].highest < awaited {
-        sends[link].is_receiver_waiting = true
-        turns.pop(comes_first)
-        continue
-      }
-
+// Returns the earliest head, once any receives that would come too soon have been put off.
+inline fn Merge.first_ready(edit self, links: [Link]) -> Placed? {
+  while @turns.peek() is some(Turn { core, .. }) {
+    head = @heads[core] else panic("a core with a turn has an event")
+    (:receive, some(link)) = (head.event.kind, head.link) else return head
+    awaited = links[link].awaited_send(head.event.value)
+    sends = @sends[link]
+    if sends.highest < awaited {
+      @sends[link].is_receiver_waiting = true
+      @turns.pop(comes_first)
+    } else if awaited >= sends.first_at_latest_time and head.time() <= sends.latest_time {
       // Only a send at the latest time can be too late, since the others are before this turn.
-      if awaited >= sends[link].first_at_latest_time and head.time() <= sends[link].latest_time {
-        head.shift = sends[link].latest_time + 1 - head.fitted
-        heads[core] = head
-        turns.replace_first(head.turn(), comes_first)
-        continue
-      }
-    }
-
-    place(head)
-    if next_event(edit traces[core], core, census, lines[core]) is some(next) {
-      shifted = Placed { ..next, shift: max(head.shift - fade(head.fitted, next.fitted), 0) }
-      heads[core] = shifted
-      turns.replace_first(shifted.turn(), comes_first)
+      @replace_first(head.held_past(sends.latest_time))
     } else {
-      turns.pop(comes_first)
-    }
-
-    if head.event.kind is :send and head.link is some(link) and sends[link].add(head) {
-      turns.push(Turn { time: head.time(), core: u8(census.links[link].receiver) }, comes_first)
+      return head
     }
   }
+
+  none
+}
+
+// Moves on from the earliest head to its core's following event.
+inline fn Merge.pass(edit self, head: Placed, following: Placed?, links: [Link]) {
+  if following is some(next) {
+    @replace_first(Placed { ..next, shift: max(head.shift - fade(head.fitted, next.fitted), 0) })
+  } else {
+    @heads[head.core] = none
+    @turns.pop(comes_first)
+  }
+
+  if head.event.kind is :send and head.link is some(link) and @sends[link].add(head) {
+    receive = @heads[links[link].receiver] else panic("a core that's waiting has an event")
+    @enter(receive.held_past(head.time()))
+  }
+}
+
+inline fn Merge.enter(edit self, head: Placed) {
+  @heads[head.core] = head
+  @turns.push(head.turn(), comes_first)
+}
+
+inline fn Merge.replace_first(edit self, head: Placed) {
+  @heads[head.core] = head
+  @turns.replace_first(head.turn(), comes_first)
+}
+
+inline fn Placed.held_past(self, time: Int) -> Placed {
+  Placed { ..self, shift: time + 1 - @fitted }
 }
 
 inline fn next_event(edit trace: TraceFile, core: u8, census: Census, line: Line) -> Placed? {

@@ -8,9 +8,11 @@ with Fs, Disk, FileInfo, FileControl = FakeDisk.new()
 fn merged(cores: [List<Row>]) -> List<(Int, Int, Int)> {
   var traces = open_rows(cores), timeline = List<(Int, Int, Int)>()
   counted = census.take_census(edit traces)
-  merge_traces(edit traces, counted, List.filled(cores.size, Line {}), placed => {
+  lines = List.filled(cores.size, Line {})
+  var merging = Merge.start(edit traces, counted, lines)
+  while merging.next(edit traces, counted, lines) is some(placed) {
     timeline.push((placed.time(), placed.core, placed.index))
-  })
+  }
 
   timeline
 }

@@ -10,11 +10,13 @@ fn smoothed(cores: [List<Row>], capacity: Capacity) -> (List<Placed>, List<Place
   var traces = open_rows(cores), before = List<Placed>(), after = List<Placed>()
   counted = census.take_census(edit traces)
   var window = Window(capacity, counted.links.size)
-  merge.merge_traces(edit traces, counted, List.filled(cores.size, Line {}), placed => {
+  lines = List.filled(cores.size, Line {})
+  var merging = merge.Merge.start(edit traces, counted, lines)
+  while merging.next(edit traces, counted, lines) is some(placed) {
     before.push(placed)
     window.add(placed, released => after.extend(released))
     expect window.held.size < capacity
-  })
+  }
 
   window.finish(released => after.extend(released))
   (before, after)
