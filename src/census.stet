@@ -5,7 +5,9 @@
 part proofs/census
 
 import ./counter { Tick }
-import ./events { Core, Event, Kind, LocalTime, Value, has_message }
+import ./events {
+  Core, Event, Kind, LocalTime, Value, has_message, is_in_number_order, is_in_time_order,
+}
 import ./trace_file { TraceFile }
 
 const possible_cores = 256
@@ -42,6 +44,7 @@ pub type Census {
   pub readonly recorded: ProofOnly<List<List<Event>>>,  // each core's events, as read here
 }
   claim @recorded.size == @tallies.size and is_indexed(@links, @link_indexes, @tallies)
+  claim every own in @recorded { is_in_time_order(own) and is_in_number_order(own) }
 
   // A link's ranges are those of the messages between its cores.
   claim every link in @links {

@@ -11,12 +11,20 @@ pub inline fn Line.offset_at(self, time: LocalTime) -> Int {
 }
 
 // Converts a time on the core's clock to one on the reference's.
-pub inline fn Line.convert(self, time: LocalTime) -> Int { time + @offset_at(time) }
+pub inline fn Line.convert(self, time: LocalTime) -> Int {
+  claim result == @converted(time)
+
+  time + @offset_at(time)
+}
+
+pub spec fn Line.converted(self, time: LocalTime) -> Int {
+  time + @offset + ((@slope * time) >> slope_bits)
+}
 
 // Correcting a clock never swaps two of its events.
 pub proof fn converting_keeps_order(line: Line, earlier: LocalTime, later: LocalTime) {
   require earlier <= later
-  claim line.convert(earlier) <= line.convert(later)
+  claim line.converted(earlier) <= line.converted(later)
 }
 
 // If no line fits, `overlap` is how far the floor rises through the ceiling, and `slopes` has just

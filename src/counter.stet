@@ -37,8 +37,19 @@ pub fn Tick.new(hertz: Hertz) -> Tick {
   Tick { whole: u32(nanoseconds_per_second / hertz), fraction }
 }
 
+pub spec fn Tick.nanoseconds(self, ticks: Ticks) -> Int {
+  ticks * @whole + ((ticks * @fraction) >> 64)
+}
+
+pub proof fn counting_keeps_order(tick: Tick, earlier: Ticks, later: Ticks) {
+  require earlier <= later
+  claim tick.nanoseconds(earlier) <= tick.nanoseconds(later)
+}
+
 // Returns none if the time is too late to represent.
 pub fn Tick.time_of(self, ticks: Ticks) -> LocalTime? {
+  claim if result is some(time) { time == @nanoseconds(ticks) }
+
   time = i128(ticks) * i128(@whole) + i128(u64(ticks).mul_high(@fraction))
   if time > events.max_local_time { none } else { Int(time) }
 }

@@ -20,3 +20,22 @@ pub spec fn has_message(events: [Event], kind: Kind, peer: Core, number: Int) ->
     event.kind == kind and event.peer == peer and event.value == number
   }
 }
+
+// Whether none of these events has an earlier time than one before it.
+pub spec fn is_in_time_order(events: [Event]) -> Bool {
+  every j, later in events {
+    every i in 0..j { events[i].time <= later.time }
+  }
+}
+
+// Whether the numbers of the sends to each peer go up, and so do those of the receives from it.
+pub spec fn is_in_number_order(events: [Event]) -> Bool {
+  every j, later in events {
+    every i in 0..j {
+      earlier = events[i]
+      if earlier.kind is not :mark and earlier.kind == later.kind and earlier.peer == later.peer {
+        earlier.value < later.value
+      }
+    }
+  }
+}

@@ -97,6 +97,19 @@ pub type Decoder {
 }
   claim @tick == Tick(@header.hertz)
 
+// No event that's still to be decoded is earlier than this.
+pub spec fn Decoder.now(self) -> Int { @tick.nanoseconds(@ticks) }
+
+// Whether the events that were added to `before` are in order of time, and between these times.
+pub spec fn has_added_in_order(out: [Event], before: [Event], from: Int, to: Int) -> Bool {
+  from <= to
+    and before.size <= out.size
+    and out[..before.size] == before
+    and every j in before.size..out.size {
+      from <= out[j].time <= to and every i in before.size..j { out[i].time <= out[j].time }
+    }
+}
+
 spec fn is_decoded(event: Event, recorded: Recorded, tick: Tick) -> Bool {
   tick.time_of(recorded.ticks) == event.time
     and event.kind == recorded.kind
@@ -150,6 +163,7 @@ pub fn Decoder.decode(edit self, piece: [u8], ends_file: Bool, edit out: List<Ev
   require ends_file or piece.size > max_record_size
   require @offset <= 1 << 62  // No file is read past this.
   claim @header == old @header and @tick == old @tick
+  claim has_added_in_order(out, old out, (old self).now(), @now())
 
   // A good file is never refused, and each event gets the time of its true count, however many
   // turns its core was quiet for and wherever the pieces are cut.
@@ -168,6 +182,7 @@ pub fn Decoder.decode(edit self, piece: [u8], ends_file: Bool, edit out: List<Ev
   var at: Size = 0
   while not @is_finished and (ends_file or at < piece.size - max_record_size) {
     invariant @header == old @header and @tick == old @tick and @offset == old @offset
+    invariant has_added_in_order(out, old out, (old self).now(), @now())
     invariant every file: List<u8> {
       every recorded: List<Recorded> {
         if (old self).is_reading(file, @offset, recorded)
@@ -201,6 +216,9 @@ pub fn Decoder.decode(edit self, piece: [u8], ends_file: Bool, edit out: List<Ev
 
 inline fn Decoder.decode_record(edit self, piece: [u8], edit at: Size, edit out: List<Event>) {
   claim @header == old @header and @tick == old @tick and @offset == old @offset
+  claim (old self).now() <= @now() by { counter.counting_keeps_order(@tick, old @ticks, @ticks) }
+  claim out == old out
+    or (out.last() is some(added) and out == old out + [added] and added.time == @now())
   claim every turns: Ticks {
     if appears_at(piece, layout.turns_record(turns), old at)
         and old @ticks + (turns << @header.stamp_bits) <= counter.max_ticks {
@@ -258,6 +276,7 @@ inline fn Decoder.decode_event(edit self, kind: Kind, piece: [u8], edit at: Size
     and @tick == old @tick
     and @offset == old @offset
     and @is_finished == old @is_finished
+  claim old @ticks <= @ticks and if succeeds { result.time == @now() }
   claim every event: Recorded {
     if event.kind == kind
         and appears_at(piece, layout.fields(event, @header.stamp_bits), old at)

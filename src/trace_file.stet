@@ -21,6 +21,8 @@ pub type TraceFile {
 }
   claim @index == @passed.size and @at <= @batch.size
   claim @decoder.header == @at_start.header
+  claim events.is_in_time_order(@passed + @batch[@at..])
+  claim every event in @passed + @batch[@at..] { event.time <= @decoder.now() }
 
 // The event that `peek` returned, until it's passed.
 pub spec fn TraceFile.peeked(self) -> Event? { @batch.get(@at) }

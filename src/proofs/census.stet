@@ -2,7 +2,7 @@
 part of census
 
 spec fn covers_all(seen: ByPeer<Numbers>, events: [Event]) -> Bool {
-  every peer: Core {
+  is_in_number_order(events) and every peer: Core {
     covers(seen.outgoing[peer], events, :send, peer)
       and covers(seen.incoming[peer], events, :receive, peer)
   }
