@@ -242,3 +242,9 @@ pub proof fn matches_are_deliveries(census: Census, sender: Size, receiver: Size
       and any event in census.recorded[receiver] { census.is_matched(index, event) }
   }
 }
+
+// Whether a later pass has found, so far, the events that this one did.
+pub spec fn Census.is_replayed_by(self, traces: [TraceFile]) -> Bool {
+  traces.size == @recorded.size
+    and every core, trace in traces { trace.passed.is_prefix_of(@recorded[core]) }
+}

@@ -82,7 +82,7 @@ pub fn Plan.write_timeline<E>(
 
   lines = @fits.map(each_fit => each_fit.line)
   var merging = Merge.start(edit traces, @census, lines)
-  while merging.next(edit traces, @census, lines) is some(placed) {
+  while merging.next(edit traces) is some(placed) {
     window.add(placed, released => outlet.release(released, write))
   }
 

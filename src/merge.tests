@@ -10,7 +10,7 @@ fn merged(cores: [List<Row>]) -> List<(Int, Int, Int)> {
   counted = census.take_census(edit traces)
   lines = List.filled(cores.size, Line {})
   var merging = Merge.start(edit traces, counted, lines)
-  while merging.next(edit traces, counted, lines) is some(placed) {
+  while merging.next(edit traces) is some(placed) {
     timeline.push((placed.time(), placed.core, placed.index))
   }
 

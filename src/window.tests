@@ -12,7 +12,7 @@ fn smoothed(cores: [List<Row>], capacity: Capacity) -> (List<Placed>, List<Place
   var window = Window(capacity, counted.links.size)
   lines = List.filled(cores.size, Line {})
   var merging = merge.Merge.start(edit traces, counted, lines)
-  while merging.next(edit traces, counted, lines) is some(placed) {
+  while merging.next(edit traces) is some(placed) {
     before.push(placed)
     window.add(placed, released => after.extend(released))
     expect window.held.size < capacity

@@ -1,0 +1,81 @@
+// The rules of order, for the claims of the merge and of the window.
+import ./census { Census }
+import ./corridor { Line }
+import ./events
+import ./merge { Placed }
+
+pub spec fn time_of(placed: Placed) -> Int { placed.fitted + placed.shift }
+
+pub spec fn is_on_link(placed: Placed, kind: events.Kind, link: Int) -> Bool {
+  placed.event.kind == kind and placed.link is some(own) and own == link
+}
+
+// A receive has to come after its own send, and after the earlier sends on its link.
+pub spec fn has_to_follow(receive: Placed, send: Placed) -> Bool {
+  send.event.kind is :send
+    and receive.event.kind is :receive
+    and send.link is not none
+    and send.link == receive.link
+    and send.event.value <= receive.event.value
+}
+
+// Whether the traces have these two this way round, or on different cores.
+pub spec fn is_recorded_before(a: Placed, b: Placed) -> Bool {
+  is_same_end = a.link is not none and a.link == b.link and a.event.kind == b.event.kind
+  (if a.core == b.core { a.index < b.index and a.fitted <= b.fitted })
+    and (if is_same_end { a.core == b.core and a.event.value < b.event.value })
+}
+
+// Whether `a` may be listed before `b`, leaving aside the times of events that aren't related.
+pub spec fn may_precede(a: Placed, b: Placed) -> Bool {
+  is_recorded_before(a, b)
+    and (if a.core == b.core { time_of(a) <= time_of(b) })
+    and (if has_to_follow(b, a) { time_of(a) < time_of(b) })
+    and not has_to_follow(a, b)
+}
+
+// Whether this can be the next line of the timeline.
+pub spec fn may_come_next(timeline: [Placed], next: Placed) -> Bool {
+  every earlier in timeline {
+    may_precede(earlier, next) and time_of(earlier) <= time_of(next)
+  }
+}
+
+// Time never runs backward, each core keeps its order, and each receive is later than its send.
+pub spec fn is_in_order(timeline: [Placed]) -> Bool {
+  every j, later in timeline {
+    every i in 0..j {
+      may_precede(timeline[i], later) and time_of(timeline[i]) <= time_of(later)
+    }
+  }
+}
+
+pub spec fn count_on(core: Int, timeline: [Placed]) -> Int {
+  timeline.count(placed => placed.core == core)
+}
+
+// Each core's indexes go 0, 1, 2 and so on.
+pub spec fn is_numbered(timeline: [Placed]) -> Bool {
+  every i, placed in timeline { placed.index == count_on(placed.core, timeline[..i]) }
+}
+
+// Whether this is the event that the census read at its index, no earlier than its core's line
+// puts it.
+pub spec fn is_recorded(placed: Placed, census: Census, lines: [Line]) -> Bool {
+  own = census.recorded.get(placed.core) else return false
+  line = lines.get(placed.core) else return false
+  own.get(placed.index) == placed.event
+    and placed.link.map(link => Int(link)) == census.link_of(placed.core, placed.event)
+    and placed.fitted == line.converted(placed.event.time)
+    and placed.shift >= 0
+}
+
+pub proof fn indexes_give_the_order(a: Placed, b: Placed, census: Census, lines: [Line]) {
+  require is_recorded(a, census, lines), is_recorded(b, census, lines)
+  require a.core != b.core or a.index < b.index
+  claim is_recorded_before(a, b)
+
+  if a.core == b.core {
+    corridor.converting_keeps_order(lines[a.core], a.event.time, b.event.time)
+  }
+}

@@ -1,0 +1,199 @@
+// What the merge keeps true from one event to the next.
+part of merge
+
+spec fn Merge.is_sound(self) -> Bool {
+  @is_consistent() and every index in 0..@sends.size { @needs_wait(index) }
+}
+
+spec fn Merge.is_consistent(self) -> Bool {
+  @has_valid_heads()
+    and @has_turns()
+    and @has_valid_timeline()
+    and @has_summed_sends()
+    and @has_later_heads()
+}
+
+spec fn Merge.has_later_heads(self) -> Bool {
+  every head in @heads {
+    if head is some(next) { @is_next_of_core(next) }
+  }
+}
+
+// A receiver only waits for a send that hasn't been placed.
+spec fn Merge.needs_wait(self, index: Int) -> Bool {
+  sends = @sends.get(index) else return false
+  link = @census.links.get(index) else return false
+  if sends.is_receiver_waiting {
+    @heads.get(link.receiver) is some(some(head))
+      and sends.highest < min(head.event.value, link.sent.last)
+  }
+}
+
+spec fn Merge.has_valid_heads(self) -> Bool {
+  @heads.size == @census.tallies.size
+    and @sends.size == @census.links.size
+    and every core, head in @heads {
+      if head is some(next) {
+        next.core == core
+          and @is_valid(next)
+          and Int.min_value() <= time_of(next) <= Int.max_value()
+      }
+    }
+}
+
+spec fn Merge.is_valid(self, placed: Placed) -> Bool {
+  if not is_recorded(placed, @census, @lines) { return false }
+  index = placed.link else return true
+  link = @census.links.get(index) else return false
+  match placed.event.kind {
+    :mark => false
+    :send => placed.core == link.sender and placed.event.value <= link.sent.last
+    :receive => placed.core == link.receiver
+  }
+}
+
+proof fn recorded_events_are_valid(merge: Merge, placed: Placed) {
+  require is_recorded(placed, merge.census, merge.lines)
+  claim merge.is_valid(placed)
+
+  spec event = placed.event
+  prove events.has_message(merge.census.recorded[placed.core], event.kind, event.peer, event.value)
+}
+
+spec fn Merge.has_valid_timeline(self) -> Bool {
+  is_in_order(@timeline)
+    and is_numbered(@timeline)
+    and every placed in @timeline { @is_valid(placed) }
+}
+
+spec fn Merge.is_waiting(self, head: Placed) -> Bool {
+  head.event.kind is :receive
+    and head.link is some(link)
+    and @sends.get(link) is some(sends)
+    and sends.is_receiver_waiting
+}
+
+// Each head that isn't waiting has one turn, at its time, and there are no other turns.
+spec fn Merge.has_turns(self) -> Bool {
+  is_heap(@turns.items(), comes_first) and every turn: Turn {
+    has_turn = @heads.get(turn.core) is some(some(head))
+      and time_of(head) == turn.time
+      and not @is_waiting(head)
+    @turns.items().count_of(turn) == Int(has_turn)
+  }
+}
+
+spec fn Merge.is_next_of_core(self, head: Placed) -> Bool {
+  head.index == count_on(head.core, @timeline) and every placed in @timeline {
+    is_recorded_before(placed, head) and (@is_waiting(head) or time_of(placed) <= time_of(head))
+  }
+}
+
+spec fn Merge.has_summed_sends(self) -> Bool {
+  @sends.size == @census.links.size and every index, sends in @sends {
+    link = @census.links[index]
+    is_summary(sends, index, link, @timeline)
+      and if sends.is_receiver_waiting {
+        @heads.get(link.receiver) is some(some(head)) and is_on_link(head, :receive, index)
+      }
+  }
+}
+
+spec fn is_summary(sends: Sends, index: Int, link: Link, timeline: [Placed]) -> Bool {
+  has_latest = (sends.highest == -1
+      and sends.latest_time == Int.min_value()
+      and sends.first_at_latest_time == 0)
+    or any placed in timeline {
+      is_on_link(placed, :send, index)
+        and placed.event.value == sends.highest
+        and time_of(placed) == sends.latest_time
+        and sends.first_at_latest_time <= sends.highest
+    }
+
+  has_latest and every placed in timeline {
+    number = placed.event.value
+    (if is_on_link(placed, :send, index) {
+      number <= sends.highest
+        and time_of(placed) <= sends.latest_time
+        and (time_of(placed) < sends.latest_time or number >= sends.first_at_latest_time)
+    }) and (if is_on_link(placed, :receive, index) { min(number, link.sent.last) <= sends.highest })
+  }
+}
+
+// Whether this head has the first turn.
+spec fn Merge.is_earliest(self, head: Placed) -> Bool {
+  @heads.get(head.core) == some(some(head))
+    and not @is_waiting(head)
+    and @turns.items().first() is some(turn)
+    and turn.core == head.core
+    and turn.time == time_of(head)
+    and every other in @heads {
+      if other is some(later) { @is_waiting(later) or time_of(head) <= time_of(later) }
+    }
+}
+
+proof fn first_turn_is_earliest(merge: Merge) {
+  require merge.is_sound(), merge.turns.items().size > 0
+  claim merge.heads.get(merge.turns.items()[0].core) is some(some(head)) and merge.is_earliest(head)
+
+  spec turns = merge.turns.items()
+  prove every i in 0..turns.size { turns[0].time <= turns[i].time }
+  prove turns.count_of(turns[0]) > 0
+  prove every head in merge.heads {
+    if head is some(later) and not merge.is_waiting(later) {
+      turns.has(Turn { time: time_of(later), core: later.core })
+    }
+  }
+}
+
+// Whether nothing holds the earliest head back.
+spec fn Merge.is_ready(self, head: Placed) -> Bool {
+  @is_earliest(head)
+    and may_come_next(@timeline, head)
+    and if head.event.kind is :receive and head.link is some(index) {
+      @sends.get(index) is some(sends)
+        and @census.links.get(index) is some(link)
+        and min(head.event.value, link.sent.last) <= sends.highest
+    }
+}
+
+spec fn Merge.can_pass(self, head: Placed, following: Placed?) -> Bool {
+  @is_sound()
+    and @is_ready(head)
+    and if following is some(next) {
+      next.core == head.core and next.index == head.index + 1 and is_recorded(next, @census, @lines)
+    }
+}
+
+spec fn Merge.has_passed(self, earlier: Merge, head: Placed, following: Placed?) -> Bool {
+  @heads.size == earlier.heads.size and every core, each in @heads {
+    (each is none)
+      == if core == head.core { following is none } else { earlier.heads[core] is none }
+  }
+}
+
+spec fn Merge.can_wake(self, link: Size, now: Int) -> Bool {
+  @is_consistent()
+    and link < @sends.size
+    and @sends[link].is_receiver_waiting
+    and (every index in 0..@sends.size { index == link or @needs_wait(index) })
+    and every placed in @timeline { time_of(placed) <= now }
+}
+
+// Whether the same events are at the heads, though some may have been put off.
+spec fn Merge.has_heads_of(self, earlier: Merge) -> Bool {
+  @heads.size == earlier.heads.size
+    and every core, head in @heads { (head is none) == (earlier.heads[core] is none) }
+}
+
+spec fn Merge.has_inputs_of(self, earlier: Merge) -> Bool {
+  identical(@census, earlier.census) and @lines == earlier.lines
+}
+
+// Whether the first few cores' heads are the latest events that their traces gave.
+spec fn Merge.has_heads_from(self, traces: [TraceFile], cores: Int) -> Bool {
+  cores <= min(traces.size, @heads.size) and every core in 0..cores {
+    unplaced = traces[core].passed.size - count_on(core, @timeline)
+    if @heads[core] is none { unplaced == 0 and traces[core].is_at_end() } else { unplaced == 1 }
+  }
+}
