@@ -83,10 +83,12 @@ pub fn Plan.write_timeline<E>(
   lines = @fits.map(each_fit => each_fit.line)
   var merging = Merge.start(edit traces, @census, lines)
   while merging.next(edit traces) is some(placed) {
-    window.add(placed, released => outlet.release(released, write))
+    window.add(placed)
+    outlet.release(window.released(), write)
   }
 
-  window.finish(released => outlet.release(released, write))
+  window.finish()
+  outlet.release(window.released(), write)
   if tallies.any(tally => outlet.audit.count(tally.core) != tally.events) {
     panic("the timeline is missing some events")
   }
@@ -100,7 +102,7 @@ pub fn Plan.write_timeline<E>(
 
 type Outlet { tallies: [Tally], audit: Audit, smoothings: List<Smoothing> }
 
-fn Outlet.release<E>(edit self, released: [Placed], write: fn(Entry) fails E) {
+inline fn Outlet.release<E>(edit self, released: [Placed], write: fn(Entry) fails E) {
   for placed in released {
     Placed { index, event, shift, .. } = placed
     entry = Entry { time: placed.time(), core: @tallies[placed.core].core, index, event, shift }

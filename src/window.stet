@@ -13,41 +13,60 @@ data Arrival { number: Value, time: Int }
 pub type Window {
   capacity: Capacity,
   held: List<Placed> = [],         // in order of time
+  released_count: Size = 0,        // the first few of those
   arrivals: List<Deque<Arrival>>,  // scratch space for each link
 }
+  // However many events pass through, it holds no more than its capacity.
+  claim @released_count <= @held.size <= @capacity and @held.size - @released_count < @capacity
 
 pub fn Window.new(capacity: Capacity, link_count: Size) -> Window {
   Window { capacity, arrivals: List.filled(link_count, Deque<Arrival>()) }
 }
 
 // Events only ever move later, so once the window is full, its older half can be released.
-pub inline fn Window.add<E>(edit self, placed: Placed, release: fn([Placed]) fails E) {
+pub inline fn Window.add(edit self, placed: Placed) {
+  @held.remove_range(0, @released_count)
   @held.push(placed)
+  @released_count = 0
   if @held.size == @capacity {
-    @smooth(placed.time())
-    release(@held[..@capacity / 2])
-    @held.remove_range(0, @capacity / 2)
+    smooth(edit @held, edit @arrivals, placed.time())
+    @released_count = @capacity / 2
   }
 }
 
-pub fn Window.finish<E>(edit self, release: fn([Placed]) fails E) {
-  @smooth(Int.max_value())
-  release(@held)
-  @held.clear()
+// Releases the rest of the events.
+pub fn Window.finish(edit self) {
+  @held.remove_range(0, @released_count)
+  smooth(edit @held, edit @arrivals, Int.max_value())
+  @released_count = @held.size
 }
 
-// Works backward, so that whatever limits an event has been settled already. No event that's still
-// to come is earlier than `horizon`.
-fn Window.smooth(edit self, horizon: Int) {
-  if @held.all(placed => placed.shift == 0) { return }
+// The events that the last call released, which the next one forgets.
+pub inline fn Window.released(self) -> [Placed] { @held[..@released_count] }
 
+// No event that's still to come is earlier than `horizon`.
+fn smooth(edit held: [Placed], edit arrivals: [Deque<Arrival>], horizon: Int) {
+  if held.all(placed => placed.shift == 0) { return }
+
+  has_moved = spread_shifts(edit held, edit arrivals, horizon)
+  for placed in held {
+    if placed.link is some(link) and not arrivals[link].is_empty() { arrivals[link] = Deque() }
+  }
+
+  // The sort is stable, so a core's events keep their order when they share a time.
+  if has_moved { held.sort_by_int(placed => placed.time()) }
+}
+
+// Works backward, so that whatever limits an event has been settled already. Returns true if any
+// event moved.
+fn spread_shifts(edit held: [Placed], edit arrivals: [Deque<Arrival>], horizon: Int) -> Bool {
   var next_on_core: [(Int, Int)?; 256] = [none; 256], has_moved = false
-  for at in reverse 0..@held.size {
-    edit placed = @held[at]
+  for at in reverse 0..held.size {
+    edit placed = held[at]
     if next_on_core[placed.core] is some((next_fitted, next_shift)) {
       var shift = next_shift - fade(placed.fitted, next_fitted)
       if shift > placed.shift and placed.event.kind is :send and placed.link is some(link) {
-        deadline = arrival_time(edit @arrivals[link], placed.event.value) else horizon
+        deadline = arrival_time(edit arrivals[link], placed.event.value) else horizon
         shift = min(placed.fitted + shift, deadline - 1) - placed.fitted
       }
 
@@ -59,16 +78,11 @@ fn Window.smooth(edit self, horizon: Int) {
 
     next_on_core[placed.core] = (placed.fitted, placed.shift)
     if placed.event.kind is :receive and placed.link is some(link) {
-      @arrivals[link].push_back(Arrival { number: placed.event.value, time: placed.time() })
+      arrivals[link].push_back(Arrival { number: placed.event.value, time: placed.time() })
     }
   }
 
-  for placed in @held {
-    if placed.link is some(link) and not @arrivals[link].is_empty() { @arrivals[link] = Deque() }
-  }
-
-  // The sort is stable, so a core's events keep their order when they share a time.
-  if has_moved { @held.sort_by_int(placed => placed.time()) }
+  has_moved
 }
 
 // When this message was received, or if it was lost, the next one that wasn't. The arrivals are

@@ -14,11 +14,13 @@ fn smoothed(cores: [List<Row>], capacity: Capacity) -> (List<Placed>, List<Place
   var merging = merge.Merge.start(edit traces, counted, lines)
   while merging.next(edit traces) is some(placed) {
     before.push(placed)
-    window.add(placed, released => after.extend(released))
-    expect window.held.size < capacity
+    window.add(placed)
+    after.extend(window.released())
+    expect before.size - after.size < capacity and window.held.size <= capacity
   }
 
-  window.finish(released => after.extend(released))
+  window.finish()
+  after.extend(window.released())
   (before, after)
 }
 
