@@ -79,3 +79,21 @@ pub proof fn indexes_give_the_order(a: Placed, b: Placed, census: Census, lines:
     corridor.converting_keeps_order(lines[a.core], a.event.time, b.event.time)
   }
 }
+
+// Whether these are the same event, at the same time or later.
+pub spec fn is_moved_from(moved: Placed, original: Placed) -> Bool {
+  moved.shift >= original.shift and moved == Placed { ..original, shift: moved.shift }
+}
+
+pub spec fn is_timeline(timeline: [Placed]) -> Bool {
+  is_in_order(timeline)
+    and is_numbered(timeline)
+    and every placed in timeline { Int.min_value() <= time_of(placed) <= Int.max_value() }
+}
+
+pub proof fn prefixes_are_timelines(first: [Placed], rest: [Placed]) {
+  require is_timeline(first + rest)
+  claim is_timeline(first)
+
+  prove every i in 0..first.size { (first + rest)[..i] == first[..i] }
+}
