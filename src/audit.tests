@@ -1,4 +1,4 @@
-import ./events { Kind }
+import ./events { Kind, Value }
 
 // Each row is a time, a core, an index, a kind and a number. Cores 0 and 1 are each other's peers.
 fn accepts(rows: [(Int, Core, Int, Kind, Value)]) -> Bool {
@@ -19,6 +19,10 @@ test "a possible timeline is accepted" {
     (2, 1, 1, :receive, 1),
   ])
   expect accepts([(0, 1, 0, :receive, 3), (0, 0, 0, :send, 4), (0, 0, 1, :mark, 0)])
+}
+
+test "a receive whose send wasn't recorded is accepted, at any time and with any number" {
+  expect accepts([(Int.min_value(), 1, 0, :receive, events.max_value)])
 }
 
 test "each kind of mistake is refused" {
