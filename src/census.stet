@@ -248,3 +248,48 @@ pub spec fn Census.is_replayed_by(self, traces: [TraceFile]) -> Bool {
   traces.size == @recorded.size
     and every core, trace in traces { trace.passed.is_prefix_of(@recorded[core]) }
 }
+
+// Whether one of the sender's first few events is a send on this link, of this number or more.
+pub spec fn Census.has_sent(self, index: Int, number: Int, events_done: Int) -> Bool {
+  link = @links.get(index) else return false
+  any at, event in @recorded[link.sender] {
+    at < events_done
+      and event.kind is :send
+      and @link_of(link.sender, event) is some(own)
+      and own == index
+      and event.value >= number
+  }
+}
+
+// Whether no core could go on, once each had got through this many events. Each has either
+// finished, or come to a receive whose send hasn't been made.
+pub spec fn Census.is_standstill(self, done: [Int]) -> Bool {
+  done.size == @recorded.size and every core in 0..done.size {
+    done[core] == @recorded[core].size or @is_blocked(core, done)
+  }
+}
+
+pub spec fn Census.is_blocked(self, core: Size, done: [Int]) -> Bool {
+  if core >= done.size or done.size != @recorded.size { return false }
+  event = @recorded[core].get(done[core]) else return false
+  index = @link_of(core, event) else return false
+  link = @links.get(index) else return false
+  event.kind is :receive
+    and not @has_sent(index, min(event.value, link.sent.last), done[link.sender])
+}
+
+// Whether the cores can only come to a standstill when they've all finished.
+pub spec fn Census.has_no_deadlock(self) -> Bool {
+  every done: List<Int> {
+    if @is_standstill(done) {
+      every core, count in done { count >= @recorded[core].size }
+    }
+  }
+}
+
+// Whether no trace has ended sooner than it did for the census.
+pub spec fn Census.has_ends_of(self, traces: [TraceFile]) -> Bool {
+  traces.size == @recorded.size and every core, trace in traces {
+    not trace.is_at_end() or trace.passed.size == @recorded[core].size
+  }
+}

@@ -51,6 +51,9 @@ pub fn make_plan(
     }
   }
 
+  // No traces are accepted whose receives wait on each other.
+  claim if succeeds and is_read_alike(traces, result.census) { result.census.has_no_deadlock() }
+
   counted = census.take_census(edit traces)
   traffic = survey.survey_traffic(edit traces, counted, backlog_limit)
   prove every core in 0..traces.size {

@@ -112,6 +112,17 @@ pub inline fn Merge.next(edit self, edit traces: [TraceFile]) -> Placed? {
       and may_come_next(old @timeline, placed)
   }
 
+  // It doesn't end until it has returned every event.
+  claim if succeeds
+      and result is none
+      and @census.is_replayed_by(traces)
+      and @census.has_ends_of(traces)
+      and @census.has_no_deadlock() {
+    every core, own in @census.recorded { count_on(core, @timeline) == own.size }
+  } by {
+    ends_with_every_event(self, traces)
+  }
+
   head = try @first_ready()
   following = next_event(edit traces[head.core], head.core, @census, @lines[head.core])
   @pass(head, following)

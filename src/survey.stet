@@ -47,6 +47,10 @@ pub spec fn has_counted(traffic: [Traffic], traces: [TraceFile], census: Census)
     }
 }
 
+pub spec fn are_within(traces: [TraceFile], done: [Int]) -> Bool {
+  traces.size == done.size and every core, trace in traces { trace.passed.size <= done[core] }
+}
+
 pub spec fn matches_in(passed: [Event], index: Size, census: Census) -> Int {
   passed.count(event => census.is_matched(index, event))
 }
@@ -61,6 +65,13 @@ pub fn survey_traffic(
   claim traces.size == old traces.size
   claim if succeeds {
     has_counted(result, traces, census) and every trace in traces { trace.is_at_end() }
+  }
+
+  // It reads no core past a standstill.
+  claim every done: List<Int> {
+    if succeeds and census.is_standstill(done) and census.is_replayed_by(traces) {
+      are_within(traces, done)
+    }
   }
 
   max_backlog = min(backlog_limit, max_backlog_in_all / max(census.links.size, 1))
@@ -83,11 +94,13 @@ pub fn survey_traffic(
     invariant has_counted(survey.traffic, traces, census)
       and survey.awaited_links.size == traces.size
     invariant every core, trace in traces { trace.is_at_end() or survey.is_pending(core) }
+    invariant survey.respects_standstills(traces, census)
 
     while survey.ready.pop() is some(core) {
       invariant has_counted(survey.traffic, traces, census)
         and survey.awaited_links.size == traces.size
       invariant every other, trace in traces { trace.is_at_end() or survey.is_pending(other) }
+      invariant survey.respects_standstills(traces, census)
 
       survey.read_until_blocked(core, edit traces[core], census)
     }
@@ -106,8 +119,12 @@ fn Survey.read_until_blocked(edit self, core: Size, edit trace: TraceFile, censu
   proved require @traffic.size == census.links.size, core < @awaited_links.size
   claim @keeps_pending(old self) and (fails or trace.is_at_end() or @is_pending(core))
   claim @has_counted_since(old self, core, trace.passed, old trace.passed, census)
+  claim (old trace.passed).is_prefix_of(trace.passed)
+  claim @keeps_within(old self, core, trace.passed, old trace.passed, census)
 
   while trace.peek() is some(event) {
+    invariant (old trace.passed).is_prefix_of(trace.passed)
+    invariant @keeps_within(old self, core, trace.passed, old trace.passed, census)
     invariant @keeps_pending(old self)
       and @has_counted_since(old self, core, trace.passed, old trace.passed, census)
 
@@ -131,6 +148,10 @@ fn Survey.read_until_blocked(edit self, core: Size, edit trace: TraceFile, censu
 
 fn Survey.try_send(edit self, index: Size, link: Link, event: Event) -> Bool {
   claim @keeps_pending(old self) and @traffic == old @traffic
+  claim @backlogs.size == old @backlogs.size and every other, backlog in @backlogs {
+    backlog.highest == (old @backlogs)[other].highest
+      or (result and other == index and backlog.highest == event.value)
+  }
 
   // Sends from before the receiver's trace began would only fill the backlog.
   if event.value < link.awaited_send(link.received.first) { return true }
@@ -145,6 +166,11 @@ fn Survey.try_send(edit self, index: Size, link: Link, event: Event) -> Bool {
 
 fn Survey.try_receive(edit self, index: Size, link: Link, event: Event) -> Bool {
   claim @keeps_pending(old self) and @traffic.size == old @traffic.size
+  claim @has_highests_of(old self)
+    and if result {
+      index < @backlogs.size and @backlogs[index].highest >= min(event.value, link.sent.last)
+    }
+
   claim every other, traffic in @traffic {
     was = (old @traffic)[other]
     traffic.sender == was.sender
@@ -172,7 +198,7 @@ fn Survey.try_receive(edit self, index: Size, link: Link, event: Event) -> Bool 
 }
 
 fn Survey.wake(edit self, core: Size, link_index: Size) {
-  claim @keeps_pending(old self) and @traffic == old @traffic
+  claim @keeps_pending(old self) and @traffic == old @traffic and @backlogs == old @backlogs
 
   if @awaited_links[core] == link_index {
     @awaited_links[core] = none
@@ -183,10 +209,10 @@ fn Survey.wake(edit self, core: Size, link_index: Size) {
 // When every core is blocked, makes room by forgetting every other send in the backlogs that hold
 // up a sender. Returns false if there's no such backlog.
 fn Survey.thin_full_backlogs(edit self, census: Census) -> Bool {
-  claim @keeps_pending(old self) and @traffic == old @traffic
+  claim @keeps_pending(old self) and @traffic == old @traffic and @has_highests_of(old self)
 
   for core in 0..@awaited_links.size {
-    invariant @keeps_pending(old self) and @traffic == old @traffic
+    invariant @keeps_pending(old self) and @traffic == old @traffic and @has_highests_of(old self)
 
     index = @awaited_links[core] else continue
     sends = @backlogs[index].sends

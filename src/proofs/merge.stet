@@ -197,3 +197,37 @@ spec fn Merge.has_heads_from(self, traces: [TraceFile], cores: Int) -> Bool {
     if @heads[core] is none { unplaced == 0 and traces[core].is_at_end() } else { unplaced == 1 }
   }
 }
+
+// With no turns left, the cores are at a standstill.
+proof fn ends_with_every_event(merge: Merge, traces: [TraceFile]) {
+  spec census = merge.census
+
+  require merge.is_sound(), merge.has_heads_from(traces, traces.size), merge.turns.items().size == 0
+  require census.has_ends_of(traces), census.has_no_deadlock()
+
+  claim every core, own in census.recorded { count_on(core, merge.timeline) == own.size }
+
+  spec done = range_list(0, traces.size).map(core => count_on(core, merge.timeline))
+  prove every head in merge.heads {
+    if head is some(next) { merge.is_waiting(next) }
+  } by {
+    if head is some(next) {
+      prove merge.turns.items().count_of(Turn { time: time_of(next), core: next.core }) == 0
+    }
+  }
+
+  prove every index, link in census.links {
+    every at, event in census.recorded[link.sender] {
+      if at < done[link.sender]
+          and event.kind is :send
+          and census.link_of(link.sender, event) == index {
+        event.value <= merge.sends[index].highest
+      }
+    }
+  } by {
+    order.indexes_are_all_there(merge.timeline, link.sender, at)
+  }
+
+  prove every core, head in merge.heads { head is none or census.is_blocked(core, done) }
+  prove census.is_standstill(done)
+}

@@ -33,3 +33,45 @@ spec fn Survey.has_counted_since(
             }
     }
 }
+
+spec fn Survey.has_highests_of(self, earlier: Survey) -> Bool {
+  @backlogs.size == earlier.backlogs.size
+    and every index, backlog in @backlogs { backlog.highest == earlier.backlogs[index].highest }
+}
+
+// Whether it has seen no send that comes after the standstill.
+spec fn Survey.has_sends_within(self, done: [Int], census: Census) -> Bool {
+  done.size == census.recorded.size
+    and @backlogs.size == census.links.size
+    and every index, backlog in @backlogs {
+      backlog.highest < 0
+        or census.has_sent(index, backlog.highest, done[census.links[index].sender])
+    }
+}
+
+spec fn Survey.respects_standstills(self, traces: [TraceFile], census: Census) -> Bool {
+  every done: List<Int> {
+    if census.is_standstill(done) and census.is_replayed_by(traces) {
+      are_within(traces, done) and @has_sends_within(done, census)
+    }
+  }
+}
+
+spec fn Survey.keeps_within(
+  self,
+  earlier: Survey,
+  core: Size,
+  passed: [Event],
+  passed_earlier: [Event],
+  census: Census,
+) -> Bool {
+  every done: List<Int> {
+    if census.is_standstill(done)
+        and core < done.size
+        and passed.is_prefix_of(census.recorded[core])
+        and passed_earlier.size <= done[core]
+        and earlier.has_sends_within(done, census) {
+      passed.size <= done[core] and @has_sends_within(done, census)
+    }
+  }
+}
