@@ -45,6 +45,7 @@ pub type Census {
 }
   claim @recorded.size == @tallies.size and is_indexed(@links, @link_indexes, @tallies)
   claim every own in @recorded { is_in_time_order(own) and is_in_number_order(own) }
+  claim every core, tally in @tallies { tally.events == @recorded[core].size }
 
   // A link's ranges are those of the messages between its cores.
   claim every link in @links {

@@ -4,21 +4,35 @@ part proofs/mend
 import ./audit { Audit, Entry }
 import ./bounds { Tolerance }
 import ./census { Census, Tally }
+import ./events
 import ./fit { Fit }
 import ./merge { Merge, Placed }
 import ./network { Network }
+import ./order
 import ./survey
 import ./trace_file { TraceFile }
 import ./window { Capacity, Window }
 
 // Once there's a plan, nothing in the traces can stop the timeline from being written.
-pub type Plan { census: Census, fits: List<Fit>, matched_messages: Int }
+pub type Plan {
+  census: Census,
+  fits: List<Fit>,
+  matched_messages: Int,
+  was_read_alike: ProofOnly<Bool>,  // by the census and the survey
+}
+  // No traces are accepted whose receives wait on each other.
+  claim if @was_read_alike { @census.has_no_deadlock() }
 
 // What smoothing did to a core's events.
 pub data Smoothing { moved_events: Int = 0, largest_shift: Int = 0 }
 
 pub data CoreSummary { tally: Tally, fit: Fit, smoothing: Smoothing }
-pub data Summary { cores: List<CoreSummary>, matched_messages: Int }
+
+pub data Summary {
+  cores: List<CoreSummary>,
+  matched_messages: Int,
+  audit: ProofOnly<Audit>,  // which has accepted each entry of the timeline
+}
 
 // Whether the latest pass over the traces found the events that the census did.
 spec fn is_read_alike(traces: [TraceFile], counted: Census) -> Bool {
@@ -32,6 +46,12 @@ spec fn has_exchanged(core: Size, counted: Census) -> Bool {
   }
 }
 
+spec fn is_in_a_trace(entry: Entry, counted: Census) -> Bool {
+  any core, tally in counted.tallies {
+    tally.core == entry.core and counted.recorded[core].get(entry.index) == entry.event
+  }
+}
+
 pub fn make_plan(
   edit traces: [TraceFile],
   tolerance: Tolerance,
@@ -40,19 +60,16 @@ pub fn make_plan(
   proved require trace_file.has_distinct_cores(traces)
   claim if succeeds {
     result.fits.size == traces.size
-      and result.census.tallies.size == traces.size
+      and result.was_read_alike == is_read_alike(traces, result.census)
       and every trace in traces { trace.is_at_end() }
   }
 
   // A core is unaligned exactly when no message passed between it and another core.
-  claim if succeeds and is_read_alike(traces, result.census) {
+  claim if succeeds and result.was_read_alike {
     every core, fit in result.fits {
       (fit.standing is :unaligned) == not has_exchanged(core, result.census)
     }
   }
-
-  // No traces are accepted whose receives wait on each other.
-  claim if succeeds and is_read_alike(traces, result.census) { result.census.has_no_deadlock() }
 
   counted = census.take_census(edit traces)
   traffic = survey.survey_traffic(edit traces, counted, backlog_limit)
@@ -65,7 +82,12 @@ pub fn make_plan(
   }
 
   fits = fit.fit_clocks(Network(traces.size, traffic), counted.tallies, tolerance)
-  Plan { census: counted, fits, matched_messages: traffic.sum(link => link.messages) }
+  Plan {
+    census: counted,
+    fits,
+    matched_messages: traffic.sum(link => link.messages),
+    was_read_alike: proof_only(is_read_alike(traces, counted)),
+  }
 }
 
 // Passes each entry of the timeline to `write`, in order.
@@ -75,47 +97,126 @@ pub fn Plan.write_timeline<E>(
   capacity: Capacity,
   write: fn(Entry) fails E,
 ) -> Summary {
-  tallies = @census.tallies
-  var window = Window(capacity, @census.links.size)
-  var outlet = Outlet {
-    tallies,
-    audit: Audit(),
-    smoothings: List.filled(tallies.size, Smoothing {}),
+  // Each core has as many entries as the census counted events, and keeps its fit.
+  claim if succeeds {
+    result.cores.size == @census.tallies.size and every core, found in result.cores {
+      found.tally == @census.tallies[core]
+        and found.fit == @fits[core]
+        and audit.count_on(found.tally.core, result.audit.accepted) == found.tally.events
+    }
+  }
+
+  // Each entry shows the event that its core recorded at that index.
+  claim if succeeds and @census.is_replayed_by(traces) {
+    every entry in result.audit.accepted { is_in_a_trace(entry, @census) }
   }
 
   lines = @fits.map(each_fit => each_fit.line)
   var merging = Merge.start(edit traces, @census, lines)
-  while merging.next(edit traces) is some(placed) {
-    window.add(placed)
-    outlet.release(window.released(), write)
+  var window = Window(capacity, @census.links.size), outlet = Outlet(@census)
+  loop {
+    invariant merging.is_in_step(traces)
+      and identical(merging.census, @census)
+      and merging.lines == lines
+    invariant not window.is_finished
+      and window.added == merging.timeline
+      and identical(outlet.census, @census)
+    invariant outlet.has_written(window.output())
+
+    next = merging.next(edit traces)
+    if next is some(placed) { window.add(placed) } else { window.finish() }
+
+    prove if @census.is_replayed_by(traces) { is_timeline_of(window.output(), @census) } by {
+      smoothed_merges_are_timelines(merging, traces, window)
+    }
+
+    if not outlet.release(window.released(), write) {
+      stop(
+        "an event was about to be written out of order",
+        proof_only(@census.is_replayed_by(traces)),
+      )
+    }
+
+    if next is none { break }
   }
 
-  window.finish()
-  outlet.release(window.released(), write)
+  tallies = @census.tallies
+  spec is_unchanged =
+    @was_read_alike and @census.is_replayed_by(traces) and @census.has_ends_of(traces)
+  prove every core, tally in tallies {
+    if is_unchanged {
+      audit.count_on(tally.core, outlet.audit.accepted) == tally.events
+    }
+  } by {
+    smoothed_merges_are_timelines(merging, traces, window)
+    counts_agree(outlet.audit.accepted, window.output(), @census, core)
+  }
+
   if tallies.any(tally => outlet.audit.count(tally.core) != tally.events) {
-    panic("the timeline is missing some events")
+    stop("the timeline is missing some events", proof_only(is_unchanged))
   }
 
   cores = List.filled_by(tallies.size, i => {
     CoreSummary { tally: tallies[i], fit: @fits[i], smoothing: outlet.smoothings[i] }
   })
 
-  Summary { cores, matched_messages: @matched_messages }
+  Summary { cores, matched_messages: @matched_messages, audit: proof_only(outlet.audit) }
 }
 
-type Outlet { tallies: [Tally], audit: Audit, smoothings: List<Smoothing> }
+// Ends a run that has failed its audit. That's proved to happen only if a trace has given different
+// events in different passes.
+fn stop(reason: Str, are_traces_unchanged: ProofOnly<Bool>) -> never {
+  proved require not are_traces_unchanged
 
-inline fn Outlet.release<E>(edit self, released: [Placed], write: fn(Entry) fails E) {
-  for placed in released {
+  panic("{reason}")
+}
+
+type Outlet {
+  census: read Census,
+  audit: Audit,
+  smoothings: List<Smoothing>,
+  written: ProofOnly<List<Placed>> = proof_only([]),
+}
+
+fn Outlet.new(census: Census) -> Outlet {
+  Outlet { census, audit: Audit(), smoothings: List.filled(census.tallies.size, Smoothing {}) }
+}
+
+// Returns false, without writing it, at an event that fails the audit.
+inline fn Outlet.release<E>(edit self, released: [Placed], write: fn(Entry) fails E) -> Bool {
+  proved require @has_written(@written)
+  claim identical(@census, old @census)
+  claim if succeeds and result { @has_written(old @written + released) }
+  claim if succeeds and is_timeline_of(old @written + released, @census) { result }
+
+  for done, placed in released {
+    invariant identical(@census, old @census) and @has_written(old @written + released[..done])
+
     Placed { index, event, shift, .. } = placed
-    entry = Entry { time: placed.time(), core: @tallies[placed.core].core, index, event, shift }
-    if not @audit.accept(entry) { panic("an event was about to be written out of order") }
+    entry = Entry {
+      time: placed.time(),
+      core: @census.tallies[placed.core].core,
+      index,
+      event,
+      shift,
+    }
+
+    prove if is_timeline_of(old @written + released, @census) {
+      audit.may_come_next(@audit.accepted, entry)
+    } by {
+      timelines_pass_the_audit(old @written + released, @audit.accepted, entry, @census)
+    }
+
+    if not @audit.accept(entry) { return false }
     write(entry)
+    @written = proof_only(@written + [placed])
 
     edit smoothing = @smoothings[placed.core]
     smoothing.moved_events += Int(shift > 0)
     smoothing.largest_shift = max(smoothing.largest_shift, shift)
   }
+
+  true
 }
 
 // The most that any of the core's times on the timeline can differ from what its reference's clock

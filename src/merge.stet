@@ -7,10 +7,7 @@ part proofs/merge
 import ./census { Census, Link }
 import ./corridor { Line }
 import ./events { Event }
-import ./order {
-  count_on, is_in_order, is_numbered, is_on_link, is_recorded, is_recorded_before, may_come_next,
-  time_of,
-}
+import ./order { count_on, is_on_link, is_recorded, is_recorded_before, may_come_next, time_of }
 import ./trace_file { TraceFile }
 
 // An event on the timeline. `shift` is how far it was moved from `fitted`, and is never negative.
@@ -51,6 +48,12 @@ pub type Merge {
 pub spec fn Merge.is_in_step(self, traces: [TraceFile]) -> Bool {
   traces.size == @heads.size
     and if @census.is_replayed_by(traces) { @is_sound() and @has_heads_from(traces, traces.size) }
+}
+
+pub proof fn merging_keeps_the_rules(merge: Merge, traces: [TraceFile]) {
+  require merge.is_in_step(traces), merge.census.is_replayed_by(traces)
+  claim order.is_timeline(merge.timeline)
+  claim every placed in merge.timeline { is_recorded(placed, merge.census, merge.lines) }
 }
 
 // The traces must have got through the survey, which shows that no receive will wait forever.

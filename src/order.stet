@@ -59,13 +59,17 @@ pub spec fn is_numbered(timeline: [Placed]) -> Bool {
   every i, placed in timeline { placed.index == count_on(placed.core, timeline[..i]) }
 }
 
-// Whether this is the event that the census read at its index, no earlier than its core's line
-// puts it.
-pub spec fn is_recorded(placed: Placed, census: Census, lines: [Line]) -> Bool {
+// Whether this is the event that the census read at its index, on the link that it belongs to.
+pub spec fn is_in_trace(placed: Placed, census: Census) -> Bool {
   own = census.recorded.get(placed.core) else return false
-  line = lines.get(placed.core) else return false
   own.get(placed.index) == placed.event
     and placed.link.map(link => Int(link)) == census.link_of(placed.core, placed.event)
+}
+
+// The same, and it's no earlier than its core's line puts it.
+pub spec fn is_recorded(placed: Placed, census: Census, lines: [Line]) -> Bool {
+  line = lines.get(placed.core) else return false
+  is_in_trace(placed, census)
     and placed.fitted == line.converted(placed.event.time)
     and placed.shift >= 0
 }

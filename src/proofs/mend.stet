@@ -27,3 +27,99 @@ proof fn traffic_shows_exchanges(
     census.matches_are_deliveries(counted, sender, receiver)
   }
 }
+
+spec fn is_timeline_of(timeline: [Placed], counted: Census) -> Bool {
+  order.is_timeline(timeline) and every placed in timeline { order.is_in_trace(placed, counted) }
+}
+
+spec fn is_entry_of(entry: Entry, placed: Placed, counted: Census) -> Bool {
+  counted.tallies.get(placed.core) is some(tally)
+    and entry.core == tally.core
+    and entry.time == order.time_of(placed)
+    and entry.index == placed.index
+    and entry.event == placed.event
+    and entry.shift == placed.shift
+}
+
+spec fn are_entries_of(entries: [Entry], timeline: [Placed], counted: Census) -> Bool {
+  entries.size == timeline.size
+    and every i, entry in entries { is_entry_of(entry, timeline[i], counted) }
+}
+
+spec fn Outlet.has_written(self, timeline: [Placed]) -> Bool {
+  @written == timeline and are_entries_of(@audit.accepted, timeline, @census)
+}
+
+proof fn smoothed_merges_are_timelines(merging: Merge, traces: [TraceFile], smoothing: Window) {
+  require merging.is_in_step(traces),
+    merging.census.is_replayed_by(traces),
+    smoothing.added == merging.timeline
+  claim is_timeline_of(smoothing.output(), merging.census)
+  claim if smoothing.is_finished {
+    every core: u8 {
+      order.count_on(core, smoothing.output()) == order.count_on(core, merging.timeline)
+    }
+  }
+
+  merge.merging_keeps_the_rules(merging, traces)
+  window.smoothing_keeps_the_rules(smoothing)
+}
+
+// The audit knows a core by its number, and the merge by its position.
+proof fn counts_agree(entries: [Entry], timeline: [Placed], counted: Census, core: Int) {
+  require are_entries_of(entries, timeline, counted), 0 <= core < counted.tallies.size
+  claim audit.count_on(counted.tallies[core].core, entries) == order.count_on(core, timeline)
+
+  if entries.size > 0 {
+    counts_agree(entries[..entries.size - 1], timeline[..entries.size - 1], counted, core)
+  }
+}
+
+// The audit pairs two events by their cores and peers, and the merge by the link that each is on.
+proof fn pairings_agree(
+  send: Entry,
+  receive: Entry,
+  placed_send: Placed,
+  placed_receive: Placed,
+  counted: Census,
+) {
+  require is_entry_of(send, placed_send, counted), is_entry_of(receive, placed_receive, counted)
+  require order.is_in_trace(placed_send, counted), order.is_in_trace(placed_receive, counted)
+  claim if audit.has_to_follow(receive, send) { order.has_to_follow(placed_receive, placed_send) }
+
+  prove events.has_message(
+    counted.recorded[placed_send.core],
+    send.event.kind,
+    send.event.peer,
+    send.event.value,
+  )
+  prove events.has_message(
+    counted.recorded[placed_receive.core],
+    receive.event.kind,
+    receive.event.peer,
+    receive.event.value,
+  )
+}
+
+proof fn timelines_pass_the_audit(
+  timeline: [Placed],
+  entries: [Entry],
+  next: Entry,
+  counted: Census,
+) {
+  require is_timeline_of(timeline, counted), entries.size < timeline.size
+  require are_entries_of(entries, timeline[..entries.size], counted),
+    is_entry_of(next, timeline[entries.size], counted)
+  claim audit.may_come_next(entries, next)
+
+  spec placed = timeline[entries.size]
+  counts_agree(entries, timeline[..entries.size], counted, placed.core)
+  prove every i, entry in entries {
+    entry.time <= next.time
+      and not audit.has_to_follow(entry, next)
+      and (entry.time < next.time or not audit.has_to_follow(next, entry))
+  } by {
+    pairings_agree(entry, next, timeline[i], placed, counted)
+    pairings_agree(next, entry, placed, timeline[i], counted)
+  }
+}

@@ -61,9 +61,7 @@ proof fn recorded_events_are_valid(merge: Merge, placed: Placed) {
 }
 
 spec fn Merge.has_valid_timeline(self) -> Bool {
-  is_in_order(@timeline)
-    and is_numbered(@timeline)
-    and every placed in @timeline { @is_valid(placed) }
+  order.is_timeline(@timeline) and every placed in @timeline { @is_valid(placed) }
 }
 
 spec fn Merge.is_waiting(self, head: Placed) -> Bool {
