@@ -116,6 +116,17 @@ test "the summary shows drift, smoothing, and clocks that can't be bounded" with
   })
 }
 
+test "the summary names a reference by its number, and counts receives with no send"
+    with scenarios {
+  with_tool(() => {
+    write_file("a", trace_of(7, [(0, :send, 200, 5), (1, :receive, 3, 0)]))
+    write_file("b", trace_of(200, [(0, :receive, 7, 4), (9, :receive, 7, 5), (9, :receive, 7, 6)]))
+    lines = run_command("mend a b -o merged").stderr.lines()
+    expect lines[2].words().map(word => "{word}")[1..4].join(" ") == "200 one-way 7"
+    expect lines[3] == "# events: 5, matched messages: 1, unmatched sends: 0, unmatched receives: 3"
+  })
+}
+
 test "traces that can't be merged are refused, and nothing is written" with scenarios {
   with_tool(() => {
     (other, message) = each(

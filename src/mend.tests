@@ -190,12 +190,27 @@ fn empty_run(cores: Int, drift: Int) -> List<TrueTrace> {
 test "the uncertainty holds days after the only messages, at the most drift that's allowed" {
   max_drift = each(0, 1, 1000, 100_000)
   var run = empty_run(2, each(-max_drift, max_drift))
+  run[1].clock.hertz = each(1_000_000_000, 1000)
   run[0].record(0, :send, 1, 0)
   run[1].record(0, :receive, 0, 0)
   run[1].record(0, :send, 0, 0)
   run[0].record(0, :receive, 1, 0)
-  run[1].record(1 << 49, :mark, 0, 0)
+
+  // On the slowest clock, this is 2 ns before the end of a tick.
+  run[1].record(500_000_000_000_000 - 5557, :mark, 0, 0)
   expect check_true_run(run, max_drift).cores[1].fit.standing is :bounded(_)
+}
+
+// The round trip is at 10,000 ns, when core 0 is 1000 ns behind and core 1 as far ahead. The mark
+// is at 100,000 ns, when it's the other way round.
+test "the uncertainty holds when two clocks stray as far as they may, in opposite ways" {
+  traces = open_rows([
+    [(9000, :send, 1, 0), (9000, :receive, 1, 0)],
+    [(11_000, :receive, 0, 0), (11_000, :send, 0, 0), (99_000, :mark, 0, 0)],
+  ])
+  (timeline, summary) = mended(traces, 16, 0, wander: 1000)
+  expect summary.cores[1].uncertainty() is some(uncertainty)
+    and (timeline[4].time - 101_000).abs() <= uncertainty < 4100
 }
 
 // Core 1 takes none of core 0's messages until core 2 has passed on a later one.
