@@ -40,3 +40,12 @@ test "a message can't arrive twice, or after a later one" {
   var traces = open_rows([[(0, :receive, 1, 2), (1, :receive, 1, 5), (2, :receive, 1, each(4, 5))]])
   expect take_census(edit traces) fails Misnumbered { index: 2, kind: :receive, previous: 5, .. }
 }
+
+test "every core may have a link to every core, itself included" {
+  rows =
+    List.filled_by(512, i => (0, if i < 256 { Kind.send } else { Kind.receive }, u8(i % 256), 0))
+  var traces = open_rows(List.filled(256, rows))
+  census = take_census(edit traces)
+  expect census.links.size == 65_536
+  expect census.link_of(255, message(:receive, 255, 0)) == 65_535
+}

@@ -1,3 +1,4 @@
+import random
 import system { FakeDisk }
 import ./counter
 import ./events { Core, Kind, LocalTime }
@@ -250,5 +251,67 @@ test "a chain of all 256 cores, each as late as it can be, doesn't overflow" {
   })
 
   (timeline, summary) = mended(open_rows(rows), 16, 100_000)
+  check_rules(recorded_in(rows), timeline, summary)
+}
+
+// Traces that no board need have made. Each core's sends, receives and times are drawn by
+// themselves, so only their numbering is sure to be right.
+fn arbitrary_rows(cores: Int, seed: u64) -> List<List<samples.Row>> {
+  var rng = random.new(seed)
+  List.filled_by(cores, _ => {
+    var next_numbers = List.filled_by(2 * cores, _ => rng.below(2)), time = 0
+    List.filled_by(rng.below(12), _ => {
+      time = min(time + rng.below(2) * rng.below(1 << [49, rng.below(50)][rng.below(2)]), 1 << 50)
+      (peer, is_receive) = (rng.below(cores), rng.below(2) == 0)
+      edit number = next_numbers[2 * peer + Int(is_receive)]
+      number += if is_receive { 1 + rng.below(2) } else { 1 }
+      (time, if is_receive { Kind.receive } else { Kind.send }, u8(peer), number)
+    })
+  })
+}
+
+// Takes any event that no untaken send has to come before, until none is left to take.
+fn can_be_ordered(rows: [List<samples.Row>]) -> Bool {
+  var left = copy rows
+  for _ in 0..rows.sum(own => own.size) {
+    core = List.filled_by(left.size, core => core).find_where(core => {
+      (_, kind, peer, number) = left[core].first() else return false
+      kind is :send
+        or not left[peer].any(row => row.1 is :send and row.2 == core and row.3 <= number)
+    }) else return false
+
+    left[core].remove(0)
+  }
+
+  true
+}
+
+test "any traces are mended if they can be put in order, and refused if not" (
+  cores: CoreCount,
+  max_drift: fit.Ppm,
+  wander: LocalTime,
+  backlog_limit: ShortBacklog,
+  seed: u64,
+) {
+  rows = arbitrary_rows(cores, seed)
+  if can_be_ordered(rows) {
+    (timeline, summary) = mended(open_rows(rows), 4, max_drift, wander, backlog_limit)
+    check_rules(recorded_in(rows), timeline, summary)
+  } else {
+    expect mended(open_rows(rows), 4, max_drift, wander, backlog_limit) fails survey.Circular { .. }
+  }
+}
+
+// Each core but the first holds the message for 13 days, and the first sees it back at once.
+test "a ring of all 256 cores, as wrong as it can be, doesn't overflow" {
+  (late, wander) = (1 << 50, each(0, 1 << 50))
+  rows = List.filled_by(256, core => {
+    (previous, next) = (u8((core + 255) % 256), u8((core + 1) % 256))
+    var own: List<samples.Row> = [(0, :receive, previous, 0), (late, :send, next, 0)]
+    if core == 0 { own = [(0, :send, next, 0), (0, :receive, previous, 0)] }
+    own
+  })
+
+  (timeline, summary) = mended(open_rows(rows), 16, each(0, 100_000), wander)
   check_rules(recorded_in(rows), timeline, summary)
 }

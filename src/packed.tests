@@ -80,4 +80,5 @@ test damage_in {
   [5, 255, 255, 255, 255, 255, 255, 255, 255, 255, 255] => (14, :large_number)
   [4, 255, 255, 255, 255, 255, 255, 255, 127] => (14, :too_late)
   [4, 255, 255, 255, 255, 255, 127, 1, 0, 0, 0] => (21, :too_late)
+  [4, 128, 128, 128, 128, 128, 128, 64, 1, 1, 0, 0] => (22, :too_late)
 }
