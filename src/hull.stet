@@ -16,6 +16,7 @@ pub data Slopes { low: Slope, high: Slope } where low <= high
 pub data Point { x: Int, y: Int }
 
 pub type Hull { pub readonly corners: List<Point> = [] }
+  claim @corners.size <= max_corners
 
 pub fn Hull.of(take points: List<Point>) -> Hull {
   points.sort_by_int(point => point.x)
@@ -34,7 +35,7 @@ pub fn Hull.add(edit self, point: Point) {
 
   while @corners is [.., before, last] and dip(before, last, point) <= 0 { @corners.pop() }
   @corners.push(point)
-  if @corners.size > max_corners { @drop_flattest_corner() }
+  if @corners.size > max_corners { drop_flattest(edit @corners) }
 }
 
 // Twice the area of the triangle, which is positive if the middle point is below the other two's
@@ -44,10 +45,10 @@ fn dip(left: Point, middle: Point, right: Point) -> i128 {
 }
 
 // Forgetting a point lets more lines pass below the hull, so bounds get wider but stay true.
-fn Hull.drop_flattest_corner(edit self) {
-  dips = List.filled_by(@corners.size - 2, i => dip(@corners[i], @corners[i + 1], @corners[i + 2]))
+fn drop_flattest(edit corners: List<Point>) {
+  dips = List.filled_by(corners.size - 2, i => dip(corners[i], corners[i + 1], corners[i + 2]))
   flattest = dips.find_min_by(area => area) else panic("a full hull has inner corners")
-  @corners.remove(flattest + 1)
+  corners.remove(flattest + 1)
 }
 
 pub fn Hull.is_empty(self) -> Bool { @corners.is_empty() }

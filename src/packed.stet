@@ -163,6 +163,7 @@ pub fn Decoder.decode(edit self, piece: [u8], ends_file: Bool, edit out: List<Ev
   require ends_file or piece.size > max_record_size
   require @offset <= 1 << 62  // No file is read past this.
   claim @header == old @header and @tick == old @tick
+  claim out.size - old out.size <= piece.size
   claim has_added_in_order(out, old out, (old self).now(), @now())
 
   // A good file is never refused, and each event gets the time of its true count, however many
@@ -182,6 +183,7 @@ pub fn Decoder.decode(edit self, piece: [u8], ends_file: Bool, edit out: List<Ev
   var at: Size = 0
   while not @is_finished and (ends_file or at < piece.size - max_record_size) {
     invariant @header == old @header and @tick == old @tick and @offset == old @offset
+    invariant out.size - old out.size <= at <= piece.size
     invariant has_added_in_order(out, old out, (old self).now(), @now())
     invariant every file: List<u8> {
       every recorded: List<Recorded> {
@@ -216,6 +218,9 @@ pub fn Decoder.decode(edit self, piece: [u8], ends_file: Bool, edit out: List<Ev
 
 inline fn Decoder.decode_record(edit self, piece: [u8], edit at: Size, edit out: List<Event>) {
   claim @header == old @header and @tick == old @tick and @offset == old @offset
+  claim old at <= at
+    and at <= max(old at, piece.size)
+    and if succeeds { old at < at } else { out == old out }
   claim (old self).now() <= @now() by { counter.counting_keeps_order(@tick, old @ticks, @ticks) }
   claim out == old out
     or (out.last() is some(added) and out == old out + [added] and added.time == @now())
@@ -276,6 +281,7 @@ inline fn Decoder.decode_event(edit self, kind: Kind, piece: [u8], edit at: Size
     and @tick == old @tick
     and @offset == old @offset
     and @is_finished == old @is_finished
+  claim old at <= at <= max(old at, piece.size)
   claim old @ticks <= @ticks and if succeeds { result.time == @now() }
   claim every event: Recorded {
     if event.kind == kind

@@ -35,6 +35,10 @@ type Survey {
   ready: List<Size>,
   awaited_links: List<Size?>,  // for each core
 }
+  // However far a receiver falls behind, the send times that are kept have a limit.
+  claim 0 <= @max_backlog <= max_backlog_per_link
+    and @max_backlog * @backlogs.size <= max_backlog_in_all
+  claim every backlog in @backlogs { backlog.sends.size <= @max_backlog }
 
 // Whether each link's count is that of the matched receives that have been read.
 pub spec fn has_counted(traffic: [Traffic], traces: [TraceFile], census: Census) -> Bool {

@@ -19,7 +19,7 @@ pub type TraceFile {
   at: Size = 0,
   pub readonly passed: ProofOnly<List<Event>> = proof_only([]),  // since the last rewind
 }
-  claim @index == @passed.size and @at <= @batch.size
+  claim @index == @passed.size and @at <= @batch.size <= piece_size
   claim @decoder.header == @at_start.header
   claim events.is_in_time_order(@passed + @batch[@at..])
   claim every event in @passed + @batch[@at..] { event.time <= @decoder.now() }
