@@ -92,8 +92,6 @@ pub fn take_census(edit traces: [TraceFile]) -> Census {
 
   var tallies = List<Tally>(), numbers = List<ByPeer<Numbers>>()
   for done, edit trace in traces {
-    invariant traces.size == old traces.size and tallies.size == done and numbers.size == done
-    invariant every core, each in traces { each.header() == (old traces)[core].header() }
     invariant every core in 0..done {
       traces[core].is_at_end()
         and tallies[core].core == traces[core].header().core

@@ -41,11 +41,6 @@ pub spec fn Tick.nanoseconds(self, ticks: Ticks) -> Int {
   ticks * @whole + ((ticks * @fraction) >> 64)
 }
 
-pub proof fn counting_keeps_order(tick: Tick, earlier: Ticks, later: Ticks) {
-  require earlier <= later
-  claim tick.nanoseconds(earlier) <= tick.nanoseconds(later)
-}
-
 // Returns none if the time is too late to represent.
 pub fn Tick.time_of(self, ticks: Ticks) -> LocalTime? {
   claim if result is some(time) { time == @nanoseconds(ticks) }
@@ -69,7 +64,6 @@ pub proof fn times_are_exact(hertz: Hertz, ticks: Ticks) {
   prove 0 <= excess < hertz
   spec time = ticks * tick.whole + ticks * tick.fraction / one
   prove time * one <= ticks * length < (time + 1) * one
-  prove ticks * length * hertz == ticks * 1_000_000_000 * one + ticks * excess
   prove 0 <= ticks * excess < one * hertz
   prove time * one * hertz <= ticks * length * hertz < (time + 1) * one * hertz
 }

@@ -63,7 +63,6 @@ pub fn fit_clocks(take network: Network, tallies: [Tally], tolerance: Tolerance)
   }
 
   for done, core in candidates {
-    invariant fitter.is_settled() and identical(fitter.network, old network)
     invariant every tried in candidates[..done] {
       tried < tallies.size
         and (fitter.lines[tried] is not none or fitter.network.is_isolated(tried))
@@ -107,11 +106,7 @@ fn Fitter.fit_circle(edit self, reference: Size) {
   @settle(others)
 
   @standings[reference] = :reference
-  spec placed = self
   for i, core in others {
-    invariant @lines == placed.lines
-      and identical(@network, old @network)
-      and @standings.size == @lines.size
     invariant every other, standing in @standings {
       (standing is :unaligned)
         == ((old @standings)[other] is :unaligned
@@ -149,8 +144,6 @@ fn Fitter.fit_rest_of_group(edit self, reference: Size) {
   claim @is_settled() and @keeps_lines_of(old self)
 
   loop {
-    invariant @is_settled() and @keeps_lines_of(old self)
-
     evidence = List.filled_by(@lines.size, core => {
       if @lines[core] is none {
         @network.messages_with(core, other => @lines[other] is not none)

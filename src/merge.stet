@@ -179,41 +179,14 @@ inline fn Merge.pass(edit self, head: Placed, following: Placed?) {
 
 inline fn Merge.step_past(edit self, head: Placed, following: Placed?) {
   claim @has_inputs_of(old self) and @timeline == old @timeline + [head]
-  claim if (old self).can_pass(head, following) { @has_passed(old self, head, following) }
-  claim if (old self).can_pass(head, following) { @has_valid_heads() }
-  claim if (old self).can_pass(head, following) { @has_turns() }
-  claim if (old self).can_pass(head, following) { @has_valid_timeline() }
-  claim if (old self).can_pass(head, following) { @has_summed_sends() }
-  claim if (old self).can_pass(head, following) { @has_later_heads() }
   claim if (old self).can_pass(head, following) {
-    every index in 0..@sends.size { @needs_wait(index) or is_on_link(head, :send, index) }
+    @is_consistent()
+      and @has_passed(old self, head, following)
+      and (every index in 0..@sends.size { @needs_wait(index) or is_on_link(head, :send, index) })
+      and every placed in @timeline { time_of(placed) <= time_of(head) }
   }
 
-  claim if (old self).can_pass(head, following) {
-    every placed in @timeline { time_of(placed) <= time_of(head) }
-  }
-
-  prove if @can_pass(head, following) and following is some(next) {
-    @is_valid(next) and head.fitted <= next.fitted
-  } by {
-    if following is some(next) {
-      recorded_events_are_valid(self, next)
-      order.indexes_give_the_order(head, next, @census, @lines)
-    }
-  }
-
-  prove every placed in @timeline + [head] {
-    if @can_pass(head, following) and following is some(next) { is_recorded_before(placed, next) }
-  } by {
-    if following is some(next) { order.indexes_give_the_order(placed, next, @census, @lines) }
-  }
-
-  prove every other in @heads {
-    if @can_pass(head, following) and other is some(later) and later.core != head.core {
-      is_recorded_before(head, later)
-    }
-  }
-
+  proof passing_keeps_the_traces_order(self, head, following)
   @timeline = proof_only(@timeline + [head])
   if following is some(next) {
     @replace_first(Placed { ..next, shift: max(head.shift - fade(head.fitted, next.fitted), 0) })

@@ -35,20 +35,11 @@ pub fn Network.new(core_count: Size, all_traffic: [Traffic]) -> Network {
   traffic = all_traffic.filter(link => link.messages > 0 and link.sender != link.receiver)
   var outgoing = List.filled(core_count, List<Size>()), incoming = outgoing
   for index, link in traffic {
-    invariant outgoing.size == core_count and incoming.size == core_count
-    invariant every own in outgoing {
-      every earlier in own { earlier < traffic.size }
-    }
-
     invariant every done in traffic[..index] {
       done.sender < core_count
         and done.receiver < core_count
         and outgoing[done.sender].size > 0
         and incoming[done.receiver].size > 0
-    }
-
-    invariant every core in 0..core_count {
-      if outgoing[core].size > 0 or incoming[core].size > 0 { has_exchanged(core, all_traffic) }
     }
 
     outgoing[link.sender].push(index)

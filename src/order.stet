@@ -95,18 +95,10 @@ pub spec fn is_timeline(timeline: [Placed]) -> Bool {
     and every placed in timeline { Int.min_value() <= time_of(placed) <= Int.max_value() }
 }
 
-pub proof fn prefixes_are_timelines(first: [Placed], rest: [Placed]) {
-  require is_timeline(first + rest)
-  claim is_timeline(first)
-
-  prove every i in 0..first.size { (first + rest)[..i] == first[..i] }
-}
-
 pub proof fn indexes_are_all_there(timeline: [Placed], core: Int, index: Int) {
   require is_numbered(timeline), 0 <= index < count_on(core, timeline)
   claim any placed in timeline { placed.core == core and placed.index == index }
 
   spec rest = timeline[..timeline.size - 1]
-  prove every i in 0..rest.size { rest[..i] == timeline[..i] }
   if index < count_on(core, rest) { indexes_are_all_there(rest, core, index) }
 }

@@ -182,9 +182,7 @@ pub fn Decoder.decode(edit self, piece: [u8], ends_file: Bool, edit out: List<Ev
 
   var at: Size = 0
   while not @is_finished and (ends_file or at < piece.size - max_record_size) {
-    invariant @header == old @header and @tick == old @tick and @offset == old @offset
     invariant out.size - old out.size <= at <= piece.size
-    invariant has_added_in_order(out, old out, (old self).now(), @now())
     invariant every file: List<u8> {
       every recorded: List<Recorded> {
         if (old self).is_reading(file, @offset, recorded)
@@ -221,7 +219,7 @@ inline fn Decoder.decode_record(edit self, piece: [u8], edit at: Size, edit out:
   claim old at <= at
     and at <= max(old at, piece.size)
     and if succeeds { old at < at } else { out == old out }
-  claim (old self).now() <= @now() by { counter.counting_keeps_order(@tick, old @ticks, @ticks) }
+  claim (old self).now() <= @now()
   claim out == old out
     or (out.last() is some(added) and out == old out + [added] and added.time == @now())
   claim every turns: Ticks {
@@ -296,24 +294,14 @@ inline fn Decoder.decode_event(edit self, kind: Kind, piece: [u8], edit at: Size
   }
 
   bits = @header.stamp_bits
+
+  // Any whole turns have been added already, so the event is less than one away.
   prove every ticks: Ticks {
     if @ticks <= ticks < @ticks + (1 << bits) {
       counter.extend(@ticks, counter.stamp_of(ticks, bits), bits) == ticks
     }
   } by {
     counter.extending_recovers_the_count(@ticks, ticks, bits)
-  }
-
-  prove every event: Recorded {
-    if event.kind == kind and appears_at(piece, layout.fields(event, bits), at) {
-      appears_at(piece, layout.stamp_bytes(event.ticks, bits), at)
-        and (kind is :mark or piece.get(at + (bits + 7) / 8) == event.peer)
-        and appears_at(
-          piece,
-          leb128.encoding(event.value),
-          at + (bits + 7) / 8 + Int(kind is not :mark),
-        )
-    }
   }
 
   stamp = read_stamp(piece, bits, edit at)

@@ -127,7 +127,6 @@ fn Survey.read_until_blocked(edit self, core: Size, edit trace: TraceFile, censu
   claim @keeps_within(old self, core, trace.passed, old trace.passed, census)
 
   while trace.peek() is some(event) {
-    invariant (old trace.passed).is_prefix_of(trace.passed)
     invariant @keeps_within(old self, core, trace.passed, old trace.passed, census)
     invariant @keeps_pending(old self)
       and @has_counted_since(old self, core, trace.passed, old trace.passed, census)
@@ -216,8 +215,6 @@ fn Survey.thin_full_backlogs(edit self, census: Census) -> Bool {
   claim @keeps_pending(old self) and @traffic == old @traffic and @has_highests_of(old self)
 
   for core in 0..@awaited_links.size {
-    invariant @keeps_pending(old self) and @traffic == old @traffic and @has_highests_of(old self)
-
     index = @awaited_links[core] else continue
     sends = @backlogs[index].sends
     if census.links[index].sender == core and sends.size >= @max_backlog {

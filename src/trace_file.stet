@@ -52,8 +52,6 @@ pub fn open_all(paths: [Path]) -> List<TraceFile> {
 
   var traces = List<TraceFile>()
   for path in paths {
-    invariant has_distinct_cores(traces)
-
     trace = open(path)
     core = trace.header().core
     if traces.first_where(other => other.header().core == core) is some(other) {

@@ -19,7 +19,7 @@ data Arrival { number: Value, time: Int }
 pub type Window {
   capacity: Capacity,
   held: List<Placed> = [],         // in order of time
-  released_count: Size = 0,        // the first few of those
+  released_count: Size = 0,        // how many of the first have been released
   arrivals: List<Deque<Arrival>>,  // scratch space for each link
   pub readonly added: ProofOnly<List<Placed>> = proof_only([]),
   forgotten: ProofOnly<List<Placed>> = proof_only([]),
@@ -46,10 +46,6 @@ pub proof fn smoothing_keeps_the_rules(window: Window) {
       count_on(core, window.output()) == count_on(core, window.added)
     }
   }
-
-  spec all = window.forgotten + window.held
-  prove all == window.output() + window.held[window.released_count..]
-  order.prefixes_are_timelines(window.output(), window.held[window.released_count..])
 }
 
 pub fn Window.new(capacity: Capacity, link_count: Size) -> Window {
@@ -68,7 +64,6 @@ pub inline fn Window.add(edit self, placed: Placed) {
   prove if is_timeline(@added + [placed]) {
     is_smoothed(earlier + [placed], @added + [placed], time_of(placed))
   } by {
-    order.prefixes_are_timelines(@added, [placed])
     adding_keeps_the_rules(earlier, @added, @horizon(), placed)
   }
 
@@ -77,7 +72,6 @@ pub inline fn Window.add(edit self, placed: Placed) {
   @held.remove_range(0, @released_count)
   @held.push(placed)
   @released_count = 0
-  prove @forgotten + @held == earlier + [placed]
   if @held.size == @capacity {
     spec rough = @held
     smooth(edit @held, edit @arrivals, placed.time())
@@ -93,7 +87,6 @@ pub fn Window.finish(edit self) {
 
   @forgotten = proof_only(@forgotten + @held[..@released_count])
   @held.remove_range(0, @released_count)
-  prove @forgotten + @held == old @forgotten + old @held
   spec rough = @held
   smooth(edit @held, edit @arrivals, Int.max_value())
   proof smoothing_the_end(@forgotten, rough, @held, @added, Int.max_value())
@@ -122,12 +115,10 @@ fn smooth(edit held: [Placed], edit arrivals: [Deque<Arrival>], horizon: Int) {
     if placed.link is some(link) and not arrivals[link].is_empty() { arrivals[link] = Deque() }
   }
 
-  // The sort is stable, so a core's events keep their order when they share a time.
   spec unsorted = held
-  prove if can_smooth(old held, horizon) { has_same_indexes(unsorted, old held) } by {
-    moving_keeps_the_indexes(unsorted, old held, horizon)
-  }
+  prove if can_smooth(old held, horizon) { has_same_indexes(unsorted, old held) }
 
+  // The sort is stable, so a core's events keep their order when they share a time.
   if has_moved { held.sort_by_int(placed => placed.time()) }
   prove if can_smooth(old held, horizon) { is_in_order(held) } by {
     if has_moved { sorting_keeps_the_rules(held, unsorted) }
@@ -189,12 +180,7 @@ fn arrival_time(edit arrivals: Deque<Arrival>, number: Value) -> Int? {
     }
   }
 
-  while arrivals.get(1) is some(earlier) and earlier.number >= number {
-    invariant is_trimmed(arrivals.items(), old arrivals.items(), number)
-
-    arrivals.pop_front()
-  }
-
+  while arrivals.get(1) is some(earlier) and earlier.number >= number { arrivals.pop_front() }
   arrival = try arrivals.first()
   if arrival.number >= number { arrival.time } else { none }
 }

@@ -61,7 +61,6 @@ proof fn smoothed_merges_are_timelines(merging: Merge, traces: [TraceFile], smoo
     }
   }
 
-  merge.merging_keeps_the_rules(merging, traces)
   window.smoothing_keeps_the_rules(smoothing)
 }
 
@@ -86,19 +85,6 @@ proof fn pairings_agree(
   require is_entry_of(send, placed_send, counted), is_entry_of(receive, placed_receive, counted)
   require order.is_in_trace(placed_send, counted), order.is_in_trace(placed_receive, counted)
   claim if audit.has_to_follow(receive, send) { order.has_to_follow(placed_receive, placed_send) }
-
-  prove events.has_message(
-    counted.recorded[placed_send.core],
-    send.event.kind,
-    send.event.peer,
-    send.event.value,
-  )
-  prove events.has_message(
-    counted.recorded[placed_receive.core],
-    receive.event.kind,
-    receive.event.peer,
-    receive.event.value,
-  )
 }
 
 proof fn timelines_pass_the_audit(
@@ -113,13 +99,11 @@ proof fn timelines_pass_the_audit(
   claim audit.may_come_next(entries, next)
 
   spec placed = timeline[entries.size]
-  counts_agree(entries, timeline[..entries.size], counted, placed.core)
   prove every i, entry in entries {
     entry.time <= next.time
       and not audit.has_to_follow(entry, next)
       and (entry.time < next.time or not audit.has_to_follow(next, entry))
   } by {
     pairings_agree(entry, next, timeline[i], placed, counted)
-    pairings_agree(next, entry, placed, timeline[i], counted)
   }
 }

@@ -55,9 +55,6 @@ spec fn Merge.is_valid(self, placed: Placed) -> Bool {
 proof fn recorded_events_are_valid(merge: Merge, placed: Placed) {
   require is_recorded(placed, merge.census, merge.lines)
   claim merge.is_valid(placed)
-
-  spec event = placed.event
-  prove events.has_message(merge.census.recorded[placed.core], event.kind, event.peer, event.value)
 }
 
 spec fn Merge.has_valid_timeline(self) -> Bool {
@@ -135,8 +132,6 @@ proof fn first_turn_is_earliest(merge: Merge) {
   claim merge.heads.get(merge.turns.items()[0].core) is some(some(head)) and merge.is_earliest(head)
 
   spec turns = merge.turns.items()
-  prove every i in 0..turns.size { turns[0].time <= turns[i].time }
-  prove turns.count_of(turns[0]) > 0
   prove every head in merge.heads {
     if head is some(later) and not merge.is_waiting(later) {
       turns.has(Turn { time: time_of(later), core: later.core })
@@ -228,4 +223,26 @@ proof fn ends_with_every_event(merge: Merge, traces: [TraceFile]) {
 
   prove every core, head in merge.heads { head is none or census.is_blocked(core, done) }
   prove census.is_standstill(done)
+}
+
+proof fn passing_keeps_the_traces_order(merge: Merge, head: Placed, following: Placed?) {
+  claim if merge.can_pass(head, following) and following is some(next) {
+    merge.is_valid(next)
+      and head.fitted <= next.fitted
+      and every placed in merge.timeline + [head] { is_recorded_before(placed, next) }
+  }
+
+  claim every other in merge.heads {
+    if merge.can_pass(head, following) and other is some(later) and later.core != head.core {
+      is_recorded_before(head, later)
+    }
+  }
+
+  if merge.can_pass(head, following) and following is some(next) {
+    recorded_events_are_valid(merge, next)
+    order.indexes_give_the_order(head, next, merge.census, merge.lines)
+    prove every placed in merge.timeline { is_recorded_before(placed, next) } by {
+      order.indexes_give_the_order(placed, next, merge.census, merge.lines)
+    }
+  }
 }

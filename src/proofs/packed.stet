@@ -47,74 +47,7 @@ proof fn next_record_is_in_piece(
     is_piece(piece, ends_file, file, decoder.offset)
   claim decoder.has_next_record(piece, at, file, recorded)
 
-  if decoder.count < recorded.size {
-    first_record(
-      file,
-      decoder.offset + at,
-      decoder.ticks,
-      recorded,
-      decoder.count,
-      decoder.header.stamp_bits,
-    )
-  } else {
-    varints_are_short(decoder.count)
-  }
+  if decoder.count == recorded.size { varints_are_short(decoder.count) }
 }
 
-proof fn varints_are_short(n: Value) {
-  claim leb128.encoding(n).size <= 10
-
-  leb128.reads_back(leb128.encoding(n), u64(n))
-}
-
-// After a turns record, the event is less than a turn away, so it needs no other.
-proof fn turns_come_within_a_turn(previous: Ticks, ticks: Ticks, bits: StampBits) {
-  require previous <= ticks
-
-  spec passed = previous + (layout.whole_turns(previous, ticks, bits) << bits)
-  claim passed <= ticks < passed + (1 << bits) by { cases bits }
-  claim (layout.whole_turns(previous, ticks, bits) == 0) == (ticks < previous + (1 << bits)) by {
-    cases bits
-  }
-}
-
-// Splits off the first record of an event that's still to come.
-proof fn first_record(
-  file: [u8],
-  at: Int,
-  previous: Ticks,
-  recorded: [Recorded],
-  next: Size,
-  bits: StampBits,
-) {
-  require next < recorded.size, layout.has_records(file, at, previous, recorded, next, bits)
-
-  spec event = recorded[next]
-  spec turns = layout.whole_turns(previous, event.ticks, bits)
-  spec record = if turns > 0 {
-    layout.turns_record(turns)
-  } else {
-    layout.event_record(event, bits)
-  }
-
-  claim appears_at(file, record, at) and record.size <= 16
-  claim if turns > 0 {
-    previous + (turns << bits) <= event.ticks
-      and layout.has_records(
-        file,
-        at + record.size,
-        previous + (turns << bits),
-        recorded,
-        next,
-        bits,
-      )
-  } else {
-    previous <= event.ticks < previous + (1 << bits)
-      and layout.has_records(file, at + record.size, event.ticks, recorded, next + 1, bits)
-  }
-
-  varints_are_short(turns)
-  varints_are_short(event.value)
-  turns_come_within_a_turn(previous, event.ticks, bits)
-  turns_come_within_a_turn(previous + (turns << bits), event.ticks, bits)
-}
+proof fn varints_are_short(n: Value) { claim leb128.encoding(n).size <= 10 }

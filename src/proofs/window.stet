@@ -147,17 +147,9 @@ spec fn is_smoothed(all: [Placed], added: [Placed], horizon: Int) -> Bool {
     and every core: u8 { count_on(core, all) == count_on(core, added) }
 }
 
-proof fn moving_keeps_the_indexes(moved: [Placed], originals: [Placed], horizon: Int) {
-  require are_moved_in_place(moved, originals, horizon)
-  claim has_same_indexes(moved, originals)
-}
-
 proof fn adding_keeps_the_rules(all: [Placed], added: [Placed], horizon: Int, next: Placed) {
   require is_timeline(added + [next]), is_smoothed(all, added, horizon), horizon <= time_of(next)
   claim is_smoothed(all + [next], added + [next], time_of(next))
-
-  prove order.may_come_next(added, next) and next.index == count_on(next.core, added)
-  prove order.may_come_next(all, next)
 }
 
 // An event's position among those of its core depends only on their indexes.
@@ -168,9 +160,6 @@ proof fn positions_follow_indexes(timeline: [Placed], at: Int) {
   claim count_on(placed.core, timeline[..at]) == count_below(placed.core, placed.index, timeline)
 
   prove timeline == timeline[..at] + timeline[at..]
-  prove count_below(placed.core, placed.index, timeline[at..]) == 0
-  prove count_below(placed.core, placed.index, timeline[..at])
-    == count_on(placed.core, timeline[..at])
 }
 
 // Smoothing the events that are still held keeps the rules for all of them.
@@ -190,20 +179,11 @@ proof fn smoothing_the_end(
   spec before = forgotten + rough
   spec after = forgotten + smoothed
   if is_smoothed(before, added, horizon) {
-    prove every i, placed in rough { before[forgotten.size + i] == placed }
-    prove can_smooth(rough, horizon)
-    prove every placed in smoothed { order.may_come_next(forgotten, placed) }
-    prove is_in_order(after)
-    prove are_moved_within(after, before, horizon)
     prove has_same_indexes(after, before)
     prove every i, placed in before {
       placed.index == count_below(placed.core, placed.index, before)
     } by {
       positions_follow_indexes(before, i)
-    }
-
-    prove every i, placed in after { placed.index == count_on(placed.core, after[..i]) } by {
-      positions_follow_indexes(after, i)
     }
   }
 }
