@@ -29,4 +29,6 @@
 - Smoothing only moves events later, and may move the reference's too.
 - If thousands of messages are under way on one link (as few as 16, on a board with very many links),
   some of their send times are forgotten. That can worsen the fit, but the bounds stay true.
+- Buffers are filled as they're needed, so on a board with very many links, memory rises for tens
+  of millions of events before it reaches its limit.
 - `mend -o` won't replace a trace, and `simulate` won't write into a folder that has files.

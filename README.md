@@ -57,8 +57,9 @@ The traces are read three times, so they have to be files and not pipes.
    1 ns after its send, and the shift fades by 1 ns in 128 (`merge`). The events before it move on the
    same slope, as far back as `--window` reaches and their own messages allow (`window`).
 
-Memory doesn't grow with a trace's length. On one test machine, 300 million events from 8 cores took
-64 s and 13 MB, and 20 million from 256 cores that all write to each other took 17 s and 50 MB.
+Memory has a limit that depends on the links and the window, and not on a trace's length. On one test
+machine, 300 million events from 8 cores took 64 s and 13 MB, and 20 million from 256 cores that all
+write to each other took 17 s and 50 MB.
 
 ## The trace format
 Fixed-width numbers are little-endian, and a *varint* is unsigned LEB128, up to 2^62.
@@ -83,19 +84,42 @@ though some may be lost. There's no checksum, so a flipped bit can go unnoticed.
 
 ## What's proved, checked and tested
 **Proved**
-- Extending a stamp gives the true count, if less than a whole turn has passed.
-- Correcting a clock's offset and drift never swaps two of its events.
-- No bytes can make the decoder index out of range or overflow, short of a file of 2^63 events.
-- In any series of events that the audit accepts, every receive is later than its send, time never
-  runs backward, and each core's indexes go 0, 1, 2 and so on.
+- *Reading.* A trace's records are never refused if they're written as the format says, with no
+  padded varints or needless turns records. Each event gets its core's true count, however many turns
+  the core was quiet for, as a time that's less than 1 ns from the exact one. No bytes can make the
+  decoder index out of range or overflow, short of a file of 2^63 events.
+- *Correcting.* Correcting a clock's offset and drift never swaps two of its events.
+- *Order.* On the timeline, every receive is later than its send, time never runs backward, and each
+  core's events keep their order. Smoothing only moves events later.
+- *No loss.* Each event that was read is on the timeline once, with what its core recorded.
+- *The audit never stops a run.* It checks order and loss as the timeline is written, and refuses only
+  what breaks those rules. The merge and the smoothing keep them, and leave no receive waiting.
+- *Unaligned.* A core is unaligned exactly when no message between it and another core is in both of
+  their traces. It's then given no correction for offset or drift.
+- *Memory.* The window holds at most `--window` events, a hull 64 corners, a trace's buffer 8,192
+  events, and the links 2^20 send times between them.
 
-**Checked on every run.** Each event has to pass that audit before it's written, and at the end each
-core's count has to equal its trace's. Otherwise the command panics.
+**Where the proofs stop**
+- The passes are proved of the events that they read, and suppose that each pass reads the same ones.
+  Reading the header, handing the file to the decoder in pieces, and rewinding it are only tested.
+- They end at the timeline's entries and the summary's values. Writing those as text is only tested.
+- Outside the decoder, they say nothing of a run that overflows or otherwise panics, or never ends.
+- They don't show that good traces are accepted by the checks for misnumbered messages and circles.
+
+**Checked on every run.** Each event still has to pass the audit before it's written, and at the end
+each core's count has to equal its trace's, or the command panics. So order holds even if a trace is
+changed unnoticed between passes. One whose size or date changes is refused.
 
 **Only tested**
-- That merging and smoothing always pass the audit, and agree with slow, plain versions.
-- That each line shows what its core recorded, and that the right cores are marked as unaligned.
-- That every event is within its core's uncertainty, against the true times of simulated boards.
+- That every event is within its core's uncertainty. It's compared with the true times of simulated
+  boards, and of separately made runs of up to 64 cores whose traces start late, end early and back
+  up. Nothing about the hulls' bounds or the choice of a line is proved.
+- That merging and smoothing move events just as far as slow, plain versions do.
+- That arbitrary traces are mended exactly when some order is possible, and that extreme times don't
+  overflow.
 - That damaged traces are mended or refused without a crash, and that `-o` saves all or nothing.
+- That the command's peak memory grows by at most 2 MB from 0.6 to 4.6 million events, on boards of up
+  to 8 cores (test/memory.sh, which needs GNU time). Larger boards were measured by hand.
 
-Memory use was measured by hand.
+src/layout.stet states the format for the claims, and src/order.stet the rules of order. The lemmas
+are in src/proofs/.
