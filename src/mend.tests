@@ -315,3 +315,16 @@ test "a ring of all 256 cores, as wrong as it can be, doesn't overflow" {
   (timeline, summary) = mended(open_rows(rows), 16, each(0, 100_000), wander)
   check_rules(recorded_in(rows), timeline, summary)
 }
+
+// Core 2's clock is an hour ahead. Its only message was lost, and its trace ended before the next.
+test "a core that exchanged no messages doesn't move the others" {
+  hour = 3_600_000_000_000
+  traces = open_rows([
+    [(1000, :send, 1, 0), (1600, :receive, 1, 0), (2000, :receive, 2, 1)],
+    [(300, :receive, 0, 0), (400, :send, 0, 0)],
+    [(hour, :send, 0, 0)],
+  ])
+  (timeline, summary) = mended(traces, 16, 1000)
+  expect summary.cores[2].fit.standing is :unaligned
+  expect timeline.map(entry => entry.time) == [1000, 1250, 1350, 1600, 2000, hour]
+}
