@@ -242,6 +242,16 @@ pub proof fn matches_are_deliveries(census: Census, sender: Size, receiver: Size
   }
 }
 
+// The clocks are only aligned by messages that both cores recorded, so no other receive may wait.
+pub proof fn only_deliveries_wait(census: Census, receiver: Size, event: Event) {
+  require receiver < census.recorded.size, census.recorded[receiver].has(event)
+  require event.kind is :receive
+  claim (census.link_of(receiver, event) is not none) == any sender, from in census.tallies {
+    from.core == event.peer
+      and has_message(census.recorded[sender], :send, census.tallies[receiver].core, event.value)
+  }
+}
+
 // Whether a later pass has found, so far, the events that this one did.
 pub spec fn Census.is_replayed_by(self, traces: [TraceFile]) -> Bool {
   traces.size == @recorded.size

@@ -328,3 +328,24 @@ test "a core that exchanged no messages doesn't move the others" {
   expect summary.cores[2].fit.standing is :unaligned
   expect timeline.map(entry => entry.time) == [1000, 1250, 1350, 1600, 2000, hour]
 }
+
+// Turns each receive whose send isn't in the sender's trace into a mark.
+fn without_unsent_receives(rows: [List<samples.Row>]) -> List<List<samples.Row>> {
+  List.filled_by(rows.size, core => rows[core].map(row => {
+    (time, kind, peer, number) = row
+    was_sent = rows[peer].any(sent => sent.1 is :send and sent.2 == core and sent.3 == number)
+    if kind is :receive and not was_sent { (time, Kind.mark, u8(0), number) } else { row }
+  }))
+}
+
+fn mended_times(rows: [List<samples.Row>]) -> List<(Int, Core, Int)> {
+  (timeline, _) = mended(open_rows(rows), 1 << 20, 1000)
+  timeline.map(entry => (entry.time, entry.core, entry.index)).sorted()
+}
+
+test "a receive with no send moves events no more than a mark would" (cores: CoreCount, seed: u64) {
+  rows = arbitrary_rows(cores, seed)
+  if can_be_ordered(rows) {
+    expect mended_times(rows) == mended_times(without_unsent_receives(rows))
+  }
+}
