@@ -21,7 +21,7 @@
 ## Other rules
 - A send with no receive, or a receive with no send, stays on the timeline and is counted in the
   summary. Neither counts as an exchange, and nor does a core's message to itself.
-- A receive whose send came after the sender's trace ended still follows that link's recorded sends.
+- A receive with no send waits for nothing, so it may be shown before its link's earlier sends.
 - Cores that no messages join form separate groups, each with its own reference. Times can't be
   compared between groups.
 - A group's reference is the lowest core in its largest set of cores that can all reach each other.

@@ -6,6 +6,8 @@ import ./events { Core, Event }
 // far smoothing moved it.
 pub data Entry { time: Int, core: Core, index: Int, event: Event, shift: Int }
 
+pub const channel_count = 256 * 256
+
 // What's been seen of the messages from one core to another.
 data Channel {
   highest_received: Int = -1,
@@ -14,23 +16,34 @@ data Channel {
 }
 
 spec fn is_same_message(send: Entry, receive: Entry) -> Bool {
-  has_to_follow(receive, send) and send.event.value == receive.event.value
+  are_opposite_ends(send, receive) and send.event.value == receive.event.value
 }
 
-// Messages don't overtake each other, so a receive follows the earlier sends to it as well.
-pub spec fn has_to_follow(receive: Entry, send: Entry) -> Bool {
+spec fn are_opposite_ends(send: Entry, receive: Entry) -> Bool {
   send.event.kind is :send
     and receive.event.kind is :receive
     and send.event.peer == receive.core
     and receive.event.peer == send.core
-    and send.event.value <= receive.event.value
 }
 
-pub spec fn may_come_next(entries: [Entry], next: Entry) -> Bool {
+// Whether this message was sent after its sender's trace ended.
+spec fn is_past_the_end(entry: Entry, last_sends: [Int]) -> Bool {
+  last_sends.get(channel_of(entry)) is some(last) and entry.event.value > last
+}
+
+// Messages don't overtake each other, so a receive follows the earlier sends to it as well.
+pub spec fn has_to_follow(receive: Entry, send: Entry, last_sends: [Int]) -> Bool {
+  are_opposite_ends(send, receive)
+    and send.event.value <= receive.event.value
+    and not is_past_the_end(receive, last_sends)
+}
+
+pub spec fn may_come_next(entries: [Entry], next: Entry, last_sends: [Int]) -> Bool {
+  if next.event.kind is :send and is_past_the_end(next, last_sends) { return false }
   next.index == count_on(next.core, entries) and every entry in entries {
     entry.time <= next.time
-      and not has_to_follow(entry, next)
-      and (entry.time < next.time or not has_to_follow(next, entry))
+      and not has_to_follow(entry, next, last_sends)
+      and (entry.time < next.time or not has_to_follow(next, entry, last_sends))
   }
 }
 
@@ -38,8 +51,9 @@ pub type Audit {
   counts: [Int; 256] = [0; 256],
   now: Int = Int.min_value(),
   channels: List<Channel>,
+  pub readonly last_sends: List<Int>,
   pub readonly accepted: ProofOnly<List<Entry>> = proof_only([]),
-} where channels.size == 256 * 256
+} where channels.size == channel_count and last_sends.size == channel_count
   // Every receive is later than its send.
   claim every send in @accepted {
     every receive in @accepted {
@@ -55,12 +69,17 @@ pub type Audit {
   claim every core: Core { @counts[core] == count_on(core, @accepted) }
 
   // The summaries cover everything that's been accepted.
-  claim every entry in @accepted { entry.time <= @now and is_covered(entry, @channels) }
+  claim every entry in @accepted {
+    entry.time <= @now and is_covered(entry, @channels, @last_sends)
+  }
   claim every channel in @channels { channel.latest_send_time <= @now }
 
   // And they cover nothing else.
   claim @now == Int.min_value() or any entry in @accepted { entry.time == @now }
   claim every index, channel in @channels { is_witnessed(channel, index, @accepted) }
+  claim every index, channel in @channels {
+    channel.highest_received <= max(@last_sends[index], -1)
+  }
 
 spec fn is_witnessed(channel: Channel, index: Int, entries: [Entry]) -> Bool {
   has_receive = channel.highest_received == -1 or any entry in entries {
@@ -85,7 +104,8 @@ pub spec fn count_on(core: Core, entries: [Entry]) -> Int {
   entries.count(entry => entry.core == core)
 }
 
-spec fn is_covered(entry: Entry, channels: [Channel]) -> Bool {
+spec fn is_covered(entry: Entry, channels: [Channel], last_sends: [Int]) -> Bool {
+  if is_past_the_end(entry, last_sends) { return entry.event.kind is not :send }
   channel = channels.get(channel_of(entry)) else return false
   match entry.event.kind {
     :mark => true
@@ -95,29 +115,37 @@ spec fn is_covered(entry: Entry, channels: [Channel]) -> Bool {
   }
 }
 
+pub fn channel_between(sender: Core, receiver: Core) -> Size { 256 * Int(sender) + receiver }
+
 fn channel_of(entry: Entry) -> Size {
-  (core, peer) = (Int(entry.core), Int(entry.event.peer))
-  if entry.event.kind is :send { 256 * core + peer } else { 256 * peer + core }
+  (core, peer) = (entry.core, entry.event.peer)
+  if entry.event.kind is :send { channel_between(core, peer) } else { channel_between(peer, core) }
 }
 
-pub fn Audit.new() -> Audit {
-  claim result.accepted.size == 0
+// `last_sends` has the highest number that may be sent on each channel. A higher send is refused,
+// so a wrong limit can't let a receive come too soon.
+pub fn Audit.new(take last_sends: List<Int>) -> Audit {
+  require last_sends.size == channel_count
+  claim result.accepted.size == 0 and result.last_sends == old last_sends
 
-  Audit { channels: List.filled(256 * 256, Channel {}) }
+  Audit { channels: List.filled(channel_count, Channel {}), last_sends }
 }
 
 // Returns false if the entry can't come next.
 pub fn Audit.accept(edit self, entry: Entry) -> Bool {
   claim @accepted == if result { old @accepted + [entry] } else { old @accepted }
-  claim result == may_come_next(old @accepted, entry)
+  claim result == may_come_next(old @accepted, entry, @last_sends)
+  claim @last_sends == old @last_sends
 
   if entry.time < @now or entry.index != @counts[entry.core] { return false }
   number = entry.event.value
   edit channel = @channels[channel_of(entry)]
+  last_send = @last_sends[channel_of(entry)]
   match entry.event.kind {
     :mark => {}
+    :receive if number > last_send => {}
     :send => {
-      if number <= channel.highest_received { return false }
+      if number <= channel.highest_received or number > last_send { return false }
       if entry.time > channel.latest_send_time or number < channel.lowest_sent_then {
         channel.lowest_sent_then = number
       }

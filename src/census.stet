@@ -21,9 +21,6 @@ pub data Numbers { first: Value, last: Value }
 // The messages from one core to another, or to itself.
 pub data Link { sender: Size, receiver: Size, sent: Numbers, received: Numbers }
 
-// A receive has to wait for this send. That's its own, unless the sender's trace ended earlier.
-pub fn Link.awaited_send(self, received: Value) -> Value { min(received, @sent.last) }
-
 pub data Tally {
   core: Core,
   resolution: Int,
@@ -195,7 +192,7 @@ inline fn note_number(edit seen: Numbers?, event: Event, trace: TraceFile) {
 }
 
 // Returns the index of the event's link. That's none if the event puts no limit on the order: for a
-// mark, a receive from before the sender's trace began, or a send after the last that arrived.
+// mark, a receive whose send isn't in a trace, or a send after the last that arrived.
 pub inline fn Census.link_of(self, core: Size, event: Event) -> Size? {
   claim if result is some(index) {
     index < @links.size
@@ -211,7 +208,8 @@ pub inline fn Census.link_of(self, core: Size, event: Event) -> Size? {
     }
     :receive => {
       index = try @link_indexes[core].incoming[event.peer]
-      if event.value >= @links[index].sent.first { Int(index) } else { none }
+      sent = @links[index].sent
+      if sent.first <= event.value <= sent.last { Int(index) } else { none }
     }
   }
 }
@@ -219,9 +217,7 @@ pub inline fn Census.link_of(self, core: Size, event: Event) -> Size? {
 // Whether this is a receive on that link, whose own send is in the sender's trace.
 pub spec fn Census.is_matched(self, index: Size, event: Event) -> Bool {
   link = @links.get(index) else return false
-  event.kind is :receive
-    and @link_of(link.receiver, event) == index
-    and event.value <= link.sent.last
+  event.kind is :receive and @link_of(link.receiver, event) == index
 }
 
 // Whether a message that the first core recorded sending was recorded as received by the second.
@@ -283,8 +279,7 @@ pub spec fn Census.is_blocked(self, core: Size, done: [Int]) -> Bool {
   event = @recorded[core].get(done[core]) else return false
   index = @link_of(core, event) else return false
   link = @links.get(index) else return false
-  event.kind is :receive
-    and not @has_sent(index, min(event.value, link.sent.last), done[link.sender])
+  event.kind is :receive and not @has_sent(index, event.value, done[link.sender])
 }
 
 // Whether the cores can only come to a standstill when they've all finished.

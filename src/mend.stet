@@ -179,7 +179,23 @@ type Outlet {
 }
 
 fn Outlet.new(census: Census) -> Outlet {
-  Outlet { census, audit: Audit(), smoothings: List.filled(census.tallies.size, Smoothing {}) }
+  smoothings = List.filled(census.tallies.size, Smoothing {})
+  Outlet { census, audit: Audit(last_sends_in(census)), smoothings }
+}
+
+// A channel that has no link needs no limit, since it's missing one of its ends.
+fn last_sends_in(counted: Census) -> List<Int> {
+  claim are_last_sends(result, counted.links.size, counted)
+
+  var last_sends = List.filled(audit.channel_count, events.max_value)
+  for done, link in counted.links {
+    invariant are_last_sends(last_sends, done, counted)
+
+    (from, to) = (counted.tallies[link.sender], counted.tallies[link.receiver])
+    last_sends[audit.channel_between(from.core, to.core)] = link.sent.last
+  }
+
+  last_sends
 }
 
 // Returns false, without writing it, at an event that fails the audit.
@@ -202,9 +218,15 @@ inline fn Outlet.release<E>(edit self, released: [Placed], write: fn(Entry) fail
     }
 
     prove if is_timeline_of(old @written + released, @census) {
-      audit.may_come_next(@audit.accepted, entry)
+      audit.may_come_next(@audit.accepted, entry, @audit.last_sends)
     } by {
-      timelines_pass_the_audit(old @written + released, @audit.accepted, entry, @census)
+      timelines_pass_the_audit(
+        old @written + released,
+        @audit.accepted,
+        entry,
+        @census,
+        @audit.last_sends,
+      )
     }
 
     if not @audit.accept(entry) { return false }

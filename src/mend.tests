@@ -277,6 +277,7 @@ fn can_be_ordered(rows: [List<samples.Row>]) -> Bool {
     core = List.filled_by(left.size, core => core).find_where(core => {
       (_, kind, peer, number) = left[core].first() else return false
       kind is :send
+        or not samples.has_send(rows, peer, core, number)
         or not left[peer].any(row => row.1 is :send and row.2 == core and row.3 <= number)
     }) else return false
 
@@ -333,7 +334,7 @@ test "a core that exchanged no messages doesn't move the others" {
 fn without_unsent_receives(rows: [List<samples.Row>]) -> List<List<samples.Row>> {
   List.filled_by(rows.size, core => rows[core].map(row => {
     (time, kind, peer, number) = row
-    was_sent = rows[peer].any(sent => sent.1 is :send and sent.2 == core and sent.3 == number)
+    was_sent = samples.has_send(rows, peer, core, number)
     if kind is :receive and not was_sent { (time, Kind.mark, u8(0), number) } else { row }
   }))
 }

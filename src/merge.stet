@@ -4,7 +4,7 @@
 // events move with it, by a shift that fades, so that the intervals between them hardly change.
 part proofs/merge
 
-import ./census { Census, Link }
+import ./census { Census }
 import ./corridor { Line }
 import ./events { Event }
 import ./order { count_on, is_on_link, is_recorded, is_recorded_before, may_come_next, time_of }
@@ -148,7 +148,7 @@ inline fn Merge.first_ready(edit self) -> Placed? {
     head = @heads[core] else panic("a core with a turn has an event")
     prove if @is_sound() { @is_earliest(head) } by { first_turn_is_earliest(self) }
     (:receive, some(link)) = (head.event.kind, head.link) else return head
-    awaited = @census.links[link].awaited_send(head.event.value)
+    awaited = head.event.value
     sends = @sends[link]
     if sends.highest < awaited {
       @sends[link].is_receiver_waiting = true

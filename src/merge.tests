@@ -37,15 +37,13 @@ test "agrees with working out the times in their true order" (
   early: Who,
 ) {
   history = act_out(busy_steps(steps, seed), late, early)
+  rows = rows_by_core(history)
   var expected = List<(Int, Int, Int)>(), shifts = [0; 3], recorded = [0; 3], counts = [0; 3]
   for at, (core, (time, kind, peer, number)) in history {
     var shift = max(shifts[core] - (time / 128 - recorded[core] / 128), 0)
+    is_matched = kind is :receive and samples.has_send(rows, peer, core, number)
     for earlier, (sender, (_, other_kind, to, sent)) in history[..at] {
-      if kind is :receive
-          and other_kind is :send
-          and sender == peer
-          and to == core
-          and sent <= number {
+      if is_matched and other_kind is :send and sender == peer and to == core and sent <= number {
         shift = max(shift, expected[earlier].0 + 1 - time)
       }
     }
@@ -56,7 +54,7 @@ test "agrees with working out the times in their true order" (
     counts[core] += 1
   }
 
-  timeline = merged(rows_by_core(history))
+  timeline = merged(rows)
   expect timeline.map(entry => entry.0).is_sorted()
   expect timeline.sorted() == expected.sorted()
 }

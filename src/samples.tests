@@ -34,6 +34,13 @@ pub fn open_rows(cores: [List<Row>]) -> List<TraceFile> {
   open_files(List.filled_by(cores.size, core => trace_of(u8(core), cores[core])))
 }
 
+// Whether the sender's rows have the send of this message.
+pub fn has_send(cores: [List<Row>], sender: Int, receiver: Int, number: Int) -> Bool {
+  cores[sender].any(
+    ((_, kind, peer, value)) => kind is :send and peer == receiver and value == number
+  )
+}
+
 // A simulated run, with the truth about it.
 pub data Board { clocks: List<Clock>, history: List<Happening>, files: List<List<u8>> }
 

@@ -157,7 +157,7 @@ fn Survey.try_send(edit self, index: Size, link: Link, event: Event) -> Bool {
   }
 
   // Sends from before the receiver's trace began would only fill the backlog.
-  if event.value < link.awaited_send(link.received.first) { return true }
+  if event.value < link.received.first { return true }
 
   edit backlog = @backlogs[index]
   if backlog.sends.size >= @max_backlog { return false }
@@ -171,31 +171,26 @@ fn Survey.try_receive(edit self, index: Size, link: Link, event: Event) -> Bool 
   claim @keeps_pending(old self) and @traffic.size == old @traffic.size
   claim @has_highests_of(old self)
     and if result {
-      index < @backlogs.size and @backlogs[index].highest >= min(event.value, link.sent.last)
+      index < @backlogs.size and @backlogs[index].highest >= event.value
     }
 
   claim every other, traffic in @traffic {
     was = (old @traffic)[other]
     traffic.sender == was.sender
       and traffic.receiver == was.receiver
-      and traffic.messages
-        == was.messages + Int(result and other == index and event.value <= link.sent.last)
+      and traffic.messages == was.messages + Int(result and other == index)
   }
 
   edit backlog = @backlogs[index]
-  if backlog.highest < link.awaited_send(event.value) { return false }
+  if backlog.highest < event.value { return false }
   while backlog.sends.get(1) is some(next) and next.number <= event.value {
     backlog.sends.pop_front()
   }
 
-  if event.value <= link.sent.last {
-    // If the send was thinned out, an earlier one stands in for it. The receive came after that
-    // too.
-    sent_at = backlog.sends[0].time
-    @traffic[index].delays.add(Point { x: sent_at, y: event.time - sent_at })
-    @traffic[index].messages += 1
-  }
-
+  // If the send was thinned out, an earlier one stands in for it. The receive came after that too.
+  sent_at = backlog.sends[0].time
+  @traffic[index].delays.add(Point { x: sent_at, y: event.time - sent_at })
+  @traffic[index].messages += 1
   @wake(link.sender, index)
   true
 }

@@ -44,12 +44,13 @@ test "a send stops short of its receive, and holds back what came before it" {
 }
 
 // Whether `later` has to come after `send`.
-fn follows(later: Placed, send: Placed) -> Bool {
+fn follows(later: Placed, send: Placed, rows: [List<Row>]) -> Bool {
   send.event.kind is :send
     and later.event.kind is :receive
     and later.core == send.event.peer
     and later.event.peer == send.core
     and later.event.value >= send.event.value
+    and samples.has_send(rows, send.core, later.core, later.event.value)
 }
 
 test "a large window agrees with nudging events until none can move" (
@@ -58,7 +59,8 @@ test "a large window agrees with nudging events until none can move" (
   late: Who,
   early: Who,
 ) {
-  (before, after) = smoothed(rows_by_core(act_out(busy_steps(steps, seed), late, early)), 1 << 20)
+  rows = rows_by_core(act_out(busy_steps(steps, seed), late, early))
+  (before, after) = smoothed(rows, 1 << 20)
   var model = copy before, has_moved = true
   while has_moved {
     has_moved = false
@@ -67,7 +69,7 @@ test "a large window agrees with nudging events until none can move" (
       next = model[at + 1..].first_where(other => other.core == placed.core) else continue
       var shift = next.shift - (next.fitted / 128 - placed.fitted / 128)
       for other in model {
-        if follows(other, placed) { shift = min(shift, other.time() - 1 - placed.fitted) }
+        if follows(other, placed, rows) { shift = min(shift, other.time() - 1 - placed.fitted) }
       }
 
       if shift > placed.shift {
@@ -85,7 +87,8 @@ test "any window keeps every event, in an order that could have happened" (
   seed: u64,
   spare: u8,
 ) {
-  (before, after) = smoothed(rows_by_core(act_out(busy_steps(steps, seed))), 2 + spare % 32)
+  rows = rows_by_core(act_out(busy_steps(steps, seed)))
+  (before, after) = smoothed(rows, 2 + spare % 32)
   expect after.map(placed => placed.time()).is_sorted()
   for core in 0..3 {
     expect after.filter(placed => placed.core == core).map(placed => placed.event)
@@ -93,6 +96,6 @@ test "any window keeps every event, in an order that could have happened" (
   }
 
   for send in after {
-    expect after.all(later => not follows(later, send) or later.time() > send.time())
+    expect after.all(later => not follows(later, send, rows) or later.time() > send.time())
   }
 }

@@ -46,8 +46,28 @@ spec fn are_entries_of(entries: [Entry], timeline: [Placed], counted: Census) ->
     and every i, entry in entries { is_entry_of(entry, timeline[i], counted) }
 }
 
+spec fn is_channel_of(channel: Int, link: census.Link, counted: Census) -> Bool {
+  counted.tallies.get(link.sender) is some(from)
+    and counted.tallies.get(link.receiver) is some(to)
+    and channel == audit.channel_between(from.core, to.core)
+}
+
+// Whether the first few links' channels end at their last sends, and no other channel has an end.
+spec fn are_last_sends(last_sends: [Int], link_count: Int, counted: Census) -> Bool {
+  if last_sends.size != audit.channel_count or link_count > counted.links.size { return false }
+  every channel, last in last_sends {
+    (every i in 0..link_count {
+      if is_channel_of(channel, counted.links[i], counted) { last == counted.links[i].sent.last }
+    })
+      and (last == events.max_value
+        or any i in 0..link_count { is_channel_of(channel, counted.links[i], counted) })
+  }
+}
+
 spec fn Outlet.has_written(self, timeline: [Placed]) -> Bool {
-  @written == timeline and are_entries_of(@audit.accepted, timeline, @census)
+  @written == timeline
+    and are_entries_of(@audit.accepted, timeline, @census)
+    and are_last_sends(@audit.last_sends, @census.links.size, @census)
 }
 
 proof fn smoothed_merges_are_timelines(merging: Merge, traces: [TraceFile], smoothing: Window) {
@@ -81,10 +101,14 @@ proof fn pairings_agree(
   placed_send: Placed,
   placed_receive: Placed,
   counted: Census,
+  last_sends: [Int],
 ) {
+  require are_last_sends(last_sends, counted.links.size, counted)
   require is_entry_of(send, placed_send, counted), is_entry_of(receive, placed_receive, counted)
   require order.is_in_trace(placed_send, counted), order.is_in_trace(placed_receive, counted)
-  claim if audit.has_to_follow(receive, send) { order.has_to_follow(placed_receive, placed_send) }
+  claim if audit.has_to_follow(receive, send, last_sends) {
+    order.has_to_follow(placed_receive, placed_send)
+  }
 }
 
 proof fn timelines_pass_the_audit(
@@ -92,18 +116,20 @@ proof fn timelines_pass_the_audit(
   entries: [Entry],
   next: Entry,
   counted: Census,
+  last_sends: [Int],
 ) {
+  require are_last_sends(last_sends, counted.links.size, counted)
   require is_timeline_of(timeline, counted), entries.size < timeline.size
   require are_entries_of(entries, timeline[..entries.size], counted),
     is_entry_of(next, timeline[entries.size], counted)
-  claim audit.may_come_next(entries, next)
+  claim audit.may_come_next(entries, next, last_sends)
 
   spec placed = timeline[entries.size]
   prove every i, entry in entries {
     entry.time <= next.time
-      and not audit.has_to_follow(entry, next)
-      and (entry.time < next.time or not audit.has_to_follow(next, entry))
+      and not audit.has_to_follow(entry, next, last_sends)
+      and (entry.time < next.time or not audit.has_to_follow(next, entry, last_sends))
   } by {
-    pairings_agree(entry, next, timeline[i], placed, counted)
+    pairings_agree(entry, next, timeline[i], placed, counted, last_sends)
   }
 }

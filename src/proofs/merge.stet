@@ -24,8 +24,7 @@ spec fn Merge.needs_wait(self, index: Int) -> Bool {
   sends = @sends.get(index) else return false
   link = @census.links.get(index) else return false
   if sends.is_receiver_waiting {
-    @heads.get(link.receiver) is some(some(head))
-      and sends.highest < min(head.event.value, link.sent.last)
+    @heads.get(link.receiver) is some(some(head)) and sends.highest < head.event.value
   }
 }
 
@@ -87,14 +86,14 @@ spec fn Merge.is_next_of_core(self, head: Placed) -> Bool {
 spec fn Merge.has_summed_sends(self) -> Bool {
   @sends.size == @census.links.size and every index, sends in @sends {
     link = @census.links[index]
-    is_summary(sends, index, link, @timeline)
+    is_summary(sends, index, @timeline)
       and if sends.is_receiver_waiting {
         @heads.get(link.receiver) is some(some(head)) and is_on_link(head, :receive, index)
       }
   }
 }
 
-spec fn is_summary(sends: Sends, index: Int, link: Link, timeline: [Placed]) -> Bool {
+spec fn is_summary(sends: Sends, index: Int, timeline: [Placed]) -> Bool {
   has_latest = (sends.highest == -1
       and sends.latest_time == Int.min_value()
       and sends.first_at_latest_time == 0)
@@ -111,7 +110,7 @@ spec fn is_summary(sends: Sends, index: Int, link: Link, timeline: [Placed]) -> 
       number <= sends.highest
         and time_of(placed) <= sends.latest_time
         and (time_of(placed) < sends.latest_time or number >= sends.first_at_latest_time)
-    }) and (if is_on_link(placed, :receive, index) { min(number, link.sent.last) <= sends.highest })
+    }) and (if is_on_link(placed, :receive, index) { number <= sends.highest })
   }
 }
 
@@ -144,9 +143,7 @@ spec fn Merge.is_ready(self, head: Placed) -> Bool {
   @is_earliest(head)
     and may_come_next(@timeline, head)
     and if head.event.kind is :receive and head.link is some(index) {
-      @sends.get(index) is some(sends)
-        and @census.links.get(index) is some(link)
-        and min(head.event.value, link.sent.last) <= sends.highest
+      @sends.get(index) is some(sends) and head.event.value <= sends.highest
     }
 }
 
