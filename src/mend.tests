@@ -350,3 +350,15 @@ test "a receive with no send moves events no more than a mark would" (cores: Cor
     expect mended_times(rows) == mended_times(without_unsent_receives(rows))
   }
 }
+
+// Core 1 is 1000 ppm slow, so a millisecond on its clock is more than one on the reference's. The
+// round trip is at 100 ms and the mark at 1 s, and both clocks stray by 1 ms at each.
+test "the uncertainty holds when a slow clock strays as far as it may" {
+  traces = open_rows([
+    [(99_000_000, :send, 1, 0), (99_000_000, :receive, 1, 0)],
+    [(100_900_000, :receive, 0, 0), (100_900_000, :send, 0, 0), (998_000_000, :mark, 0, 0)],
+  ])
+  (timeline, summary) = mended(traces, 16, 1000, wander: 1_000_000)
+  uncertainty = summary.cores[1].uncertainty() else panic("it's aligned")
+  expect (timeline[4].time - 1_001_000_000).abs() <= uncertainty
+}
