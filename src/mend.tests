@@ -115,8 +115,7 @@ test "on a simulated board, every event is within its core's uncertainty" (
   board = run_board(Design { cores, events, shape, bits, drift, wander, loss, silent, seed })
 
   // Two clocks can be off in opposite directions.
-  (timeline, summary) =
-    mended(board.open(), 64, (drift * 21).ceil_div(10), (wander * 11).ceil_div(10))
+  (timeline, summary) = mended(board.open(), 64, (drift * 21).ceil_div(10), wander)
   histories = List.filled_by(cores, core => board.history.filter(event => event.core == core))
   check_rules(recorded_on(board), timeline, summary)
 
@@ -361,4 +360,44 @@ test "the uncertainty holds when a slow clock strays as far as it may" {
   (timeline, summary) = mended(traces, 16, 1000, wander: 1_000_000)
   uncertainty = summary.cores[1].uncertainty() else panic("it's aligned")
   expect (timeline[4].time - 1_001_000_000).abs() <= uncertainty
+}
+
+type WideWander = Int where 0 <= it <= 1_000_000_000
+
+// The cores are in a chain, and a message goes along it and back in an instant. Each has a mark
+// long before or long after. At both times, each clock is at one of its limits.
+test "the uncertainty holds with every clock at the limits of its drift and its wander" (
+  max_drift: fit.Ppm,
+  wander: WideWander,
+  seed: u64,
+) {
+  var rng = random.new(seed)
+  (cores, marked_at) = (each(2, 3, 4), each(10, 30))
+  readings = List.filled_by(cores, core => {
+    rate = 1_000_000 + if core == 0 { 0 } else { [-max_drift, max_drift][rng.below(2)] }
+    [marked_at, 20].map(seconds => 1000 * seconds * rate + [-wander, wander][rng.below(2)])
+  })
+
+  // An event's value says which of the two times it's at.
+  rows = List.filled_by(cores, core => {
+    (own, previous, next) = (readings[core], u8.wrap(core - 1), u8(core + 1))
+    all: List<samples.Row> = [
+      (own[1], :receive, previous, 1),
+      (own[1], :send, next, 1),
+      (own[1], :receive, next, 1),
+      (own[1], :send, previous, 1),
+      (own[0], :mark, 0, 0),
+    ]
+
+    all.filter(((_, _, peer, _)) => peer < cores).sorted_by(row => row.0)
+  })
+
+  (timeline, summary) = mended(open_rows(rows), 16, max_drift, wander)
+  expect summary.cores[1..].all(
+    core => core.fit.standing is :bounded(bound) and not bound.is_strained
+  )
+  for entry in timeline {
+    uncertainty = summary.cores[entry.core].uncertainty() else panic("it's bounded")
+    expect (entry.time - readings[0][entry.event.value]).abs() <= uncertainty
+  }
 }
