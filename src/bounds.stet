@@ -5,7 +5,7 @@
 // these from core to core uses every route, so even a ring of one-way links gets both bounds.
 import ./census { Tally }
 import ./corridor { Corridor }
-import ./hull { Point, Slope }
+import ./hull { Point, Slope, slope_bits }
 import ./network { Circle, Network }
 
 // The bounds are true after every round. Later rounds only tighten them, and by less each time.
@@ -13,6 +13,13 @@ const max_rounds = 4
 
 // `wander` is how many nanoseconds each clock may stray from a steady rate.
 pub data Tolerance { max_slope: Slope, wander: Int }
+
+// How far two clocks can stray from each other, in the reference's nanoseconds. A slow clock's own
+// are longer.
+pub fn Tolerance.mutual_wander(self) -> Int {
+  stretch = (i128(@wander) * @max_slope + (1 << slope_bits) - 1) >> slope_bits
+  2 * (@wander + Int(stretch))
+}
 
 // There's a corridor for each core in the circle. `wander` is what had to be allowed to get them.
 pub data Bounds { corridors: List<Corridor?>, wander: Int }
@@ -74,7 +81,7 @@ fn corridor_of(
   tolerance: Tolerance,
 ) -> Corridor {
   // Both clocks may have strayed, and 1 more covers the rounding of times and slopes.
-  slack = 2 * tolerance.wander + 1
+  slack = tolerance.mutual_wander() + 1
   var floor = List<Point>(), ceiling = List<Point>()
   for index in network.incoming[core] {
     link = network.traffic[index]

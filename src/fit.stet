@@ -105,6 +105,7 @@ fn Fitter.fit_circle(edit self, reference: Size) {
 
   @settle(others)
 
+  mutual_wander = Tolerance { ..@tolerance, wander: found.wander }.mutual_wander()
   @standings[reference] = :reference
   for i, core in others {
     invariant every other, standing in @standings {
@@ -117,7 +118,7 @@ fn Fitter.fit_circle(edit self, reference: Size) {
     line = @lines[core] else panic("it was just placed")
     @standings[core] = :bounded(Bound {
       reference,
-      error: worst_error(line, corridors[i], @tallies[core]) + 2 * found.wander,
+      error: worst_error(line, corridors[i], @tallies[core]) + mutual_wander,
       slopes: corridors[i].slopes,
       wander: found.wander,
       is_strained: found.wander > @tolerance.wander,
