@@ -2,6 +2,7 @@
 import server/scenarios {
   CommandResult, check_all_or_nothing, read_file, read_file_bytes, run_command, write_file,
 }
+import ./events { Kind }
 import ./samples { trace_of }
 
 fn with_tool(scene: fn()) {
@@ -113,6 +114,25 @@ test "the summary shows drift, smoothing, and clocks that can't be bounded" with
     strained = run_command("mend a b --max-drift 0").stdout
     expect strained.contains("strained") and strained.contains("\n1\t1\t0\treceive\t0\t0\t42\n")
     expect not run_command("mend a b --max-drift 0 --wander 50").stdout.contains("strained")
+  })
+}
+
+test "the limits of a drift are rounded outward" with scenarios {
+  with_tool(() => {
+    // Core 1's clock gains 12.3454 ppm.
+    for core, (name, end) in [("a", 1_000_000_000_000), ("b", 1_000_012_345_400)] {
+      (first, second): (Kind, Kind) = if core == 0 { (:send, :receive) } else { (:receive, :send) }
+      peer = u8(1 - core)
+      write_file(name, trace_of(u8(core), [
+        (0, first, peer, 0),
+        (0, second, peer, 0),
+        (end, first, peer, 1),
+        (end, second, peer, 1),
+      ]))
+    }
+
+    row = run_command("mend a b -o merged").stderr.lines()[2].words().map(word => "{word}")
+    expect row[8..10].join(" ") == "+12.345 +12.346"
   })
 }
 
