@@ -3,8 +3,9 @@ import system { FakeDisk }
 import ./counter
 import ./events { Core, Kind, LocalTime }
 import ./machine { Design, Shape }
+import ./report
 import ./samples { Step, Who, act_out, busy_steps, open_rows, rows_by_core, run_board }
-import ./true_runs { SteadyClock, TrueTrace, random_run }
+import ./true_runs { SteadyClock, TrueTrace, bursty_run, random_run }
 
 with Fs, Disk, FileInfo, FileControl = FakeDisk.new()
 
@@ -158,7 +159,26 @@ fn check_true_run(
     expect (i128(entry.time) * 1_000_000_000 - truth).abs() <= i128(uncertainty) * 1_000_000_000
   }
 
+  check_printed_summary(run, summary)
   summary
+}
+
+fn check_printed_summary(run: [TrueTrace], summary: Summary) {
+  text = report.summary_text(summary)
+  for position, found in summary.cores {
+    :bounded(bound) = found.fit.standing else continue
+    row = text.lines()[1 + position].words().list()
+    expect row[5].to_int() == found.uncertainty()
+
+    // Without its point, a drift is in parts per billion.
+    [least, most] = row[8..10].filter_map(word => word.replace(".", "").to_int()) else {
+      panic("a limit isn't a number")
+    }
+
+    rate = 1_000_000_000 + run[bound.reference].clock.parts_per_billion
+    gain = 1_000_000_000 + run[position].clock.parts_per_billion - rate
+    expect least * rate <= gain * 1_000_000_000 <= most * rate
+  }
 }
 
 type FewCores = Int where 1 <= it <= 12
@@ -171,6 +191,13 @@ test "the uncertainty holds when traces start late, end early and back up" (
   seed: u64,
 ) {
   _ = check_true_run(random_run(cores, 60 * cores, max_drift, seed), max_drift, backlog_limit)
+}
+
+test "the uncertainty and the drifts hold when messages come in a few bursts" (
+  cores: FewCores,
+  seed: u64,
+) {
+  _ = check_true_run(bursty_run(cores, 200, seed), 1000)
 }
 
 test "the uncertainty holds on a board of 64 cores" {

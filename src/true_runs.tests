@@ -83,6 +83,32 @@ pub fn random_run(cores: Int, steps: Int, max_drift: Int, seed: u64) -> List<Tru
   traces
 }
 
+// The cores are joined in a tree, and make a few quick round trips, in bursts that may be many
+// minutes apart. So some drifts are known very closely, and others not at all.
+pub fn bursty_run(cores: Int, max_drift: Int, seed: u64) -> List<TrueTrace> {
+  var rng = random.new(seed), counts = List.filled(cores, 0), now = 0
+  var traces = List.filled_by(cores, core => {
+    clock = SteadyClock { ..random_clock(max_drift, edit rng), hertz: billion }
+    TrueTrace { core: u8(core), clock }
+  })
+
+  parents = List.filled_by(cores, core => max(core - 1 - rng.below(2), 0))
+  for _ in 0..3 * cores {
+    if rng.below(6) == 0 { now += rng.below(1 << 40) }
+    child = rng.below(cores)
+    for (sender, receiver) in [(child, parents[child]), (parents[child], child)] {
+      if sender == receiver { continue }
+      traces[sender].record(now, :send, u8(receiver), counts[child])
+      now += rng.below(1000)
+      traces[receiver].record(now, :receive, u8(sender), counts[child])
+    }
+
+    counts[child] += 1
+  }
+
+  traces
+}
+
 fn random_clock(max_drift: Int, edit rng: Rng) -> SteadyClock {
   SteadyClock {
     hertz: rates[rng.below(rates.size)],
