@@ -73,7 +73,7 @@ const timeline = """
 const summary = """
   #  core  status     reference  events  uncertainty_ns  offset_ns  drift_ppm    min_ppm    max_ppm  wander_ns  moved  max_shift_ns
   #     0  reference          -       3               2          -          -          -          -          -      0             0
-  #     1  aligned            0       2             261        540     +0.000  -1000.000  +1002.004          0      0             0
+  #     1  aligned            0       2             261        540     +0.000  -1000.001  +1002.005          0      0             0
   #     9  unaligned          -       1       unbounded          -          -          -          -          -      0             0
   # events: 6, matched messages: 2, unmatched sends: 1, unmatched receives: 0
 

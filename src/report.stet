@@ -57,9 +57,9 @@ fn summary_row(core: CoreSummary, summary: Summary) -> List<Text> {
     "{tally.events}",
     core.uncertainty().map(uncertainty => "{uncertainty}") else "unbounded",
     reference.map(_ => "{fit.line.offset_at(tally.first_time)}") else "-",
-    reference.map(_ => drift(fit.line.slope)) else "-",
-    bound.map(known => drift(known.slopes.high)) else "-",
-    bound.map(known => drift(known.slopes.low)) else "-",
+    reference.map(_ => drift(fit.line.slope, :half_even)) else "-",
+    bound.map(known => drift(known.slopes.high, :floor)) else "-",
+    bound.map(known => drift(known.slopes.low, :ceiling)) else "-",
     bound.map(known => "{known.wander}") else "-",
     "{smoothing.moved_events}",
     "{smoothing.largest_shift}",
@@ -67,7 +67,11 @@ fn summary_row(core: CoreSummary, summary: Summary) -> List<Text> {
 }
 
 // How fast a clock runs if it needs this correction. A fast clock's slope is negative.
-fn drift(slope: Slope) -> Text { signed(-1e6 * F64(slope) / F64((1 << slope_bits) + slope)) }
+fn drift(slope: Slope, rounding: Round) -> Text {
+  parts_per_billion = (-slope).mul_div(1_000_000_000, (1 << slope_bits) + slope, rounding)
+    else panic("a drift is small")
+  signed(F64(parts_per_billion) / 1000.0)
+}
 
 pub fn dump_heading(header: Header) -> Text {
   "# core {header.core}: {header.stamp_bits}-bit stamps at {header.hertz} Hz\n"
