@@ -93,3 +93,19 @@ test "a long ring's latency is shared among its links" {
   board = run_board(Design { shape: :ring, cores: 24, events: 50_000 })
   for core, fit in fits_of(board.open()) { expect board.worst_miss(core, fit.line) < 300 }
 }
+
+// The cores are in a chain, with one round trip in its middle. Only the last clock is off.
+test "a core's drift stays within its bounds, however its neighbors pull at it" {
+  var rows = List.filled(4, List<Row>())
+  trips = [(0, 0, 0), (1000, 2, 0), (1_002_000, 0, 1), (1_003_000, 2, 1), (2_004_000, 1, 0)]
+  for (time, core, number) in trips {
+    (asker, next) = (u8(core), u8(core + 1))
+    rows[asker].extend([(time, :send, next, number), (time + 20, :receive, next, number)])
+    rows[next].extend([(time + 10, :receive, asker, number), (time + 10, :send, asker, number)])
+  }
+
+  for edit row in rows[3] { row.0 -= row.0 * 900 / 1_000_000 }
+  fit = fits_of(open_rows(rows))[1]
+  :bounded(bound) = fit.standing else panic("it's in the circle")
+  expect bound.slopes.low <= fit.line.slope <= bound.slopes.high
+}
