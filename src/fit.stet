@@ -23,7 +23,13 @@ pub type Standing =
 // the user allowed wasn't enough, and then it's only an estimate.
 pub data Bound { reference: Size, error: Int, slopes: Slopes, wander: Int, is_strained: Bool }
 
-pub data Fit { line: Line, standing: Standing }
+// A clock is never given a rate that its bounds rule out.
+pub data Fit { line: Line, standing: Standing } where allows(standing, line.slope)
+
+fn allows(standing: Standing, slope: Slope) -> Bool {
+  :bounded(bound) = standing else return true
+  bound.slopes.low <= slope <= bound.slopes.high
+}
 
 pub type Ppm = Int where 0 <= it <= 100_000
 
