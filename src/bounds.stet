@@ -5,7 +5,7 @@
 // these from core to core uses every route, so even a ring of one-way links gets both bounds.
 import ./census { Tally }
 import ./corridor { Corridor }
-import ./hull { Point, Slope, slope_bits }
+import ./hull { Point, Slope, Slopes, slope_bits }
 import ./network { Circle, Network }
 
 // The bounds are true after every round. Later rounds only tighten them, and by less each time.
@@ -58,7 +58,7 @@ fn propagate(
 ) -> List<Corridor?> {
   var corridors: List<Corridor?> = List.filled(tallies.size, none)
   origin = Point { x: 0, y: 0 }
-  corridors[circle.outward[0]] = Corridor([origin], [origin], 0)
+  corridors[circle.outward[0]] = Corridor([origin], [origin], Slopes.within(0))
 
   // Going outward gives every core a floor, and going inward gives it a ceiling.
   order = circle.outward[1..] + circle.inward[1..]
@@ -103,5 +103,5 @@ fn corridor_of(
     }
   }
 
-  Corridor(floor, ceiling, tolerance.max_slope)
+  Corridor(floor, ceiling, Slopes.within(tolerance.max_slope))
 }

@@ -36,11 +36,9 @@ pub type Corridor {
   mirrored_floor: Hull,  // upside down, so that a lower hull serves for both
 }
 
-pub fn Corridor.new(floor: [Point], take ceiling: List<Point>, max_slope: Slope) -> Corridor {
-  require max_slope >= 0
-
+pub fn Corridor.new(floor: [Point], take ceiling: List<Point>, allowed: Slopes) -> Corridor {
   var corridor = Corridor {
-    slopes: Slopes { low: -max_slope, high: max_slope },
+    slopes: allowed,
     ceiling: Hull.of(ceiling),
     mirrored_floor: Hull.of(floor.map(point => Point { x: point.x, y: -point.y })),
   }

@@ -40,6 +40,7 @@ type Fitter {
   network: Network,
   tallies: [Tally],
   tolerance: Tolerance,
+  allowed_slopes: List<Slopes>,
   lines: List<Line?>,
   standings: List<Standing>,
 }
@@ -64,6 +65,7 @@ pub fn fit_clocks(take network: Network, tallies: [Tally], tolerance: Tolerance)
     network,
     tallies,
     tolerance,
+    allowed_slopes: List.filled(tallies.size, Slopes.within(tolerance.max_slope)),
     lines: List.filled(tallies.size, none),
     standings: List.filled(tallies.size, :unaligned),
   }
@@ -107,6 +109,7 @@ fn Fitter.fit_circle(edit self, reference: Size) {
     // Each link's latency loosens a bound, so the truth is likely nearer the one with fewer links.
     (hops_out, hops_back) = circle.hops(core)
     @lines[core] = corridors[i].dividing_line(hops_out, hops_back)
+    @allowed_slopes[core] = corridors[i].slopes
   }
 
   @settle(others)
@@ -198,5 +201,5 @@ fn Fitter.room_among_neighbors(self, core: Size) -> Corridor {
     }
   }
 
-  Corridor(floor, ceiling, @tolerance.max_slope)
+  Corridor(floor, ceiling, @allowed_slopes[core])
 }

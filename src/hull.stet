@@ -12,6 +12,8 @@ const max_corners = 64
 pub type Slope = Int where -(1 << slope_bits) < it < 1 << slope_bits
 pub data Slopes { low: Slope, high: Slope } where low <= high
 
+pub fn Slopes.within(steepest: Slope) -> Slopes { Slopes { low: -steepest, high: steepest } }
+
 // x is a time on some core's clock, and y is how far another clock is ahead of it.
 pub data Point { x: Int, y: Int }
 
