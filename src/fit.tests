@@ -109,3 +109,11 @@ test "a core's drift stays within its bounds, however its neighbors pull at it" 
   :bounded(bound) = fit.standing else panic("it's in the circle")
   expect bound.slopes.low <= fit.line.slope <= bound.slopes.high
 }
+
+test "a round trip within one tick shows no drift" {
+  fits = fits_of(samples.open_files([
+    samples.trace_of(0, [(5, :send, 1, 0), (5, :receive, 1, 0)], 1_000_000),
+    samples.trace_of(1, [(9, :receive, 0, 0), (9, :send, 0, 0)], 1_000_000),
+  ]))
+  expect fits[1].line == Line { offset: -4000, slope: 0 }
+}
