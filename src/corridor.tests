@@ -53,3 +53,20 @@ test "any line that fits is within the bounds, and so is the middle one" (
   expect floor.all(point => corridor.middle().offset_at(point.x) >= point.y - 1)
   expect ceiling.all(point => corridor.middle().offset_at(point.x) <= point.y)
 }
+
+// The times are few, so that slopes often tie.
+type Instant = Int where 0 <= it <= 2
+
+test "neither a fast clock nor a slow one is favored" (
+  below: List<(Instant, i8)>,
+  above: List<(Instant, i8)>,
+) {
+  (floor, ceiling) = (scaled(below, 1), scaled(above, 1))
+  slopes = Corridor(floor, ceiling, wide).slopes
+  upside_down = Corridor(scaled(above, -1), scaled(below, -1), wide).slopes
+  expect (upside_down.low, upside_down.high) == (-slopes.high, -slopes.low)
+}
+
+fn scaled(pairs: [(Instant, i8)], sign: Int) -> List<Point> {
+  pairs.map(((x, y)) => Point { x: 1000 * x, y: sign * y })
+}
