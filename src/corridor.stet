@@ -28,7 +28,7 @@ pub proof fn converting_keeps_order(line: Line, earlier: LocalTime, later: Local
 }
 
 // If no line fits, `overlap` is how far the floor rises through the ceiling, and `slopes` has just
-// the slope that makes this least.
+// the slopes that make this least.
 pub type Corridor {
   pub readonly slopes: Slopes,
   pub readonly overlap: Int = 0,
@@ -51,14 +51,11 @@ pub fn Corridor.new(floor: [Point], take ceiling: List<Point>, allowed: Slopes) 
 fn Corridor.narrow_slopes(edit self) {
   Slopes { low, high } = @slopes
   widest = first_where(low, high, slope => @room(slope + 1) <= @room(slope))
-  if @room(widest) < 0 {
-    @overlap = -Int(@room(widest) >> slope_bits)
-    @slopes = Slopes { low: widest, high: widest }
-  } else {
-    @slopes = Slopes {
-      low: first_where(low, widest, slope => @room(slope) >= 0),
-      high: first_where(widest, high, slope => @room(slope + 1) < 0),
-    }
+  enough = min(@room(widest), 0)
+  @overlap = -Int(enough >> slope_bits)
+  @slopes = Slopes {
+    low: first_where(low, widest, slope => @room(slope) >= enough),
+    high: first_where(widest, high, slope => @room(slope + 1) < enough),
   }
 }
 
