@@ -428,3 +428,17 @@ test "the uncertainty holds with every clock at the limits of its drift and its 
     expect (entry.time - readings[0][entry.event.value]).abs() <= uncertainty
   }
 }
+
+// Every clock is exact. Core 0 leaves core 1's two messages in its mailbox for a second, but has
+// heard from it through core 2 long before.
+test "a guess at a one-way core's clock doesn't move the reference" {
+  second = 1_000_000_000
+  traces = open_rows([
+    [(1000, :receive, 2, 0), (second, :receive, 1, 0), (second + 10, :receive, 1, 1)],
+    [(400, :send, 0, 0), (410, :send, 0, 1), (500, :send, 2, 0)],
+    [(700, :receive, 1, 0), (800, :send, 0, 0)],
+  ])
+  reference = mended(traces, 16, 1000).1.cores[0]
+  expect reference.fit.standing is :reference
+  expect reference.smoothing == Smoothing {}
+}
