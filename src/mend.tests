@@ -442,3 +442,27 @@ test "a guess at a one-way core's clock doesn't move the reference" {
   expect reference.fit.standing is :reference
   expect reference.smoothing == Smoothing {}
 }
+
+// A core only writes to those of a higher rank, so offsets alone can put every message in order.
+test "a board whose messages never lead back needs no smoothing" (
+  cores: CoreCount,
+  max_drift: fit.Ppm,
+  seed: u64,
+) {
+  var rng = random.new(seed), ranks = List.filled_by(cores, core => core)
+  rng.shuffle(edit ranks)
+  var rows = List.filled(cores, List<samples.Row>()), times = List.filled(cores, 0)
+  for _ in 0..8 * cores {
+    (sender, receiver) = (u8(rng.below(cores)), u8(rng.below(cores)))
+    if ranks[sender] >= ranks[receiver] { continue }
+    number = rows[sender].count(row => row.2 == receiver)
+    for (core, kind, peer) in [(sender, Kind.send, receiver), (receiver, Kind.receive, sender)] {
+      times[core] += rng.below(1 << rng.below(40))
+      rows[core].push((times[core], kind, peer, number))
+    }
+  }
+
+  (timeline, summary) = mended(open_rows(rows), 16, max_drift)
+  check_rules(recorded_in(rows), timeline, summary)
+  expect timeline.all(entry => entry.shift == 0)
+}
