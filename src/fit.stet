@@ -5,7 +5,7 @@ import ./bounds { Tolerance }
 import ./census { Tally }
 import ./corridor { Corridor, Line }
 import ./hull { Point, Slope, Slopes, slope_bits }
-import ./network { Network }
+import ./network { Circle, Network }
 
 const settling_rounds = 4
 
@@ -124,10 +124,9 @@ fn Fitter.fit_circle(edit self, reference: Size) {
           and not others[..i].has(other))
     }
 
-    line = @lines[core] else panic("it was just placed")
     @standings[core] = :bounded(Bound {
       reference,
-      error: worst_error(line, corridors[i], @tallies[core]) + mutual_wander,
+      error: worst_error(@line_of(core), corridors[i], @tallies[core]) + mutual_wander,
       slopes: corridors[i].slopes,
       wander: found.wander,
       is_strained: found.wander > @tolerance.wander,
@@ -153,6 +152,7 @@ fn Fitter.fit_rest_of_group(edit self, reference: Size) {
   proved require @is_settled()
   claim @is_settled() and @keeps_lines_of(old self)
 
+  var circles = List<Circle>()
   loop {
     evidence = List.filled_by(@lines.size, core => {
       if @lines[core] is none {
@@ -162,13 +162,59 @@ fn Fitter.fit_rest_of_group(edit self, reference: Size) {
       }
     })
 
-    next = evidence.find_max_by(messages => messages) else return
-    if evidence[next] == 0 { return }
-    circle = @network.circle(next).outward
-    @settle(circle)
-    for core in circle { @standings[core] = :one_way(reference) }
+    next = evidence.find_max_by(messages => messages) else break
+    if evidence[next] == 0 { break }
+    circle = @network.circle(next)
+    @settle(circle.outward)
+    for core in circle.outward { @standings[core] = :one_way(reference) }
+    circles.push(circle)
+  }
+
+  @make_room(circles, reference)
+}
+
+// A circle that was placed between two others may have had no room. So this works away from the
+// reference, moving the circles that lead to it earlier, and then the rest later.
+fn Fitter.make_room(edit self, take circles: List<Circle>, reference: Size) {
+  proved require @is_settled()
+  claim @is_settled() and @keeps_lines_of(old self)
+
+  circles.sort_by_int(circle => circle.reach_count())
+  for circle in circles {
+    if circle.reaches(reference) { @move(circle, -@shortfall(circle, @network.outgoing)) }
+  }
+
+  for circle in reverse circles { @move(circle, @shortfall(circle, @network.incoming)) }
+}
+
+// The most by which a message to or from another circle arrives too soon, on these links.
+fn Fitter.shortfall(self, circle: Circle, links: [List<Size>]) -> Int {
+  var most = 0
+  for core in circle.outward {
+    for index in links[core] {
+      link = @network.traffic[index]
+      if circle.has(link.sender) and circle.has(link.receiver) { continue }
+      (sender, receiver) = (@line_of(link.sender), @line_of(link.receiver))
+      for Point { x: sent, y: delay } in link.delays.corners {
+        most = max(most, sender.convert(sent) + clearance - receiver.convert(sent + delay))
+      }
+    }
+  }
+
+  most
+}
+
+fn Fitter.move(edit self, circle: Circle, distance: Int) {
+  proved require @is_settled()
+  claim @is_settled() and @keeps_lines_of(old self)
+
+  for core in circle.outward {
+    line = @line_of(core)
+    @lines[core] = Line { ..line, offset: line.offset + distance }
   }
 }
+
+fn Fitter.line_of(self, core: Size) -> Line { @lines[core] else panic("it has been placed") }
 
 // Moves each core in turn to the middle of the room that its placed neighbors leave it.
 fn Fitter.settle(edit self, cores: [Size]) {

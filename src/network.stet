@@ -117,6 +117,14 @@ pub fn Circle.hops(self, member: Size) -> (Int, Int) {
   )
 }
 
+// Whether a chain of messages leads from the circle to this core.
+pub fn Circle.reaches(self, core: Size) -> Bool { @hops_out.has(core) }
+
+pub fn Circle.has(self, core: Size) -> Bool { @reaches(core) and @hops_back.has(core) }
+
+// How many cores it reaches. That's more than for any other circle that it writes to.
+pub fn Circle.reach_count(self) -> Int { @hops_out.size }
+
 // How many messages the core exchanged with those that pass the test.
 pub fn Network.messages_with(self, core: Size, counts: fn(Size) -> Bool) -> Int {
   claim result == 0 or not @is_isolated(core)
