@@ -32,6 +32,17 @@ test "dump lists events with their extended times" with scenarios {
   })
 }
 
+test "dump lists what a trace recorded before it was cut short" with scenarios {
+  with_tool(() => {
+    whole = read_file_bytes("a") else panic("it was written")
+    write_file("cut", whole[..whole.size - 2])
+    expect run_command("dump cut") == CommandResult {
+      ..refusal(1, "cut: byte 27: the trace is cut short"),
+      stdout: run_command("dump a").stdout,
+    }
+  })
+}
+
 test "a file that's missing or isn't a trace is refused" with scenarios {
   with_tool(() => {
     write_file("text", "hello")
