@@ -30,6 +30,23 @@ test "a trace of several pieces is read whole, and again after a rewind" {
   expect trace.read_rest() == expected
 }
 
+type FewPieces = Int where 0 <= it <= 5000
+
+test "every event before the damage is read, and then the trace is refused" (count: FewPieces) {
+  whole = marks(count)
+  offset = whole.size - if count < 128 { 2 } else { 3 }
+
+  // In place of the end record: nothing, half a mark, an unknown tag, or the wrong count.
+  endings: List<List<u8>> = [[], [1, 0], [9], [5, 255, 127]]
+  io.save("t", whole[..offset] + endings[each(0..4)])
+  var trace = open("t")
+  for _ in 0..2 {
+    expect trace.read_rest() fails BadTrace { .. }
+    expect trace.index == count
+    trace.rewind()
+  }
+}
+
 test "extra bytes are noticed, even at the edge of a piece" {
   io.save("t", marks(each(2070..2085)) + [0])
   var trace = open("t")
