@@ -17,6 +17,7 @@ pub type TraceFile {
   decoder: Decoder,
   batch: List<Event> = [],
   at: Size = 0,
+  damage: packed.Damaged? = none,                                // just after the batch
   pub readonly passed: ProofOnly<List<Event>> = proof_only([]),  // since the last rewind
 }
   claim @index == @passed.size and @at <= @batch.size <= piece_size
@@ -27,7 +28,9 @@ pub type TraceFile {
 // The event that `peek` returned, until it's passed.
 pub spec fn TraceFile.peeked(self) -> Event? { @batch.get(@at) }
 
-pub spec fn TraceFile.is_at_end(self) -> Bool { @at == @batch.size and @decoder.is_finished }
+pub spec fn TraceFile.is_at_end(self) -> Bool {
+  @at == @batch.size and @decoder.is_finished and @damage is none
+}
 
 pub spec fn has_distinct_cores(traces: [TraceFile]) -> Bool {
   every i, a in traces {
@@ -78,6 +81,7 @@ pub fn TraceFile.rewind(edit self) {
   @decoder = @at_start
   @batch.clear()
   @at = 0
+  @damage = none
   @index = 0
   @passed = proof_only([])
 }
@@ -110,13 +114,13 @@ fn TraceFile.read_batch(edit self) {
   @batch.clear()
   @at = 0
   var piece = [u8(0); piece_size]
-  while @batch.is_empty() and not @decoder.is_finished {
+  while @batch.is_empty() and not @decoder.is_finished and @damage is none {
     size = @file.read_at(@decoder.offset, edit piece)
 
     // Each pass over the trace relies on what the earlier ones found.
     if @file.stat() != @stat { fail @file.error(:changed) }
-    @decoder.decode(piece[..size], size < piece_size, edit @batch) catch damage {
-      fail bad_trace(@file, damage)
-    }
+    @decoder.decode(piece[..size], size < piece_size, edit @batch) catch damage { @damage = damage }
   }
+
+  if @batch.is_empty() and @damage is some(damage) { fail bad_trace(@file, damage) }
 }
