@@ -51,6 +51,13 @@ test "a file that's missing or isn't a trace is refused" with scenarios {
   })
 }
 
+test "a folder that's given as a trace is called a folder" with scenarios {
+  with_tool(() => {
+    expect run_command("simulate -o board --events 0").exit_code == 0
+    expect run_command(each("mend board", "dump board")) == refusal(2, "board: it's a folder")
+  })
+}
+
 test "simulate writes a trace for each core, but not among other files" with scenarios {
   with_tool(() => {
     expect run_command("simulate -o board --cores 2 --events 50 --drift 0") == CommandResult {
