@@ -41,6 +41,7 @@ pub spec fn has_distinct_cores(traces: [TraceFile]) -> Bool {
 pub fn open(path: Path) -> TraceFile {
   file = io.open(path)
   stat = file.stat()
+  if stat.kind is :folder { fail file.error(:is_folder) }
   if stat.kind is not :file { fail file.error(:not_file) }
 
   var start = [u8(0); packed.header_size]
