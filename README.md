@@ -84,6 +84,7 @@ though some may be lost. There's no checksum, so a flipped bit can go unnoticed.
 
 ## What's proved, checked and tested
 **Proved**
+- *Headers.* A header is accepted exactly when the format allows it, and is read as it was written.
 - *Reading.* A trace's records are never refused if they're written as the format says, with no
   padded varints or needless turns records. Each event gets its core's true count, however many turns
   the core was quiet for, as a time that's less than 1 ns from the exact one. No bytes can make the
@@ -101,7 +102,7 @@ though some may be lost. There's no checksum, so a flipped bit can go unnoticed.
 
 **Where the proofs stop**
 - The passes are proved of the events that they read, and suppose that each pass reads the same ones.
-  Reading the header, handing the file to the decoder in pieces, and rewinding it are only tested.
+  Handing the file to the decoder in pieces, and rewinding it, are only tested.
 - They end at the timeline's entries and the summary's values. Writing those as text is only tested.
 - Outside the decoder, they say nothing of a run that overflows or otherwise panics, or never ends.
 - They don't show that good traces are accepted by the checks for misnumbered messages and circles.

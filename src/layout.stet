@@ -1,11 +1,20 @@
-// The bytes of a trace's records, as README.md gives them. Only claims use this, and it shares no
-// code with the encoder or the decoder.
+// The bytes of a trace, as README.md gives them. Only claims use this, and it shares no code with
+// the encoder or the decoder.
 import leb128
-import ./counter { StampBits, Ticks }
+import ./counter { Hertz, StampBits, Ticks }
 import ./events { Core, Kind, Value }
 
 // An event with its core's true count of ticks, of which a file has only the low bits.
 pub data Recorded { ticks: Ticks, kind: Kind, peer: Core, value: Value }
+
+// Whether the file begins with this header.
+pub spec fn has_header(file: [u8], core: Core, bits: StampBits, hertz: Hertz) -> Bool {
+  file.size >= 14
+    and file[..4] == "MCT1".bytes
+    and file[4] == core
+    and file[5] == bits
+    and file.load_le64(6) == hertz
+}
 
 pub spec fn turns_record(turns: Ticks) -> [u8] { [4] + leb128.encoding(turns) }
 

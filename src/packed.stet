@@ -150,6 +150,12 @@ pub fn Decoder.new(start: [u8]) -> Decoder {
     result.offset == 14 and result.ticks == 0 and result.count == 0 and not result.is_finished
   }
 
+  // Just the headers that the format allows are accepted, and each is read as it was written.
+  claim every header: Header {
+    layout.has_header(start, header.core, header.stamp_bits, header.hertz)
+      == (succeeds and result.header == header)
+  }
+
   if not start.starts_with(magic) { fail Damaged { offset: 0, problem: :not_a_trace } }
   if start.size < header_size { fail Damaged { offset: 4, problem: :cut_short } }
   stamp_bits = StampBits.of(start[5]) else fail Damaged { offset: 5, problem: :bad_stamp_bits }

@@ -31,6 +31,11 @@ test "the format, worked by hand" {
   ]
 }
 
+test "padded varints and needless turns records are read too" {
+  expect decode_all(file_of([4, 0, 4, 1, 4, 0x81, 0, 1, 5, 0, 0x87, 0x80, 0, 5, 0x81, 0]))
+    == [Event { time: 0x2005, value: 7, kind: :mark }]
+}
+
 data Step { gap: u32, kind: Kind, peer: Core, value: Value }
 
 test "what's written reads back, in pieces of any size" (
