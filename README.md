@@ -34,7 +34,7 @@ standard error. Here are its first columns:
 |-|-|
 | `reference` | Its clock is the timeline's, for all the cores that messages join it to. |
 | `aligned` | Messages go to the reference and back, by any route, so its clock is bounded on both sides. |
-| `strained` | The same, but no steady clocks explain the messages. `wander_ns` of straying had to be assumed, so the uncertainty is an estimate. |
+| `strained` | The same, but no steady clocks explain the messages. `wander_ns` of straying had to be assumed, so the uncertainty and the drift's limits are estimates, and may be too narrow. Try a higher `--max-drift`. |
 | `one-way` | Messages don't go both ways, so its times are a best guess with no bound. |
 | `unaligned` | It exchanged no messages with another core, and keeps its own clock. |
 
@@ -59,7 +59,8 @@ The traces are read three times, so they have to be files and not pipes.
 
 Memory has a limit that depends on the links and the window, and not on a trace's length. On one test
 machine, 300 million events from 8 cores took 64 s and 13 MB, and 20 million from 256 cores that all
-write to each other took 17 s and 50 MB.
+write to each other took 17 s and 50 MB. With delays that were chosen to fill every link's hull,
+such a board took about 230 MB.
 
 ## The trace format
 Fixed-width numbers are little-endian, and a *varint* is unsigned LEB128, up to 2^62.
@@ -89,6 +90,7 @@ though some may be lost. There's no checksum, so a flipped bit can go unnoticed.
   padded varints or needless turns records. Each event gets its core's true count, however many turns
   the core was quiet for, as a time that's less than 1 ns from the exact one. No bytes can make the
   decoder index out of range or overflow, short of a file of 2^63 events.
+- *Matching.* A receive counts as matched exactly when its send is in the sender's trace.
 - *Correcting.* Correcting a clock's offset and drift never swaps two of its events.
 - *Order.* On the timeline, every receive is later than its send, time never runs backward, and each
   core's events keep their order. Smoothing only moves events later.
@@ -103,18 +105,24 @@ though some may be lost. There's no checksum, so a flipped bit can go unnoticed.
 **Where the proofs stop**
 - The passes are proved of the events that they read, and suppose that each pass reads the same ones.
   Handing the file to the decoder in pieces, and rewinding it, are only tested.
-- They end at the timeline's entries and the summary's values. Writing those as text is only tested.
+- They end at the entries that the audit accepts, and the summary's values. Passing those on and
+  writing them as text are only tested.
+- They put no limit on how far smoothing moves an event, even an unaligned core's.
 - Outside the decoder, they say nothing of a run that overflows or otherwise panics, or never ends.
 - They don't show that good traces are accepted by the checks for misnumbered messages and circles.
 
 **Checked on every run.** Each event still has to pass the audit before it's written, and at the end
 each core's count has to equal its trace's, or the command panics. So order holds even if a trace is
-changed unnoticed between passes. One whose size or date changes is refused.
+changed unnoticed between passes. One whose size or date changes is refused. It's also checked that
+each core's `drift_ppm` is within its limits.
 
 **Only tested**
-- That every event is within its core's uncertainty. It's compared with the true times of simulated
-  boards, and of separately made runs of up to 64 cores whose traces start late, end early and back
-  up. Nothing about the hulls' bounds or the choice of a line is proved.
+- That every event is within its core's uncertainty, and each drift within its printed limits.
+  They're compared with the true clocks of simulated boards, and of separately made runs of up to 64
+  cores whose traces start late, end early, back up, come in bursts or wander as far as they may.
+  Nothing about the hulls' bounds or the choice of a line is proved.
+- That a receive with no send moves nothing, and that a board whose messages never lead back needs no
+  smoothing, unless a link has had to forget some of their times.
 - That merging and smoothing move events just as far as slow, plain versions do.
 - That arbitrary traces are mended exactly when some order is possible, and that extreme times don't
   overflow.
