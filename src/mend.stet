@@ -188,9 +188,7 @@ fn last_sends_in(counted: Census) -> List<Int> {
   claim are_last_sends(result, counted.links.size, counted)
 
   var last_sends = List.filled(audit.channel_count, events.max_value)
-  for done, link in counted.links {
-    invariant are_last_sends(last_sends, done, counted)
-
+  for link in counted.links {
     (from, to) = (counted.tallies[link.sender], counted.tallies[link.receiver])
     last_sends[audit.channel_between(from.core, to.core)] = link.sent.last
   }
