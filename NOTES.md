@@ -1,33 +1,39 @@
 # Notes
 
 ## Open questions about the spec
-- **Which file format?** The spec gives none, and no simulator. So README.md defines a format, and
-  the command has a simulated machine of its own that writes it.
-- **Can messages overtake each other?** It's assumed that they can't between the same two cores, as
-  with a hardware mailbox, though they may be lost. A trace that says otherwise is refused.
-- **What if no order is possible,** because receives wait on each other in a circle? No change to
-  the clocks can mend that, so the traces are refused, and nothing is written.
-- **Should a receive with no send wait for its link's earlier sends?** It doesn't, so it may be shown
-  before them. Waiting would compare clocks that nothing has aligned, and can move a core by hours.
-- **How good does the best guess have to be?** Clocks are fitted one at a time. Where links carry
-  only short bursts, that can miss steady rates that would explain every message, and smoothing then
-  moves events, even by milliseconds. The uncertainty includes that. Fitting all the clocks at once
-  would avoid it, but takes a linear program.
-- **Should a trace that's cut short be mended,** as after a core's crash? It's refused, since events
-  may be missing. `dump` lists all that comes before the damage, and then fails.
-- **Should the format have a checksum?** It has none, so about half of all flipped bits are accepted.
+- **Whose nanoseconds does `--steady-for` count?** The bounds hold whether a stretch is measured by
+  the core's clock, the reference's or a perfect one. But a `--wander` near half of NS would let a
+  clock stop, and then nothing could be bounded. So it's assumed that a clock gets through at least an
+  eighth of NS in every stretch.
 
 ## What must always hold
 1. A message is never shown as received before it was sent, or at the same time.
-2. Each core's events keep their order, and the timeline never runs backward.
+2. Each core's events keep their order, and the timeline never runs backward. That includes where
+   two pieces of a correction join.
 3. No event is lost or duplicated. A trace that's cut short is refused.
 4. A core is marked as unaligned exactly when it exchanged no messages with another core.
-5. If the clocks run at steady rates within `--max-drift`, no event is further from its true time
-   than its core's uncertainty says.
-6. Memory has a limit that doesn't depend on a trace's length.
+5. If the clocks behave as `--max-drift`, `--wander` and `--steady-for` say, no core is strained, and
+   no event is further from its true time than its core's uncertainty says. Before smoothing, it's no
+   further than its piece's says.
+6. Memory has a ceiling that doesn't depend on the capture's length. With the default window, no
+   board takes over 1 GB.
 7. A damaged trace never crashes the command, and a failed run never spoils a file.
+8. A core's pieces run from its first event to its last without a gap or a jump, and give each
+   event's time before smoothing to within 2 ns.
 
 ## Other rules
+The owner has settled these seven, and that rule 6 is a ceiling which memory may rise to:
+- The file format is the one in README.md, and the command has its own simulated machine.
+- Messages between the same two cores may be lost, but can't overtake each other. A trace that says
+  otherwise is refused.
+- If receives wait on each other in a circle, the traces are refused, and nothing is written.
+- A receive with no send doesn't wait for its link's earlier sends, so it may be shown before them.
+- Clocks are fitted one at a time. Where links carry only short bursts, smoothing may then move
+  events, even by milliseconds. The uncertainty includes that.
+- A trace that's cut short is refused. `dump` lists all that comes before the damage, and then fails.
+- The format has no checksum, so about half of all flipped bits are accepted.
+
+The rest:
 - A send with no receive, or a receive with no send, stays on the timeline and is counted in the
   summary. Neither counts as an exchange, and nor does a core's message to itself.
 - Cores that no messages join form separate groups, each with its own reference. Times can't be
@@ -42,5 +48,11 @@
   some of their send times are forgotten. That can worsen the fit, but the bounds stay true.
 - Buffers are filled as they're needed, so on a board with very many links, memory rises for tens
   of millions of events before it reaches its limit.
+- With `--steady-for`, as without it, the cores that reach the reference and hear back from it are
+  strained together, and share one `wander_ns`.
+- With `--steady-for`, a link that has more quick messages than its share of memory keeps a sample
+  of them. That can worsen the fit, but the bounds stay true.
+- A core whose events all have one time has a piece of no length, and with `--steady-for` no drift.
 - `mend -o` won't replace a trace, and `simulate` won't write into a folder that has files.
-- If `mend -o` is killed, it leaves a hidden file beside the output, until the next run to that name.
+- The `--clocks` file is saved last, so a run that can't finish its timeline leaves that file alone.
+- If `mend` is killed, it leaves a hidden file beside each output, until the next run to that name.
