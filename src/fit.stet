@@ -31,6 +31,25 @@ fn allows(standing: Standing, slope: Slope) -> Bool {
   bound.slopes.low <= slope <= bound.slopes.high
 }
 
+// A straight part of a core's correction. Each end is a time on the core's own clock, and the
+// offset there. `uncertainty` is that of its events before smoothing, and is none if there's no
+// limit.
+pub data Piece { from: Point, to: Point, uncertainty: Int? }
+
+// They run from the core's first event to its last.
+pub fn Fit.pieces(self, tally: Tally) -> List<Piece> {
+  if tally.events == 0 { return [] }
+  uncertainty: Int? = match @standing {
+    :reference => tally.resolution
+    :bounded(bound) => bound.error
+    :one_way(_) | :unaligned => none
+  }
+
+  from = Point { x: tally.first_time, y: @line.offset_at(tally.first_time) }
+  to = Point { x: tally.last_time, y: @line.offset_at(tally.last_time) }
+  [Piece { from, to, uncertainty }]
+}
+
 pub type Ppm = Int where 0 <= it <= 100_000
 
 // A clock that's slow by some fraction needs a slightly larger correction than one that's fast.

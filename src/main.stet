@@ -1,4 +1,5 @@
 import cli
+import file_details
 import io
 import system
 import ./bounds { Tolerance }
@@ -10,7 +11,7 @@ import ./mend
 import ./packed { Encoder }
 import ./report
 import ./survey { Circular }
-import ./trace_file { BadTrace, SameCore }
+import ./trace_file { BadTrace, SameCore, TraceFile }
 import ./window
 
 // Merges per-core traces into one timeline, in which every message is received after it was sent.
@@ -24,6 +25,7 @@ type Wander = Int where 0 <= it <= events.max_local_time
 
 data Mending {
   out: cli.File?,                    // save the timeline there, and print only its summary
+  clocks: cli.File?,                 // save each core's correction there, piece by piece
   max_drift: fit.Ppm = 1000,         // how far a clock's rate may be from the reference's
   wander: Wander = 0,                // how far a clock may stray from a steady rate
   window: window.Capacity = 65_536,  // how many events to hold for smoothing
@@ -36,17 +38,21 @@ data Destination {
 Command is cli.Cli
 
 Mending is cli.Cli {
-  out as "-o --out FILE", max_drift as "--max-drift PPM", wander as "--wander NS"
+  out as "-o --out FILE",
+  clocks as "--clocks FILE",
+  max_drift as "--max-drift PPM",
+  wander as "--wander NS"
 }
 
 Destination is cli.Cli { out as "-o --out FOLDER" }
 
 const write_size = 1 << 16
 
-type WouldReplaceTrace {}
+type WouldReplaceTrace { option: Text }
+type SameOutput {}
 
-fn mend_traces(paths: [Path], out: Path?, options: Mending) {
-  if out is some(path) and is_trace(path) { fail WouldReplaceTrace {} }
+fn mend_traces(paths: [Path], out: Path?, clocks: Path?, options: Mending) {
+  check_outputs(out, clocks)
 
   var traces = trace_file.open_all(paths)
   tolerance = Tolerance {
@@ -55,11 +61,31 @@ fn mend_traces(paths: [Path], out: Path?, options: Mending) {
   }
 
   plan = mend.make_plan(edit traces, tolerance)
+  if clocks is none {
+    return write_timeline(plan, edit traces, out, options.window)
+  }
 
+  // The timeline is written inside this save, so if either can't be begun, neither is written.
+  io.save_or_print(clocks, add => {
+    add(report.clocks_heading)
+    for core in 0..traces.size {
+      add(report.clock_lines(traces[core].header().core, plan.pieces(core)))
+    }
+
+    write_timeline(plan, edit traces, out, options.window)
+  })
+}
+
+fn write_timeline(
+  plan: mend.Plan,
+  edit traces: [TraceFile],
+  out: Path?,
+  capacity: window.Capacity,
+) {
   var summary_text = ""
   io.save_or_print(out, add => {
     var lines = copy report.timeline_heading.bytes
-    summary = plan.write_timeline(edit traces, options.window, entry => {
+    summary = plan.write_timeline(edit traces, capacity, entry => {
       report.add_timeline_line(edit lines, entry)
       if lines.size >= write_size {
         add(lines)
@@ -73,6 +99,23 @@ fn mend_traces(paths: [Path], out: Path?, options: Mending) {
   })
 
   if out is not none { io.print_error(summary_text.trim_end()) }
+}
+
+fn check_outputs(out: Path?, clocks: Path?) {
+  if out is some(path) and is_trace(path) { fail WouldReplaceTrace { option: "--out" } }
+  table = clocks else return
+  if is_trace(table) { fail WouldReplaceTrace { option: "--clocks" } }
+  if out is some(timeline) and is_same_place(timeline, table) { fail SameOutput {} }
+}
+
+// Neither file has to exist yet, even if it's named by a link.
+fn is_same_place(first: Path, second: Path) -> Bool {
+  if io.stat(first) is not none or io.stat(second) is not none {
+    return io.is_same_file(first, second)
+  }
+
+  (a, b) = (file_details.resolve_link(first), file_details.resolve_link(second))
+  io.is_within(a, b) and io.is_within(b, a)
 }
 
 // This catches an output that's also an input, and `-o *.trace`, where the first trace isn't one.
@@ -127,8 +170,12 @@ fn simulate_board(folder: Path, design: Design) {
 
 fn run(command: Command) {
   match command {
-    :mend(files, options) =>
-      mend_traces(files.map(file => file.path()), options.out?.path(), options)
+    :mend(files, options) => mend_traces(
+      files.map(file => file.path()),
+      options.out?.path(),
+      options.clocks?.path(),
+      options,
+    )
     :dump(trace) => dump(trace.path())
     :simulate(destination, design) => simulate_board(destination.out.path(), design)
   }
@@ -153,7 +200,9 @@ fn main() -> u8 {
         1,
         "{at.name}: event {at.index}: no order is possible, since this receive comes before its own send",
       )
-      WouldReplaceTrace(_) => complain(2, "--out names a trace, which won't be replaced")
+      WouldReplaceTrace(output) =>
+        complain(2, "{output.option} names a trace, which won't be replaced")
+      SameOutput(_) => complain(2, "--clocks and --out name the same file")
       io.Error(e) => complain(2, "{e.unquoted()}")
     }
   }

@@ -219,3 +219,54 @@ test "a damaged trace is mended or refused" (position: u8, byte: u8) with scenar
     expect outcome.exit_code == 0 or (outcome.exit_code == 1 and outcome.stdout == "")
   })
 }
+
+const clocks_heading = "# core\tfrom_ns\tto_ns\tfrom_offset_ns\tto_offset_ns\tuncertainty_ns\n"
+
+test "--clocks saves a piece for each core that has events, and changes nothing else"
+    with scenarios {
+  with_tool(() => {
+    write_file("c", trace_of(9, [(40, :send, 8, 0)]))
+    expect run_command("mend c b a --clocks table") == CommandResult { stdout: timeline + summary }
+    pieces = "0\t200\t900\t0\t0\t2\n1\t10\t110\t540\t540\t261\n"
+    expect read_file("table") == clocks_heading + pieces + "9\t40\t40\t0\t0\tunbounded\n"
+
+    write_file("c", trace_of(9, []))
+    expect run_command("mend a b c --clocks table -o merged").exit_code == 0
+    expect read_file("table") == clocks_heading + pieces
+  })
+}
+
+test "--clocks can't name a trace" with scenarios {
+  with_tool(() => {
+    before = read_file_bytes("b")
+    expect run_command(each("mend a b --clocks b -o merged", "mend a --clocks b"))
+      == refusal(2, "--clocks names a trace, which won't be replaced")
+    expect read_file_bytes("b") == before and read_file("merged") is none
+  })
+}
+
+test "--clocks can't name the timeline's file, whether or not that exists" with scenarios {
+  with_tool(() => {
+    if each(true, false) { write_file("merged", "earlier") }
+    before = read_file("merged")
+    expect run_command("mend a b -o merged --clocks {each("merged", "./merged")}")
+      == refusal(2, "--clocks and --out name the same file")
+    expect read_file("merged") == before
+  })
+}
+
+test "if one output can't be written, the other isn't either" with scenarios {
+  with_tool(() => {
+    outputs = each("-o x/merged --clocks table", "-o merged --clocks x/table", "--clocks x/table")
+    outcome = run_command("mend a b {outputs}")
+    expect outcome.exit_code == 2 and outcome.stdout == ""
+    expect read_file("merged") is none and read_file("table") is none
+  })
+}
+
+test "whatever fails, the saved clocks are the old ones or the new ones" with scenarios {
+  with_tool(() => {
+    write_file("table", "earlier")
+    check_all_or_nothing("mend a b --clocks table")
+  })
+}

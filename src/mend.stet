@@ -5,7 +5,7 @@ import ./audit { Audit, Entry }
 import ./bounds { Tolerance }
 import ./census { Census, Tally }
 import ./events
-import ./fit { Fit }
+import ./fit { Fit, Piece }
 import ./merge { Merge, Placed }
 import ./network { Network }
 import ./order
@@ -89,6 +89,8 @@ pub fn make_plan(
     was_read_alike: proof_only(is_read_alike(traces, counted)),
   }
 }
+
+pub fn Plan.pieces(self, core: Size) -> List<Piece> { @fits[core].pieces(@census.tallies[core]) }
 
 // Passes each entry of the timeline to `write`, in order.
 pub fn Plan.write_timeline<E>(

@@ -1,14 +1,16 @@
 // The text that the commands print. An event's columns are separated by tabs.
 import unicode
 import ./audit { Entry }
-import ./events { Event }
-import ./fit { Bound }
+import ./events { Core, Event }
+import ./fit { Bound, Piece }
 import ./hull { Slope, slope_bits }
 import ./machine
 import ./mend { CoreSummary, Summary }
 import ./packed { Header }
 
 pub const timeline_heading = "# time_ns\tcore\tindex\tevent\tpeer\tvalue\tshift_ns\n"
+
+pub const clocks_heading = "# core\tfrom_ns\tto_ns\tfrom_offset_ns\tto_offset_ns\tuncertainty_ns\n"
 
 const summary_columns = "# core status reference events uncertainty_ns offset_ns drift_ppm "
   + "min_ppm max_ppm wander_ns moved max_shift_ns"
@@ -21,6 +23,19 @@ pub inline fn add_timeline_line(edit out: List<u8>, entry: Entry) {
   out.push('\t')
   add_number(edit out, entry.shift)
   out.push('\n')
+}
+
+pub fn clock_lines(core: Core, pieces: [Piece]) -> Text {
+  var lines = ""
+  for Piece { from, to, uncertainty } in pieces {
+    lines.add("{core}\t{from.x}\t{to.x}\t{from.y}\t{to.y}\t{uncertainty_text(uncertainty)}\n")
+  }
+
+  lines
+}
+
+fn uncertainty_text(uncertainty: Int?) -> Text {
+  uncertainty.map(limit => "{limit}") else "unbounded"
 }
 
 // Each line begins with #, so that the summary can end the timeline.
@@ -55,7 +70,7 @@ fn summary_row(core: CoreSummary, summary: Summary) -> List<Text> {
     "{status}",
     reference.map(index => "{summary.cores[index].tally.core}") else "-",
     "{tally.events}",
-    core.uncertainty().map(uncertainty => "{uncertainty}") else "unbounded",
+    uncertainty_text(core.uncertainty()),
     reference.map(_ => "{fit.line.offset_at(tally.first_time)}") else "-",
     reference.map(_ => drift(fit.line.slope, :half_even)) else "-",
     bound.map(known => drift(known.slopes.high, :floor)) else "-",

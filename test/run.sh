@@ -47,6 +47,13 @@ head -c 1000 board/core0.trace > short
 expect_exit 1 mend short board/core1.trace
 expect_text err 'cut short'
 
+# A link to a file that doesn't exist yet still names that file.
+ln -s unborn link
+expect_exit 2 mend board/*.trace -o unborn --clocks link
+expect_exit 2 mend board/*.trace -o link --clocks board/../unborn
+expect_text err 'the same file'
+test ! -e unborn
+
 # A trace is read several times, so it can't be a pipe.
 mkfifo pipe
 expect_exit 2 dump pipe
