@@ -3,6 +3,7 @@ part proofs/fit
 
 import ./bounds { Tolerance }
 import ./census { Tally }
+import ./correction { Correction }
 import ./corridor { Corridor, Line }
 import ./hull { Point, Slope, Slopes, slope_bits }
 import ./network { Circle, Network }
@@ -18,17 +19,24 @@ pub type Standing =
   | one_way(reference: Size)  // messages don't go both to the reference and back
   | bounded(Bound)
 
-// `error` limits how far the line puts any event from its true time, in nanoseconds. That holds if
-// no clock strays from a steady rate by more than `wander`. A bound is strained if the wander that
-// the user allowed wasn't enough, and then it's only an estimate.
-pub data Bound { reference: Size, error: Int, slopes: Slopes, wander: Int, is_strained: Bool }
+// `errors` limits how far each piece of the correction puts any event from its true time, in
+// nanoseconds. That holds if no clock strays from a steady rate by more than `wander`. A bound is
+// strained if the wander that the user allowed wasn't enough, and then it's only an estimate. A
+// clock whose rate may change has no `slopes`.
+pub data Bound {
+  reference: Size,
+  errors: List<Int>,
+  slopes: Slopes?,
+  wander: Int,
+  is_strained: Bool,
+}
 
 // A clock is never given a rate that its bounds rule out.
-pub data Fit { line: Line, standing: Standing } where allows(standing, line.slope)
+pub data Fit { correction: Correction, standing: Standing } where allows(standing, correction)
 
-fn allows(standing: Standing, slope: Slope) -> Bool {
-  :bounded(bound) = standing else return true
-  bound.slopes.low <= slope <= bound.slopes.high
+fn allows(standing: Standing, correction: Correction) -> Bool {
+  :bounded(Bound { slopes: some(slopes), .. }) = standing else return true
+  correction is :straight(line) and slopes.low <= line.slope <= slopes.high
 }
 
 // A straight part of a core's correction. Each end is a time on the core's own clock, and the
@@ -39,15 +47,17 @@ pub data Piece { from: Point, to: Point, uncertainty: Int? }
 // They run from the core's first event to its last.
 pub fn Fit.pieces(self, tally: Tally) -> List<Piece> {
   if tally.events == 0 { return [] }
-  uncertainty: Int? = match @standing {
-    :reference => tally.resolution
-    :bounded(bound) => bound.error
-    :one_way(_) | :unaligned => none
-  }
+  ends = @correction.joins(tally.first_time, tally.last_time)
+    .map(x => Point { x, y: @correction.offset_at(x) })
+  List.filled_by(ends.size - 1, i => {
+    uncertainty: Int? = match @standing {
+      :reference => tally.resolution
+      :bounded(bound) => bound.errors[i]
+      :one_way(_) | :unaligned => none
+    }
 
-  from = Point { x: tally.first_time, y: @line.offset_at(tally.first_time) }
-  to = Point { x: tally.last_time, y: @line.offset_at(tally.last_time) }
-  [Piece { from, to, uncertainty }]
+    Piece { from: ends[i], to: ends[i + 1], uncertainty }
+  })
 }
 
 pub type Ppm = Int where 0 <= it <= 100_000
@@ -72,7 +82,7 @@ pub fn fit_clocks(take network: Network, tallies: [Tally], tolerance: Tolerance)
   }
 
   claim every fit in result {
-    if fit.standing is :unaligned { fit.line == Line {} }
+    if fit.standing is :unaligned { fit.correction == :straight(Line {}) }
   }
 
   // Cores that are joined by messages make a group. The lowest core of its largest circle is its
@@ -103,7 +113,7 @@ pub fn fit_clocks(take network: Network, tallies: [Tally], tolerance: Tolerance)
 
   // Only an unaligned core has no line, and it keeps its own clock.
   List.filled_by(tallies.size, core => {
-    Fit { line: fitter.lines[core] else Line {}, standing: fitter.standings[core] }
+    Fit { correction: :straight(fitter.lines[core] else Line {}), standing: fitter.standings[core] }
   })
 }
 
@@ -145,7 +155,7 @@ fn Fitter.fit_circle(edit self, reference: Size) {
 
     @standings[core] = :bounded(Bound {
       reference,
-      error: worst_error(@line_of(core), corridors[i], @tallies[core]) + mutual_wander,
+      errors: [worst_error(@line_of(core), corridors[i], @tallies[core]) + mutual_wander],
       slopes: corridors[i].slopes,
       wander: found.wander,
       is_strained: found.wander > @tolerance.wander,

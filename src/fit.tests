@@ -13,6 +13,15 @@ fn fits_of(take traces: List<TraceFile>, max_drift: Ppm = 1000) -> List<Fit> {
   fit_clocks(links, counted.tallies, Tolerance { max_slope: slope_for_drift(max_drift), wander: 0 })
 }
 
+fn Fit.line(self) -> Line {
+  :straight(line) = @correction else panic("it's one piece")
+  line
+}
+
+fn Bound.allows(self, slope: Slope) -> Bool {
+  @slopes is some(slopes) and slopes.low <= slope <= slopes.high
+}
+
 test "one round trip puts the other clock halfway" {
   fits = fits_of(open_rows([
     [(1000, :send, 1, 0), (1300, :receive, 1, 0)],
@@ -20,10 +29,12 @@ test "one round trip puts the other clock halfway" {
     [(5, :mark, 0, 0)],
     [],
   ]))
-  expect fits[0] == Fit { line: Line {}, standing: :reference }
-  expect fits[1].line == Line { offset: 1000, slope: 0 }
-  expect fits[1].standing is :bounded(bound) and 100 <= bound.error <= 115 and not bound.is_strained
-  expect fits[2..].all(fit => fit == Fit { line: Line {}, standing: :unaligned })
+  expect fits[0] == Fit { correction: :straight(Line {}), standing: :reference }
+  expect fits[1].line() == Line { offset: 1000, slope: 0 }
+  expect fits[1].standing is :bounded(bound)
+    and 100 <= bound.errors[0] <= 115
+    and not bound.is_strained
+  expect fits[2..].all(fit => fit == Fit { correction: :straight(Line {}), standing: :unaligned })
 }
 
 test "each group's reference is in its largest circle" {
@@ -37,7 +48,7 @@ test "each group's reference is in its largest circle" {
   expect fits[0].standing == :one_way(1) and fits[1].standing == :reference
   expect fits[2].standing is :bounded(Bound { reference: 1, .. })
   expect fits[3].standing == :reference and fits[4].standing == :one_way(3)
-  expect fits[4].line.convert(500) == 7 - clearance
+  expect fits[4].line().convert(500) == 7 - clearance
 }
 
 // The most that the line misplaces any of the core's events, on core 0's clock.
@@ -56,17 +67,17 @@ test "with plenty of messages, offset and drift are found closely" {
   (shape, hops) = each((Shape.mesh, 1), (Shape.ring, 3))
   board = run_board(Design { shape, events: 10_000, seed: each(1, 2) })
   for core, fit in fits_of(board.open()) {
-    expect board.worst_miss(core, fit.line) < 100
+    expect board.worst_miss(core, fit.line()) < 100
     if core == 0 { continue }
 
     // Each hop takes at least 200 ns. The rest is for ticks, and the thin evidence at each end.
     expect fit.standing is :bounded(bound)
-      and bound.error < 200 * hops + 400
+      and bound.errors[0] < 200 * hops + 400
       and not bound.is_strained
     true_rate = F64(1_000_000_000 + board.clocks[0].parts_per_billion)
       / F64(1_000_000_000 + board.clocks[core].parts_per_billion)
     true_slope = ((true_rate - 1.0) * F64(1 << 56)).to_int() else panic("it's small")
-    expect fit.standing is :bounded(bound) and bound.slopes.low <= true_slope <= bound.slopes.high
+    expect fit.standing is :bounded(bound) and bound.allows(true_slope)
   }
 }
 
@@ -74,7 +85,7 @@ test "a pipeline has no bounds, but is off by little more than the latency of ea
   board = run_board(Design { shape: :pipeline, events: 10_000 })
   for core, fit in fits_of(board.open()) {
     expect fit.standing == if core == 0 { :reference } else { :one_way(0) }
-    expect board.worst_miss(core, fit.line) <= 300 * core
+    expect board.worst_miss(core, fit.line()) <= 300 * core
   }
 }
 
@@ -85,13 +96,13 @@ test "clocks that wander, or drift more than is allowed, are reported as straine
   for core, fit in fits_of(board.open()) {
     if core == 0 { continue }
     expect fit.standing is :bounded(bound) and bound.is_strained
-    expect fit.standing is :bounded(bound) and board.worst_miss(core, fit.line) <= bound.error
+    expect fit.standing is :bounded(bound) and board.worst_miss(core, fit.line()) <= bound.errors[0]
   }
 }
 
 test "a long ring's latency is shared among its links" {
   board = run_board(Design { shape: :ring, cores: 24, events: 50_000 })
-  for core, fit in fits_of(board.open()) { expect board.worst_miss(core, fit.line) < 300 }
+  for core, fit in fits_of(board.open()) { expect board.worst_miss(core, fit.line()) < 300 }
 }
 
 // The cores are in a chain, with one round trip in its middle. Only the last clock is off.
@@ -107,7 +118,7 @@ test "a core's drift stays within its bounds, however its neighbors pull at it" 
   for edit row in rows[3] { row.0 -= row.0 * 900 / 1_000_000 }
   fit = fits_of(open_rows(rows))[1]
   :bounded(bound) = fit.standing else panic("it's in the circle")
-  expect bound.slopes.low <= fit.line.slope <= bound.slopes.high
+  expect bound.allows(fit.line().slope)
 }
 
 test "a round trip within one tick shows no drift" {
@@ -115,5 +126,5 @@ test "a round trip within one tick shows no drift" {
     samples.trace_of(0, [(5, :send, 1, 0), (5, :receive, 1, 0)], 1_000_000),
     samples.trace_of(1, [(9, :receive, 0, 0), (9, :send, 0, 0)], 1_000_000),
   ]))
-  expect fits[1].line == Line { offset: -4000, slope: 0 }
+  expect fits[1].line() == Line { offset: -4000, slope: 0 }
 }

@@ -113,13 +113,13 @@ pub fn Plan.write_timeline<E>(
     every entry in result.audit.accepted { is_in_a_trace(entry, @census) }
   }
 
-  lines = @fits.map(each_fit => each_fit.line)
-  var merging = Merge.start(edit traces, @census, lines)
+  corrections = @fits.map(each_fit => each_fit.correction)
+  var merging = Merge.start(edit traces, @census, corrections)
   var window = Window(capacity, @census.links.size), outlet = Outlet(@census)
   loop {
     invariant merging.is_in_step(traces)
       and identical(merging.census, @census)
-      and merging.lines == lines
+      and merging.corrections == corrections
     invariant not window.is_finished
       and window.added == merging.timeline
       and identical(outlet.census, @census)
@@ -244,9 +244,6 @@ inline fn Outlet.release<E>(edit self, released: [Placed], write: fn(Entry) fail
 // The most that any of the core's times on the timeline can differ from what its reference's clock
 // really showed. It's none if the messages set no such limit.
 pub fn CoreSummary.uncertainty(self) -> Int? {
-  match @fit.standing {
-    :reference => @tally.resolution + @smoothing.largest_shift
-    :bounded(bound) => bound.error + @smoothing.largest_shift
-    :one_way(_) | :unaligned => none
-  }
+  worst = try @fit.pieces(@tally).filter_map(piece => piece.uncertainty).max()
+  worst + @smoothing.largest_shift
 }

@@ -5,7 +5,7 @@
 part proofs/merge
 
 import ./census { Census }
-import ./corridor { Line }
+import ./correction { Correction }
 import ./events { Event }
 import ./order { count_on, is_on_link, is_recorded, is_recorded_before, may_come_next, time_of }
 import ./trace_file { TraceFile }
@@ -36,7 +36,7 @@ data Sends {
 // Each core that has events left has the next in `heads`, and has a turn unless it's waiting.
 pub type Merge {
   pub readonly census: read Census,
-  pub readonly lines: [Line],
+  pub readonly corrections: [Correction],
   heads: List<Placed?>,
   turns: Heap<Turn>,
   sends: List<Sends>,
@@ -53,22 +53,22 @@ pub spec fn Merge.is_in_step(self, traces: [TraceFile]) -> Bool {
 pub proof fn merging_keeps_the_rules(merge: Merge, traces: [TraceFile]) {
   require merge.is_in_step(traces), merge.census.is_replayed_by(traces)
   claim order.is_timeline(merge.timeline)
-  claim every placed in merge.timeline { is_recorded(placed, merge.census, merge.lines) }
+  claim every placed in merge.timeline { is_recorded(placed, merge.census, merge.corrections) }
 }
 
 // The traces must have got through the survey, which shows that no receive will wait forever.
-pub fn Merge.start(edit traces: [TraceFile], census: Census, lines: [Line]) -> Merge {
+pub fn Merge.start(edit traces: [TraceFile], census: Census, corrections: [Correction]) -> Merge {
   claim traces.size == old traces.size
   claim if succeeds {
     result.is_in_step(traces)
       and result.timeline.size == 0
       and identical(result.census, census)
-      and result.lines == lines
+      and result.corrections == corrections
   }
 
   var merge = Merge {
     census,
-    lines,
+    corrections,
     heads: List.filled(traces.size, none),
     turns: Heap(),
     sends: List.filled(census.links.size, Sends {}),
@@ -78,7 +78,7 @@ pub fn Merge.start(edit traces: [TraceFile], census: Census, lines: [Line]) -> M
     invariant traces.size == old traces.size
       and merge.heads.size == traces.size
       and merge.timeline.size == 0
-    invariant identical(merge.census, census) and merge.lines == lines
+    invariant identical(merge.census, census) and merge.corrections == corrections
     invariant every later in core..traces.size { merge.heads[later] is none }
     invariant if traces.size == census.recorded.size
         and every done in 0..core { traces[done].passed.is_prefix_of(census.recorded[done]) } {
@@ -86,8 +86,8 @@ pub fn Merge.start(edit traces: [TraceFile], census: Census, lines: [Line]) -> M
     }
 
     trace.rewind()
-    if next_event(edit trace, u8(core), census, lines[core]) is some(head) {
-      prove if is_recorded(head, census, lines) { merge.is_valid(head) } by {
+    if next_event(edit trace, u8(core), census, corrections[core]) is some(head) {
+      prove if is_recorded(head, census, corrections) { merge.is_valid(head) } by {
         recorded_events_are_valid(merge, head)
       }
 
@@ -101,7 +101,9 @@ pub fn Merge.start(edit traces: [TraceFile], census: Census, lines: [Line]) -> M
 // Returns the next event in order of time, or none at the end.
 pub inline fn Merge.next(edit self, edit traces: [TraceFile]) -> Placed? {
   proved require @is_in_step(traces)
-  claim identical(@census, old @census) and @lines == old @lines and traces.size == old traces.size
+  claim identical(@census, old @census)
+    and @corrections == old @corrections
+    and traces.size == old traces.size
   claim if @census.is_replayed_by(traces) { @census.is_replayed_by(old traces) }
   claim if succeeds {
     @is_in_step(traces)
@@ -110,7 +112,7 @@ pub inline fn Merge.next(edit self, edit traces: [TraceFile]) -> Placed? {
 
   // It's the next event of its core, and it keeps the timeline in order.
   claim if succeeds and @census.is_replayed_by(traces) and result is some(placed) {
-    is_recorded(placed, @census, @lines)
+    is_recorded(placed, @census, @corrections)
       and placed.index == count_on(placed.core, old @timeline)
       and may_come_next(old @timeline, placed)
   }
@@ -127,7 +129,7 @@ pub inline fn Merge.next(edit self, edit traces: [TraceFile]) -> Placed? {
   }
 
   head = try @first_ready()
-  following = next_event(edit traces[head.core], head.core, @census, @lines[head.core])
+  following = next_event(edit traces[head.core], head.core, @census, @corrections[head.core])
   @pass(head, following)
   head
 }
@@ -223,7 +225,12 @@ inline fn Placed.held_past(self, time: Int) -> Placed {
   Placed { ..self, shift: max(@shift, time + 1 - @fitted) }
 }
 
-inline fn next_event(edit trace: TraceFile, core: u8, census: Census, line: Line) -> Placed? {
+inline fn next_event(
+  edit trace: TraceFile,
+  core: u8,
+  census: Census,
+  clock: Correction,
+) -> Placed? {
   claim (old trace.passed).is_prefix_of(trace.passed)
   claim if succeeds {
     if result is some(placed) {
@@ -231,7 +238,7 @@ inline fn next_event(edit trace: TraceFile, core: u8, census: Census, line: Line
         and placed.core == core
         and placed.index == old trace.passed.size
         and placed.shift == 0
-        and placed.fitted == line.converted(placed.event.time)
+        and placed.fitted == clock.converted(placed.event.time)
         and placed.link.map(link => Int(link)) == census.link_of(core, placed.event)
     } else {
       trace.passed == old trace.passed and trace.is_at_end()
@@ -242,7 +249,7 @@ inline fn next_event(edit trace: TraceFile, core: u8, census: Census, line: Line
   index = trace.index
   trace.advance()
   link = census.link_of(core, event).map(found => u16(found))
-  Placed { fitted: line.convert(event.time), shift: 0, core, link, index, event }
+  Placed { fitted: clock.convert(event.time), shift: 0, core, link, index, event }
 }
 
 inline fn Placed.turn(self) -> Turn { Turn { time: @time(), core: @core } }

@@ -1,5 +1,6 @@
 import system { FakeDisk }
 import ./census
+import ./corridor { Line }
 import ./samples { Row, Step, Who, act_out, busy_steps, open_rows, rows_by_core }
 
 with Fs, Disk, FileInfo, FileControl = FakeDisk.new()
@@ -8,8 +9,8 @@ with Fs, Disk, FileInfo, FileControl = FakeDisk.new()
 fn merged(cores: [List<Row>]) -> List<(Int, Int, Int)> {
   var traces = open_rows(cores), timeline = List<(Int, Int, Int)>()
   counted = census.take_census(edit traces)
-  lines = List.filled(cores.size, Line {})
-  var merging = Merge.start(edit traces, counted, lines)
+  corrections = List.filled(cores.size, Correction.straight(Line {}))
+  var merging = Merge.start(edit traces, counted, corrections)
   while merging.next(edit traces) is some(placed) {
     timeline.push((placed.time(), placed.core, placed.index))
   }

@@ -1,6 +1,6 @@
 // The rules of order, for the claims of the merge and of the window.
 import ./census { Census }
-import ./corridor { Line }
+import ./correction { Correction }
 import ./events
 import ./merge { Placed }
 
@@ -66,21 +66,26 @@ pub spec fn is_in_trace(placed: Placed, census: Census) -> Bool {
     and placed.link.map(link => Int(link)) == census.link_of(placed.core, placed.event)
 }
 
-// The same, and it's no earlier than its core's line puts it.
-pub spec fn is_recorded(placed: Placed, census: Census, lines: [Line]) -> Bool {
-  line = lines.get(placed.core) else return false
+// The same, and it's no earlier than its core's correction puts it.
+pub spec fn is_recorded(placed: Placed, census: Census, corrections: [Correction]) -> Bool {
+  clock = corrections.get(placed.core) else return false
   is_in_trace(placed, census)
-    and placed.fitted == line.converted(placed.event.time)
+    and placed.fitted == clock.converted(placed.event.time)
     and placed.shift >= 0
 }
 
-pub proof fn indexes_give_the_order(a: Placed, b: Placed, census: Census, lines: [Line]) {
-  require is_recorded(a, census, lines), is_recorded(b, census, lines)
+pub proof fn indexes_give_the_order(
+  a: Placed,
+  b: Placed,
+  census: Census,
+  corrections: [Correction],
+) {
+  require is_recorded(a, census, corrections), is_recorded(b, census, corrections)
   require a.core != b.core or a.index < b.index
   claim is_recorded_before(a, b)
 
   if a.core == b.core {
-    corridor.converting_keeps_order(lines[a.core], a.event.time, b.event.time)
+    correction.converting_keeps_order(corrections[a.core], a.event.time, b.event.time)
   }
 }
 

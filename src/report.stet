@@ -64,6 +64,8 @@ fn summary_row(core: CoreSummary, summary: Summary) -> List<Text> {
       (if bound.is_strained { "strained" } else { "aligned" }, bound.reference, bound)
   }
 
+  slope = fit.correction.slope_between(tally.first_time, tally.last_time)
+  slopes = bound?.slopes
   [
     "#",
     "{tally.core}",
@@ -71,10 +73,10 @@ fn summary_row(core: CoreSummary, summary: Summary) -> List<Text> {
     reference.map(index => "{summary.cores[index].tally.core}") else "-",
     "{tally.events}",
     uncertainty_text(core.uncertainty()),
-    reference.map(_ => "{fit.line.offset_at(tally.first_time)}") else "-",
-    reference.map(_ => drift(fit.line.slope, :half_even)) else "-",
-    bound.map(known => drift(known.slopes.high, :floor)) else "-",
-    bound.map(known => drift(known.slopes.low, :ceiling)) else "-",
+    reference.map(_ => "{fit.correction.offset_at(tally.first_time)}") else "-",
+    reference.map(_ => drift(slope, :half_even)) else "-",
+    slopes.map(known => drift(known.high, :floor)) else "-",
+    slopes.map(known => drift(known.low, :ceiling)) else "-",
     bound.map(known => "{known.wander}") else "-",
     "{smoothing.moved_events}",
     "{smoothing.largest_shift}",

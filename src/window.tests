@@ -1,5 +1,6 @@
 import system { FakeDisk }
 import ./census
+import ./correction { Correction }
 import ./corridor { Line }
 import ./samples { Row, Step, Who, act_out, busy_steps, open_rows, rows_by_core }
 
@@ -10,8 +11,8 @@ fn smoothed(cores: [List<Row>], capacity: Capacity) -> (List<Placed>, List<Place
   var traces = open_rows(cores), before = List<Placed>(), after = List<Placed>()
   counted = census.take_census(edit traces)
   var window = Window(capacity, counted.links.size)
-  lines = List.filled(cores.size, Line {})
-  var merging = merge.Merge.start(edit traces, counted, lines)
+  corrections = List.filled(cores.size, Correction.straight(Line {}))
+  var merging = merge.Merge.start(edit traces, counted, corrections)
   while merging.next(edit traces) is some(placed) {
     before.push(placed)
     window.add(placed)

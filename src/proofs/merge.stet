@@ -41,7 +41,7 @@ spec fn Merge.has_valid_heads(self) -> Bool {
 }
 
 spec fn Merge.is_valid(self, placed: Placed) -> Bool {
-  if not is_recorded(placed, @census, @lines) { return false }
+  if not is_recorded(placed, @census, @corrections) { return false }
   index = placed.link else return true
   link = @census.links.get(index) else return false
   match placed.event.kind {
@@ -52,7 +52,7 @@ spec fn Merge.is_valid(self, placed: Placed) -> Bool {
 }
 
 proof fn recorded_events_are_valid(merge: Merge, placed: Placed) {
-  require is_recorded(placed, merge.census, merge.lines)
+  require is_recorded(placed, merge.census, merge.corrections)
   claim merge.is_valid(placed)
 }
 
@@ -151,7 +151,9 @@ spec fn Merge.can_pass(self, head: Placed, following: Placed?) -> Bool {
   @is_sound()
     and @is_ready(head)
     and if following is some(next) {
-      next.core == head.core and next.index == head.index + 1 and is_recorded(next, @census, @lines)
+      next.core == head.core
+        and next.index == head.index + 1
+        and is_recorded(next, @census, @corrections)
     }
 }
 
@@ -177,7 +179,7 @@ spec fn Merge.has_heads_of(self, earlier: Merge) -> Bool {
 }
 
 spec fn Merge.has_inputs_of(self, earlier: Merge) -> Bool {
-  identical(@census, earlier.census) and @lines == earlier.lines
+  identical(@census, earlier.census) and @corrections == earlier.corrections
 }
 
 // Whether the first few cores' heads are the latest events that their traces gave.
@@ -237,9 +239,9 @@ proof fn passing_keeps_the_traces_order(merge: Merge, head: Placed, following: P
 
   if merge.can_pass(head, following) and following is some(next) {
     recorded_events_are_valid(merge, next)
-    order.indexes_give_the_order(head, next, merge.census, merge.lines)
+    order.indexes_give_the_order(head, next, merge.census, merge.corrections)
     prove every placed in merge.timeline { is_recorded_before(placed, next) } by {
-      order.indexes_give_the_order(placed, next, merge.census, merge.lines)
+      order.indexes_give_the_order(placed, next, merge.census, merge.corrections)
     }
   }
 }

@@ -1,0 +1,55 @@
+// What puts a core's own times on its reference's clock.
+import ./corridor { Line }
+import ./curve { Curve }
+import ./events { LocalTime }
+import ./hull { Slope, slope_bits }
+
+pub type Correction = straight(Line) | curved(Curve)
+
+pub inline fn Correction.offset_at(self, time: LocalTime) -> Int {
+  match self {
+    :straight(line) => line.offset_at(time)
+    :curved(pieces) => pieces.offset_at(time)
+  }
+}
+
+pub inline fn Correction.convert(self, time: LocalTime) -> Int {
+  claim result == @converted(time)
+
+  time + @offset_at(time)
+}
+
+pub spec fn Correction.converted(self, time: LocalTime) -> Int {
+  match self {
+    :straight(line) => line.converted(time)
+    :curved(pieces) => pieces.converted(time)
+  }
+}
+
+// Correcting a clock never swaps two of its events.
+pub proof fn converting_keeps_order(correction: Correction, earlier: LocalTime, later: LocalTime) {
+  require earlier <= later
+  claim correction.converted(earlier) <= correction.converted(later)
+
+  match correction {
+    :straight(line) => corridor.converting_keeps_order(line, earlier, later)
+    :curved(pieces) => curve.converting_keeps_order(pieces, earlier, later)
+  }
+}
+
+// Where the pieces begin and end, from a core's first event to its last.
+pub fn Correction.joins(self, first: LocalTime, last: LocalTime) -> List<Int> {
+  match self {
+    :straight(_) => [first, last]
+    :curved(pieces) => List.filled_by(pieces.grid.pieces, i => pieces.grid.knot(i)) + [last]
+  }
+}
+
+// The average slope from a core's first event to its last.
+pub fn Correction.slope_between(self, first: LocalTime, last: LocalTime) -> Slope {
+  match self {
+    :straight(line) => line.slope
+    :curved(_) if first == last => 0
+    :curved(_) => Int((i128(@offset_at(last) - @offset_at(first)) << slope_bits) / (last - first))
+  }
+}
