@@ -42,7 +42,7 @@ pub fn Hull.add(edit self, point: Point) {
 
 // Twice the area of the triangle, which is positive if the middle point is below the other two's
 // line.
-fn dip(left: Point, middle: Point, right: Point) -> i128 {
+pub fn dip(left: Point, middle: Point, right: Point) -> i128 {
   i128(middle.x - left.x) * (right.y - left.y) - i128(right.x - left.x) * (middle.y - left.y)
 }
 

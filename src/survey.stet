@@ -9,6 +9,7 @@ import ./census { Census, Link }
 import ./events { Event, LocalTime, Value }
 import ./hull { Hull, Point }
 import ./trace_file { TraceFile }
+import ./trail { Trail }
 
 pub const max_backlog_per_link = 4096
 const max_backlog_in_all = 1 << 20
@@ -20,8 +21,15 @@ pub type BacklogLimit = Int where 2 <= it <= max_backlog_per_link
 pub data Circular { name: Text, index: Int }
 
 // A link's matched messages. Each is a point whose x is its send time, and whose y is how long it
-// seems to take, going by the two cores' own clocks.
-pub data Traffic { sender: Size, receiver: Size, messages: Int = 0, delays: Hull = Hull.of([]) }
+// seems to take, going by the two cores' own clocks. There's a trail if the clocks' rates may
+// change.
+pub data Traffic {
+  sender: Size,
+  receiver: Size,
+  messages: Int = 0,
+  delays: Hull = Hull.of([]),
+  trail: Trail? = none,
+}
 
 data Sent { number: Value, time: LocalTime }
 
@@ -59,11 +67,12 @@ pub spec fn matches_in(passed: [Event], index: Size, census: Census) -> Int {
   passed.count(event => census.is_matched(index, event))
 }
 
-// Returns the traffic of each of the census's links.
+// Returns the traffic of each of the census's links. With a `stretch`, each has a trail.
 pub fn survey_traffic(
   edit traces: [TraceFile],
   census: Census,
   backlog_limit: BacklogLimit = max_backlog_per_link,
+  stretch: Int? = none,
 ) -> List<Traffic> {
   proved require traces.size == census.tallies.size
   claim traces.size == old traces.size
@@ -86,8 +95,12 @@ pub fn survey_traffic(
     trace.rewind()
   }
 
+  capacity = trail.capacity_for(census.links, traces.size)
   var survey = Survey {
-    traffic: census.links.map(link => Traffic { sender: link.sender, receiver: link.receiver }),
+    traffic: List.filled_by(census.links.size, index => {
+      Link { sender, receiver, .. } = census.links[index]
+      Traffic { sender, receiver, trail: stretch.map(length => Trail(length, capacity, index)) }
+    }),
     backlogs: List.filled(census.links.size, Backlog {}),
     max_backlog,
     ready: List.filled_by(traces.size, core => core),
@@ -189,7 +202,9 @@ fn Survey.try_receive(edit self, index: Size, link: Link, event: Event) -> Bool 
 
   // If the send was thinned out, an earlier one stands in for it. The receive came after that too.
   sent_at = backlog.sends[0].time
-  @traffic[index].delays.add(Point { x: sent_at, y: event.time - sent_at })
+  delay = Point { x: sent_at, y: event.time - sent_at }
+  @traffic[index].delays.add(delay)
+  if edit @traffic[index].trail is some(quickest) { quickest.add(delay) }
   @traffic[index].messages += 1
   @wake(link.sender, index)
   true

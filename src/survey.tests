@@ -66,3 +66,14 @@ test "a core may write to itself, but not receive first" {
   expect traffic_of([[(0, :send, 0, 0), (1, :receive, 0, 0)]])[0].messages == 1
   expect traffic_of([[(0, :receive, 0, 0), (1, :send, 0, 0)]]) fails Circular { index: 0, .. }
 }
+
+test "a trail keeps a slow stretch's messages, which the hull forgets" {
+  var traces = open_rows([
+    [(0, :send, 1, 0), (100, :send, 1, 1), (200, :send, 1, 2)],
+    [(10, :receive, 0, 0), (150, :receive, 0, 1), (210, :receive, 0, 2)],
+  ])
+  counted = census.take_census(edit traces)
+  traffic = survey_traffic(edit traces, counted, stretch: 150)[0]
+  expect traffic.delays.corners.map(point => point.y) == [10, 10]
+  expect traffic.trail is some(kept) and kept.points.map(point => point.y) == [10, 50, 10]
+}
