@@ -5,7 +5,7 @@ import ./events { Core, Kind, LocalTime }
 import ./machine { Design, Shape }
 import ./report
 import ./samples { Step, Who, act_out, busy_steps, open_rows, rows_by_core, run_board }
-import ./true_runs { SteadyClock, TrueTrace, bursty_run, random_run }
+import ./true_runs { TrueClock, TrueTrace, bursty_run, random_run }
 
 with Fs, Disk, FileInfo, FileControl = FakeDisk.new()
 
@@ -209,7 +209,7 @@ test "the uncertainty holds on a board of 64 cores" {
 fn empty_run(cores: Int, drift: Int) -> List<TrueTrace> {
   List.filled_by(cores, core => {
     parts_per_billion = if core == 1 { 1000 * drift } else { 0 }
-    clock = SteadyClock { hertz: 1_000_000_000, head_start: 5000 * core, parts_per_billion }
+    clock = TrueClock { hertz: 1_000_000_000, head_start: 5000 * core, parts_per_billion }
     TrueTrace { core: u8(core), clock }
   })
 }

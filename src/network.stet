@@ -1,4 +1,5 @@
 // Who exchanged messages with whom.
+import ./hull { Point }
 import ./survey { Traffic }
 
 // `outgoing` and `incoming` have each core's indexes into `traffic`.
@@ -139,4 +140,37 @@ pub fn Network.messages_with(self, core: Size, counts: fn(Size) -> Bool) -> Int 
   }
 
   total
+}
+
+// The messages to a core set a floor under its offset, and those from it set a ceiling. Multiplying
+// by `sign` turns either into a ceiling.
+pub table Side | sign: Int {
+  floor        | -1
+  ceiling      | 1
+}
+
+pub fn Side.opposite(self) -> Side {
+  if self is :floor { :ceiling } else { :floor }
+}
+
+// Visits the messages that the core's trails have on this side, with the core at the other end, and
+// the times that this core and that one recorded.
+pub inline fn Network.each_message(self, core: Size, side: Side, visit: fn(Size, Int, Int)) {
+  for index in if side is :floor { @incoming[core] } else { @outgoing[core] } {
+    link = @traffic[index]
+    trail = link.trail else panic("the survey was asked for trails")
+    for Point { x: sent, y: delay } in trail.points {
+      match side {
+        :floor => visit(link.sender, sent + delay, sent)
+        :ceiling => visit(link.receiver, sent, sent + delay)
+      }
+    }
+  }
+}
+
+// An order in which to pass one side on from the circle's first core to the others. Every other
+// round goes backward, since the shortest routes may not have lasted for the whole capture.
+pub fn Circle.route(self, side: Side, round: Int) -> List<Size> {
+  others = if side is :floor { @outward[1..] } else { @inward[1..] }
+  if round % 2 == 0 { copy others } else { others.reversed() }
 }

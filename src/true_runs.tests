@@ -1,6 +1,7 @@
 // Made-up runs whose true times are known. They share nothing with the built-in simulator, and do
 // what it doesn't: traces start late and end early, links back up, messages take no time at all,
 // and clocks are days apart.
+import math { tau }
 import random { Rng }
 import ./counter { Hertz }
 import ./events { Core }
@@ -12,16 +13,25 @@ const rates: [Hertz] = [
   1_000_000_000, 1_000_000_000, 3_300_000_000, 100_000_000_000, 19_200_000, 32_768,
 ]
 
-pub data SteadyClock { hertz: Hertz, head_start: Int, parts_per_billion: Int }
+pub data TrueClock { hertz: Hertz, head_start: Int, parts_per_billion: Int, sways: List<Sine> = [] }
+
+// How a clock strays from its steady rate, in nanoseconds.
+pub data Sine { amplitude: F64, period: F64, phase: F64 }
 
 // What the clock shows at a true time, exactly, in billionths of a nanosecond.
-pub fn SteadyClock.reading(self, true_time: Int) -> i128 {
-  i128(@head_start) * billion + i128(true_time) * (billion + @parts_per_billion)
+pub fn TrueClock.reading(self, true_time: Int) -> i128 {
+  var reading = i128(@head_start) * billion + i128(true_time) * (billion + @parts_per_billion)
+  for Sine { amplitude, period, phase } in @sways {
+    stray = amplitude * (1.0 + (tau * F64(true_time) / period + phase).sin())
+    reading += i128((1000.0 * stray).to_int() else panic("it's small")) * (billion / 1000)
+  }
+
+  reading
 }
 
 pub data TrueTrace {
   core: Core,
-  clock: SteadyClock,
+  clock: TrueClock,
   rows: List<Row> = [],
   true_times: List<Int> = [],
 }
@@ -88,7 +98,7 @@ pub fn random_run(cores: Int, steps: Int, max_drift: Int, seed: u64) -> List<Tru
 pub fn bursty_run(cores: Int, max_drift: Int, seed: u64) -> List<TrueTrace> {
   var rng = random.new(seed), counts = List.filled(cores, 0), now = 0
   var traces = List.filled_by(cores, core => {
-    clock = SteadyClock { ..random_clock(max_drift, edit rng), hertz: billion }
+    clock = TrueClock { ..random_clock(max_drift, edit rng), hertz: billion }
     TrueTrace { core: u8(core), clock }
   })
 
@@ -109,8 +119,34 @@ pub fn bursty_run(cores: Int, max_drift: Int, seed: u64) -> List<TrueTrace> {
   traces
 }
 
-fn random_clock(max_drift: Int, edit rng: Rng) -> SteadyClock {
-  SteadyClock {
+// The same run, on clocks whose rates change by up to 400 ppm. Returns it with a --steady-for and a
+// --wander that only just hold. Each clock has a slow sine or a quick one.
+pub fn sway(run: [TrueTrace], seed: u64) -> (List<TrueTrace>, Int, Int) {
+  var rng = random.new(seed)
+  end = run.filter_map(trace => trace.true_times.last()).max() else 0
+  steady_for = max(end / (1 + rng.below(1 << rng.below(9))), 1_000_000)
+  wander = 1 + rng.below(1 + (steady_for >> (13 + rng.below(12))))
+  swayed = run.map(trace => {
+    period = F64(steady_for) * [0.3, 1.0, 4.0, 10.0, 50.0][rng.below(5)]
+    turn = tau * F64(steady_for) / period
+    amplitude = min(F64(wander) * max(16.0 / (turn * turn), 1.0), 400e-6 * period / tau)
+    trace.on_clock(TrueClock {
+      ..trace.clock,
+      sways: [Sine { amplitude, period, phase: tau * rng.float() }],
+    })
+  })
+
+  (swayed, steady_for, wander)
+}
+
+fn TrueTrace.on_clock(self, take clock: TrueClock) -> TrueTrace {
+  var trace = TrueTrace { core: @core, clock }
+  for i, (_, kind, peer, value) in @rows { trace.record(@true_times[i], kind, peer, value) }
+  trace
+}
+
+fn random_clock(max_drift: Int, edit rng: Rng) -> TrueClock {
+  TrueClock {
     hertz: rates[rng.below(rates.size)],
     head_start: rng.below(1 << rng.below(50)),
     parts_per_billion: [0, 1000 * max_drift, rng.below(1 + 1000 * max_drift)][rng.below(3)],

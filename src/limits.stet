@@ -1,0 +1,101 @@
+// Bounds each clock in the reference's circle when its rate may change. As in `bounds`, floors and
+// ceilings are passed from core to core, but here each is an envelope and not a set of lines.
+import ./bounds { Tolerance }
+import ./census { Tally }
+import ./envelope { Envelope }
+import ./hull { Point }
+import ./network { Circle, Network, Side }
+import ./steadiness { SteadyFor, Steadiness }
+
+// The limits are true after every round. Later rounds carry them into silences, and along routes
+// that only exist for part of the capture.
+const rounds = 3
+
+// Each core in the circle but the reference has both sides. `wander` is what had to be allowed.
+pub type Limits {
+  pub readonly wander: Int,
+  pub readonly steadiness: Steadiness,
+  reference: Size,
+  sides: List<[Envelope?; 2]>,
+}
+
+type Contradiction {}
+
+// If no such clocks can explain the messages, this allows more and more wander until some can.
+pub fn find_limits(
+  network: Network,
+  tallies: [Tally],
+  circle: Circle,
+  tolerance: Tolerance,
+  steady_for: SteadyFor,
+) -> Limits {
+  var wander = tolerance.wander, needs_margin = false
+  loop {
+    var limits = Limits {
+      wander,
+      steadiness: Steadiness(Tolerance { ..tolerance, wander }, steady_for),
+      reference: circle.outward[0],
+      sides: List.filled(tallies.size, [none, none]),
+    }
+
+    limits.propagate(network, tallies, circle) catch _ {
+      wander += wander / 2 + 1
+      needs_margin = true
+      continue
+    }
+
+    if not needs_margin { return limits }
+
+    // The messages show only the least that the clocks wandered, so allow for as much again.
+    wander *= 2
+    needs_margin = false
+  }
+}
+
+fn Limits.propagate(edit self, network: Network, tallies: [Tally], circle: Circle) {
+  for round in 0..rounds {
+    for side in Side.all {
+      for core in circle.route(side, round) { @narrow(core, side, network, tallies) }
+    }
+  }
+}
+
+fn Limits.narrow(edit self, core: Size, side: Side, network: Network, tallies: [Tally]) {
+  var points = List<Point>()
+  network.each_message(core, side, (peer, own_time, peer_time) => {
+    // The receive may have been at the end of its tick, and 1 more covers the rounding of times.
+    x = own_time + if side is :floor { tallies[core].resolution } else { 0 }
+    theirs = peer_time + if side is :ceiling { tallies[peer].resolution } else { 0 }
+    if @limit_at(peer, side, theirs) is some(limit) {
+      points.push(Point { x, y: side.sign * (theirs - x) + limit + 1 })
+    }
+  })
+
+  var found = Envelope(points, @steadiness)
+  if @sides[core][Int(side.opposite())] is some(opposite) {
+    Tally { first_time, last_time, resolution, .. } = tallies[core]
+    found = found.extended(opposite, first_time, last_time + resolution)
+    if found.crosses(opposite) { fail Contradiction {} }
+  }
+
+  @sides[core][Int(side)] = found
+}
+
+inline fn Limits.limit_at(self, core: Size, side: Side, time: Int) -> Int? {
+  if core == @reference { return 0 }
+  envelope = try @sides[core][Int(side)]
+  envelope.highest(time)
+}
+
+// The most that a piece of this core's correction can misplace an event.
+pub fn Limits.worst_error(self, core: Size, from: Point, to: Point, resolution: Int) -> Int {
+  [some(floor), some(ceiling)] = @sides[core] else panic("a core in the circle has both sides")
+  too_late = floor.most_above(Point { ..from, y: -from.y }, Point { ..to, y: -to.y })
+  too_early = ceiling.most_above(
+    Point { ..from, x: from.x + resolution },
+    Point { ..to, x: to.x + resolution },
+  )
+
+  // The event may have been at the end of its tick, and 3 more covers rounding.
+  max(too_late, too_early + resolution) + 3
+}
