@@ -2,7 +2,7 @@
 // time. In every window, it stays within `wander` of some line whose slope is within `max_slope`.
 // All the limits here follow from that, and are in nanoseconds.
 import ./bounds { Tolerance }
-import ./hull { slope_bits }
+import ./hull { Slope, slope_bits }
 
 pub type SteadyFor = Int where 1_000_000 <= it <= 1 << 50
 
@@ -23,6 +23,12 @@ pub fn Steadiness.new(tolerance: Tolerance, steady_for: SteadyFor) -> Steadiness
 // The most that the offset can change in this time.
 pub inline fn Steadiness.reach(self, distance: Int) -> F64 {
   @max_slope * F64(distance) + 2.0 * @wander * (1.0 + F64(distance) / F64(@window))
+}
+
+// The steepest that a correction needs to be. It's never over a half, so time keeps moving forward.
+pub fn Steadiness.steepest(self) -> Slope {
+  slope = min(@reach(@window) / F64(@window), 0.5)
+  (slope * F64(1 << slope_bits)).to_int() else panic("it's at most a half")
 }
 
 // The furthest that the offset can be from the chord between its values this long before and after.

@@ -1,0 +1,147 @@
+// Best guesses at a clock whose rate may change. No bound relies on them.
+//
+// Points and heights here are for one side, and so are upside down if that's the floor.
+import ./curve { Curve, Grid }
+import ./envelope { Envelope, rise }
+import ./hull { Hull, Point, Slope, Slopes, slope_bits }
+import ./network { Side }
+import ./steadiness { Steadiness }
+
+// Each knot's doubt is how long the silences add up to, between it and a clock that's trusted.
+pub data Guess { curve: Curve, doubts: List<Int> }
+
+pub fn Guess.trusted(take curve: Curve) -> Guess {
+  Guess { doubts: List.filled(curve.offsets.size, 0), curve }
+}
+
+pub inline fn doubt_at(grid: Grid, doubts: [Int], time: Int) -> Int {
+  (piece, _) = grid.locate(time)
+  max(doubts[piece], doubts[piece + 1])
+}
+
+// The curve that lies along these points. It crosses a silence in a straight line, and carries on
+// past each end. If the points are too close together to show a slope, it takes `usual_slope`.
+pub fn along(
+  take points: List<Point>,
+  side: Side,
+  grid: Grid,
+  steadiness: Steadiness,
+  usual_slope: Slope,
+) -> Curve {
+  corners = Envelope(points, steadiness).corners
+  (first, last) = (corners[0].x, corners[corners.size - 1].x)
+  (least, most) = (steadiness.window / 4, steadiness.window / 2)
+  var slopes = Slopes.within(steadiness.steepest())
+  if last - first < least {
+    slopes = Slopes { low: side.sign * usual_slope, high: side.sign * usual_slope }
+  }
+
+  // The very first message may have been a slow one, so each end goes by the hull of several.
+  head_size = max(
+    corners.count(corner => corner.x <= first + most),
+    1 + corners.count(corner => corner.x < first + least),
+  )
+  tail_size = max(
+    corners.count(corner => corner.x >= last - most),
+    1 + corners.count(corner => corner.x > last - least),
+  )
+  (head, tail) =
+    (End(corners.first_items(head_size), slopes), End(corners.last_items(tail_size), slopes))
+
+  var next = 1
+  heights = List.filled_by(grid.pieces + 1, knot => {
+    x = grid.knot(knot)
+    if x <= head.middle { return head.height_at(x) }
+    if x >= tail.middle { return tail.height_at(x) }
+    while corners[next].x < x { next += 1 }
+    corners[next - 1].y + rounded(rise(corners[next - 1], corners[next], x))
+  })
+
+  curve_under(heights, side, grid, steadiness)
+}
+
+// The line that lies along a few corners.
+data End { hull: Hull, middle: Int, slope: Slope }
+
+fn End.new(corners: [Point], allowed: Slopes) -> End {
+  (hull, middle) = (Hull.of(corners), (corners[0].x + corners[corners.size - 1].x) / 2)
+  End { slope: hull.best_slope(middle, allowed), hull, middle }
+}
+
+fn End.height_at(self, x: Int) -> Int { Int(@hull.support(@slope, x) >> slope_bits) }
+
+fn rounded(number: F64) -> Int { number.round().to_int() else panic("it's a time") }
+
+// The highest curve under these heights that's no steeper than a clock can be.
+fn curve_under(take heights: List<Int>, side: Side, grid: Grid, steadiness: Steadiness) -> Curve {
+  most = min(Int((i128(steadiness.steepest()) * grid.step) >> slope_bits) + 1, grid.step / 2)
+  for i in 0..grid.pieces { heights[i + 1] = min(heights[i + 1], heights[i] + most) }
+  for i in reverse 0..grid.pieces { heights[i] = min(heights[i], heights[i + 1] + most) }
+  Curve(grid, heights.map(height => side.sign * height))
+}
+
+// The curve that divides the room below it and above it in this ratio. Where one side is in more
+// doubt, it keeps its usual distance from the other.
+pub fn between(
+  floor: Guess,
+  ceiling: Guess,
+  below: Int,
+  above: Int,
+  steadiness: Steadiness,
+) -> Guess {
+  grid = floor.curve.grid
+  knots = List.filled_by(grid.pieces + 1, knot => knot)
+  rooms = knots.map(knot => ceiling.curve.offsets[knot] - floor.curve.offsets[knot])
+  doubts = knots.map(knot => floor.doubts[knot] + ceiling.doubts[knot])
+  least_doubt = doubts.min() else panic("a grid has knots")
+  sure_rooms = knots
+    .filter(knot => doubts[knot] <= 2 * (least_doubt + grid.step))
+    .map(knot => rooms[knot])
+    .sorted()
+  usual_room = F64(sure_rooms[sure_rooms.size / 2])
+
+  offsets = knots.map(knot => {
+    pull_up = F64(below) * F64(floor.doubts[knot] + grid.step).powi(2)
+    pull_down = F64(above) * F64(ceiling.doubts[knot] + grid.step).powi(2)
+    extra_room = F64(rooms[knot]) - usual_room
+    floor.curve.offsets[knot] + rounded(
+      usual_room * F64(below) / F64(below + above) + extra_room * pull_up / (pull_up + pull_down)
+    )
+  })
+
+  Guess {
+    curve: curve_under(offsets, :ceiling, grid, steadiness),
+    doubts: knots.map(knot => min(floor.doubts[knot], ceiling.doubts[knot])),
+  }
+}
+
+// Moves the knots next to each point just far enough for the curve to clear it.
+pub fn clear_of(points: [Point], side: Side, curve: Curve, steadiness: Steadiness) -> Curve {
+  var heights = curve.offsets.map(offset => side.sign * offset)
+  for point in points {
+    (piece, into) = curve.grid.locate(point.x)
+    far = F64(into) / F64(curve.grid.step)
+    near = 1.0 - far
+    excess = near * F64(heights[piece] - point.y) + far * F64(heights[piece + 1] - point.y)
+    if excess > 0.0 {
+      push = excess / (near * near + far * far)
+      heights[piece] -= rounded((near * push).ceil())
+      heights[piece + 1] -= rounded((far * push).ceil())
+    }
+  }
+
+  curve_under(heights, side, curve.grid, steadiness)
+}
+
+// The same for both sides. Where there's no room for that, it splits the difference.
+pub fn clear_of_both(
+  floor: [Point],
+  ceiling: [Point],
+  curve: Curve,
+  steadiness: Steadiness,
+) -> Curve {
+  low = clear_of(ceiling, :ceiling, clear_of(floor, :floor, curve, steadiness), steadiness)
+  high = clear_of(floor, :floor, clear_of(ceiling, :ceiling, curve, steadiness), steadiness)
+  middle = List.filled_by(low.offsets.size, knot => (low.offsets[knot] + high.offsets[knot]) / 2)
+  curve_under(middle, :ceiling, curve.grid, steadiness)
+}
