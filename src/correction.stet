@@ -2,7 +2,7 @@
 import ./corridor { Line }
 import ./curve { Curve }
 import ./events { LocalTime }
-import ./hull { Slope, slope_bits }
+import ./hull { Point, Slope, slope_bits }
 
 pub type Correction = straight(Line) | curved(Curve)
 
@@ -37,12 +37,14 @@ pub proof fn converting_keeps_order(correction: Correction, earlier: LocalTime, 
   }
 }
 
-// Where the pieces begin and end, from a core's first event to its last.
-pub fn Correction.joins(self, first: LocalTime, last: LocalTime) -> List<Int> {
-  match self {
+// The time and offset where each piece begins or ends, from a core's first event to its last.
+pub fn Correction.joins(self, first: LocalTime, last: LocalTime) -> List<Point> {
+  times: List<Int> = match self {
     :straight(_) => [first, last]
     :curved(pieces) => List.filled_by(pieces.grid.pieces, i => pieces.grid.knot(i)) + [last]
   }
+
+  times.map(x => Point { x, y: @offset_at(x) })
 }
 
 // The average slope from a core's first event to its last.

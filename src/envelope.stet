@@ -102,7 +102,7 @@ pub fn Envelope.crosses(self, opposite: Envelope) -> Bool {
 // Adds corners at these two times, and through any silence between them. A clock that was above the
 // floor and then below the ceiling can't have been gaining fast, and can't speed up at once.
 pub fn Envelope.extended(self, opposite: Envelope, first: Int, last: Int) -> Envelope {
-  var points = @corners
+  var points = copy @corners
   for gap in 0..=@corners.size {
     (left, right) = (@corners.get(gap - 1)?.x, @corners.get(gap)?.x)
     length = (right else last) - (left else first)

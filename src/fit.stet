@@ -11,7 +11,7 @@ import ./network { Circle, Network }
 const settling_rounds = 4
 
 // How far inside its limits a line is kept, so that rounding can't make a message arrive too soon.
-const clearance = 3
+pub const clearance = 3
 
 pub type Standing =
   | unaligned                 // it exchanged no messages, and keeps its own clock
@@ -48,7 +48,6 @@ pub data Piece { from: Point, to: Point, uncertainty: Int? }
 pub fn Fit.pieces(self, tally: Tally) -> List<Piece> {
   if tally.events == 0 { return [] }
   ends = @correction.joins(tally.first_time, tally.last_time)
-    .map(x => Point { x, y: @correction.offset_at(x) })
   List.filled_by(ends.size - 1, i => {
     uncertainty: Int? = match @standing {
       :reference => tally.resolution
@@ -66,7 +65,7 @@ pub type Ppm = Int where 0 <= it <= 100_000
 pub fn slope_for_drift(ppm: Ppm) -> Slope { Int((i128(ppm) << slope_bits) / (1_000_000 - ppm)) + 1 }
 
 type Fitter {
-  network: Network,
+  network: read Network,
   tallies: [Tally],
   tolerance: Tolerance,
   allowed_slopes: List<Slopes>,
@@ -74,12 +73,10 @@ type Fitter {
   standings: List<Standing>,
 }
 
-pub fn fit_clocks(take network: Network, tallies: [Tally], tolerance: Tolerance) -> List<Fit> {
+pub fn fit_clocks(network: Network, tallies: [Tally], tolerance: Tolerance) -> List<Fit> {
   require network.outgoing.size == tallies.size
   claim result.size == tallies.size
-  claim every core, fit in result {
-    (fit.standing is :unaligned) == (old network).is_isolated(core)
-  }
+  claim every core, fit in result { (fit.standing is :unaligned) == network.is_isolated(core) }
 
   claim every fit in result {
     if fit.standing is :unaligned { fit.correction == :straight(Line {}) }
@@ -182,17 +179,7 @@ fn Fitter.fit_rest_of_group(edit self, reference: Size) {
   claim @is_settled() and @keeps_lines_of(old self)
 
   var circles = List<Circle>()
-  loop {
-    evidence = List.filled_by(@lines.size, core => {
-      if @lines[core] is none {
-        @network.messages_with(core, other => @lines[other] is not none)
-      } else {
-        0
-      }
-    })
-
-    next = evidence.find_max_by(messages => messages) else break
-    if evidence[next] == 0 { break }
+  while @network.best_known(core => @lines[core] is not none) is some(next) {
     circle = @network.circle(next)
     @settle(circle.outward)
     for core in circle.outward { @standings[core] = :one_way(reference) }

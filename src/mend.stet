@@ -6,9 +6,11 @@ import ./bounds { Tolerance }
 import ./census { Census, Tally }
 import ./events
 import ./fit { Fit, Piece }
+import ./follow
 import ./merge { Merge, Placed }
 import ./network { Network }
 import ./order
+import ./steadiness { SteadyFor }
 import ./survey
 import ./trace_file { TraceFile }
 import ./window { Capacity, Window }
@@ -56,6 +58,7 @@ pub fn make_plan(
   edit traces: [TraceFile],
   tolerance: Tolerance,
   backlog_limit: survey.BacklogLimit = survey.max_backlog_per_link,
+  steady_for: SteadyFor? = none,
 ) -> Plan {
   proved require trace_file.has_distinct_cores(traces)
   claim if succeeds {
@@ -72,7 +75,8 @@ pub fn make_plan(
   }
 
   counted = census.take_census(edit traces)
-  traffic = survey.survey_traffic(edit traces, counted, backlog_limit)
+  stretch = steady_for.map(length => follow.longest_piece(length))
+  traffic = survey.survey_traffic(edit traces, counted, backlog_limit, stretch)
   prove every core in 0..traces.size {
     if is_read_alike(traces, counted) {
       network.has_exchanged(core, traffic) == has_exchanged(core, counted)
@@ -81,11 +85,17 @@ pub fn make_plan(
     traffic_shows_exchanges(traffic, traces, counted, core)
   }
 
-  fits = fit.fit_clocks(Network(traces.size, traffic), counted.tallies, tolerance)
+  matched_messages = traffic.sum(link => link.messages)
+  links = Network(traces.size, traffic)
+  var fits = fit.fit_clocks(links, counted.tallies, tolerance)
+  if steady_for is some(length) {
+    fits = follow.follow_clocks(links, counted.tallies, fits, tolerance, length)
+  }
+
   Plan {
     census: counted,
     fits,
-    matched_messages: traffic.sum(link => link.messages),
+    matched_messages,
     was_read_alike: proof_only(is_read_alike(traces, counted)),
   }
 }

@@ -5,7 +5,7 @@ import ./events { Core, Kind, LocalTime }
 import ./machine { Design, Shape }
 import ./report
 import ./samples { Step, Who, act_out, busy_steps, open_rows, rows_by_core, run_board }
-import ./true_runs { TrueClock, TrueTrace, bursty_run, random_run }
+import ./true_runs { TrueClock, TrueTrace, bursty_run, random_run, sway }
 
 with Fs, Disk, FileInfo, FileControl = FakeDisk.new()
 
@@ -15,9 +15,10 @@ fn mended(
   max_drift: fit.Ppm,
   wander: Int = 0,
   backlog_limit: survey.BacklogLimit = survey.max_backlog_per_link,
+  steady_for: SteadyFor? = none,
 ) -> (List<Entry>, Summary) {
   tolerance = Tolerance { max_slope: fit.slope_for_drift(max_drift), wander }
-  plan = make_plan(edit traces, tolerance, backlog_limit)
+  plan = make_plan(edit traces, tolerance, backlog_limit, steady_for)
   var timeline = List<Entry>()
   summary = plan.write_timeline(edit traces, capacity, entry => timeline.push(entry))
   (timeline, summary)
@@ -63,7 +64,35 @@ fn check_rules(recorded: Recorded, timeline: [Entry], summary: Summary) {
   expect summary.matched_messages == matched
   for found in summary.cores {
     expect (found.fit.standing is :unaligned) == not talkers.has(found.tally.core)
+    check_pieces(found, timeline.filter(entry => entry.core == found.tally.core))
   }
+}
+
+// The pieces are all that a user has to convert a core's times with.
+fn check_pieces(found: CoreSummary, own: [Entry]) {
+  pieces = found.fit.pieces(found.tally)
+  if own.is_empty() {
+    expect pieces.is_empty()
+    return
+  }
+
+  expect pieces[0].from.x == own[0].event.time
+    and pieces[pieces.size - 1].to.x == own[own.size - 1].event.time
+  expect every i in 1..pieces.size { pieces[i].from == pieces[i - 1].to }
+  expect pieces.size == 1 or found.fit.standing is :bounded(_) | :one_way(_)
+  expect pieces.all(
+    piece => (piece.uncertainty is none) == (found.fit.standing is :unaligned | :one_way(_))
+  )
+  for entry in own {
+    Piece { from, to, .. } = piece_at(pieces, entry.event.time)
+    length = i128(max(to.x - from.x, 1))
+    needed = entry.time - entry.shift - entry.event.time - from.y
+    expect (length * needed - i128(to.y - from.y) * (entry.event.time - from.x)).abs() <= 2 * length
+  }
+}
+
+fn piece_at(pieces: [Piece], time: Int) -> Piece {
+  pieces[pieces.partition_point(piece => piece.to.x < time)]
 }
 
 test "the rules hold however wrong the clocks are" (
@@ -139,16 +168,20 @@ fn check_true_run(
   run: [TrueTrace],
   max_drift: fit.Ppm,
   backlog_limit: survey.BacklogLimit = survey.max_backlog_per_link,
+  wander: Int = 0,
+  steady_for: SteadyFor? = none,
 ) -> Summary {
   files = samples.open_files(run.map(trace => trace.file()))
-  (timeline, summary) = mended(files, 64, max_drift, backlog_limit: backlog_limit)
+  (timeline, summary) = mended(files, 64, max_drift, wander, backlog_limit, steady_for)
   check_rules(recorded_in(run.map(trace => trace.rows)), timeline, summary)
 
   var positions = [0; 256]
   for position, trace in run { positions[trace.core] = position }
+  pieces = summary.cores.map(found => found.fit.pieces(found.tally))
+  uncertainties = summary.cores.map(found => found.uncertainty())
   for entry in timeline {
     position = positions[entry.core]
-    uncertainty = summary.cores[position].uncertainty() else continue
+    uncertainty = uncertainties[position] else continue
     var reference = position
     if summary.cores[position].fit.standing is :bounded(bound) {
       expect not bound.is_strained
@@ -157,9 +190,12 @@ fn check_true_run(
 
     truth = run[reference].clock.reading(run[position].true_times[entry.index])
     expect (i128(entry.time) * 1_000_000_000 - truth).abs() <= i128(uncertainty) * 1_000_000_000
+    expect piece_at(pieces[position], entry.event.time).uncertainty is some(own)
+      and (i128(entry.time - entry.shift) * 1_000_000_000 - truth).abs()
+        <= i128(own) * 1_000_000_000
   }
 
-  check_printed_summary(run, summary)
+  if steady_for is none { check_printed_summary(run, summary) }
   summary
 }
 
@@ -465,4 +501,66 @@ test "a board whose messages never lead back needs no smoothing" (
   (timeline, summary) = mended(open_rows(rows), 16, max_drift)
   check_rules(recorded_in(rows), timeline, summary)
   expect timeline.all(entry => entry.shift == 0)
+}
+
+fn status_of(found: CoreSummary) -> fit.Standing {
+  if found.fit.standing is :bounded(bound) {
+    :bounded(fit.Bound { ..bound, errors: [], slopes: none, wander: 0, is_strained: false })
+  } else {
+    found.fit.standing
+  }
+}
+
+test "clocks whose rates change are within their uncertainties, and keep their statuses" (
+  cores: FewCores,
+  backlog_limit: ShortBacklog,
+  is_bursty: Bool,
+  seed: u64,
+) {
+  steady_run = if is_bursty {
+    bursty_run(cores, 100, seed)
+  } else {
+    random_run(cores, 60 * cores, 100, seed)
+  }
+
+  (run, steady_for, wander) = sway(steady_run, seed)
+  followed = check_true_run(run, 1000, backlog_limit, wander, steady_for)
+  (_, straight) = mended(samples.open_files(run.map(trace => trace.file())), 64, 1000)
+  expect followed.cores.map(found => status_of(found))
+    == straight.cores.map(found => status_of(found))
+}
+
+type Stretches = Int where 1 <= it <= 200
+
+test "steady clocks at the limit of their drift are within their pieces' uncertainties" (
+  cores: FewCores,
+  max_drift: fit.Ppm,
+  stretches: Stretches,
+  seed: u64,
+) {
+  run = random_run(cores, 60 * cores, max_drift, seed)
+  _ = check_true_run(
+    run,
+    max_drift,
+    steady_for: steady_for_cutting(run.map(trace => trace.true_times.last() else 0), stretches),
+  )
+}
+
+// The --steady-for that cuts the longest of these times into so many stretches.
+fn steady_for_cutting(times: [Int], stretches: Int) -> SteadyFor {
+  max((times.max() else 0).ceil_div(stretches), 1_000_000)
+}
+
+test "with --steady-for, any traces that can be put in order are mended" (
+  cores: CoreCount,
+  max_drift: fit.Ppm,
+  wander: LocalTime,
+  stretches: Stretches,
+  seed: u64,
+) {
+  rows = arbitrary_rows(cores, seed)
+  if not can_be_ordered(rows) { return }
+  steady_for = steady_for_cutting(rows.map(own => own.last()?.0 else 0), stretches)
+  (timeline, summary) = mended(open_rows(rows), 4, max_drift, wander, steady_for: steady_for)
+  check_rules(recorded_in(rows), timeline, summary)
 }

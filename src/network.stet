@@ -27,13 +27,13 @@ pub spec fn has_exchanged(core: Int, traffic: [Traffic]) -> Bool {
 }
 
 // A core's messages to itself say nothing about its clock, so they're left out.
-pub fn Network.new(core_count: Size, all_traffic: [Traffic]) -> Network {
+pub fn Network.new(core_count: Size, take traffic: List<Traffic>) -> Network {
   claim result.outgoing.size == core_count
   claim every core in 0..core_count {
-    result.is_isolated(core) == not has_exchanged(core, all_traffic)
+    result.is_isolated(core) == not has_exchanged(core, old traffic)
   }
 
-  traffic = all_traffic.filter(link => link.messages > 0 and link.sender != link.receiver)
+  traffic.retain(link => link.messages > 0 and link.sender != link.receiver)
   var outgoing = List.filled(core_count, List<Size>()), incoming = outgoing
   for index, link in traffic {
     invariant every done in traffic[..index] {
@@ -125,6 +125,20 @@ pub fn Circle.has(self, core: Size) -> Bool { @reaches(core) and @hops_back.has(
 
 // How many cores it reaches. That's more than for any other circle that it writes to.
 pub fn Circle.reach_count(self) -> Int { @hops_out.size }
+
+// Of the cores that aren't placed, the one that exchanged the most messages with those that are.
+pub fn Network.best_known(self, is_placed: fn(Size) -> Bool) -> Size? {
+  claim if result is some(core) { core < @outgoing.size and not @is_isolated(core) }
+
+  evidence = List.filled_by(@outgoing.size, core => if is_placed(core) {
+    0
+  } else {
+    @messages_with(core, is_placed)
+  })
+
+  best = try evidence.find_max_by(messages => messages)
+  if evidence[best] > 0 { best } else { none }
+}
 
 // How many messages the core exchanged with those that pass the test.
 pub fn Network.messages_with(self, core: Size, counts: fn(Size) -> Bool) -> Int {

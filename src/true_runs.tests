@@ -119,6 +119,51 @@ pub fn bursty_run(cores: Int, max_drift: Int, seed: u64) -> List<TrueTrace> {
   traces
 }
 
+// A minute on a board that warms and cools. Each clock strays by a sine of 20 µs, whose period is
+// 20 to 60 s, and each message takes 300 ns or more, and typically 500. Each core has a mark every
+// tenth of a second. `may_send` is given a sender, a receiver and the time in seconds.
+pub fn warming_run(
+  cores: Int,
+  messages: Int,
+  seed: u64,
+  may_send: fn(Int, Int, Int) -> Bool,
+) -> List<TrueTrace> {
+  var rng = random.new(seed), happenings = List<(Int, Int, events.Kind, Int, Int)>()
+  var links = Map<(Int, Int), (Int, Int)>()
+  for now in List.filled_by(messages, _ => rng.below(60 * billion)).sorted() {
+    sender = rng.below(cores)
+    receiver = (sender + 1 + rng.below(cores - 1)) % cores
+    if not may_send(sender, receiver, now / billion) { continue }
+    (number, last_arrival) = links.get((sender, receiver)) else (0, 0)
+    wait = (-290.0 * (1.0 - rng.float()).ln()).to_int() else panic("it's small")
+    arrival = max(now + 300 + wait, last_arrival)
+    happenings.extend([
+      (now, sender, :send, receiver, number),
+      (arrival, receiver, :receive, sender, number),
+    ])
+    links[(sender, receiver)] = (number + 1, arrival)
+  }
+
+  var traces = List.filled_by(cores, core => {
+    for tenth in 0..=600 { happenings.push((tenth * billion / 10, core, :mark, 0, 0)) }
+    sine = Sine { amplitude: 20_000.0, period: 20e9 + 40e9 * rng.float(), phase: tau * rng.float() }
+    clock = TrueClock {
+      hertz: billion,
+      head_start: rng.below(billion),
+      parts_per_billion: rng.between(-100_000, 100_000),
+      sways: [sine],
+    }
+
+    TrueTrace { core: u8(core), clock }
+  })
+
+  for (time, core, kind, peer, number) in happenings.sorted_by(happening => happening.0) {
+    traces[core].record(time, kind, u8(peer), number)
+  }
+
+  traces
+}
+
 // The same run, on clocks whose rates change by up to 400 ppm. Returns it with a --steady-for and a
 // --wander that only just hold. Each clock has a slow sine or a quick one.
 pub fn sway(run: [TrueTrace], seed: u64) -> (List<TrueTrace>, Int, Int) {

@@ -1,0 +1,233 @@
+// Replaces each core's straight line with a curve, for clocks whose rates may change.
+import ./bounds { Tolerance }
+import ./census { Tally }
+import ./correction { Correction }
+import ./curve { Curve, Grid }
+import ./fit { Bound, Fit, clearance }
+import ./guess { Guess, doubt_at }
+import ./hull { Point }
+import ./limits { Limits }
+import ./network { Circle, Network, Side }
+import ./steadiness { SteadyFor, Steadiness }
+
+const placing_rounds = 3
+const settling_rounds = 3
+const clearing_rounds = 2
+
+// How long a piece may be, and the stretch that each hull of a trail covers.
+pub fn longest_piece(steady_for: SteadyFor) -> Int { steady_for.ceil_div(4) }
+
+type Follower {
+  network: read Network,
+  tallies: [Tally],
+  straight_fits: [Fit],
+  grids: [Grid],
+  steadiness: Steadiness,
+  guesses: List<Guess?>,
+}
+
+// The straight fits give the groups, their references, and which cores can be bounded.
+pub fn follow_clocks(
+  network: Network,
+  tallies: [Tally],
+  straight_fits: [Fit],
+  tolerance: Tolerance,
+  steady_for: SteadyFor,
+) -> List<Fit> {
+  claim result.size == straight_fits.size and every core, found in result {
+    was = straight_fits[core]
+    if was.standing is :unaligned | :reference {
+      found == was
+    } else {
+      found.standing is :bounded(_) | :one_way(_)
+    }
+  }
+
+  grids = tallies.map(
+    tally => Grid.covering(tally.first_time, tally.last_time, longest_piece(steady_for))
+  )
+  var fits = copy straight_fits
+  for reference, straight in straight_fits {
+    if straight.standing is not :reference { continue }
+    circle = network.circle(reference)
+    found = limits.find_limits(network, tallies, circle, tolerance, steady_for)
+    var follower = Follower {
+      network,
+      tallies,
+      straight_fits,
+      grids,
+      steadiness: found.steadiness,
+      guesses: List.filled(tallies.size, none),
+    }
+
+    follower.follow_circle(circle)
+    follower.follow_rest_of_group(reference)
+    for core, guessed in follower.guesses {
+      correction = Correction.curved(guessed?.curve else continue)
+      standing = match straight_fits[core].standing {
+        :unaligned | :reference => continue
+        :one_way(_) => fit.Standing.one_way(reference)
+        :bounded(_) => :bounded(Bound {
+          reference,
+          errors: errors_of(correction, core, tallies[core], found),
+          slopes: none,
+          wander: found.wander,
+          is_strained: found.wander > tolerance.wander,
+        })
+      }
+
+      fits[core] = Fit { correction, standing }
+    }
+  }
+
+  fits
+}
+
+fn errors_of(correction: Correction, core: Size, tally: Tally, found: Limits) -> List<Int> {
+  joins = correction.joins(tally.first_time, tally.last_time)
+  List.filled_by(
+    joins.size - 1,
+    i => found.worst_error(core, joins[i], joins[i + 1], tally.resolution),
+  )
+}
+
+// Going by floors alone makes each clock too early, by the latency of each link on its route. Going
+// by ceilings makes it too late. So the truth is likely nearer the one with fewer links.
+fn Follower.follow_circle(edit self, circle: Circle) {
+  (reference, others) = (circle.outward[0], circle.outward[1..])
+  @guesses[reference] = Guess.trusted(Curve(Grid { start: 0, step: 1, pieces: 1 }, [0, 0]))
+  (earliest, latest) = (@one_sided_guesses(circle, :floor), @one_sided_guesses(circle, :ceiling))
+  for core in others {
+    (some(floor), some(ceiling)) = (earliest[core], latest[core]) else panic("it's in the circle")
+    (hops_out, hops_back) = circle.hops(core)
+    @guesses[core] =
+      Guess.trusted(guess.between(floor, ceiling, hops_out, hops_back, @steadiness).curve)
+  }
+
+  @settle(others)
+}
+
+fn Follower.one_sided_guesses(self, circle: Circle, side: Side) -> List<Guess?> {
+  var guesses = @guesses
+  for round in 0..placing_rounds {
+    for core in circle.route(side, round) { guesses[core] = @guess_from(side, core, guesses) }
+  }
+
+  guesses
+}
+
+// Adds the other circles one at a time, taking first the one with the best evidence.
+fn Follower.follow_rest_of_group(edit self, reference: Size) {
+  var circles = List<Circle>()
+  while @network.best_known(core => @guesses[core] is not none) is some(next) {
+    circle = @network.circle(next)
+    for _ in 0..placing_rounds {
+      for core in circle.outward { @guesses[core] = @guess_among_neighbors(core) }
+    }
+
+    @settle(circle.outward)
+    circles.push(circle)
+  }
+
+  // A circle that was placed between two others may have had no room. So this works away from the
+  // reference, moving the circles that lead to it earlier, and then the rest later.
+  circles.sort_by_int(circle => circle.reach_count())
+  for circle in circles {
+    if circle.reaches(reference) { @push(circle, :ceiling) }
+  }
+
+  for circle in reverse circles { @push(circle, :floor) }
+}
+
+// Moves each core in turn to the middle of the room that its placed neighbors leave it.
+fn Follower.settle(edit self, cores: [Size]) {
+  for _ in 0..settling_rounds {
+    for core in cores {
+      @guesses[core] = Guess.trusted(@guess_among_neighbors(core).curve)
+    }
+  }
+
+  for _ in 0..clearing_rounds {
+    for core in cores {
+      (floor, ceiling) = (@points(:floor, core), @points(:ceiling, core))
+      @guesses[core] =
+        Guess.trusted(guess.clear_of_both(floor, ceiling, @curve_of(core), @steadiness))
+    }
+  }
+}
+
+fn Follower.push(edit self, circle: Circle, side: Side) {
+  for _ in 0..min(circle.outward.size, settling_rounds) {
+    for core in circle.outward {
+      @guesses[core] =
+        Guess.trusted(guess.clear_of(@points(side, core), side, @curve_of(core), @steadiness))
+    }
+  }
+}
+
+fn Follower.curve_of(self, core: Size) -> read Curve {
+  @guesses[core]?.curve else panic("it has been placed")
+}
+
+fn Follower.guess_among_neighbors(self, core: Size) -> Guess {
+  match take (@guess_from(:floor, core, @guesses), @guess_from(:ceiling, core, @guesses)) {
+    (some(floor), some(ceiling)) => guess.between(floor, ceiling, 1, 1, @steadiness)
+    (some(only), none) | (none, some(only)) => only
+    (none, none) => panic("it has a placed neighbor")
+  }
+}
+
+// A neighbor that's in a long silence is only a guess, so it's ignored wherever a surer one is
+// near.
+fn Follower.guess_from(self, side: Side, core: Size, guesses: [Guess?]) -> Guess? {
+  grid = @grids[core]
+  doubts = try @doubts_from(side, core, guesses)
+  var points = List<Point>()
+  @network.each_message(core, side, (peer, own_time, peer_time) => {
+    neighbor = guesses[peer] else return
+    if doubt_at(neighbor.curve.grid, neighbor.doubts, peer_time)
+        <= doubt_at(grid, doubts, own_time) + 2 * grid.step {
+      points.push(point_of(side, own_time, peer_time, neighbor.curve))
+    }
+  })
+
+  Tally { first_time, last_time, .. } = @tallies[core]
+  usual_slope = @straight_fits[core].correction.slope_between(first_time, last_time)
+  Guess { curve: guess.along(points, side, grid, @steadiness, usual_slope), doubts }
+}
+
+// It's none if the core has no placed neighbor on this side.
+fn Follower.doubts_from(self, side: Side, core: Size, guesses: [Guess?]) -> List<Int>? {
+  (grid, unknown) = (@grids[core], 1 << 62)
+  var doubts = List.filled(grid.pieces + 1, unknown)
+  @network.each_message(core, side, (peer, own_time, peer_time) => {
+    neighbor = guesses[peer] else return
+    doubt = doubt_at(neighbor.curve.grid, neighbor.doubts, peer_time)
+    (piece, into) = grid.locate(own_time)
+    doubts[piece] = min(doubts[piece], doubt + into)
+    doubts[piece + 1] = min(doubts[piece + 1], doubt + grid.step - into)
+  })
+
+  for i in 0..grid.pieces { doubts[i + 1] = min(doubts[i + 1], doubts[i] + grid.step) }
+  for i in reverse 0..grid.pieces { doubts[i] = min(doubts[i], doubts[i + 1] + grid.step) }
+  if doubts[0] == unknown { none } else { doubts }
+}
+
+fn Follower.points(self, side: Side, core: Size) -> List<Point> {
+  var points = List<Point>()
+  @network.each_message(core, side, (peer, own_time, peer_time) => {
+    if @guesses[peer] is some(neighbor) {
+      points.push(point_of(side, own_time, peer_time, neighbor.curve))
+    }
+  })
+
+  points
+}
+
+// The offset that would leave this message just enough time.
+inline fn point_of(side: Side, own_time: Int, peer_time: Int, peer: Curve) -> Point {
+  Point {
+    x: own_time,
+    y: side.sign * (peer_time + peer.offset_at(peer_time) - own_time) - clearance,
+  }
+}

@@ -1,0 +1,117 @@
+import system { FakeDisk }
+import ./fit { Piece }
+import ./mend { CoreSummary }
+import ./samples
+import ./true_runs { TrueTrace, warming_run }
+
+with Fs, Disk, FileInfo, FileControl = FakeDisk.new()
+
+const second = 1_000_000_000
+
+// `misses` has how far each event is from the truth, with its true time.
+data Outcome { cores: List<CoreSummary>, misses: List<(Int, Int)>, moved_events: Int }
+
+// It uses the ticket's options, and core 0 has to be the reference.
+fn outcome_of(run: [TrueTrace]) -> Outcome {
+  var traces = samples.open_files(run.map(trace => trace.file())), misses = List<(Int, Int)>()
+  tolerance = Tolerance { max_slope: fit.slope_for_drift(1000), wander: 200 }
+  plan = mend.make_plan(edit traces, tolerance, steady_for: second)
+  summary = plan.write_timeline(edit traces, 65_536, entry => {
+    true_time = run[entry.core].true_times[entry.index]
+    misses.push(((entry.time - Int(run[0].clock.reading(true_time) / second)).abs(), true_time))
+  })
+
+  expect summary.cores[0].fit.standing is :reference
+  expect summary.cores.all(
+    core => core.fit.standing is not :bounded(Bound { is_strained: true, .. })
+  )
+  Outcome {
+    cores: summary.cores,
+    misses,
+    moved_events: summary.cores.sum(core => core.smoothing.moved_events),
+  }
+}
+
+// The worst miss between these seconds.
+fn Outcome.worst_miss(self, from: Int = 0, to: Int = 61) -> Int {
+  @misses.filter(((_, time)) => from * second <= time < to * second).map(miss => miss.0).max()
+    else panic("there are marks")
+}
+
+fn Outcome.worst_uncertainty(self) -> Int {
+  @cores.map(core => core.uncertainty() else panic("it's bounded")).max() else 0
+}
+
+test "the ticket's board is followed closely" {
+  outcome = outcome_of(warming_run(4, 42_000, each(1, 2), (_, _, _) => true))
+  expect outcome.moved_events < outcome.misses.size / 100
+  expect outcome.worst_miss() < 1000 and outcome.worst_uncertainty() < 5000
+}
+
+// Either nobody writes for 20 s, or only the reference is left out.
+test "a silence doesn't spoil the pieces outside it, or need smoothing" {
+  is_total = each(true, false)
+  outcome = outcome_of(
+    warming_run(
+      4,
+      10_000,
+      1,
+      (from, to, now) => not (20 <= now < 40 and (is_total or from * to == 0)),
+    )
+  )
+  expect outcome.moved_events == 0
+  expect outcome.worst_miss(0, 20) < 1000 and outcome.worst_miss(40, 61) < 1000
+  expect 5000 < outcome.worst_miss() <= outcome.worst_uncertainty() < 300_000
+  for core in outcome.cores[1..] {
+    for Piece { from, uncertainty, .. } in core.fit.pieces(core.tally) {
+      is_measured = not (19 <= (from.x - core.tally.first_time) / second <= 40)
+      if is_measured { expect uncertainty is some(limit) and limit < 5000 }
+    }
+  }
+}
+
+// A correction that stopped at the last exchange would be off by milliseconds.
+test "the correction carries on before the first exchange and after the last" {
+  outcome = outcome_of(warming_run(4, 10_000, 1, (_, _, now) => 20 <= now < 40))
+  expect outcome.worst_miss(19, 41) < 2000 and outcome.worst_miss() < 200_000
+  expect outcome.worst_miss() <= outcome.worst_uncertainty() < 2_000_000
+}
+
+test "one-way cores are followed, to within the latency of each link" {
+  leads_away = each(true, false)
+  outcome = outcome_of(warming_run(4, 10_000, 1, (from, to, _) => if leads_away {
+    to == from + 1
+  } else {
+    to < from
+  }))
+
+  expect outcome.cores[1..].all(
+    core => core.fit.standing is :one_way(0) and core.uncertainty() is none
+  )
+  expect outcome.moved_events == 0 and outcome.worst_miss() < 2500
+}
+
+test "a ring's latency is shared among its links" {
+  outcome = outcome_of(warming_run(12, 100_000, 1, (from, to, _) => to == (from + 1) % 12))
+  expect outcome.moved_events == 0 and outcome.worst_miss() < 1000
+}
+
+// At first all the cores write to the reference. Then they make a chain that ends with core 4 and
+// it.
+test "a core is followed by whichever route it has at the time" {
+  outcome = outcome_of(warming_run(5, 20_000, 1, (from, to, now) => {
+    if now < 10 {
+      from * to == 0
+    } else {
+      (from - to).abs() == if from * to == 0 { 4 } else { 1 }
+    }
+  }))
+
+  expect outcome.moved_events == 0 and outcome.worst_miss() < 1000
+  expect outcome.worst_uncertainty() < 15_000
+}
+
+test "a link that takes turns in each direction is followed throughout" {
+  outcome = outcome_of(warming_run(2, 5000, 1, (from, _, now) => (from == 0) == (now % 20 < 10)))
+  expect outcome.moved_events == 0 and outcome.worst_miss() < 1000
+}
