@@ -31,6 +31,8 @@ pub data Tally {
   last_time: LocalTime = 0,
 }
 
+pub fn Tally.span(self) -> Int { @last_time - @first_time }
+
 // What a core has for each peer, in each direction.
 data ByPeer<T> { outgoing: [T?; possible_cores], incoming: [T?; possible_cores] }
 

@@ -7,9 +7,10 @@ import ./census { Misnumbered }
 import ./events
 import ./fit
 import ./machine { Design, Machine }
-import ./mend
+import ./mend { TooLong }
 import ./packed { Encoder }
 import ./report
+import ./steadiness { SteadyFor }
 import ./survey { Circular }
 import ./trace_file { BadTrace, SameCore, TraceFile }
 import ./window
@@ -28,6 +29,7 @@ data Mending {
   clocks: cli.File?,                 // save each core's correction there, piece by piece
   max_drift: fit.Ppm = 1000,         // how far a clock's rate may be from the reference's
   wander: Wander = 0,                // how far a clock may stray from a steady rate
+  steady_for: SteadyFor?,            // follow clocks whose drift and wander hold only this long
   window: window.Capacity = 65_536,  // how many events to hold for smoothing
 }
 
@@ -41,7 +43,8 @@ Mending is cli.Cli {
   out as "-o --out FILE",
   clocks as "--clocks FILE",
   max_drift as "--max-drift PPM",
-  wander as "--wander NS"
+  wander as "--wander NS",
+  steady_for as "--steady-for NS"
 }
 
 Destination is cli.Cli { out as "-o --out FOLDER" }
@@ -60,7 +63,7 @@ fn mend_traces(paths: [Path], out: Path?, clocks: Path?, options: Mending) {
     wander: options.wander,
   }
 
-  plan = mend.make_plan(edit traces, tolerance)
+  plan = mend.make_plan(edit traces, tolerance, steady_for: options.steady_for)
   if clocks is none {
     return write_timeline(plan, edit traces, out, options.window)
   }
@@ -103,9 +106,9 @@ fn write_timeline(
 
 fn check_outputs(out: Path?, clocks: Path?) {
   if out is some(path) and is_trace(path) { fail WouldReplaceTrace { option: "--out" } }
-  table = clocks else return
-  if is_trace(table) { fail WouldReplaceTrace { option: "--clocks" } }
-  if out is some(timeline) and is_same_place(timeline, table) { fail SameOutput {} }
+  clocks_path = clocks else return
+  if is_trace(clocks_path) { fail WouldReplaceTrace { option: "--clocks" } }
+  if out is some(path) and is_same_place(path, clocks_path) { fail SameOutput {} }
 }
 
 // Neither file has to exist yet, even if it's named by a link.
@@ -202,6 +205,10 @@ fn main() -> u8 {
       )
       WouldReplaceTrace(output) =>
         complain(2, "{output.option} names a trace, which won't be replaced")
+      TooLong(long) => complain(
+        2,
+        "{long.name} is too long for this --steady-for, which has to be at least {long.least_steady_for}",
+      )
       SameOutput(_) => complain(2, "--clocks and --out name the same file")
       io.Error(e) => complain(2, "{e.unquoted()}")
     }

@@ -15,6 +15,12 @@ import ./survey
 import ./trace_file { TraceFile }
 import ./window { Capacity, Window }
 
+// A trace may span this many times --steady-for, which limits how many pieces a correction has.
+const max_stretches = 4096
+
+// This is the longest trace.
+pub data TooLong { name: Text, least_steady_for: Int }
+
 // Once there's a plan, nothing in the traces can stop the timeline from being written.
 pub type Plan {
   census: Census,
@@ -75,6 +81,7 @@ pub fn make_plan(
   }
 
   counted = census.take_census(edit traces)
+  if steady_for is some(length) { check_spans(traces, counted.tallies, length) }
   stretch = steady_for.map(length => follow.longest_piece(length))
   traffic = survey.survey_traffic(edit traces, counted, backlog_limit, stretch)
   prove every core in 0..traces.size {
@@ -97,6 +104,16 @@ pub fn make_plan(
     fits,
     matched_messages,
     was_read_alike: proof_only(is_read_alike(traces, counted)),
+  }
+}
+
+fn check_spans(traces: [TraceFile], tallies: [Tally], steady_for: SteadyFor) {
+  claim succeeds == every tally in tallies { tally.span() <= max_stretches * steady_for }
+
+  longest = tallies.find_max_by(tally => tally.span()) else return
+  least_steady_for = tallies[longest].span().ceil_div(max_stretches)
+  if steady_for < least_steady_for {
+    fail TooLong { name: traces[longest].name(), least_steady_for }
   }
 }
 
