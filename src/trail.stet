@@ -70,7 +70,7 @@ pub fn Trail.add(edit self, point: Point) {
   if @points.size < @capacity { return }
 
   loop {
-    @points = lowest_in_each_interval(@points, @spacing, @phase)
+    @points = lowest_in_each_interval(@points, @stretch, @spacing, @phase)
     if @points.size <= @capacity * 3 / 4 { break }
     @spacing *= 2
   }
@@ -78,12 +78,16 @@ pub fn Trail.add(edit self, point: Point) {
   @stretch_start = @points.size
 }
 
-fn lowest_in_each_interval(points: [Point], spacing: Int, phase: Int) -> List<Point> {
+// Only an interval's first few stretches are compared. Over longer, the lowest point would show
+// which way the clocks had strayed, and every link of a core would keep the same moments.
+fn lowest_in_each_interval(points: [Point], stretch: Int, spacing: Int, phase: Int) -> List<Point> {
   var kept = List<Point>(), start = 0
   for interval in points.chunks_by(point => (point.x + phase).floor_div(spacing)) {
-    end = start + interval.size
-    kept.push(lowest(interval, points[max(start - context, 0)..min(end + context, points.size)]))
-    start = end
+    end = start + interval.partition_point(point => point.x <= interval[0].x + 4 * stretch)
+    kept.push(
+      lowest(points[start..end], points[max(start - context, 0)..min(end + context, points.size)])
+    )
+    start += interval.size
   }
 
   kept
