@@ -29,7 +29,7 @@ pub fn find_limits(
   tolerance: Tolerance,
   steady_for: SteadyFor,
 ) -> Limits {
-  var wander = tolerance.wander, needs_margin = false
+  var wander = tolerance.wander, step = wander / 2 + 1, needs_margin = false
   loop {
     var limits = Limits {
       wander,
@@ -39,7 +39,8 @@ pub fn find_limits(
     }
 
     limits.propagate(network, tallies, circle) catch _ {
-      wander += wander / 2 + 1
+      // Each try can take a pass over every trail, so the steps grow quickly.
+      (wander, step) = (wander + step, 4 * step)
       needs_margin = true
       continue
     }
@@ -54,8 +55,11 @@ pub fn find_limits(
 
 fn Limits.propagate(edit self, network: Network, tallies: [Tally], circle: Circle) {
   for round in 0..rounds {
-    for side in Side.all {
-      for core in circle.route(side, round) { @narrow(core, side, network, tallies) }
+    // The sides take turns, so that a contradiction is met early.
+    inward = circle.route(:ceiling, round)
+    for i, core in circle.route(:floor, round) {
+      @narrow(core, :floor, network, tallies)
+      @narrow(inward[i], :ceiling, network, tallies)
     }
   }
 }
