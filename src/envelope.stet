@@ -39,7 +39,7 @@ inline fn is_last_needless(corners: [Point], next: Point, steadiness: Steadiness
   [.., before, _] = corners else return false
 
   // Over a short time, a bump says more about the messages than about the clock.
-  is_short = 2 * (next.x - before.x) <= steadiness.window
+  is_short = next.x - before.x <= steadiness.straight_for()
   allowed = if is_short { 0.0 } else { steadiness.bend(last.x - before.x, next.x - last.x) }
   F64(last.y - before.y) >= rise(before, next, last.x) + allowed
 }

@@ -30,7 +30,7 @@ pub fn along(
 ) -> Curve {
   corners = Envelope(points, steadiness).corners
   (first, last) = (corners[0].x, corners[corners.size - 1].x)
-  (least, most) = (steadiness.window / 4, steadiness.window / 2)
+  (least, most) = (steadiness.window / 4, steadiness.straight_for())
   var slopes = Slopes.within(steadiness.steepest())
   if last - first < least {
     slopes = Slopes { low: side.sign * usual_slope, high: side.sign * usual_slope }

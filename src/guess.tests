@@ -55,3 +55,9 @@ test "a floor that's above the ceiling is split evenly" {
   )
   expect curve.offsets == [0, 0, 0, 200, 0, 0, 0, 0, 0, 0, 0]
 }
+
+test "with no wander, a guess is one line, however slow the messages at its ends" {
+  rigid = Steadiness(Tolerance { max_slope: fit.slope_for_drift(1000), wander: 0 }, 4 * millisecond)
+  points = points_of([(0, 900), (2000, 0), (5000, 70), (8000, 0), (10_000, 900)])
+  expect along(points, :ceiling, grid, rigid, 0).is_near(List.filled(11, 0))
+}

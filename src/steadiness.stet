@@ -2,6 +2,7 @@
 // time. In every window, it stays within `wander` of some line whose slope is within `max_slope`.
 // All the limits here follow from that, and are in nanoseconds.
 import ./bounds { Tolerance }
+import ./events
 import ./hull { Slope, slope_bits }
 
 pub type SteadyFor = Int where 1_000_000 <= it <= 1 << 50
@@ -18,6 +19,11 @@ pub fn Steadiness.new(tolerance: Tolerance, steady_for: SteadyFor) -> Steadiness
     wander: F64(wander),
     max_slope: F64(tolerance.max_slope) / F64(1 << slope_bits),
   }
+}
+
+// How long the offset is best taken as straight. With no wander, the windows' lines are all one.
+pub fn Steadiness.straight_for(self) -> Int {
+  if @wander == 0.0 { events.max_local_time } else { @window / 2 }
 }
 
 // The most that the offset can change in this time.
