@@ -312,7 +312,7 @@ test "a chain of all 256 cores, each as late as it can be, doesn't overflow" {
     own
   })
 
-  (timeline, summary) = mended(open_rows(rows), 16, 100_000)
+  (timeline, summary) = mended(open_rows(rows), 16, 100_000, steady_for: each(none, some(1 << 46)))
   check_rules(recorded_in(rows), timeline, summary)
 }
 
@@ -375,7 +375,8 @@ test "a ring of all 256 cores, as wrong as it can be, doesn't overflow" {
     own
   })
 
-  (timeline, summary) = mended(open_rows(rows), 16, each(0, 100_000), wander)
+  (timeline, summary) =
+    mended(open_rows(rows), 16, each(0, 100_000), wander, steady_for: each(none, some(1 << 46)))
   check_rules(recorded_in(rows), timeline, summary)
 }
 
@@ -474,7 +475,8 @@ test "a guess at a one-way core's clock doesn't move the reference" {
     [(400, :send, 0, 0), (410, :send, 0, 1), (500, :send, 2, 0)],
     [(700, :receive, 1, 0), (800, :send, 0, 0)],
   ])
-  reference = mended(traces, 16, 1000).1.cores[0]
+  reference =
+    mended(traces, 16, 1000, steady_for: each(none, some(1_000_000), some(second))).1.cores[0]
   expect reference.fit.standing is :reference
   expect reference.smoothing == Smoothing {}
 }
@@ -563,4 +565,58 @@ test "with --steady-for, any traces that can be put in order are mended" (
   steady_for = steady_for_cutting(rows.map(own => own.last()?.0 else 0), stretches)
   (timeline, summary) = mended(open_rows(rows), 4, max_drift, wander, steady_for: steady_for)
   check_rules(recorded_in(rows), timeline, summary)
+}
+
+// Each clock's rate changes suddenly, by as much as the options allow, a stretch apart.
+// The cores are in a chain, and now and then a message goes along it and back in an instant.
+test "the uncertainty holds when rates change as sharply as they may" (
+  rarity: FewCores,
+  seed: u64,
+) {
+  var rng = random.new(seed)
+  (cores, steady_for, tick, wander) = (each(2, 3, 4), 1_600_000, 100_000, 320)
+  readings = List.filled_by(cores, _ => {
+    var reading = 0, gain = 0
+    phase = rng.below(16)
+    List.filled_by(200, i => {
+      // A turn of 160 ns a tick is 640 ns from the chord across 16 ticks, and half that from a
+      // line.
+      if i % 16 == phase {
+        gain += if gain.abs() == 800 { -gain / 5 } else { [-160, 160][rng.below(2)] }
+      }
+
+      reading += tick + gain
+      reading
+    })
+  })
+
+  var rows = List.filled(cores, List<samples.Row>()), number = 0
+  for i in 0..200 {
+    for core in 0..cores { rows[core].push((readings[core][i], :mark, 0, i)) }
+    if i != 100 and rng.below(rarity * rarity) > 0 { continue }
+    for hop in 0..2 * (cores - 1) {
+      (from, to) = if hop < cores - 1 {
+        (hop, hop + 1)
+      } else {
+        (2 * cores - 2 - hop, 2 * cores - 3 - hop)
+      }
+
+      rows[from].push((readings[from][i], :send, u8(to), number))
+      rows[to].push((readings[to][i], :receive, u8(from), number))
+    }
+
+    number += 1
+  }
+
+  (timeline, summary) = mended(open_rows(rows), 16, 17_000, wander, steady_for: steady_for)
+  check_rules(recorded_in(rows), timeline, summary)
+  expect summary.cores[1..].all(
+    core => core.fit.standing is :bounded(bound) and not bound.is_strained
+  )
+  pieces = summary.cores.map(found => found.fit.pieces(found.tally))
+  for Entry { time, core, event, shift, .. } in timeline {
+    if event.kind is not :mark { continue }
+    uncertainty = piece_at(pieces[core], event.time).uncertainty else panic("it's bounded")
+    expect (time - shift - readings[0][event.value]).abs() <= uncertainty
+  }
 }
