@@ -39,11 +39,12 @@ pub proof fn converting_keeps_order(correction: Correction, earlier: LocalTime, 
 
 // The time and offset where each piece begins or ends, from a core's first event to its last.
 pub fn Correction.joins(self, first: LocalTime, last: LocalTime) -> List<Point> {
-  times: List<Int> = match self {
-    :straight(_) => [first, last]
-    :curved(pieces) => List.filled_by(pieces.grid.pieces, i => pieces.grid.knot(i)) + [last]
+  inner: List<Int> = match self {
+    :straight(_) => []
+    :curved(pieces) => List.filled_by(pieces.grid.pieces - 1, i => pieces.grid.knot(i + 1))
   }
 
+  times: List<Int> = [Int(first)] + inner + [Int(last)]
   times.map(x => Point { x, y: @offset_at(x) })
 }
 

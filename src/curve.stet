@@ -32,18 +32,58 @@ pub type Curve { pub readonly grid: Grid, pub readonly offsets: List<Int> }
 pub fn Curve.new(grid: Grid, take offsets: List<Int>) -> Curve { Curve { grid, offsets } }
 
 pub inline fn Curve.offset_at(self, time: Int) -> Int {
+  claim time + result == @converted(time)
+
   (piece, into) = @grid.locate(time)
   rise = @offsets[piece + 1] - @offsets[piece]
   @offsets[piece] + (rise.mul_div(into, @grid.step, :floor) else panic("it's part of the rise"))
 }
 
 pub spec fn Curve.converted(self, time: Int) -> Int {
-  (piece, into) = @grid.locate(time)
-  time + @offsets[piece] + ((@offsets[piece + 1] - @offsets[piece]) * into).floor_div(@grid.step)
+  elapsed = min(max(time - @grid.start, 0), @grid.pieces * @grid.step)
+  piece = min(elapsed / @grid.step, @grid.pieces - 1)
+  time - elapsed + @reached(piece, elapsed - piece * @grid.step)
+}
+
+// How far the corrected time has come from the grid's start, this far into a piece.
+spec fn Curve.reached(self, piece: Int, into: Int) -> Int {
+  (some(from), some(to)) = (@offsets.get(piece), @offsets.get(piece + 1)) else return 0
+  piece * @grid.step + into + from + ((to - from) * into).floor_div(@grid.step)
 }
 
 // Following a clock never swaps two of its events, even across a join.
 pub proof fn converting_keeps_order(curve: Curve, earlier: LocalTime, later: LocalTime) {
   require earlier <= later
   claim curve.converted(earlier) <= curve.converted(later)
+
+  spec grid = curve.grid
+  spec a = min(max(earlier - grid.start, 0), grid.pieces * grid.step)
+  spec b = min(max(later - grid.start, 0), grid.pieces * grid.step)
+  spec first = min(a / grid.step, grid.pieces - 1)
+  spec last = min(b / grid.step, grid.pieces - 1)
+  prove 0 <= first <= last
+  pieces_keep_order(curve, first, a - first * grid.step, last, b - last * grid.step)
+}
+
+proof fn pieces_keep_order(curve: Curve, first: Int, into_first: Int, last: Int, into_last: Int) {
+  require 0 <= first <= last < curve.grid.pieces, first < last or into_first <= into_last
+  require 0 <= into_first <= curve.grid.step, 0 <= into_last <= curve.grid.step
+  claim curve.reached(first, into_first) <= curve.reached(last, into_last)
+  decreases last - first
+
+  spec rise = curve.offsets[first + 1] - curve.offsets[first]
+  if first == last {
+    a_piece_keeps_order(rise, curve.grid.step, into_first, into_last)
+  } else {
+    a_piece_keeps_order(rise, curve.grid.step, into_first, curve.grid.step)
+    prove curve.reached(first, curve.grid.step) == curve.reached(first + 1, 0)
+    pieces_keep_order(curve, first + 1, 0, last, into_last)
+  }
+}
+
+proof fn a_piece_keeps_order(rise: Int, step: Int, earlier: Int, later: Int) {
+  require step >= 1, rise >= -step, earlier <= later
+  claim earlier + (rise * earlier).floor_div(step) <= later + (rise * later).floor_div(step)
+
+  prove (step + rise) * earlier <= (step + rise) * later
 }

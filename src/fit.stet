@@ -46,6 +46,11 @@ pub data Piece { from: Point, to: Point, uncertainty: Int? }
 
 // They run from the core's first event to its last.
 pub fn Fit.pieces(self, tally: Tally) -> List<Piece> {
+  claim result.is_empty() == (tally.events == 0)
+  claim every i in 1..result.size { result[i].from == result[i - 1].to }
+  claim if result.first() is some(first) { first.from.x == tally.first_time }
+  claim if result.last() is some(last) { last.to.x == tally.last_time }
+
   if tally.events == 0 { return [] }
   ends = @correction.joins(tally.first_time, tally.last_time)
   List.filled_by(ends.size - 1, i => {
