@@ -61,7 +61,6 @@ pub proof fn converting_keeps_order(curve: Curve, earlier: LocalTime, later: Loc
   spec b = min(max(later - grid.start, 0), grid.pieces * grid.step)
   spec first = min(a / grid.step, grid.pieces - 1)
   spec last = min(b / grid.step, grid.pieces - 1)
-  prove 0 <= first <= last
   pieces_keep_order(curve, first, a - first * grid.step, last, b - last * grid.step)
 }
 
@@ -76,6 +75,8 @@ proof fn pieces_keep_order(curve: Curve, first: Int, into_first: Int, last: Int,
     a_piece_keeps_order(rise, curve.grid.step, into_first, into_last)
   } else {
     a_piece_keeps_order(rise, curve.grid.step, into_first, curve.grid.step)
+
+    // The pieces join without a jump.
     prove curve.reached(first, curve.grid.step) == curve.reached(first + 1, 0)
     pieces_keep_order(curve, first + 1, 0, last, into_last)
   }
@@ -84,6 +85,4 @@ proof fn pieces_keep_order(curve: Curve, first: Int, into_first: Int, last: Int,
 proof fn a_piece_keeps_order(rise: Int, step: Int, earlier: Int, later: Int) {
   require step >= 1, rise >= -step, earlier <= later
   claim earlier + (rise * earlier).floor_div(step) <= later + (rise * later).floor_div(step)
-
-  prove (step + rise) * earlier <= (step + rise) * later
 }
