@@ -6,7 +6,7 @@ import ./census { Link }
 import ./hull { Hull, Point, Slopes, dip, slope_bits }
 
 // How many points the links may keep between them. Each takes 16 bytes.
-const points_per_core = 1 << 18
+const points_per_core = 200_000
 const max_points_in_all = 1 << 22
 
 // How many points on each side of an interval show which way its delays are heading.
