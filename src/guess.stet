@@ -7,6 +7,8 @@ import ./hull { Hull, Point, Slope, Slopes, slope_bits }
 import ./network { Side }
 import ./steadiness { Steadiness }
 
+const knots_per_median = 15
+
 // Each knot's doubt is how long the silences add up to, between it and a clock that's trusted.
 pub data Guess { curve: Curve, doubts: List<Int> }
 
@@ -48,13 +50,11 @@ pub fn along(
   (head, tail) =
     (End(corners.first_items(head_size), slopes), End(corners.last_items(tail_size), slopes))
 
-  var next = 1
   heights = List.filled_by(grid.pieces + 1, knot => {
     x = grid.knot(knot)
     if x <= head.middle { return head.height_at(x) }
     if x >= tail.middle { return tail.height_at(x) }
-    while corners[next].x < x { next += 1 }
-    corners[next - 1].y + rounded(rise(corners[next - 1], corners[next], x))
+    height_along(corners, x)
   })
 
   curve_under(heights, side, grid, steadiness)
@@ -92,17 +92,12 @@ pub fn between(
   grid = floor.curve.grid
   knots = List.filled_by(grid.pieces + 1, knot => knot)
   rooms = knots.map(knot => ceiling.curve.offsets[knot] - floor.curve.offsets[knot])
-  doubts = knots.map(knot => floor.doubts[knot] + ceiling.doubts[knot])
-  least_doubt = doubts.min() else panic("a grid has knots")
-  sure_rooms = knots
-    .filter(knot => doubts[knot] <= 2 * (least_doubt + grid.step))
-    .map(knot => rooms[knot])
-    .sorted()
-  usual_room = F64(sure_rooms[sure_rooms.size / 2])
-
+  usual_rooms =
+    usual(rooms, knots.map(knot => floor.doubts[knot] + ceiling.doubts[knot]), grid.step)
   offsets = knots.map(knot => {
-    pull_up = F64(below) * F64(floor.doubts[knot] + grid.step).powi(2)
-    pull_down = F64(above) * F64(ceiling.doubts[knot] + grid.step).powi(2)
+    pull_up = F64(below) * F64(max(floor.doubts[knot], grid.step)).powi(2)
+    pull_down = F64(above) * F64(max(ceiling.doubts[knot], grid.step)).powi(2)
+    usual_room = F64(usual_rooms[knot])
     extra_room = F64(rooms[knot]) - usual_room
     floor.curve.offsets[knot] + rounded(
       usual_room * F64(below) / F64(below + above) + extra_room * pull_up / (pull_up + pull_down)
@@ -113,6 +108,32 @@ pub fn between(
     curve: curve_under(offsets, :ceiling, grid, steadiness),
     doubts: knots.map(knot => min(floor.doubts[knot], ceiling.doubts[knot])),
   }
+}
+
+// What the room at each knot should be, going by the nearest knots at which both sides are sure.
+// Latencies can change with the load, so no one figure would do.
+fn usual(rooms: [Int], doubts: [Int], step: Int) -> List<Int> {
+  least_doubt = doubts.min() else panic("a grid has knots")
+  sure = List
+    .filled_by(rooms.size, x => Point { x, y: rooms[x] })
+    .filter(knot => doubts[knot.x] <= 2 * (least_doubt + step))
+  var medians = List<Point>()
+  for batch in sure.chunks(knots_per_median) {
+    medians.push(Point {
+      x: batch[batch.size / 2].x,
+      y: batch.map(knot => knot.y).sorted()[batch.size / 2],
+    })
+  }
+
+  List.filled_by(rooms.size, knot => height_along(medians, knot))
+}
+
+// The height at x of the straight lines that join these points. It's level beyond them.
+fn height_along(points: [Point], x: Int) -> Int {
+  next = points.partition_point(point => point.x <= x)
+  if next == 0 { return points[0].y }
+  left = points[next - 1]
+  left.y + if points.get(next) is some(right) { rounded(rise(left, right, x)) } else { 0 }
 }
 
 // Moves the knots next to each point just far enough for the curve to clear it.

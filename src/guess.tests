@@ -61,3 +61,15 @@ test "with no wander, a guess is one line, however slow the messages at its ends
   points = points_of([(0, 900), (2000, 0), (5000, 70), (8000, 0), (10_000, 900)])
   expect along(points, :ceiling, grid, rigid, 0).is_near(List.filled(11, 0))
 }
+
+// The ceiling is only heard from at every other knot.
+test "a room that widens with the load doesn't pull the guess off its middle" {
+  long = Grid { ..grid, pieces: 150 }
+  floor = Guess.trusted(Curve(long, List.filled_by(151, knot => -500 * knot)))
+  ceiling = Guess {
+    curve: Curve(long, List.filled_by(151, knot => 500 * knot)),
+    doubts: List.filled_by(151, knot => knot % 2 * 5 * millisecond),
+  }
+
+  expect between(floor, ceiling, 1, 1, steady).curve.offsets[15..].all(offset => offset == 0)
+}
