@@ -30,7 +30,8 @@ pub fn along(
   steadiness: Steadiness,
   usual_slope: Slope,
 ) -> Curve {
-  corners = Envelope(points, steadiness).corners
+  outline = Envelope(points, steadiness)
+  corners = without_slow_ends(outline.corners, steadiness)
   (first, last) = (corners[0].x, corners[corners.size - 1].x)
   (least, most) = (steadiness.window / 4, steadiness.straight_for())
   var slopes = Slopes.within(steadiness.steepest())
@@ -58,6 +59,21 @@ pub fn along(
   })
 
   curve_under(heights, side, grid, steadiness)
+}
+
+// An end has no neighbor beyond it to show that its message was held up. But the corner next to it
+// then dips further than a clock can bend.
+fn without_slow_ends(corners: [Point], steadiness: Steadiness) -> [Point] {
+  if corners.size < 5 { return corners }
+  is_first_slow = dips_too_far(corners.first_items(3), steadiness)
+  is_last_slow = dips_too_far(corners.last_items(3), steadiness)
+  corners[Int(is_first_slow)..corners.size - Int(is_last_slow)]
+}
+
+fn dips_too_far(three: [Point], steadiness: Steadiness) -> Bool {
+  (left, middle, right) = (three[0], three[1], three[2])
+  rise(left, right, middle.x) - F64(middle.y - left.y)
+    > steadiness.sag(middle.x - left.x, right.x - middle.x)
 }
 
 // The line that lies along a few corners.

@@ -73,3 +73,8 @@ test "a room that widens with the load doesn't pull the guess off its middle" {
 
   expect between(floor, ceiling, 1, 1, steady).curve.offsets[15..].all(offset => offset == 0)
 }
+
+test "a guess doesn't chase a slow message that comes alone at an end" {
+  points = points_of([(0, 3500), (3000, 0), (5500, 0), (8000, 0), (11_000, 3500)])
+  expect along(points, :ceiling, grid, steady, 0).is_near(List.filled(11, 0))
+}
