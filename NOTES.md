@@ -3,8 +3,8 @@
 ## Open questions about the spec
 - **Whose nanoseconds does `--steady-for` count?** The bounds hold whether a stretch is measured by
   the core's clock, the reference's or a perfect one. But a `--wander` near half of NS would let a
-  clock stop, and then nothing could be bounded. So it's assumed that a clock gets through at least an
-  eighth of NS in every stretch.
+  clock stop, and then nothing could be bounded. So it's assumed that a clock gets through at least
+  an eighth of NS in every stretch.
 
 ## What must always hold
 1. A message is never shown as received before it was sent, or at the same time.
@@ -52,6 +52,8 @@ The rest:
   strained together, and share one `wander_ns`.
 - With `--steady-for`, a link that has more quick messages than its share of memory keeps a sample
   of them. That can worsen the fit, but the bounds stay true.
+- One-way cores are followed only as far as `--wander` lets a clock bend, or the `wander_ns` of a
+  strained group. With none, they keep one straight line, in several pieces.
 - A core whose events all have one time has a piece of no length, and with `--steady-for` no drift.
 - `mend -o` won't replace a trace, and `simulate` won't write into a folder that has files.
 - The `--clocks` file is saved last, so a run that can't finish its timeline leaves that file alone.

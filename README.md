@@ -47,6 +47,50 @@ The bounds assume that each clock keeps a steady rate, within `--max-drift` (100
 reference's. Wander that's small beside the messages' latency leaves no sign in a trace, so if your
 clocks have some, say how much with `--wander`.
 
+## Long captures
+Boards warm and cool, so over a long capture no one rate fits a clock. `--steady-for NS` says that
+`--max-drift` and `--wander` hold over every stretch of NS nanoseconds, wherever it starts, and
+perhaps no longer. Each correction then follows its clock in straight pieces, at most NS/4 long.
+
+    tmp/clockmend mend tmp/board/*.trace --steady-for 1000000000 --wander 200 -o tmp/timeline.tsv
+
+References and statuses are chosen as before, but a core is `strained` only if no such clocks explain
+the messages. `drift_ppm` is the average from a core's first event to its last, and has no limits.
+Through a silence, and beyond a core's first and last exchanges, the correction carries on and the
+uncertainty grows.
+
+**Choosing NS and `--wander`.** They go together, since a longer stretch has more wander.
+- Make NS long enough for each core to have several messages each way in a stretch, and short beside
+  the time that the board takes to warm. A second is a good start. It has to be at least a 4,096th of
+  the longest trace, and if it isn't, the command says what would do.
+- If a clock's rate changes by up to R ppm each second, and NS is T seconds, it wanders by
+  62.5 × R × T² ns. For a sine of amplitude A and period P, that's 2.5 × A × (T/P)², so 20 µs over
+  20 s needs about 125 ns for T = 1. A sudden step of R ppm needs 125 × R × T ns. Add any jitter, and
+  round up.
+- Each link between a core and its reference adds its latency and about 4 times `--wander` to the
+  uncertainty, and more near the ends of a trace. So halving NS helps until latency is most of that.
+- Don't leave `--wander` at 0. Overlapping stretches that are exactly straight make one straight
+  line.
+- If cores are `strained`, raise `--wander` to their `wander_ns`, or shorten NS. Too little wander
+  can also go unnoticed: the bounds are then too narrow, and one-way cores aren't followed as
+  closely.
+
+## The table of clocks
+`--clocks FILE` saves each core's correction, with or without `--steady-for`. Use it to see when a
+core can be trusted, or to convert its other logs. There's a line for each piece, by core and then
+time, with tabs between its columns:
+
+    # core  from_ns   to_ns       from_offset_ns  to_offset_ns  uncertainty_ns
+    0       813000    1972996000  0               0             1001
+    1       3841000   53143250    -2998995        -3053482      233042
+    1       53143250  102445500   -3053482        -3092834      238276
+
+Times are the core's own, as `dump` shows them, and the pieces run from its first event to its last.
+To convert a time, add the offset that's interpolated between its piece's ends. For an event, that
+gives `time_ns` less `shift_ns`, within 2 ns. The uncertainty is that piece's alone, before
+smoothing. References, unaligned cores and, without `--steady-for`, all cores have one piece, if
+they have events.
+
 ## How it works
 The traces are read three times, so they have to be files and not pipes.
 1. **Extend.** Stamps are extended to full times, and each trace is checked (`packed`, `census`).
@@ -54,19 +98,27 @@ The traces are read three times, so they have to be files and not pipes.
    (`survey`). A core's true clock is a line between the hulls of what it received and what it sent.
    That bounds its offset and drift (`corridor`, `bounds`), and one line is chosen (`fit`).
 3. **Smooth.** Events are merged by their corrected times. A receive that's still too early moves to
-   1 ns after its send, and the shift fades by 1 ns in 128 (`merge`). The events before it move on the
-   same slope, as far back as `--window` reaches and their own messages allow (`window`).
+   1 ns after its send, and the shift fades by 1 ns in 128 (`merge`). The events before it move on
+   the same slope, as far back as `--window` reaches and their own messages allow (`window`).
 
-Memory has a limit that depends on the links and the window, and not on a trace's length. On one test
-machine, 300 million events from 8 cores took 64 s and 13 MB, and 20 million from 256 cores that all
-write to each other took 17 s and 50 MB. With delays that were chosen to fill every link's hull,
-such a board took about 230 MB.
+With `--steady-for`, the second pass also keeps a hull for each short stretch of each link (`trail`).
+What the option promises (`steadiness`) turns those into a floor and a ceiling for each clock
+(`envelope`, `limits`). A curve is guessed from the same messages (`guess`, `follow`), and a piece's
+uncertainty is its distance from the floor or the ceiling.
+
+Memory has a limit that depends on the links and the window, and not on a trace's length. On one
+test machine, 300 million events from 8 cores took 64 s and 13 MB, and 20 million from 256 cores
+that all write to each other took 17 s and 50 MB. With delays that were chosen to fill every link's
+hull, such a board took about 230 MB. With the shortest `--steady-for` that's allowed, 20 million
+events from 8 cores took about 50 MB and up to twice as long as without it. On 256 cores they took
+385 MB, and the worst board that was tried took 575 MB.
 
 ## The trace format
 Fixed-width numbers are little-endian, and a *varint* is unsigned LEB128, up to 2^62.
 
-The header has `MCT1`, the core's number (1 byte), the bits in a stamp (1 byte, from 1 to 32), and the
-clock's nominal rate in hertz (8 bytes, up to 100 GHz). Then come records, each after a one-byte tag:
+The header has `MCT1`, the core's number (1 byte), the bits in a stamp (1 byte, from 1 to 32), and
+the clock's nominal rate in hertz (8 bytes, up to 100 GHz). Then come records, each after a one-byte
+tag:
 
 | Tag | Record | Fields |
 |-|-|-|
@@ -80,8 +132,8 @@ A stamp is the low bits of the core's counter, in as few bytes as hold them. It 
 count with those bits, from the last event's count or else from 0. So a core that's been quiet for a
 whole turn or more has to write a turns record. A clock may run to 2^50 ns, which is 13 days.
 
-A core numbers its messages to each peer one after another, from any start. They arrive in that order,
-though some may be lost. There's no checksum, so a flipped bit can go unnoticed.
+A core numbers its messages to each peer one after another, from any start. They arrive in that
+order, though some may be lost. There's no checksum, so a flipped bit can go unnoticed.
 
 ## What's proved, checked and tested
 **Proved**
@@ -91,16 +143,19 @@ though some may be lost. There's no checksum, so a flipped bit can go unnoticed.
   the core was quiet for, as a time that's less than 1 ns from the exact one. No bytes can make the
   decoder index out of range or overflow, short of a file of 2^63 events.
 - *Matching.* A receive counts as matched exactly when its send is in the sender's trace.
-- *Correcting.* Correcting a clock's offset and drift never swaps two of its events.
+- *Correcting.* Correcting a clock never swaps two of its events, even across a join between pieces.
+- *Pieces.* A core's pieces run from the first time that the census found to the last, and each
+  starts at the previous one's final time and offset. A core has none exactly when it has no events.
 - *Order.* On the timeline, every receive is later than its send, time never runs backward, and each
   core's events keep their order. Smoothing only moves events later.
 - *No loss.* Each event that was read is on the timeline once, with what its core recorded.
-- *The audit never stops a run.* It checks order and loss as the timeline is written, and refuses only
-  what breaks those rules. The merge and the smoothing keep them, and leave no receive waiting.
+- *The audit never stops a run.* It checks order and loss as the timeline is written, and refuses
+  only what breaks those rules. The merge and the smoothing keep them, and leave no receive waiting.
 - *Unaligned.* A core is unaligned exactly when no message between it and another core is in both of
   their traces. It's then given no correction for offset or drift.
 - *Memory.* The window holds at most `--window` events, a hull 64 corners, a trace's buffer 8,192
-  events, and the links 2^20 send times between them.
+  events, and the links 2^20 send times between them. A trail holds less than its share of points.
+  Working out those shares is only tested.
 
 **Where the proofs stop**
 - The passes are proved of the events that they read, and suppose that each pass reads the same ones.
@@ -114,21 +169,30 @@ though some may be lost. There's no checksum, so a flipped bit can go unnoticed.
 **Checked on every run.** Each event still has to pass the audit before it's written, and at the end
 each core's count has to equal its trace's, or the command panics. So order holds even if a trace is
 changed unnoticed between passes. One whose size or date changes is refused. It's also checked that
-each core's `drift_ppm` is within its limits.
+each core's `drift_ppm` is within any limits that it has, and that no piece is steep enough to turn
+time backward, which the proof of *Correcting* relies on.
 
 **Only tested**
 - That every event is within its core's uncertainty, and each drift within its printed limits.
   They're compared with the true clocks of simulated boards, and of separately made runs of up to 64
   cores whose traces start late, end early, back up, come in bursts or wander as far as they may.
   Nothing about the hulls' bounds or the choice of a line is proved.
+- The same with `--steady-for`, for each piece's uncertainty too, and that clocks which keep its
+  promise strain no core. Those clocks sway in sines, or change rate as sharply as they may. The
+  envelopes' limits are worked out in floating point, and rounded outward.
+- That changing clocks are followed closely, through silences, rings, one-way links and routes that
+  change, and that the table of clocks converts every event to within 2 ns.
 - That a receive with no send moves nothing, and that a board whose messages never lead back needs no
-  smoothing, unless a link has had to forget some of their times.
+  smoothing, unless a link has had to forget some of their times or `--steady-for` is given.
 - That merging and smoothing move events just as far as slow, plain versions do.
 - That arbitrary traces are mended exactly when some order is possible, and that extreme times don't
   overflow.
-- That damaged traces are mended or refused without a crash, and that `-o` saves all or nothing.
-- That the command's peak memory grows by at most 2 MB from 0.6 to 4.6 million events, on boards of up
-  to 8 cores (test/memory.sh, which needs GNU time). Larger boards were measured by hand.
+- That damaged traces are mended or refused without a crash, and that `-o` and `--clocks` save all or
+  nothing.
+- That the command's peak memory grows by at most 2 MB from 0.6 to 4.6 million events, on boards of
+  up to 8 cores (test/memory.sh, which needs GNU time). With `--steady-for`, that 20 million events
+  take under 100 MB on 8 cores (test/follow.sh), and under 1 GB on 256 (slow/largest.sh, which is
+  run by hand). Other boards, and all times, were measured by hand.
 
 src/layout.stet states the format for the claims, and src/order.stet the rules of order. The lemmas
 are in src/proofs/.
