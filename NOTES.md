@@ -1,10 +1,11 @@
 # Notes
 
 ## Open questions about the spec
-- **Whose nanoseconds does `--steady-for` count?** The bounds hold whether a stretch is measured by
-  the core's clock, the reference's or a perfect one. But a `--wander` near half of NS would let a
-  clock stop, and then nothing could be bounded. So it's assumed that a clock gets through at least
-  an eighth of NS in every stretch.
+- **What should `--step` do with a message whose two ends round up to the same step?** The ticket's
+  rounding would show it as received when it was sent, which rule 1 forbids. The rule is kept: the
+  receive is put off to the step after its send's, and whatever has to follow it moves just as far as
+  it must. With a step well above the messages' latency, those moves add up along a chain of replies,
+  without limit. If a send and its receive may share a step, rule 1 has to be relaxed.
 
 ## What must always hold
 1. A message is never shown as received before it was sent, or at the same time.
@@ -20,9 +21,11 @@
 7. A damaged trace never crashes the command, and a failed run never spoils a file.
 8. A core's pieces run from its first event to its last without a gap or a jump, and give each
    event's time before smoothing to within 2 ns.
+9. Every `time_ns` is a multiple of `--step`.
+10. An event's `time_ns` less its `shift_ns` is the same whatever the step.
 
 ## Other rules
-The owner has settled these seven, and that rule 6 is a ceiling which memory may rise to:
+The owner has settled these eight, and that rule 6 is a ceiling which memory may rise to:
 - The file format is the one in README.md, and the command has its own simulated machine.
 - Messages between the same two cores may be lost, but can't overtake each other. A trace that says
   otherwise is refused.
@@ -32,6 +35,8 @@ The owner has settled these seven, and that rule 6 is a ceiling which memory may
   events, even by milliseconds. The uncertainty includes that.
 - A trace that's cut short is refused. `dump` lists all that comes before the damage, and then fails.
 - The format has no checksum, so about half of all flipped bits are accepted.
+- `--steady-for` may count the core's nanoseconds, the reference's or a perfect clock's, and the
+  bounds hold for each. A clock is assumed to get through at least an eighth of NS in every stretch.
 
 The rest:
 - A send with no receive, or a receive with no send, stays on the timeline and is counted in the
@@ -44,6 +49,8 @@ The rest:
 - `--max-drift` allows a fast clock a little more than it says: 1002 ppm for 1000, and 125,000 for
   100,000. `min_ppm` and `max_ppm` are rounded outward.
 - Smoothing only moves events later, and may move the reference's too.
+- Events that `--step` has put off wait in memory, which rule 6 limits. If more than 65,536 are
+  waiting at once (or `--window`, if that's more), any core's events may be put off with them.
 - If thousands of messages are under way on one link (as few as 16, on a board with very many links),
   some of their send times are forgotten. That can worsen the fit, but the bounds stay true.
 - Buffers are filled as they're needed, so on a board with very many links, memory rises for tens
