@@ -1,0 +1,116 @@
+import system { FakeDisk }
+import ./census
+import ./correction { Correction }
+import ./corridor { Line }
+import ./events { Kind }
+import ./samples { Row, Who, act_out, busy_steps, open_rows, rows_by_core }
+
+with Fs, Disk, FileInfo, FileControl = FakeDisk.new()
+
+// Returns the timeline before and after it's put on steps, with the clocks left as they are.
+fn stepped(cores: [List<Row>], step: Step, reserve: Capacity) -> (List<Placed>, List<Placed>) {
+  var traces = open_rows(cores), before = List<Placed>(), after = List<Placed>()
+  counted = census.take_census(edit traces)
+  var grid = Grid(step, reserve, counted.links.size)
+  corrections = List.filled(cores.size, Correction.straight(Line {}))
+  var merging = merge.Merge.start(edit traces, counted, corrections)
+  while merging.next(edit traces) is some(placed) {
+    before.push(placed)
+    grid.pass([placed], are_last: false)
+    after.extend(grid.released)
+    expect before.size - after.size < 2 * reserve
+    expect grid.departures.sum(own => own.size) <= grid.held.size + counted.links.size
+  }
+
+  grid.pass([], are_last: true)
+  after.extend(grid.released)
+  (before, after)
+}
+
+fn times_by_core(cores: [List<Row>], step: Step, reserve: Capacity = 100) -> List<List<Int>> {
+  (_, after) = stepped(cores, step, reserve)
+  List.filled_by(cores.size, core => {
+    after.filter(placed => placed.core == core).map(placed => placed.time())
+  })
+}
+
+test "a time is rounded up, even if it's negative, and the move adds to its shift" {
+  (time, expected) = each((2001, 3000), (2000, 2000), (-2500, -2000), (-2000, -2000), (-1, 0))
+  event = events.Event { time: 0, value: 0, kind: :mark }
+  mark = Placed { fitted: time - 7, shift: 7, core: 0, link: none, index: 0, event }
+  var grid = Grid(1000, 2, 0)
+  grid.pass([mark], are_last: true)
+  expect grid.released == [Placed { ..mark, shift: 7 + expected - time }]
+}
+
+test "a receive is put off past its send, with only what has to follow it" {
+  asker: List<Row> = [(1, :send, 1, 0), (4, :receive, 1, 0), (15, :mark, 0, 0), (31, :mark, 0, 0)]
+  replier: List<Row> = [(2, :receive, 0, 0), (3, :send, 0, 0)]
+  bystander: List<Row> = [(5, :mark, 0, 0), (16, :receive, 0, 9)]
+  expect times_by_core([asker, replier, bystander], 10) == [[10, 30, 30, 40], [20, 20], [10, 20]]
+}
+
+test "a receive may share a step with a later send on its link" {
+  sender: List<Row> = [(10, :send, 1, 0), (11, :send, 1, 1)]
+  receiver: List<Row> = [(12, :receive, 0, 0), (13, :receive, 0, 1)]
+  expect times_by_core([sender, receiver], 10) == [[10, 20], [20, 30]]
+}
+
+test "a send that has been released still holds back its receive" {
+  sender = List.filled_by(9, i => (1 + i, Kind.send, u8(1), i))
+  expect times_by_core([sender, [(50, :receive, 0, 0)]], 100, reserve: 2)[1] == [200]
+}
+
+test "a bystander is put off only when more events are waiting than the reserve holds" {
+  talker = List.filled_by(8, i => (1 + i, [Kind.send, Kind.receive][i % 2], u8(0), i / 2))
+  cores = [talker, [(9, :mark, 0, 0)]]
+  expect times_by_core(cores, 10, reserve: 7) == [[10, 20, 20, 30, 30, 40, 40, 50], [10]]
+  expect times_by_core(cores, 10, reserve: 2) == [[10, 20, 20, 30, 30, 40, 40, 50], [40]]
+}
+
+fn is_send_of(send: Placed, receive: Placed) -> Bool {
+  send.event.kind is :send
+    and receive.event.kind is :receive
+    and (send.core, send.event.peer) == (receive.event.peer, receive.core)
+    and send.event.value == receive.event.value
+}
+
+fn is_too_soon(placed: Placed, timeline: [Placed]) -> Bool {
+  timeline.any(other => {
+    (other.core == placed.core and other.index < placed.index and other.time() > placed.time())
+      or (is_send_of(other, placed) and other.time() >= placed.time())
+  })
+}
+
+test "a large reserve agrees with rounding, and then nudging whatever is too soon" (
+  acts: List<samples.Step>,
+  seed: u64,
+  late: Who,
+  early: Who,
+) {
+  step = each(1, 2, 7, 1000, 1_000_000_000)
+  (before, after) =
+    stepped(rows_by_core(act_out(busy_steps(acts, seed), late, early)), step, 1 << 20)
+  var model = copy before
+  for edit placed in model { placed.shift += (-placed.time()).floor_mod(step) }
+  for at in 0..model.size {
+    while is_too_soon(model[at], model) { model[at].shift += step }
+  }
+
+  expect after == model.sorted_by(placed => placed.time())
+}
+
+test "any reserve keeps every event, on a step, in an order that could have happened" (
+  acts: List<samples.Step>,
+  seed: u64,
+  spare: u8,
+) {
+  step = each(2, 7, 1000, 1_000_000_000)
+  (before, after) = stepped(rows_by_core(act_out(busy_steps(acts, seed))), step, 2 + spare % 8)
+  expect after.map(placed => placed.time()).is_sorted()
+  expect after.all(placed => placed.time() % step == 0 and not is_too_soon(placed, after))
+  for core in 0..3 {
+    expect after.filter(placed => placed.core == core).map(placed => (placed.event, placed.fitted))
+      == before.filter(placed => placed.core == core).map(placed => (placed.event, placed.fitted))
+  }
+}
