@@ -3,7 +3,7 @@
 import ./events { Core, Event }
 
 // A line of the timeline. `index` is the event's position in its core's trace, and `shift` is how
-// far smoothing moved it.
+// far smoothing and the step moved it.
 pub data Entry { time: Int, core: Core, index: Int, event: Event, shift: Int }
 
 pub const channel_count = 256 * 256

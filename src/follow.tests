@@ -16,7 +16,7 @@ fn outcome_of(run: [TrueTrace]) -> Outcome {
   var traces = samples.open_files(run.map(trace => trace.file())), misses = List<(Int, Int)>()
   tolerance = Tolerance { max_slope: fit.slope_for_drift(1000), wander: 200 }
   plan = mend.make_plan(edit traces, tolerance, steady_for: second)
-  summary = plan.write_timeline(edit traces, 65_536, entry => {
+  summary = plan.write_timeline(edit traces, 65_536, 1, entry => {
     true_time = run[entry.core].true_times[entry.index]
     misses.push(((entry.time - Int(run[0].clock.reading(true_time) / second)).abs(), true_time))
   })

@@ -6,6 +6,7 @@ import ./bounds { Tolerance }
 import ./census { Misnumbered }
 import ./events
 import ./fit
+import ./grid
 import ./machine { Design, Machine }
 import ./mend { TooLong }
 import ./packed { Encoder }
@@ -30,6 +31,7 @@ data Mending {
   max_drift: fit.Ppm = 1000,         // how far a clock's rate may be from the reference's
   wander: Wander = 0,                // how far a clock may stray from a steady rate
   steady_for: SteadyFor?,            // follow clocks whose drift and wander hold only this long
+  step: grid.Step = 1,               // round each time up to a multiple of this
   window: window.Capacity = 65_536,  // how many events to hold for smoothing
 }
 
@@ -44,7 +46,8 @@ Mending is cli.Cli {
   clocks as "--clocks FILE",
   max_drift as "--max-drift PPM",
   wander as "--wander NS",
-  steady_for as "--steady-for NS"
+  steady_for as "--steady-for NS",
+  step as "--step NS"
 }
 
 Destination is cli.Cli { out as "-o --out FOLDER" }
@@ -64,9 +67,7 @@ fn mend_traces(paths: [Path], out: Path?, clocks: Path?, options: Mending) {
   }
 
   plan = mend.make_plan(edit traces, tolerance, steady_for: options.steady_for)
-  if clocks is none {
-    return write_timeline(plan, edit traces, out, options.window)
-  }
+  if clocks is none { return write_timeline(plan, edit traces, out, options) }
 
   // The timeline is written inside this save, so if either can't be begun, neither is written.
   io.save_or_print(clocks, add => {
@@ -75,20 +76,15 @@ fn mend_traces(paths: [Path], out: Path?, clocks: Path?, options: Mending) {
       add(report.clock_lines(traces[core].header().core, plan.pieces(core)))
     }
 
-    write_timeline(plan, edit traces, out, options.window)
+    write_timeline(plan, edit traces, out, options)
   })
 }
 
-fn write_timeline(
-  plan: mend.Plan,
-  edit traces: [TraceFile],
-  out: Path?,
-  capacity: window.Capacity,
-) {
+fn write_timeline(plan: mend.Plan, edit traces: [TraceFile], out: Path?, options: Mending) {
   var summary_text = ""
   io.save_or_print(out, add => {
     var lines = copy report.timeline_heading.bytes
-    summary = plan.write_timeline(edit traces, capacity, entry => {
+    summary = plan.write_timeline(edit traces, options.window, options.step, entry => {
       report.add_timeline_line(edit lines, entry)
       if lines.size >= write_size {
         add(lines)

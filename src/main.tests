@@ -411,3 +411,180 @@ test "--steady-for is from a million to 2^50" with scenarios {
       and outcome.stderr.contains("--steady-for")
   })
 }
+
+fn write_lone_marks() {
+  write_file(
+    "a",
+    trace_of(
+      0,
+      [
+        (0, :mark, 0, 1),
+        (10, :mark, 0, 2),
+        (11, :mark, 0, 3),
+        (19, :mark, 0, 4),
+        (301, :mark, 0, 5),
+      ],
+      megahertz,
+    ),
+  )
+  write_file("b", trace_of(3, [(25, :mark, 0, 7)], megahertz))
+}
+
+test "--step rounds times up, and the summary counts the moves" with scenarios {
+  with_tool(() => {
+    write_lone_marks()
+    expect run_command("mend a b --step 10000") == CommandResult {
+      stdout: """
+        # time_ns\tcore\tindex\tevent\tpeer\tvalue\tshift_ns
+        0\t0\t0\tmark\t-\t1\t0
+        10000\t0\t1\tmark\t-\t2\t0
+        20000\t0\t2\tmark\t-\t3\t9000
+        20000\t0\t3\tmark\t-\t4\t1000
+        30000\t3\t0\tmark\t-\t7\t5000
+        310000\t0\t4\tmark\t-\t5\t9000
+        #  core  status     reference  events  uncertainty_ns  offset_ns  drift_ppm  min_ppm  max_ppm  wander_ns  moved  max_shift_ns
+        #     0  unaligned          -       5       unbounded          -          -        -        -          -      3          9000
+        #     3  unaligned          -       1       unbounded          -          -        -        -          -      1          5000
+        # events: 6, matched messages: 0, unmatched sends: 0, unmatched receives: 0
+
+        """,
+    }
+
+    expect run_command("mend a --step 1000000000") == CommandResult {
+      stdout: """
+        # time_ns\tcore\tindex\tevent\tpeer\tvalue\tshift_ns
+        0\t0\t0\tmark\t-\t1\t0
+        1000000000\t0\t1\tmark\t-\t2\t999990000
+        1000000000\t0\t2\tmark\t-\t3\t999989000
+        1000000000\t0\t3\tmark\t-\t4\t999981000
+        1000000000\t0\t4\tmark\t-\t5\t999699000
+        #  core  status     reference  events  uncertainty_ns  offset_ns  drift_ppm  min_ppm  max_ppm  wander_ns  moved  max_shift_ns
+        #     0  unaligned          -       5       unbounded          -          -        -        -          -      4     999990000
+        # events: 5, matched messages: 0, unmatched sends: 0, unmatched receives: 0
+
+        """,
+    }
+  })
+}
+
+test "--step adds to the uncertainty, and leaves the clocks as they are" with scenarios {
+  with_tool(() => {
+    write_file(
+      "a",
+      trace_of(
+        0,
+        [(12, :send, 1, 0), (215, :receive, 1, 0), (1012, :send, 1, 1), (1215, :receive, 1, 1)],
+        megahertz,
+      ),
+    )
+    write_file(
+      "b",
+      trace_of(
+        1,
+        [
+          (475, :mark, 0, 9),
+          (613, :receive, 0, 0),
+          (614, :send, 0, 0),
+          (1613, :receive, 0, 1),
+          (1614, :send, 0, 1),
+        ],
+        megahertz,
+      ),
+    )
+    plain = run_command("mend a b --clocks plain")
+    expect plain == CommandResult {
+      stdout: """
+        # time_ns\tcore\tindex\tevent\tpeer\tvalue\tshift_ns
+        -25000\t1\t0\tmark\t-\t9\t0
+        12000\t0\t0\tsend\t1\t0\t0
+        113000\t1\t1\treceive\t0\t0\t0
+        114000\t1\t2\tsend\t0\t0\t0
+        215000\t0\t1\treceive\t1\t0\t0
+        1012000\t0\t2\tsend\t1\t1\t0
+        1113000\t1\t3\treceive\t0\t1\t0
+        1114000\t1\t4\tsend\t0\t1\t0
+        1215000\t0\t3\treceive\t1\t1\t0
+        #  core  status     reference  events  uncertainty_ns  offset_ns  drift_ppm    min_ppm    max_ppm  wander_ns  moved  max_shift_ns
+        #     0  reference          -       4            1001          -          -          -          -          -      0             0
+        #     1  aligned            0       5          103149    -500000     +0.000  -1000.001  +1002.005          0      0             0
+        # events: 9, matched messages: 4, unmatched sends: 0, unmatched receives: 0
+
+        """,
+    }
+
+    expect run_command("mend a b --step 1 --clocks fine") == plain
+    expect run_command("mend a b --step 10000 --clocks coarse") == CommandResult {
+      stdout: """
+        # time_ns\tcore\tindex\tevent\tpeer\tvalue\tshift_ns
+        -20000\t1\t0\tmark\t-\t9\t5000
+        20000\t0\t0\tsend\t1\t0\t8000
+        120000\t1\t1\treceive\t0\t0\t7000
+        120000\t1\t2\tsend\t0\t0\t6000
+        220000\t0\t1\treceive\t1\t0\t5000
+        1020000\t0\t2\tsend\t1\t1\t8000
+        1120000\t1\t3\treceive\t0\t1\t7000
+        1120000\t1\t4\tsend\t0\t1\t6000
+        1220000\t0\t3\treceive\t1\t1\t5000
+        #  core  status     reference  events  uncertainty_ns  offset_ns  drift_ppm    min_ppm    max_ppm  wander_ns  moved  max_shift_ns
+        #     0  reference          -       4            9001          -          -          -          -          -      4          8000
+        #     1  aligned            0       5          110149    -500000     +0.000  -1000.001  +1002.005          0      5          7000
+        # events: 9, matched messages: 4, unmatched sends: 0, unmatched receives: 0
+
+        """,
+    }
+
+    expect read_file("plain") is some(clocks)
+      and read_file("fine") == clocks
+      and read_file("coarse") == clocks
+  })
+}
+
+test "--step rounds sends with no receive, beside a core with no events" with scenarios {
+  with_tool(() => {
+    write_file("a", trace_of(0, [(5, :send, 1, 0), (405, :send, 1, 1)], megahertz))
+    write_file("b", trace_of(1, [(100, :mark, 0, 2)], megahertz))
+    write_file("c", trace_of(2, [], megahertz))
+    expect run_command("mend a b c --step 7") == CommandResult {
+      stdout: """
+        # time_ns\tcore\tindex\tevent\tpeer\tvalue\tshift_ns
+        5005\t0\t0\tsend\t1\t0\t5
+        100002\t1\t0\tmark\t-\t2\t2
+        405006\t0\t1\tsend\t1\t1\t6
+        #  core  status     reference  events  uncertainty_ns  offset_ns  drift_ppm  min_ppm  max_ppm  wander_ns  moved  max_shift_ns
+        #     0  unaligned          -       2       unbounded          -          -        -        -          -      2             6
+        #     1  unaligned          -       1       unbounded          -          -        -        -          -      1             2
+        #     2  unaligned          -       0       unbounded          -          -        -        -          -      0             0
+        # events: 3, matched messages: 0, unmatched sends: 2, unmatched receives: 0
+
+        """,
+    }
+  })
+}
+
+test "--step never shows a message as received when it was sent" with scenarios {
+  with_tool(() => {
+    write_file("c", trace_of(9, [(950, :mark, 0, 0)]))
+    cells = cells_of(
+      run_command("mend a b c --step 1000 --window {each(2, 65_536, Int.max_value())}").stdout
+    )
+    expect cells[1..7].map(line => line.join(" ")) == [
+      "1000 0 0 mark - 7 800",
+      "1000 0 1 send 1 0 700",
+      "1000 9 0 mark - 0 50",
+      "2000 1 0 receive 0 0 1450",
+      "2000 1 1 send 0 0 1350",
+      "3000 0 2 receive 1 0 2100",
+    ]
+    expect cells[8].join(" ") == "# 0 reference - 3 2102 - - - - - 3 2100"
+  })
+}
+
+test "--step is a whole number from 1 to a billion" with scenarios {
+  with_tool(() => {
+    write_lone_marks()
+    step = each("0", "1000000001", "-1", "2.5", "1us", "99999999999999999999", "")
+    outcome = run_command("mend a b {each("", "-o merged --clocks table ")}--step {step}")
+    expect outcome.exit_code == 2 and outcome.stdout == "" and outcome.stderr.contains("--step")
+    expect read_file("merged") is none and read_file("table") is none
+  })
+}

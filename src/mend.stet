@@ -1,4 +1,5 @@
-// The whole job: a census, a survey and a fit, and then a merge that's smoothed and audited.
+// The whole job: a census, a survey and a fit, and then a merge that's smoothed, put on steps and
+// audited.
 part proofs/mend
 
 import ./audit { Audit, Entry }
@@ -7,6 +8,7 @@ import ./census { Census, Tally }
 import ./events
 import ./fit { Fit, Piece }
 import ./follow
+import ./grid { Grid }
 import ./merge { Merge, Placed }
 import ./network { Network }
 import ./order
@@ -17,6 +19,9 @@ import ./window { Capacity, Window }
 
 // A trace may span this many times --steady-for, which limits how many pieces a correction has.
 const max_stretches = 4096
+
+// This many events can wait for a later step without moving others, however small the window is.
+const least_reserve = 65_536
 
 // This is the longest trace.
 pub data TooLong { name: Text, least_steady_for: Int }
@@ -31,7 +36,7 @@ pub type Plan {
   // No traces are accepted whose receives wait on each other.
   claim if @was_read_alike { @census.has_no_deadlock() }
 
-// What smoothing did to a core's events.
+// What smoothing and the step did to a core's events.
 pub data Smoothing { moved_events: Int = 0, largest_shift: Int = 0 }
 
 pub data CoreSummary { tally: Tally, fit: Fit, smoothing: Smoothing }
@@ -124,6 +129,7 @@ pub fn Plan.write_timeline<E>(
   self,
   edit traces: [TraceFile],
   capacity: Capacity,
+  step: grid.Step,
   write: fn(Entry) fails E,
 ) -> Summary {
   // Each core has as many entries as the census counted events, and keeps its fit.
@@ -143,6 +149,7 @@ pub fn Plan.write_timeline<E>(
   corrections = @fits.map(each_fit => each_fit.correction)
   var merging = Merge.start(edit traces, @census, corrections)
   var window = Window(capacity, @census.links.size), outlet = Outlet(@census)
+  var stepping = Grid(step, max(capacity, least_reserve), @census.links.size)
   loop {
     invariant merging.is_in_step(traces)
       and identical(merging.census, @census)
@@ -159,7 +166,10 @@ pub fn Plan.write_timeline<E>(
       smoothed_merges_are_timelines(merging, traces, window)
     }
 
-    if not outlet.release(window.released(), write) {
+    // Every time is on a step of 1 already.
+    if step > 1 { stepping.pass(window.released(), are_last: next is none) }
+    ready = if step > 1 { stepping.released[..] } else { window.released() }
+    if not outlet.release(ready, write) {
       stop(
         "an event was about to be written out of order",
         proof_only(@census.is_replayed_by(traces)),

@@ -16,11 +16,12 @@ fn mended(
   wander: Int = 0,
   backlog_limit: survey.BacklogLimit = survey.max_backlog_per_link,
   steady_for: SteadyFor? = none,
+  step: grid.Step = 1,
 ) -> (List<Entry>, Summary) {
   tolerance = Tolerance { max_slope: fit.slope_for_drift(max_drift), wander }
   plan = make_plan(edit traces, tolerance, backlog_limit, steady_for)
   var timeline = List<Entry>()
-  summary = plan.write_timeline(edit traces, capacity, entry => timeline.push(entry))
+  summary = plan.write_timeline(edit traces, capacity, step, entry => timeline.push(entry))
   (timeline, summary)
 }
 
@@ -170,9 +171,10 @@ fn check_true_run(
   backlog_limit: survey.BacklogLimit = survey.max_backlog_per_link,
   wander: Int = 0,
   steady_for: SteadyFor? = none,
+  step: grid.Step = 1,
 ) -> Summary {
   files = samples.open_files(run.map(trace => trace.file()))
-  (timeline, summary) = mended(files, 64, max_drift, wander, backlog_limit, steady_for)
+  (timeline, summary) = mended(files, 64, max_drift, wander, backlog_limit, steady_for, step)
   check_rules(recorded_in(run.map(trace => trace.rows)), timeline, summary)
 
   var positions = [0; 256]
@@ -619,4 +621,60 @@ test "the uncertainty holds when rates change as sharply as they may" (
     uncertainty = piece_at(pieces[core], event.time).uncertainty else panic("it's bounded")
     expect (time - shift - readings[0][event.value]).abs() <= uncertainty
   }
+}
+
+fn by_core(timeline: [Entry]) -> List<Entry> { timeline.sorted_by(entry => entry.core) }
+
+// Mends the traces with and without the step, and checks all that the two have to share.
+fn check_step(
+  files: [List<u8>],
+  recorded: Recorded,
+  capacity: Capacity,
+  step: grid.Step,
+  steady_for: SteadyFor? = none,
+) {
+  (plain, plain_summary) = mended(samples.open_files(files), capacity, 1000, steady_for: steady_for)
+  (timeline, summary) =
+    mended(samples.open_files(files), capacity, 1000, steady_for: steady_for, step: step)
+  check_rules(recorded, timeline, summary)
+
+  originals = by_core(plain)
+  for i, entry in by_core(timeline) {
+    expect entry.time % step == 0 and entry.time >= originals[i].time
+    expect entry.time - entry.shift == originals[i].time - originals[i].shift
+  }
+
+  for core, found in summary.cores {
+    shifts = timeline.filter(entry => entry.core == core).map(entry => entry.shift)
+    smoothing = Smoothing {
+      moved_events: shifts.count(shift => shift > 0),
+      largest_shift: shifts.max() else 0,
+    }
+
+    expect found == CoreSummary { ..plain_summary.cores[core], smoothing }
+  }
+}
+
+test "a step keeps the rules, and changes only times and shifts" (
+  seed: u64,
+  late: Who,
+  early: Who,
+  spare: u8,
+  step: grid.Step,
+  is_followed: Bool,
+) {
+  rows = rows_by_core(act_out(busy_steps([], seed), late, early))
+  files = List.filled_by(3, core => samples.trace_of(u8(core), rows[core]))
+  check_step(files, recorded_in(rows), 2 + spare, step, if is_followed { 1_000_000 } else { none })
+}
+
+test "a step keeps the rules at extreme times" (cores: CoreCount, step: grid.Step, seed: u64) {
+  rows = arbitrary_rows(cores, seed)
+  if not can_be_ordered(rows) { return }
+  files = List.filled_by(cores, core => samples.trace_of(u8(core), rows[core]))
+  check_step(files, recorded_in(rows), 4, step)
+}
+
+test "the uncertainty holds with any step" (cores: FewCores, step: grid.Step, seed: u64) {
+  _ = check_true_run(random_run(cores, 60 * cores, 200, seed), 200, step: step)
 }
