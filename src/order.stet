@@ -1,4 +1,4 @@
-// The rules of order, for the claims of the merge and of the window.
+// The rules of order, for the claims of the merge, the window and the grid.
 import ./census { Census }
 import ./correction { Correction }
 import ./events
@@ -106,4 +106,45 @@ pub proof fn indexes_are_all_there(timeline: [Placed], core: Int, index: Int) {
 
   spec rest = timeline[..timeline.size - 1]
   if index < count_on(core, rest) { indexes_are_all_there(rest, core, index) }
+}
+
+// Whether these keep the rules of order, but may need sorting.
+pub spec fn is_causal(held: [Placed]) -> Bool {
+  every j, later in held {
+    every i in 0..j { may_precede(held[i], later) }
+  }
+}
+
+// Whether `sorted` has the same events as `unsorted`, in an order that keeps every rule.
+pub proof fn sorting_keeps_the_rules(sorted: [Placed], unsorted: [Placed]) {
+  require is_causal(unsorted), is_permutation(sorted, unsorted)
+  require every j, later in sorted {
+    every i in 0..j {
+      time_of(sorted[i]) < time_of(later)
+        or (time_of(sorted[i]) == time_of(later) and appears_before(unsorted, sorted[i], later))
+    }
+  }
+
+  claim is_in_order(sorted)
+}
+
+pub spec fn count_below(core: Int, index: Int, timeline: [Placed]) -> Int {
+  timeline.count(placed => placed.core == core and placed.index < index)
+}
+
+pub spec fn has_same_indexes(a: [Placed], b: [Placed]) -> Bool {
+  every core: u8 {
+    count_on(core, a) == count_on(core, b)
+      and every index: Int { count_below(core, index, a) == count_below(core, index, b) }
+  }
+}
+
+// An event's position among those of its core depends only on their indexes.
+pub proof fn positions_follow_indexes(timeline: [Placed], at: Int) {
+  require is_in_order(timeline), 0 <= at < timeline.size
+
+  spec placed = timeline[at]
+  claim count_on(placed.core, timeline[..at]) == count_below(placed.core, placed.index, timeline)
+
+  prove timeline == timeline[..at] + timeline[at..]
 }

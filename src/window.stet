@@ -8,8 +8,8 @@ part proofs/window
 import ./events { Value }
 import ./merge { Placed, fade }
 import ./order {
-  count_on, has_to_follow, is_in_order, is_moved_from, is_numbered, is_on_link, is_timeline,
-  may_precede, time_of,
+  count_below, count_on, has_same_indexes, has_to_follow, is_causal, is_in_order, is_moved_from,
+  is_on_link, is_timeline, positions_follow_indexes, sorting_keeps_the_rules, time_of,
 }
 
 pub type Capacity = Int where it >= 2

@@ -26,13 +26,6 @@ spec fn can_smooth(held: [Placed], horizon: Int) -> Bool {
   is_in_order(held) and every placed in held { Int.min_value() <= time_of(placed) <= horizon }
 }
 
-// Whether these keep the rules of order, but may need sorting.
-spec fn is_causal(held: [Placed]) -> Bool {
-  every j, later in held {
-    every i in 0..j { may_precede(held[i], later) }
-  }
-}
-
 spec fn are_empty(arrivals: [Deque<Arrival>]) -> Bool {
   every own in arrivals { own.items().size == 0 }
 }
@@ -100,19 +93,6 @@ spec fn has_deadlines(arrivals: [Deque<Arrival>], held: [Placed], at: Int) -> Bo
     }
 }
 
-// Whether `sorted` has the same events as `unsorted`, in an order that keeps every rule.
-proof fn sorting_keeps_the_rules(sorted: [Placed], unsorted: [Placed]) {
-  require is_causal(unsorted), is_permutation(sorted, unsorted)
-  require every j, later in sorted {
-    every i in 0..j {
-      time_of(sorted[i]) < time_of(later)
-        or (time_of(sorted[i]) == time_of(later) and appears_before(unsorted, sorted[i], later))
-    }
-  }
-
-  claim is_in_order(sorted)
-}
-
 // No event that's still to come is earlier than this.
 spec fn Window.horizon(self) -> Int {
   if @is_finished {
@@ -121,17 +101,6 @@ spec fn Window.horizon(self) -> Int {
     time_of(last)
   } else {
     Int.min_value()
-  }
-}
-
-spec fn count_below(core: Int, index: Int, timeline: [Placed]) -> Int {
-  timeline.count(placed => placed.core == core and placed.index < index)
-}
-
-spec fn has_same_indexes(a: [Placed], b: [Placed]) -> Bool {
-  every core: u8 {
-    count_on(core, a) == count_on(core, b)
-      and every index: Int { count_below(core, index, a) == count_below(core, index, b) }
   }
 }
 
@@ -150,16 +119,6 @@ spec fn is_smoothed(all: [Placed], added: [Placed], horizon: Int) -> Bool {
 proof fn adding_keeps_the_rules(all: [Placed], added: [Placed], horizon: Int, next: Placed) {
   require is_timeline(added + [next]), is_smoothed(all, added, horizon), horizon <= time_of(next)
   claim is_smoothed(all + [next], added + [next], time_of(next))
-}
-
-// An event's position among those of its core depends only on their indexes.
-proof fn positions_follow_indexes(timeline: [Placed], at: Int) {
-  require is_in_order(timeline), 0 <= at < timeline.size
-
-  spec placed = timeline[at]
-  claim count_on(placed.core, timeline[..at]) == count_below(placed.core, placed.index, timeline)
-
-  prove timeline == timeline[..at] + timeline[at..]
 }
 
 // Smoothing the events that are still held keeps the rules for all of them.
