@@ -3,8 +3,14 @@
 // That alone could give a receive the same time as its send. Such a receive is put off to the next
 // step, and so is whatever has to follow it. Other cores' events may then come before those, so
 // events are held here and sorted again.
+part proofs/grid
+
 import ./events { Value }
 import ./merge { Placed }
+import ./order {
+  count_below, count_on, has_to_follow, is_causal, is_moved_from, is_numbered, is_on_link,
+  is_timeline, may_precede, time_of,
+}
 import ./window { Capacity }
 
 pub type Step = Int where 1 <= it <= 1_000_000_000
@@ -13,22 +19,54 @@ pub type Step = Int where 1 <= it <= 1_000_000_000
 data Departure { number: Value, time: Int }
 
 pub type Grid {
-  step: Step,
+  pub readonly step: Step,
   reserve: Capacity,  // how many of the latest events are kept back, for others to pass
   held: List<Placed> = [],
   pub readonly released: List<Placed> = [],  // by the last call
   floor: Int = Int.min_value(),              // the latest time that has been released
   latest_on_core: [Int; 256] = [Int.min_value(); 256],
   departures: List<List<Departure>>,  // each link's, from the floor on
+  pub readonly added: ProofOnly<List<Placed>> = proof_only([]),
+  pub readonly output: ProofOnly<List<Placed>> = proof_only([]),  // all that has been released
+}
+  claim every placed in @output + @held { is_on_step(time_of(placed), @step) }
+  claim if is_timeline(@added) { @is_sound() }
+
+pub spec fn is_on_step(time: Int, step: Step) -> Bool { time % step == 0 }
+
+// The rules of order still hold, and events only move later.
+pub proof fn stepping_keeps_the_rules(grid: Grid) {
+  require is_timeline(grid.added)
+  claim is_timeline(grid.output)
+  claim every placed in grid.output {
+    is_on_step(time_of(placed), grid.step)
+      and any original in grid.added { is_moved_from(placed, original) }
+  }
 }
 
 pub fn Grid.new(step: Step, reserve: Capacity, link_count: Size) -> Grid {
+  claim result.step == step and result.added.size == 0 and result.output.size == 0
+
   Grid { step, reserve, departures: List.filled(link_count, List<Departure>()) }
 }
 
 // Takes the next events in order of time, and releases those that can't be held any longer.
 pub fn Grid.pass(edit self, smoothed: [Placed], are_last: Bool) {
-  for placed in smoothed { @add(placed) }
+  claim @step == old @step
+    and @added == old @added + smoothed
+    and @output == old @output + @released
+  claim @held.size < 2 * @reserve
+  claim if are_last and is_timeline(@added) {
+    every core: u8 { count_on(core, @output) == count_on(core, @added) }
+  }
+
+  for done, placed in smoothed {
+    invariant @step == old @step
+      and @added == old @added + smoothed[..done]
+      and @output == old @output
+
+    @add(placed)
+  }
 
   @released.clear()
   if are_last {
@@ -39,16 +77,44 @@ pub fn Grid.pass(edit self, smoothed: [Placed], are_last: Bool) {
 }
 
 fn Grid.add(edit self, placed: Placed) {
+  claim @step == old @step and @added == old @added + [placed] and @output == old @output
+
+  proof order.beginnings_are_timelines(@added, [placed])
   time = @earliest_time(placed).round_up(@step)
-  @held.push(Placed { ..placed, shift: time - placed.fitted })
+  moved = Placed { ..placed, shift: time - placed.fitted }
+  spec all = @output + @held
+  prove if is_timeline(@added + [placed]) {
+    every earlier in all { may_precede(earlier, moved) }
+  }
+
+  prove if is_timeline(@added + [placed]) {
+    is_causal(all + [moved])
+      and is_numbered(all + [moved])
+      and are_moved_from(all + [moved], @added + [placed])
+  }
+
+  @added = proof_only(@added + [placed])
+  @held.push(moved)
+  prove @output + @held == all + [moved]
   @latest_on_core[placed.core] = time
   if placed.event.kind is :send and placed.link is some(link) {
     edit own = @departures[link]
     if own.last()?.time != time { own.push(Departure { number: placed.event.value, time }) }
   }
+
+  prove if is_timeline(@added) { are_sends(@departures, all + [moved]) }
+  prove if is_timeline(@added) { covers_sends(@departures, all + [moved], @floor) }
 }
 
 fn Grid.earliest_time(self, placed: Placed) -> Int {
+  claim result >= time_of(placed) and result >= @floor
+  claim if @is_sound() {
+    every earlier in @output + @held {
+      (if earlier.core == placed.core { time_of(earlier) <= result })
+        and (if has_to_follow(placed, earlier) { time_of(earlier) < result })
+    }
+  }
+
   time = max(placed.time(), max(@floor, @latest_on_core[placed.core]))
   (:receive, some(link)) = (placed.event.kind, placed.link) else return time
   sent = departure_time(@departures[link], placed.event.value) else return time
@@ -57,19 +123,43 @@ fn Grid.earliest_time(self, placed: Placed) -> Int {
 
 // It's none if the message was sent before any of these.
 fn departure_time(departures: [Departure], number: Value) -> Int? {
+  claim if is_earliest_first(departures) {
+    every departure in departures {
+      departure.number > number or (result is some(time) and departure.time <= time)
+    }
+  }
+
   count = departures.partition_point(departure => departure.number <= number)
   departures[..count].last()?.time
 }
 
 // Releases this many of the earliest events.
 fn Grid.release(edit self, count: Size) {
+  proved require @released.size == 0
+  claim @step == old @step and @added == old @added and @output == old @output + @released
+  claim @held.size == old @held.size - count
+
   // The sort is stable, so a core's events keep their order when they share a step.
   @held.sort_by_int(placed => placed.time())
+  prove if is_timeline(@added) { is_sorted_end(@output, @held) } by {
+    sorting_the_end(@output, old @held, @held)
+  }
+
+  spec all = @output + @held
+  prove if is_timeline(@added) { are_moved_from(all, @added) }
+  prove if is_timeline(@added) { are_sends(@departures, all) }
+  prove if is_timeline(@added) { covers_sends(@departures, all, @floor) }
+
   @released.extend(@held[..count])
+  @output = proof_only(@output + @released)
   @held.remove_range(0, count)
   if @released.last() is some(last) { @floor = last.time() }
+  prove @output + @held == all
+  prove if is_timeline(@added) { order.is_in_order(@output) and @floor >= old @floor }
 
   // The lists are made anew, so that a link which was busy once doesn't keep its memory.
   floor = @floor
   @departures = @departures.map(own => own.filter(departure => departure.time >= floor))
+  prove if is_timeline(@added) { are_sends(@departures, all) }
+  prove if is_timeline(@added) { covers_sends(@departures, all, floor) }
 }

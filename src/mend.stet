@@ -65,6 +65,15 @@ spec fn is_in_a_trace(entry: Entry, counted: Census) -> Bool {
   }
 }
 
+spec fn is_shifted_from_fit(entry: Entry, plan: Plan) -> Bool {
+  any core, tally in plan.census.tallies {
+    tally.core == entry.core
+      and plan.fits.get(core) is some(own)
+      and entry.shift >= 0
+      and entry.time - entry.shift == own.correction.converted(entry.event.time)
+  }
+}
+
 pub fn make_plan(
   edit traces: [TraceFile],
   tolerance: Tolerance,
@@ -146,6 +155,14 @@ pub fn Plan.write_timeline<E>(
     every entry in result.audit.accepted { is_in_a_trace(entry, @census) }
   }
 
+  // Each time is on a step. Less its shift, it's what the core's correction gives, whatever the
+  // step.
+  claim if succeeds and @census.is_replayed_by(traces) {
+    every entry in result.audit.accepted {
+      grid.is_on_step(entry.time, step) and is_shifted_from_fit(entry, self)
+    }
+  }
+
   corrections = @fits.map(each_fit => each_fit.correction)
   var merging = Merge.start(edit traces, @census, corrections)
   var window = Window(capacity, @census.links.size), outlet = Outlet(@census)
@@ -157,17 +174,20 @@ pub fn Plan.write_timeline<E>(
     invariant not window.is_finished
       and window.added == merging.timeline
       and identical(outlet.census, @census)
-    invariant outlet.has_written(window.output())
+    invariant stepping.step == step and if step > 1 { stepping.added == window.output() }
+    invariant outlet.has_written(output_of(window, stepping))
 
     next = merging.next(edit traces)
     if next is some(placed) { window.add(placed) } else { window.finish() }
 
-    prove if @census.is_replayed_by(traces) { is_timeline_of(window.output(), @census) } by {
-      smoothed_merges_are_timelines(merging, traces, window)
-    }
-
     // Every time is on a step of 1 already.
     if step > 1 { stepping.pass(window.released(), are_last: next is none) }
+    prove if @census.is_replayed_by(traces) {
+      is_timeline_of(output_of(window, stepping), @census)
+    } by {
+      stepped_merges_are_timelines(merging, traces, window, stepping)
+    }
+
     ready = if step > 1 { stepping.released[..] } else { window.released() }
     if not outlet.release(ready, write) {
       stop(
@@ -179,6 +199,15 @@ pub fn Plan.write_timeline<E>(
     if next is none { break }
   }
 
+  prove if @census.is_replayed_by(traces) {
+    every placed in output_of(window, stepping) {
+      grid.is_on_step(order.time_of(placed), step)
+        and order.is_recorded(placed, @census, corrections)
+    }
+  } by {
+    stepped_merges_are_timelines(merging, traces, window, stepping)
+  }
+
   tallies = @census.tallies
   spec is_unchanged =
     @was_read_alike and @census.is_replayed_by(traces) and @census.has_ends_of(traces)
@@ -188,7 +217,7 @@ pub fn Plan.write_timeline<E>(
     }
   } by {
     smoothed_merges_are_timelines(merging, traces, window)
-    counts_agree(outlet.audit.accepted, window.output(), @census, core)
+    counts_agree(outlet.audit.accepted, output_of(window, stepping), @census, core)
   }
 
   if tallies.any(tally => outlet.audit.count(tally.core) != tally.events) {

@@ -141,10 +141,14 @@ pub spec fn has_same_indexes(a: [Placed], b: [Placed]) -> Bool {
 
 // An event's position among those of its core depends only on their indexes.
 pub proof fn positions_follow_indexes(timeline: [Placed], at: Int) {
-  require is_in_order(timeline), 0 <= at < timeline.size
+  require is_causal(timeline), 0 <= at < timeline.size
 
   spec placed = timeline[at]
   claim count_on(placed.core, timeline[..at]) == count_below(placed.core, placed.index, timeline)
 
   prove timeline == timeline[..at] + timeline[at..]
+}
+
+pub proof fn beginnings_are_timelines(beginning: [Placed], rest: [Placed]) {
+  claim if is_timeline(beginning + rest) { is_timeline(beginning) }
 }

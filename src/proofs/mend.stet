@@ -84,6 +84,31 @@ proof fn smoothed_merges_are_timelines(merging: Merge, traces: [TraceFile], smoo
   window.smoothing_keeps_the_rules(smoothing)
 }
 
+spec fn output_of(smoothing: Window, stepping: Grid) -> [Placed] {
+  if stepping.step > 1 { stepping.output[..] } else { smoothing.output() }
+}
+
+proof fn stepped_merges_are_timelines(
+  merging: Merge,
+  traces: [TraceFile],
+  smoothing: Window,
+  stepping: Grid,
+) {
+  require merging.is_in_step(traces),
+    merging.census.is_replayed_by(traces),
+    smoothing.added == merging.timeline,
+    stepping.step == 1 or stepping.added == smoothing.output()
+  claim is_timeline_of(output_of(smoothing, stepping), merging.census)
+  claim every placed in output_of(smoothing, stepping) {
+    grid.is_on_step(order.time_of(placed), stepping.step)
+      and order.is_recorded(placed, merging.census, merging.corrections)
+  }
+
+  merge.merging_keeps_the_rules(merging, traces)
+  window.smoothing_keeps_the_rules(smoothing)
+  if stepping.step > 1 { grid.stepping_keeps_the_rules(stepping) }
+}
+
 // The audit knows a core by its number, and the merge by its position.
 proof fn counts_agree(entries: [Entry], timeline: [Placed], counted: Census, core: Int) {
   require are_entries_of(entries, timeline, counted), 0 <= core < counted.tallies.size

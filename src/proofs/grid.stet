@@ -1,0 +1,90 @@
+// Why putting events on steps keeps the rules of order.
+part of grid
+
+spec fn Grid.is_sound(self) -> Bool {
+  all = @output + @held
+  order.is_in_order(@output)
+    and is_causal(all)
+    and is_numbered(all)
+    and are_moved_from(all, @added)
+    and (every placed in @output { time_of(placed) <= @floor })
+    and (every placed in @held { @floor <= time_of(placed) })
+    and (every placed in all {
+      Int.min_value() <= time_of(placed) <= @latest_on_core[placed.core]
+    })
+    and are_sends(@departures, all)
+    and covers_sends(@departures, all, @floor)
+}
+
+spec fn are_moved_from(all: [Placed], added: [Placed]) -> Bool {
+  (every core: u8 { count_on(core, all) == count_on(core, added) }) and every placed in all {
+    any original in added { is_moved_from(placed, original) }
+  }
+}
+
+spec fn is_earliest_first(departures: [Departure]) -> Bool {
+  every j, later in departures {
+    every i in 0..j {
+      departures[i].number <= later.number and departures[i].time <= later.time
+    }
+  }
+}
+
+// Whether each departure is that of one of these sends.
+spec fn are_sends(departures: [List<Departure>], all: [Placed]) -> Bool {
+  every link, own in departures {
+    is_earliest_first(own) and every departure in own {
+      any send in all {
+        is_on_link(send, :send, link)
+          and send.event.value == departure.number
+          and time_of(send) == departure.time
+      }
+    }
+  }
+}
+
+// Whether the departures give the time of each send from the floor on.
+spec fn covers_sends(departures: [List<Departure>], all: [Placed], floor: Int) -> Bool {
+  every send in all {
+    if send.event.kind is :send and time_of(send) >= floor and send.link is some(link) {
+      link < departures.size and any departure in departures[link] {
+        departure.number <= send.event.value and departure.time == time_of(send)
+      }
+    }
+  }
+}
+
+spec fn is_sorted_end(output: [Placed], held: [Placed]) -> Bool {
+  order.is_in_order(held) and is_causal(output + held) and is_numbered(output + held)
+}
+
+// Sorting the events that are still held keeps the rules for all of them.
+proof fn sorting_the_end(output: [Placed], unsorted: [Placed], sorted: [Placed]) {
+  require is_permutation(sorted, unsorted)
+  require every j, later in sorted {
+    every i in 0..j {
+      time_of(sorted[i]) < time_of(later)
+        or (time_of(sorted[i]) == time_of(later) and appears_before(unsorted, sorted[i], later))
+    }
+  }
+
+  spec before = output + unsorted
+  spec after = output + sorted
+
+  require is_causal(before), is_numbered(before)
+
+  claim is_sorted_end(output, sorted)
+
+  order.sorting_keeps_the_rules(sorted, unsorted)
+  prove is_causal(after)
+  prove order.has_same_indexes(after, before)
+  prove every i, placed in before {
+    placed.index == count_below(placed.core, placed.index, before)
+  } by {
+    order.positions_follow_indexes(before, i)
+  }
+
+  prove every i, placed in after { placed.index == count_on(placed.core, after[..i]) } by {
+    order.positions_follow_indexes(after, i)
+  }
+}
