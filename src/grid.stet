@@ -32,7 +32,34 @@ pub type Grid {
   claim every placed in @output + @held { is_on_step(time_of(placed), @step) }
   claim if is_timeline(@added) { @is_sound() }
 
+  // Unless some message's ends round to the same step, each time is just rounded up.
+  claim if is_timeline(@added) and has_no_clash(@added, @step) {
+    every placed in @output + @held {
+      any original in @added { is_rounded_from(placed, original, @step) }
+    }
+  }
+
 pub spec fn is_on_step(time: Int, step: Step) -> Bool { time % step == 0 }
+
+spec fn rounded(time: Int, step: Step) -> Int {
+  claim is_on_step(result, step) and time <= result < time + step
+
+  time.ceil_div(step) * step
+}
+
+spec fn is_rounded_from(placed: Placed, original: Placed, step: Step) -> Bool {
+  is_moved_from(placed, original) and time_of(placed) == rounded(time_of(original), step)
+}
+
+spec fn has_no_clash(timeline: [Placed], step: Step) -> Bool {
+  every send in timeline {
+    every receive in timeline {
+      if has_to_follow(receive, send) {
+        rounded(time_of(send), step) < rounded(time_of(receive), step)
+      }
+    }
+  }
+}
 
 // The rules of order still hold, and events only move later.
 pub proof fn stepping_keeps_the_rules(grid: Grid) {
@@ -80,17 +107,18 @@ fn Grid.add(edit self, placed: Placed) {
   claim @step == old @step and @added == old @added + [placed] and @output == old @output
 
   proof order.beginnings_are_timelines(@added, [placed])
-  time = @earliest_time(placed).round_up(@step)
+  earliest = @earliest_time(placed)
+  time = earliest.round_up(@step)
   moved = Placed { ..placed, shift: time - placed.fitted }
   spec all = @output + @held
-  prove if is_timeline(@added + [placed]) {
-    every earlier in all { may_precede(earlier, moved) }
+  prove if is_timeline(@added + [placed]) { is_stepped(all + [moved], @added + [placed]) } by {
+    adding_keeps_the_rules(all, @added, moved, placed)
   }
 
-  prove if is_timeline(@added + [placed]) {
-    is_causal(all + [moved])
-      and is_numbered(all + [moved])
-      and are_moved_from(all + [moved], @added + [placed])
+  prove if is_timeline(@added + [placed]) and has_no_clash(@added + [placed], @step) {
+    has_no_clash(@added, @step) and is_rounded_from(moved, placed, @step)
+  } by {
+    only_clashes_put_off(self, placed, earliest, time)
   }
 
   @added = proof_only(@added + [placed])
@@ -109,11 +137,11 @@ fn Grid.add(edit self, placed: Placed) {
 fn Grid.earliest_time(self, placed: Placed) -> Int {
   claim result >= time_of(placed) and result >= @floor
   claim if @is_sound() {
-    every earlier in @output + @held {
-      (if earlier.core == placed.core { time_of(earlier) <= result })
-        and (if has_to_follow(placed, earlier) { time_of(earlier) < result })
-    }
+    result == time_of(placed)
+      or any earlier in @output + @held { may_hold_until(earlier, placed, result) }
   }
+
+  claim if @is_sound() { is_late_enough(result, placed, @output + @held) }
 
   time = max(placed.time(), max(@floor, @latest_on_core[placed.core]))
   (:receive, some(link)) = (placed.event.kind, placed.link) else return time
@@ -123,6 +151,10 @@ fn Grid.earliest_time(self, placed: Placed) -> Int {
 
 // It's none if the message was sent before any of these.
 fn departure_time(departures: [Departure], number: Value) -> Int? {
+  claim if result is some(time) {
+    any departure in departures { departure.number <= number and departure.time == time }
+  }
+
   claim if is_earliest_first(departures) {
     every departure in departures {
       departure.number > number or (result is some(time) and departure.time <= time)

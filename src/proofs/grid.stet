@@ -4,22 +4,47 @@ part of grid
 spec fn Grid.is_sound(self) -> Bool {
   all = @output + @held
   order.is_in_order(@output)
-    and is_causal(all)
-    and is_numbered(all)
-    and are_moved_from(all, @added)
+    and is_stepped(all, @added)
     and (every placed in @output { time_of(placed) <= @floor })
     and (every placed in @held { @floor <= time_of(placed) })
     and (every placed in all {
       Int.min_value() <= time_of(placed) <= @latest_on_core[placed.core]
     })
+    and is_time_in(all, @floor)
+    and (every core: u8 { is_time_in(all, @latest_on_core[core]) })
     and are_sends(@departures, all)
     and covers_sends(@departures, all, @floor)
+}
+
+spec fn is_time_in(all: [Placed], time: Int) -> Bool {
+  time == Int.min_value() or any placed in all { time_of(placed) == time }
 }
 
 spec fn are_moved_from(all: [Placed], added: [Placed]) -> Bool {
   (every core: u8 { count_on(core, all) == count_on(core, added) }) and every placed in all {
     any original in added { is_moved_from(placed, original) }
   }
+}
+
+// Whether these are the events that were added, and keep the rules of order but may need sorting.
+spec fn is_stepped(all: [Placed], added: [Placed]) -> Bool {
+  is_causal(all) and is_numbered(all) and are_moved_from(all, added)
+}
+
+spec fn is_late_enough(time: Int, next: Placed, all: [Placed]) -> Bool {
+  every earlier in all {
+    (if earlier.core == next.core { time_of(earlier) <= time })
+      and (if has_to_follow(next, earlier) { time_of(earlier) < time })
+  }
+}
+
+proof fn adding_keeps_the_rules(all: [Placed], added: [Placed], moved: Placed, next: Placed) {
+  require is_timeline(added + [next]), is_stepped(all, added)
+  require is_moved_from(moved, next), is_late_enough(time_of(moved), next, all)
+  claim is_stepped(all + [moved], added + [next])
+
+  prove every original in added { may_precede(original, next) }
+  prove every earlier in all { may_precede(earlier, moved) }
 }
 
 spec fn is_earliest_first(departures: [Departure]) -> Bool {
@@ -87,4 +112,41 @@ proof fn sorting_the_end(output: [Placed], unsorted: [Placed], sorted: [Placed])
   prove every i, placed in after { placed.index == count_on(placed.core, after[..i]) } by {
     order.positions_follow_indexes(after, i)
   }
+}
+
+spec fn may_hold_until(earlier: Placed, next: Placed, time: Int) -> Bool {
+  time == time_of(earlier) or (has_to_follow(next, earlier) and time == time_of(earlier) + 1)
+}
+
+proof fn steps_are_apart(a: Int, b: Int, step: Step) {
+  require is_on_step(a, step), is_on_step(b, step)
+  claim a == b or a + step <= b or b + step <= a
+}
+
+// Without a clash, nothing holds an event back past its own step.
+proof fn only_clashes_put_off(grid: Grid, next: Placed, earliest: Int, time: Int) {
+  spec all = grid.output + grid.held
+  spec step = grid.step
+  spec own = rounded(time_of(next), step)
+
+  require is_timeline(grid.added),
+    is_timeline(grid.added + [next]),
+    has_no_clash(grid.added + [next], step)
+  require earliest == time_of(next)
+    or any earlier in all { may_hold_until(earlier, next, earliest) }
+  require is_on_step(time, step), time_of(next) <= earliest <= time < earliest + step
+
+  claim has_no_clash(grid.added, step) and time == own
+
+  prove has_no_clash(grid.added, step)
+  prove every original in grid.added { rounded(time_of(original), step) <= own } by {
+    steps_are_apart(rounded(time_of(original), step), own, step)
+  }
+
+  prove every original in grid.added {
+    if has_to_follow(next, original) { rounded(time_of(original), step) < own }
+  }
+
+  prove earliest <= own
+  steps_are_apart(time, own, step)
 }
