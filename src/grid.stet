@@ -87,13 +87,7 @@ pub fn Grid.pass(edit self, smoothed: [Placed], are_last: Bool) {
     every core: u8 { count_on(core, @output) == count_on(core, @added) }
   }
 
-  for done, placed in smoothed {
-    invariant @step == old @step
-      and @added == old @added + smoothed[..done]
-      and @output == old @output
-
-    @add(placed)
-  }
+  for placed in smoothed { @add(placed) }
 
   @released.clear()
   if are_last {

@@ -42,9 +42,6 @@ proof fn adding_keeps_the_rules(all: [Placed], added: [Placed], moved: Placed, n
   require is_timeline(added + [next]), is_stepped(all, added)
   require is_moved_from(moved, next), is_late_enough(time_of(moved), next, all)
   claim is_stepped(all + [moved], added + [next])
-
-  prove every original in added { may_precede(original, next) }
-  prove every earlier in all { may_precede(earlier, moved) }
 }
 
 spec fn is_earliest_first(departures: [Departure]) -> Bool {
@@ -100,27 +97,18 @@ proof fn sorting_the_end(output: [Placed], unsorted: [Placed], sorted: [Placed])
 
   claim is_sorted_end(output, sorted)
 
-  order.sorting_keeps_the_rules(sorted, unsorted)
   prove is_causal(after)
-  prove order.has_same_indexes(after, before)
   prove every i, placed in before {
     placed.index == count_below(placed.core, placed.index, before)
   } by {
     order.positions_follow_indexes(before, i)
   }
 
-  prove every i, placed in after { placed.index == count_on(placed.core, after[..i]) } by {
-    order.positions_follow_indexes(after, i)
-  }
+  prove every i, placed in after { placed.index == count_on(placed.core, after[..i]) }
 }
 
 spec fn may_hold_until(earlier: Placed, next: Placed, time: Int) -> Bool {
   time == time_of(earlier) or (has_to_follow(next, earlier) and time == time_of(earlier) + 1)
-}
-
-proof fn steps_are_apart(a: Int, b: Int, step: Step) {
-  require is_on_step(a, step), is_on_step(b, step)
-  claim a == b or a + step <= b or b + step <= a
 }
 
 // Without a clash, nothing holds an event back past its own step.
@@ -137,16 +125,4 @@ proof fn only_clashes_put_off(grid: Grid, next: Placed, earliest: Int, time: Int
   require is_on_step(time, step), time_of(next) <= earliest <= time < earliest + step
 
   claim has_no_clash(grid.added, step) and time == own
-
-  prove has_no_clash(grid.added, step)
-  prove every original in grid.added { rounded(time_of(original), step) <= own } by {
-    steps_are_apart(rounded(time_of(original), step), own, step)
-  }
-
-  prove every original in grid.added {
-    if has_to_follow(next, original) { rounded(time_of(original), step) < own }
-  }
-
-  prove earliest <= own
-  steps_are_apart(time, own, step)
 }
