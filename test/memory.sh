@@ -53,6 +53,8 @@ backed_up_trace() {
 
 for length in $short $long; do
   measure_board --cores 8 --wander 2000 --loss 5
+  measure mend board/*.trace --step 10
+  measure mend board/*.trace --step 1000000000
   measure_board --cores 5 --shape pipeline --silent 1 --bits 4
   measure_board --cores 1
   measure dump board/core0.trace
@@ -60,6 +62,7 @@ for length in $short $long; do
   for core in 0 1 2; do backed_up_trace $core > "backed-up$core"; done
   measure mend backed-up0 backed-up1 backed-up2 -o /dev/null
   grep -q "matched messages: $((length / 2 + 1))," errors
+  measure mend backed-up0 backed-up1 backed-up2 --step 10
 done
 
 awk -v allowed=$allowed_growth_kb '
