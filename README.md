@@ -22,8 +22,8 @@ There's a line for each event, with tabs between its columns:
     522594     3     0      receive  2     0      0
 
 `index` is the event's position in its core's trace, `value` is a message's number or a mark's label,
-and `shift_ns` is how far smoothing moved the event. A summary follows, which `-o` also prints on
-standard error. Here are its first columns:
+and `shift_ns` is how far smoothing and `--step` moved the event. A summary follows, which `-o` also
+prints on standard error. Here are its first columns:
 
     #  core  status     reference  events  uncertainty_ns  offset_ns  drift_ppm   min_ppm   max_ppm
     #     0  reference          -   19837               2          -          -         -         -
@@ -39,13 +39,31 @@ standard error. Here are its first columns:
 | `unaligned` | It exchanged no messages with another core, and keeps its own clock. |
 
 `uncertainty_ns` is the most that any of a core's times can differ from what the reference's clock
-really showed, with smoothing included. `offset_ns` is what was added to the time of the core's first
+really showed, with any shift included. `offset_ns` is what was added to the time of the core's first
 event, before smoothing. `drift_ppm` is positive for a fast clock, and `min_ppm` and `max_ppm` bound
-it. `moved` and `max_shift_ns` say how many events were smoothed, and how far at most.
+it. `moved` and `max_shift_ns` say how many events were shifted, and how far at most.
 
 The bounds assume that each clock keeps a steady rate, within `--max-drift` (1000 ppm) of the
 reference's. Wander that's small beside the messages' latency leaves no sign in a trace, so if your
 clocks have some, say how much with `--wander`.
+
+## Whole steps
+A logic analyser or a waveform viewer works in whole samples. `--step NS`, from 1 (the default) to
+1,000,000,000, rounds every core's times up to multiples of NS, after smoothing. With `--step 1000`,
+2001 becomes 3000, and -2500 becomes -2000. Times are still written in nanoseconds.
+
+    tmp/clockmend mend tmp/board/*.trace --step 10 -o tmp/timeline.tsv
+
+The move counts in `shift_ns`, `moved`, `max_shift_ns` and `uncertainty_ns`. The rest of the summary,
+the `--clocks` file and each `time_ns` less its `shift_ns` are the same whatever the step.
+
+**A receive is still later than its send.** If both would round to the same step, the receive is put
+off to the next, and whatever has to follow it moves as far as it must. So a chain of replies takes
+at least a step for each message. If the board's replies are quicker than that, the shifts keep
+growing: choose a step below the messages' latency, and look at `max_shift_ns`.
+
+Events that are put off wait in memory. If more than 65,536 are waiting at once (or `--window`, if
+that's more), other events may be put off with them, even an unaligned core's.
 
 ## Long captures
 Boards warm and cool, so over a long capture no one rate fits a clock. `--steady-for NS` says that
@@ -100,6 +118,7 @@ The traces are read three times, so they have to be files and not pipes.
 3. **Smooth.** Events are merged by their corrected times. A receive that's still too early moves to
    1 ns after its send, and the shift fades by 1 ns in 128 (`merge`). The events before it move on
    the same slope, as far back as `--window` reaches and their own messages allow (`window`).
+   With `--step`, times are then rounded up, and the events are sorted again (`grid`).
 
 With `--steady-for`, the second pass also keeps a hull for each short stretch of each link (`trail`).
 What the option promises (`steadiness`) turns those into a floor and a ceiling for each clock
@@ -111,7 +130,8 @@ test machine, 300 million events from 8 cores took 64 s and 13 MB, and 20 millio
 that all write to each other took 17 s and 50 MB. With delays that were chosen to fill every link's
 hull, such a board took about 230 MB. With the shortest `--steady-for` that's allowed, 20 million
 events from 8 cores took about 50 MB and up to twice as long as without it. On 256 cores they took
-385 MB, and the worst board that was tried took 575 MB.
+385 MB, and the worst board that was tried took 575 MB. `--step` added up to 22 MB and 30% more
+time to 20 million events from 8 cores.
 
 ## The trace format
 Fixed-width numbers are little-endian, and a *varint* is unsigned LEB128, up to 2^62.
@@ -148,21 +168,27 @@ order, though some may be lost. There's no checksum, so a flipped bit can go unn
   starts at the previous one's final time and offset. A core has none exactly when it has no events.
 - *Order.* On the timeline, every receive is later than its send, time never runs backward, and each
   core's events keep their order. Smoothing only moves events later.
+- *Steps.* Every time is a multiple of `--step`. Less its shift, it's what its core's correction
+  gives, and that's chosen without knowing the step. If no message's ends round to the same step,
+  each time is just its smoothed one, rounded up. *Order* and *No loss* hold with any step.
 - *No loss.* Each event that was read is on the timeline once, with what its core recorded.
 - *The audit never stops a run.* It checks order and loss as the timeline is written, and refuses
-  only what breaks those rules. The merge and the smoothing keep them, and leave no receive waiting.
+  only what breaks those rules. Merging, smoothing and stepping keep them, and leave no receive
+  waiting.
 - *Unaligned.* A core is unaligned exactly when no message between it and another core is in both of
   their traces. It's then given no correction for offset or drift.
 - *Memory.* The window holds at most `--window` events, a hull 64 corners, a trace's buffer 8,192
   events, and the links 2^20 send times between them. A trail holds less than its share of points.
-  Working out those shares is only tested.
+  Working out those shares is only tested. Between the window's batches, `--step` keeps back fewer
+  than twice 65,536 events, or twice `--window` if that's more. Its other memory is only tested.
 
 **Where the proofs stop**
 - The passes are proved of the events that they read, and suppose that each pass reads the same ones.
   Handing the file to the decoder in pieces, and rewinding it, are only tested.
 - They end at the entries that the audit accepts, and the summary's values. Passing those on and
   writing them as text are only tested.
-- They put no limit on how far smoothing moves an event, even an unaligned core's.
+- They put no limit on how far smoothing moves an event, even an unaligned core's. Nor do they limit
+  `--step`, once it has had to put off a receive.
 - Outside the decoder, they say nothing of a run that overflows or otherwise panics, or never ends.
 - They don't show that good traces are accepted by the checks for misnumbered messages and circles.
 
@@ -184,7 +210,8 @@ time backward, which the proof of *Correcting* relies on.
   change, and that the table of clocks converts every event to within 2 ns.
 - That a receive with no send moves nothing, and that a board whose messages never lead back needs no
   smoothing, unless a link has had to forget some of their times or `--steady-for` is given.
-- That merging and smoothing move events just as far as slow, plain versions do.
+- That merging, smoothing and stepping move events just as far as slow, plain versions do.
+- That the summary counts the moves of `--step`, and that the table of clocks is the same with it.
 - That arbitrary traces are mended exactly when some order is possible, and that extreme times don't
   overflow.
 - That damaged traces are mended or refused without a crash, and that `-o` and `--clocks` save all or
