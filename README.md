@@ -162,35 +162,42 @@ order, though some may be lost. There's no checksum, so a flipped bit can go unn
   padded varints or needless turns records. Each event gets its core's true count, however many turns
   the core was quiet for, as a time that's less than 1 ns from the exact one. No bytes can make the
   decoder index out of range or overflow, short of a file of 2^63 events.
-- *Matching.* A receive counts as matched exactly when its send is in the sender's trace.
+- *Matching.* A receive is treated as matched exactly when its send is in the sender's trace.
 - *Correcting.* Correcting a clock never swaps two of its events, even across a join between pieces.
-- *Pieces.* A core's pieces run from the first time that the census found to the last, and each
-  starts at the previous one's final time and offset. A core has none exactly when it has no events.
+- *Pieces.* In the table of clocks, each of a core's pieces starts at the time and offset where the
+  previous one ended. A core has none exactly when it has no events. That they run from its first
+  event to its last is only tested.
 - *Order.* On the timeline, every receive is later than its send, time never runs backward, and each
   core's events keep their order. Smoothing only moves events later.
-- *Steps.* Every time is a multiple of `--step`. Less its shift, it's what its core's correction
-  gives, and that's chosen without knowing the step. If no message's ends round to the same step,
-  each time is just its smoothed one, rounded up. *Order* and *No loss* hold with any step.
+- *Steps.* Every `time_ns` is a multiple of `--step`, and `time_ns` less `shift_ns` is the same
+  whatever the step. If no message in the whole capture has its send and receive round to the same
+  step, each time is just rounded up. *Order* and *No loss* hold with any step.
 - *No loss.* Each event that was read is on the timeline once, with what its core recorded.
-- *The audit never stops a run.* It checks order and loss as the timeline is written, and refuses
-  only what breaks those rules. Merging, smoothing and stepping keep them, and leave no receive
-  waiting.
+- *The audit never stops a run,* unless a trace changes while it's being read. The audit is a last
+  check of *Order* and *No loss*, made as the timeline is written.
 - *Unaligned.* A core is unaligned exactly when no message between it and another core is in both of
   their traces. It's then given no correction for offset or drift.
-- *Memory.* The window holds at most `--window` events, a hull 64 corners, a trace's buffer 8,192
-  events, and the links 2^20 send times between them. A trail holds less than its share of points.
-  Working out those shares is only tested. Between the window's batches, `--step` keeps back fewer
-  than twice 65,536 events, or twice `--window` if that's more. Its other memory is only tested.
+- *Buffers.* Smoothing holds at most `--window` events, and reading holds 8,192 for each trace.
+  Between batches of events, `--step` holds fewer than 131,072, or twice `--window` if that's more.
+  Pairing messages keeps at most 2^20 send times, and 64 messages for each link. With `--steady-for`,
+  each link also keeps fewer messages than a limit that it's given. Choosing those limits, and the
+  ceiling on memory as a whole, are only tested.
 
 **Where the proofs stop**
-- The passes are proved of the events that they read, and suppose that each pass reads the same ones.
-  Handing the file to the decoder in pieces, and rewinding it, are only tested.
-- They end at the entries that the audit accepts, and the summary's values. Passing those on and
-  writing them as text are only tested.
-- They put no limit on how far smoothing moves an event, even an unaligned core's. Nor do they limit
-  `--step`, once it has had to put off a receive.
+- They don't show that any time is close to the true one. They put no limit on a clock's correction,
+  or on how far smoothing moves an event, even an unaligned core's. Nor do they limit `--step`, once
+  it has had to put off a receive.
+- In the summary, they cover only each core's count of events, and whether it's unaligned. The rest
+  is only tested, including the uncertainties and the totals of matched and unmatched messages.
+- They cover the events that were read, and suppose that all three readings of a trace give the same
+  ones. Fetching its bytes from the file, and refusing a trace that's cut short, are only tested.
+- They don't show that good traces get past the checks for misnumbered messages, and for receives
+  that wait on each other in a circle.
+- Writing the timeline, the summary and the table of clocks as text is only tested.
 - Outside the decoder, they say nothing of a run that overflows or otherwise panics, or never ends.
-- They don't show that good traces are accepted by the checks for misnumbered messages and circles.
+
+**A known bug.** With `--steady-for`, a large board's one-way cores can be put hours or years out,
+or the command can crash. REVIEWS.md has examples.
 
 **Checked on every run.** Each event still has to pass the audit before it's written, and at the end
 each core's count has to equal its trace's, or the command panics. So order holds even if a trace is
