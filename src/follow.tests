@@ -1,24 +1,26 @@
+import codec
 import system { FakeDisk }
 import ./fit { Piece }
 import ./mend { CoreSummary }
 import ./samples
-import ./true_runs { TrueTrace, warming_run }
+import ./true_runs { Clusters, TrueTrace, cascading_run, clustered_run, warming_run }
 
 with Fs, Disk, FileInfo, FileControl = FakeDisk.new()
 
 const second = 1_000_000_000
 
-// `misses` has how far each event is from the truth, with its true time.
-data Outcome { cores: List<CoreSummary>, misses: List<(Int, Int)>, moved_events: Int }
+// `misses` has how far each event is from the truth, with its true time and its core.
+data Outcome { cores: List<CoreSummary>, misses: List<(Int, Int, u8)>, moved_events: Int }
 
-// It uses the ticket's options, and core 0 has to be the reference.
-fn outcome_of(run: [TrueTrace]) -> Outcome {
-  var traces = samples.open_files(run.map(trace => trace.file())), misses = List<(Int, Int)>()
-  tolerance = Tolerance { max_slope: fit.slope_for_drift(1000), wander: 200 }
-  plan = mend.make_plan(edit traces, tolerance, steady_for: second)
+// The defaults are README.md's options. Core 0 has to be the reference.
+fn outcome_of(run: [TrueTrace], wander: Int = 200, steady_for: SteadyFor? = second) -> Outcome {
+  var traces = samples.open_files(run.map(trace => trace.file())), misses = List<(Int, Int, u8)>()
+  tolerance = Tolerance { max_slope: fit.slope_for_drift(1000), wander }
+  plan = mend.make_plan(edit traces, tolerance, steady_for: steady_for)
   summary = plan.write_timeline(edit traces, 65_536, 1, entry => {
     true_time = run[entry.core].true_times[entry.index]
-    misses.push(((entry.time - Int(run[0].clock.reading(true_time) / second)).abs(), true_time))
+    miss = (entry.time - Int(run[0].clock.reading(true_time) / second)).abs()
+    misses.push((miss, true_time, entry.core))
   })
 
   expect summary.cores[0].fit.standing is :reference
@@ -34,8 +36,14 @@ fn outcome_of(run: [TrueTrace]) -> Outcome {
 
 // The worst miss between these seconds.
 fn Outcome.worst_miss(self, from: Int = 0, to: Int = 61) -> Int {
-  @misses.filter(((_, time)) => from * second <= time < to * second).map(miss => miss.0).max()
+  @misses.filter(((_, time, _)) => from * second <= time < to * second).map(miss => miss.0).max()
     else panic("there are marks")
+}
+
+// The worst miss on the reference and the aligned cores.
+fn Outcome.worst_bounded_miss(self) -> Int {
+  @misses.filter(miss => @cores[miss.2].fit.standing is not :one_way(_)).map(miss => miss.0).max()
+    else panic("the reference has events")
 }
 
 fn Outcome.worst_uncertainty(self) -> Int {
@@ -114,4 +122,37 @@ test "a core is followed by whichever route it has at the time" {
 test "a link that takes turns in each direction is followed throughout" {
   outcome = outcome_of(warming_run(2, 5000, 1, (from, _, now) => (from == 0) == (now % 20 < 10)))
   expect outcome.moved_events == 0 and outcome.worst_miss() < 1000
+}
+
+test "clusters that each write to the one before leave the reference where it is" {
+  board = each(
+    Clusters { wiring: :ring, count: 4, size: 8, slow: 100_000 },
+    Clusters { wiring: :ring, count: 8, size: 8, slow: 100_000 },
+    Clusters { wiring: :ring, count: 2, size: 32, slow: 200 },
+    Clusters { wiring: :ring, count: 4, size: 4, slow: 1_000_000 },
+    Clusters { wiring: :two_way_chain, count: 3, size: 16, slow: 100_000 },
+  )
+  run = clustered_run(board, 1, first => (first, first - board.size))
+  outcome = outcome_of(run, each(200, 0))
+  expect outcome.worst_bounded_miss() <= 10_000
+  expect outcome.worst_miss() <= 2 * outcome_of(run, 0, none).worst_miss() + 10_000
+}
+
+// Each line is a trace, in base64. The clocks are perfect, and tick once a microsecond.
+const coarse_boards = embed "../test/boards/"
+
+test "clusters with coarse clocks and few messages stay near the times that they recorded" {
+  (_, lines) = coarse_boards[each(0..3)]
+  var traces =
+    samples.open_files(lines.words().map(line => codec.from_base64(line) else panic("it's base64")))
+  tolerance = Tolerance { max_slope: fit.slope_for_drift(1000), wander: 2000 }
+  plan = mend.make_plan(edit traces, tolerance, steady_for: 50_000_000)
+  _ = plan.write_timeline(edit traces, 65_536, 1, entry => {
+    expect (entry.time - entry.event.time).abs() <= 2_000_000
+  })
+}
+
+test "a large board's one-way cores stay near their true times" {
+  run = cascading_run(each(128, 256), each(1, 2, 3))
+  expect outcome_of(run, each(200, 0)).worst_miss() <= second / 10
 }

@@ -164,6 +164,99 @@ pub fn warming_run(
   traces
 }
 
+// A message, by its true times. It has no latency if it's lost.
+pub data Message { sender: Int, receiver: Int, sent: Int, latency: Int? }
+
+pub const perfect_clock = TrueClock { hertz: 100_000_000, head_start: 0, parts_per_billion: 0 }
+
+// No message may overtake another on its link.
+pub fn run_of(clocks: [TrueClock], messages: [Message]) -> List<TrueTrace> {
+  var happenings = List<(Int, Int, events.Kind, Int, Int)>(), counts = Map<(Int, Int), Int>()
+  for Message { sender, receiver, sent, latency } in messages.sorted_by(message => message.sent) {
+    edit number = counts.get_or_insert((sender, receiver), 0)
+    happenings.push((sent, sender, :send, receiver, number))
+    if latency is some(wait) { happenings.push((sent + wait, receiver, :receive, sender, number)) }
+    number += 1
+  }
+
+  var traces = List.filled_by(clocks.size, core => TrueTrace { core: u8(core), clock: clocks[core] })
+  for (time, core, kind, peer, number) in happenings.sorted_by(happening => happening.0) {
+    traces[core].record(time, kind, u8(peer), number)
+  }
+
+  traces
+}
+
+// A message in each period, which takes from `least` ns to twice that.
+pub fn regular_messages(
+  sender: Int,
+  receiver: Int,
+  count: Int,
+  period: Int,
+  least: Int,
+  edit rng: Rng,
+) -> List<Message> {
+  List.filled_by(count, i => {
+    sent = i * period + rng.below(period / 2)
+    Message { sender, receiver, sent, latency: least + rng.below(least) }
+  })
+}
+
+pub type Wiring = ring | two_way_chain
+
+// Messages take 200 ns or more within a cluster, and `slow` or more between two.
+pub data Clusters { wiring: Wiring, count: Int, size: Int, slow: Int, seconds: Int = 10 }
+
+// The clocks are perfect, and each link carries 50 messages a second. `bridge` is given the first
+// core of each cluster after the first, and returns the sender and receiver that join it on.
+pub fn clustered_run(board: Clusters, seed: u64, bridge: fn(Int) -> (Int, Int)) -> List<TrueTrace> {
+  var rng = random.new(seed), links = List<(Int, Int, Int)>()
+  cores = board.count * board.size
+  for core in 0..cores {
+    first = core - core % board.size
+    next = first + (core + 1) % board.size
+    match board.wiring {
+      :ring => if next != core { links.push((core, next, 200)) }
+      :two_way_chain => if next > core { links.extend([(core, next, 200), (next, core, 200)]) }
+    }
+
+    if core == first and core > 0 {
+      (sender, receiver) = bridge(core)
+      links.push((sender, receiver, board.slow))
+    }
+  }
+
+  messages = links.flat_map(((sender, receiver, least)) => {
+    regular_messages(sender, receiver, 50 * board.seconds, billion / 50, least, edit rng)
+  })
+
+  run_of(List.filled(cores, perfect_clock), messages)
+}
+
+// For 10 s, each core writes to the next, and to a few of the seven after that. Each link is busy
+// for only part of the time. The clocks are steady, and within 1 ms and 50 ppm of the truth.
+pub fn cascading_run(cores: Int, seed: u64) -> List<TrueTrace> {
+  var rng = random.new(seed), messages = List<Message>()
+  for sender in 0..cores {
+    for receiver in sender + 1..min(sender + 9, cores) {
+      if receiver > sender + 1 and rng.below(10) >= 3 { continue }
+      (start, end) = (rng.below(10 * billion), rng.below(10 * billion))
+      for _ in 0..50 {
+        sent = rng.between(min(start, end), max(start, end))
+        messages.push(Message { sender, receiver, sent, latency: 1000 })
+      }
+    }
+  }
+
+  clocks = List.filled_by(cores, _ => TrueClock {
+    ..perfect_clock,
+    head_start: rng.below(1_000_000),
+    parts_per_billion: rng.between(-50_000, 50_000),
+  })
+
+  run_of(clocks, messages)
+}
+
 // The same run, on clocks whose rates change by up to 400 ppm. Returns it with a --steady-for and a
 // --wander that only just hold. Each clock has a slow sine or a quick one.
 pub fn sway(run: [TrueTrace], seed: u64) -> (List<TrueTrace>, Int, Int) {
