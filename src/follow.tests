@@ -1,9 +1,10 @@
 import codec
+import random
 import system { FakeDisk }
 import ./fit { Piece }
 import ./mend { CoreSummary }
 import ./samples
-import ./true_runs { Clusters, TrueTrace, cascading_run, clustered_run, warming_run }
+import ./true_runs { Clusters, TrueTrace, Wiring, cascading_run, clustered_run, warming_run }
 
 with Fs, Disk, FileInfo, FileControl = FakeDisk.new()
 
@@ -155,4 +156,28 @@ test "clusters with coarse clocks and few messages stay near the times that they
 test "a large board's one-way cores stay near their true times" {
   run = cascading_run(each(128, 256), each(1, 2, 3))
   expect outcome_of(run, each(200, 0)).worst_miss() <= second / 10
+}
+
+type ClusterCount = Int where 2 <= it <= 8
+type ClusterSize = Int where 1 <= it <= 8
+type Latency = Int where 200 <= it <= 1_000_000
+
+// A one-way link hides its own latency, and can excuse no more than that.
+test "however clusters are joined one way, no core is further out than the latencies add up to" (
+  wiring: Wiring,
+  count: ClusterCount,
+  size: ClusterSize,
+  slow: Latency,
+  has_wander: Bool,
+  seed: u64,
+) {
+  var rng = random.new(seed)
+  run = clustered_run(Clusters { wiring, count, size, slow, seconds: 3 }, seed, first => {
+    (own, earlier) = (first + rng.below(size), first - 1 - rng.below(min(first, 2 * size)))
+    if rng.below(4) == 0 { (earlier, own) } else { (own, earlier) }
+  })
+
+  outcome = outcome_of(run, if has_wander { 200 } else { 0 })
+  expect outcome.worst_bounded_miss() <= 10_000
+  expect outcome.worst_miss() <= count * (2 * slow + 400 * size)
 }

@@ -46,6 +46,20 @@ test "a curve is pushed clear of every point, and never toward one" (
   expect curve.offsets.all(offset => side.sign * offset <= 0)
 }
 
+// Otherwise a move would grow as it was passed from core to core.
+test "clearing a curve moves no knot further than some point was out" (
+  pairs: List<(u16, i16)>,
+  offsets: [i8; 11],
+  side: Side,
+) {
+  points = points_of(pairs.map(((x, y)) => (x % 10_001, Int(y))))
+  curve = Curve(grid, offsets.map(offset => Int(offset)))
+  needed = points.map(point => side.sign * curve.offset_at(point.x) - point.y).max() else 0
+  for knot, offset in clear_of(points, side, curve, steady).offsets {
+    expect (offset - curve.offsets[knot]).abs() <= max(needed, 0)
+  }
+}
+
 test "a floor that's above the ceiling is split evenly" {
   curve = clear_of_both(
     points_of([(3000, -300)]),

@@ -569,6 +569,45 @@ test "with --steady-for, any traces that can be put in order are mended" (
   check_rules(recorded_in(rows), timeline, summary)
 }
 
+// Each core writes to the next few, and sometimes to the last few. Its clock jumps at random, by up
+// to 2^bits ns in all.
+fn wild_rows(cores: Int, bits: Int, seed: u64) -> List<List<samples.Row>> {
+  var rng = random.new(seed), rows = List.filled(cores, List<samples.Row>())
+  (forward, back_percent) = ([1, -1][rng.below(2)], rng.below(2) * rng.below(30))
+  for _ in 0..8 * cores {
+    sender = rng.below(cores)
+    direction = if rng.below(100) < back_percent { -forward } else { forward }
+    receiver = sender + direction * (1 + rng.below(3))
+    if not (0 <= receiver < cores) { continue }
+    number = rows[sender].count(row => row.1 is :send and row.2 == receiver)
+    rows[sender].push((0, :send, u8(receiver), number))
+    rows[receiver].push((0, :receive, u8(sender), number))
+  }
+
+  for edit own in rows {
+    for i, time in List.filled_by(own.size, _ => rng.below(1 << bits)).sorted() { own[i].0 = time }
+  }
+
+  rows
+}
+
+type FewStretches = Int where 1 <= it <= 12
+type TimeBits = Int where 1 <= it <= 50
+
+test "with --steady-for, a large board is mended however wild its clocks are" (
+  last_core: u8,
+  bits: TimeBits,
+  max_drift: fit.Ppm,
+  wander: LocalTime,
+  stretches: FewStretches,
+  seed: u64,
+) {
+  rows = wild_rows(1 + Int(last_core), bits, seed)
+  steady_for = steady_for_cutting([1 << bits], stretches)
+  (timeline, summary) = mended(open_rows(rows), 64, max_drift, wander, steady_for: steady_for)
+  check_rules(recorded_in(rows), timeline, summary)
+}
+
 // Each clock's rate changes suddenly, by as much as the options allow, a stretch apart.
 // The cores are in a chain, and now and then a message goes along it and back in an instant.
 test "the uncertainty holds when rates change as sharply as they may" (

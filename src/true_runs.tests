@@ -175,11 +175,15 @@ pub fn run_of(clocks: [TrueClock], messages: [Message]) -> List<TrueTrace> {
   for Message { sender, receiver, sent, latency } in messages.sorted_by(message => message.sent) {
     edit number = counts.get_or_insert((sender, receiver), 0)
     happenings.push((sent, sender, :send, receiver, number))
-    if latency is some(wait) { happenings.push((sent + wait, receiver, :receive, sender, number)) }
+    if latency is some(wait) {
+      happenings.push((sent + wait, receiver, :receive, sender, number))
+    }
+
     number += 1
   }
 
-  var traces = List.filled_by(clocks.size, core => TrueTrace { core: u8(core), clock: clocks[core] })
+  var traces =
+    List.filled_by(clocks.size, core => TrueTrace { core: u8(core), clock: clocks[core] })
   for (time, core, kind, peer, number) in happenings.sorted_by(happening => happening.0) {
     traces[core].record(time, kind, u8(peer), number)
   }
