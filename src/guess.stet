@@ -152,18 +152,15 @@ fn height_along(points: [Point], x: Int) -> Int {
   left.y + if points.get(next) is some(right) { rounded(rise(left, right, x)) } else { 0 }
 }
 
-// Moves the knots next to each point just far enough for the curve to clear it.
+// Moves each piece clear of its points. Both of its knots go the whole distance. Tilting it would
+// move one further than that, and the moves would then grow from each core to the next.
 pub fn clear_of(points: [Point], side: Side, curve: Curve, steadiness: Steadiness) -> Curve {
   var heights = curve.offsets.map(offset => side.sign * offset)
   for point in points {
     (piece, into) = curve.grid.locate(point.x)
-    far = F64(into) / F64(curve.grid.step)
-    near = 1.0 - far
-    excess = near * F64(heights[piece] - point.y) + far * F64(heights[piece + 1] - point.y)
-    if excess > 0.0 {
-      push = excess / (near * near + far * far)
-      heights[piece] -= rounded((near * push).ceil())
-      heights[piece + 1] -= rounded((far * push).ceil())
+    excess = side.sign * curve.offset_at(point.x) - point.y
+    for knot in piece + Int(into == curve.grid.step)..=piece + Int(into > 0) {
+      heights[knot] = min(heights[knot], side.sign * curve.offsets[knot] - excess)
     }
   }
 
