@@ -31,6 +31,10 @@ pub type Curve { pub readonly grid: Grid, pub readonly offsets: List<Int> }
 
 pub fn Curve.new(grid: Grid, take offsets: List<Int>) -> Curve { Curve { grid, offsets } }
 
+pub fn Curve.moved_by(self, distance: Int) -> Curve {
+  Curve(@grid, @offsets.map(offset => offset + distance))
+}
+
 pub inline fn Curve.offset_at(self, time: Int) -> Int {
   claim time + result == @converted(time)
 

@@ -136,7 +136,9 @@ fn Follower.follow_rest_of_group(edit self, reference: Size) {
     if circle.reaches(reference) { @push(circle, :ceiling) }
   }
 
-  for circle in reverse circles { @push(circle, :floor) }
+  for circle in reverse circles {
+    if not circle.reaches(reference) { @push(circle, :floor) }
+  }
 }
 
 // Moves each core in turn to the middle of the room that its placed neighbors leave it.
@@ -156,13 +158,46 @@ fn Follower.settle(edit self, cores: [Size]) {
   }
 }
 
+// Moves a circle clear of its messages with other circles on this side. Several cores go by one
+// distance at all times, since moving each by itself would make them contradict each other.
 fn Follower.push(edit self, circle: Circle, side: Side) {
-  for _ in 0..min(circle.outward.size, settling_rounds) {
-    for core in circle.outward {
-      @guesses[core] =
-        Guess.trusted(guess.clear_of(@points(side, core), side, @curve_of(core), @steadiness))
-    }
+  cores = circle.outward
+  if cores is [core] {
+    @guesses[core] =
+      Guess.trusted(guess.clear_of(@points(side, core), side, @curve_of(core), @steadiness))
+    return
   }
+
+  shortfalls = cores.filter_map(core => @shortfall(core, side, peer => not circle.has(peer)))
+  var distance = shortfalls.max() else return
+
+  // Smoothing only moves events later, so it mustn't get out of a circle toward the reference.
+  if side is :ceiling { distance += @most_smoothing_within(circle) }
+  if distance <= 0 { return }
+  for core in cores {
+    @guesses[core] = Guess.trusted(@curve_of(core).moved_by(-side.sign * distance))
+  }
+}
+
+// A shift can grow at each core that it's passed through.
+fn Follower.most_smoothing_within(self, circle: Circle) -> Int {
+  circle.outward
+    .filter_map(core => @shortfall(core, :ceiling, peer => circle.has(peer)))
+    .sum(shortfall => max(shortfall, 0))
+}
+
+// The most by which one of the core's messages with these peers arrives too soon, on this side.
+// It's negative if they all have time to spare, and none if there are no such messages.
+fn Follower.shortfall(self, core: Size, side: Side, counts: fn(Size) -> Bool) -> Int? {
+  own = @curve_of(core)
+  var most: Int? = none
+  @network.each_message(core, side, (peer, own_time, peer_time) => {
+    if not counts(peer) { return }
+    excess = guess.excess(own, side, point_of(side, own_time, peer_time, @curve_of(peer)))
+    most = max(most else excess, excess)
+  })
+
+  most
 }
 
 fn Follower.curve_of(self, core: Size) -> read Curve {

@@ -152,15 +152,22 @@ fn height_along(points: [Point], x: Int) -> Int {
   left.y + if points.get(next) is some(right) { rounded(rise(left, right, x)) } else { 0 }
 }
 
+// How far the curve is on the wrong side of the point.
+pub inline fn excess(curve: Curve, side: Side, point: Point) -> Int {
+  side.sign * curve.offset_at(point.x) - point.y
+}
+
 // Moves each piece clear of its points. Both of its knots go the whole distance. Tilting it would
 // move one further than that, and the moves would then grow from each core to the next.
 pub fn clear_of(points: [Point], side: Side, curve: Curve, steadiness: Steadiness) -> Curve {
   var heights = curve.offsets.map(offset => side.sign * offset)
   for point in points {
     (piece, into) = curve.grid.locate(point.x)
-    excess = side.sign * curve.offset_at(point.x) - point.y
+    distance = excess(curve, side, point)
+
+    // A point that's exactly at a knot moves only that one.
     for knot in piece + Int(into == curve.grid.step)..=piece + Int(into > 0) {
-      heights[knot] = min(heights[knot], side.sign * curve.offsets[knot] - excess)
+      heights[knot] = min(heights[knot], side.sign * curve.offsets[knot] - distance)
     }
   }
 
