@@ -18,11 +18,13 @@
    further than its piece's says.
 6. Memory has a ceiling that doesn't depend on the capture's length. With the default window, no
    board takes over 1 GB.
-7. A damaged trace never crashes the command, and a failed run never spoils a file.
+7. No board and no damaged trace crashes the command, and a failed run never spoils a file.
 8. A core's pieces run from its first event to its last without a gap or a jump, and give each
    event's time before smoothing to within 2 ns.
 9. Every `time_ns` is a multiple of `--step`.
 10. An event's `time_ns` less its `shift_ns` is the same whatever the step.
+11. `--steady-for` never takes a one-way core's correction further from its straight line than the
+    limit in README.md.
 
 ## Other rules
 The owner has settled these eight, and that rule 6 is a ceiling which memory may rise to:
@@ -61,6 +63,9 @@ The rest:
   of them. That can worsen the fit, but the bounds stay true.
 - One-way cores are followed only as far as `--wander` lets a clock bend, or the `wander_ns` of a
   strained group. With none, they keep one straight line, in several pieces.
+- The limit in rule 11 outranks the messages. Where a one-way core's straight line is further out than
+  that, as it can be far down a chain of rarely used links, the core stays at the limit, and
+  smoothing puts its messages in order.
 - A core whose events all have one time has a piece of no length, and with `--steady-for` no drift.
 - `mend -o` won't replace a trace, and `simulate` won't write into a folder that has files.
 - The `--clocks` file is saved last, so a run that can't finish its timeline leaves that file alone.

@@ -196,8 +196,14 @@ order, though some may be lost. There's no checksum, so a flipped bit can go unn
 - Writing the timeline, the summary and the table of clocks as text is only tested.
 - Outside the decoder, they say nothing of a run that overflows or otherwise panics, or never ends.
 
-**A known bug.** With `--steady-for`, a large board's one-way cores can be put hours or years out,
-or the command can crash. REVIEWS.md has examples.
+**The limit on a one-way core.** Its times are a guess, since a link that's only used one way hides
+its own latency. But on every board, `--steady-for` keeps that guess near the straight line that the
+core gets without it. Each `time_ns` less its `shift_ns` changes by at most
+
+    2 × drift × T  +  4 × wander × (T / NS, rounded up)
+
+and 3 ns of rounding. T is how long the longest trace lasts, drift is `--max-drift`, and wander is
+`--wander`, or a strained group's `wander_ns`. For 10 s with the options above, that's 20.008 ms.
 
 **Checked on every run.** Each event still has to pass the audit before it's written, and at the end
 each core's count has to equal its trace's, or the command panics. So order holds even if a trace is

@@ -6,7 +6,7 @@ import ./hull { Hull, Point, Slope, Slopes, slope_bits }
 
 pub data Line { offset: Int = 0, slope: Slope = 0 }
 
-pub inline fn Line.offset_at(self, time: LocalTime) -> Int {
+pub inline fn Line.offset_at(self, time: Int) -> Int {
   @offset + Int((i128(@slope) * time) >> slope_bits)
 }
 

@@ -1,5 +1,7 @@
 // A correction that follows a clock in straight pieces, which join without jumps.
+import ./corridor { Line }
 import ./events { LocalTime }
+import ./hull { slope_bits }
 
 // The times at which the pieces begin and end, which are called knots. The last knot may be a few
 // nanoseconds after the core's last event.
@@ -9,7 +11,8 @@ pub data Grid { start: LocalTime, step: Int, pieces: Size } where step >= 1 and 
 pub fn Grid.covering(first: LocalTime, last: LocalTime, longest: Int) -> Grid {
   require first <= last, longest >= 1
 
-  span = max(last - first, 1)
+  // A line's offset can change by 1 ns in any time, which would be too steep for a piece of 1 ns.
+  span = max(last - first, min(2, longest))
   step = span.ceil_div(span.ceil_div(longest))
   Grid { start: first, step, pieces: span.ceil_div(step) }
 }
@@ -33,6 +36,23 @@ pub fn Curve.new(grid: Grid, take offsets: List<Int>) -> Curve { Curve { grid, o
 
 pub fn Curve.moved_by(self, distance: Int) -> Curve {
   Curve(@grid, @offsets.map(offset => offset + distance))
+}
+
+pub spec fn Curve.is_within(self, distance: Int, line: Line) -> Bool {
+  every knot, offset in @offsets {
+    time = @grid.start + knot * @grid.step
+    (offset - line.offset - ((line.slope * time) >> slope_bits)).abs() <= distance
+  }
+}
+
+// The nearest curve that's within this distance of the line.
+pub fn Curve.held_within(self, distance: Size, line: Line) -> Curve {
+  claim result.is_within(distance, line)
+
+  Curve(@grid, List.filled_by(@offsets.size, knot => {
+    straight = line.offset_at(@grid.knot(knot))
+    @offsets[knot].clamp(straight - distance, straight + distance)
+  }))
 }
 
 pub inline fn Curve.offset_at(self, time: Int) -> Int {

@@ -3,9 +3,10 @@ import ./bounds { Tolerance }
 import ./census { Tally }
 import ./correction { Correction }
 import ./curve { Curve, Grid }
+import ./events
 import ./fit { Bound, Fit, clearance }
 import ./guess { Guess, doubt_at }
-import ./hull { Point }
+import ./hull { Point, slope_bits }
 import ./limits { Limits }
 import ./network { Circle, Network, Side }
 import ./steadiness { SteadyFor, Steadiness }
@@ -17,14 +18,31 @@ const clearing_rounds = 2
 // How long a piece may be, and the stretch that each hull of a trail covers.
 pub fn longest_piece(steady_for: SteadyFor) -> Int { steady_for.ceil_div(4) }
 
+// How far a one-way core's curve may be from its straight line. That's about how far the tolerance
+// lets two corrections of one clock part, over the longest trace.
+fn leeway_for(tallies: [Tally], tolerance: Tolerance, steady_for: SteadyFor) -> Size {
+  longest = tallies.map(tally => tally.span()).max() else panic("there's a reference")
+  drift = i128(longest) * tolerance.max_slope / ((1 << slope_bits) + tolerance.max_slope)
+  wander = i128(tolerance.wander) * longest.ceil_div(steady_for)
+  Int(min(2 * drift + 4 * wander, events.max_local_time))
+}
+
 type Follower {
   network: read Network,
   tallies: [Tally],
   straight_fits: [Fit],
   grids: [Grid],
   steadiness: Steadiness,
+  leeway: Size,
   guesses: List<Guess?>,
 }
+  // No guess takes a one-way core further from its straight line than the leeway.
+  claim @guesses.size == @straight_fits.size and every core, straight in @straight_fits {
+    if straight is Fit { standing: :one_way(_), correction: :straight(line) }
+        and @guesses[core] is some(guessed) {
+      guessed.curve.is_within(@leeway, line)
+    }
+  }
 
 // The straight fits give the groups, their references, and which cores can be bounded.
 pub fn follow_clocks(
@@ -57,7 +75,8 @@ pub fn follow_clocks(
       straight_fits,
       grids,
       steadiness: found.steadiness,
-      guesses: List.filled(tallies.size, none),
+      leeway: leeway_for(tallies, Tolerance { ..tolerance, wander: found.wander }, steady_for),
+      guesses: List.filled(straight_fits.size, none),
     }
 
     follower.follow_circle(circle)
@@ -95,13 +114,15 @@ fn errors_of(correction: Correction, core: Size, tally: Tally, found: Limits) ->
 // by ceilings makes it too late. So the truth is likely nearer the one with fewer links.
 fn Follower.follow_circle(edit self, circle: Circle) {
   (reference, others) = (circle.outward[0], circle.outward[1..])
-  @guesses[reference] = Guess.trusted(Curve(Grid { start: 0, step: 1, pieces: 1 }, [0, 0]))
+  @place(reference, Guess.trusted(Curve(Grid { start: 0, step: 1, pieces: 1 }, [0, 0])))
   (earliest, latest) = (@one_sided_guesses(circle, :floor), @one_sided_guesses(circle, :ceiling))
   for core in others {
     (some(floor), some(ceiling)) = (earliest[core], latest[core]) else panic("it's in the circle")
     (hops_out, hops_back) = circle.hops(core)
-    @guesses[core] =
-      Guess.trusted(guess.between(floor, ceiling, hops_out, hops_back, @steadiness).curve)
+    @place(
+      core,
+      Guess.trusted(guess.between(floor, ceiling, hops_out, hops_back, @steadiness).curve),
+    )
   }
 
   @settle(others)
@@ -122,7 +143,7 @@ fn Follower.follow_rest_of_group(edit self, reference: Size) {
   while @network.best_known(core => @guesses[core] is not none) is some(next) {
     circle = @network.circle(next)
     for _ in 0..placing_rounds {
-      for core in circle.outward { @guesses[core] = @guess_among_neighbors(core) }
+      for core in circle.outward { @place(core, @guess_among_neighbors(core)) }
     }
 
     @settle(circle.outward)
@@ -145,15 +166,14 @@ fn Follower.follow_rest_of_group(edit self, reference: Size) {
 fn Follower.settle(edit self, cores: [Size]) {
   for _ in 0..settling_rounds {
     for core in cores {
-      @guesses[core] = Guess.trusted(@guess_among_neighbors(core).curve)
+      @place(core, Guess.trusted(@guess_among_neighbors(core).curve))
     }
   }
 
   for _ in 0..clearing_rounds {
     for core in cores {
       (floor, ceiling) = (@points(:floor, core), @points(:ceiling, core))
-      @guesses[core] =
-        Guess.trusted(guess.clear_of_both(floor, ceiling, @curve_of(core), @steadiness))
+      @place(core, Guess.trusted(guess.clear_of_both(floor, ceiling, @curve_of(core), @steadiness)))
     }
   }
 }
@@ -163,8 +183,10 @@ fn Follower.settle(edit self, cores: [Size]) {
 fn Follower.push(edit self, circle: Circle, side: Side) {
   cores = circle.outward
   if cores is [core] {
-    @guesses[core] =
-      Guess.trusted(guess.clear_of(@points(side, core), side, @curve_of(core), @steadiness))
+    @place(
+      core,
+      Guess.trusted(guess.clear_of(@points(side, core), side, @curve_of(core), @steadiness)),
+    )
     return
   }
 
@@ -175,7 +197,7 @@ fn Follower.push(edit self, circle: Circle, side: Side) {
   if side is :ceiling { distance += @most_smoothing_within(circle) }
   if distance <= 0 { return }
   for core in cores {
-    @guesses[core] = Guess.trusted(@curve_of(core).moved_by(-side.sign * distance))
+    @place(core, Guess.trusted(@curve_of(core).moved_by(-side.sign * distance)))
   }
 }
 
@@ -198,6 +220,15 @@ fn Follower.shortfall(self, core: Size, side: Side, counts: fn(Size) -> Bool) ->
   })
 
   most
+}
+
+// Each guess is made from others, so the leeway is applied to all of them and not just the last.
+fn Follower.place(edit self, core: Size, take guessed: Guess) {
+  if @straight_fits[core] is Fit { standing: :one_way(_), correction: :straight(line) } {
+    guessed.curve = guessed.curve.held_within(@leeway, line)
+  }
+
+  @guesses[core] = guessed
 }
 
 fn Follower.curve_of(self, core: Size) -> read Curve {

@@ -555,6 +555,32 @@ fn steady_for_cutting(times: [Int], stretches: Int) -> SteadyFor {
   max((times.max() else 0).ceil_div(stretches), 1_000_000)
 }
 
+// Checks the rules, and README.md's limit on a one-way core.
+fn check_followed(
+  rows: [List<samples.Row>],
+  capacity: Capacity,
+  max_drift: fit.Ppm,
+  wander: Int,
+  steady_for: SteadyFor,
+) {
+  (timeline, summary) = mended(open_rows(rows), capacity, max_drift, wander, steady_for: steady_for)
+  check_rules(recorded_in(rows), timeline, summary)
+
+  var group_wanders = List.filled(rows.size, wander)
+  for found in summary.cores {
+    if found.fit.standing is :bounded(bound) { group_wanders[bound.reference] = bound.wander }
+  }
+
+  (_, plain) = mended(open_rows(rows), capacity, max_drift, wander)
+  longest = rows.filter_map(own => own.last().map(last => last.0 - own[0].0)).max() else 0
+  for Entry { time, core, event, shift, .. } in timeline {
+    :one_way(reference) = summary.cores[core].fit.standing else continue
+    limit = 2 * i128(max_drift) * longest / 1_000_000
+      + 4 * i128(group_wanders[reference]) * longest.ceil_div(steady_for)
+    expect (time - shift - plain.cores[core].fit.correction.convert(event.time)).abs() <= limit + 3
+  }
+}
+
 test "with --steady-for, any traces that can be put in order are mended" (
   cores: CoreCount,
   max_drift: fit.Ppm,
@@ -565,8 +591,7 @@ test "with --steady-for, any traces that can be put in order are mended" (
   rows = arbitrary_rows(cores, seed)
   if not can_be_ordered(rows) { return }
   steady_for = steady_for_cutting(rows.map(own => own.last()?.0 else 0), stretches)
-  (timeline, summary) = mended(open_rows(rows), 4, max_drift, wander, steady_for: steady_for)
-  check_rules(recorded_in(rows), timeline, summary)
+  check_followed(rows, 4, max_drift, wander, steady_for)
 }
 
 // Each core writes to the next few, and sometimes to the last few. Its clock jumps at random, by up
@@ -604,8 +629,7 @@ test "with --steady-for, a large board is mended however wild its clocks are" (
 ) {
   rows = wild_rows(1 + Int(last_core), bits, seed)
   steady_for = steady_for_cutting([1 << bits], stretches)
-  (timeline, summary) = mended(open_rows(rows), 64, max_drift, wander, steady_for: steady_for)
-  check_rules(recorded_in(rows), timeline, summary)
+  check_followed(rows, 64, max_drift, wander, steady_for)
 }
 
 // Each clock's rate changes suddenly, by as much as the options allow, a stretch apart.
