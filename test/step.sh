@@ -36,3 +36,23 @@ check_step() {
 check_step 10
 check_step 1000 --steady-for 1000000 --wander 100 --max-drift 2000
 check_step 1000000000
+
+# Too many of this board's events are put off for the default window to hold.
+"$PROGRAM" simulate -o busy --cores 5 --silent 1 --events 300000 > /dev/null
+
+check_stops() {
+  status=0
+  "$PROGRAM" mend busy/*.trace --step 1000000 "$@" > printed 2> errors || status=$?
+  test $status = 2 || { echo "it exited with $status, and should have stopped"; exit 1; }
+  grep -e --step errors | grep -q -e --window
+  if grep status printed errors; then exit 1; fi
+}
+
+echo earlier | tee timeline clocks > expected
+check_stops -o timeline --clocks clocks
+check_stops --clocks clocks
+cmp timeline expected
+cmp clocks expected
+
+"$PROGRAM" mend busy/*.trace --step 1000000 --window 300000 -o timeline 2> errors
+grep -q '^# *4  unaligned .* 999983$' errors
