@@ -32,6 +32,9 @@ pub type Grid {
   claim every placed in @output + @held { is_on_step(time_of(placed), @step) }
   claim if is_timeline(@added) { @is_sound() }
 
+  // No event moves further than rounding, its core's order and its messages need.
+  claim if is_timeline(@added) { are_moves_needed(@output + @held, @added, @step) }
+
   // Unless some message's ends round to the same step, each time is just rounded up.
   claim if is_timeline(@added) and has_no_clash(@added, @step) {
     every placed in @output + @held {
@@ -49,6 +52,21 @@ spec fn rounded(time: Int, step: Step) -> Int {
 
 spec fn is_rounded_from(placed: Placed, original: Placed, step: Step) -> Bool {
   is_moved_from(placed, original) and time_of(placed) == rounded(time_of(original), step)
+}
+
+spec fn are_moves_needed(all: [Placed], added: [Placed], step: Step) -> Bool {
+  every placed in all {
+    (any original in added { is_rounded_from(placed, original, step) })
+      or any earlier in all { holds_back(earlier, placed, step) }
+  }
+}
+
+// Whether moving `placed` a step earlier would put it before `earlier` on their core, or make it
+// arrive as `earlier` is sent.
+spec fn holds_back(earlier: Placed, placed: Placed, step: Step) -> Bool {
+  gap = time_of(placed) - time_of(earlier)
+  (earlier.core == placed.core and earlier.index < placed.index and gap == 0)
+    or (has_to_follow(placed, earlier) and gap == step)
 }
 
 spec fn has_no_clash(timeline: [Placed], step: Step) -> Bool {
