@@ -25,6 +25,8 @@
 10. An event's `time_ns` less its `shift_ns` is the same whatever the step.
 11. `--steady-for` never takes a one-way core's correction further from its straight line than the
     limit in README.md.
+12. A successful run with `--step` moves no event further than rounding, its core's order and its
+    messages need.
 
 ## Other rules
 The owner has settled these eight, and that rule 6 is a ceiling which memory may rise to:
@@ -51,8 +53,8 @@ The rest:
 - `--max-drift` allows a fast clock a little more than it says: 1002 ppm for 1000, and 125,000 for
   100,000. `min_ppm` and `max_ppm` are rounded outward.
 - Smoothing only moves events later, and may move the reference's too.
-- Events that `--step` has put off wait in memory, which rule 6 limits. If more than 65,536 are
-  waiting at once (or `--window`, if that's more), any core's events may be put off with them.
+- Events that `--step` has put off wait in memory, which rule 6 limits. A run stops only when an event
+  belongs before one that had to be let go, so a long wait that no other event passes is no failure.
 - If thousands of messages are under way on one link (as few as 16, on a board with very many links),
   some of their send times are forgotten. That can worsen the fit, but the bounds stay true.
 - Buffers are filled as they're needed, so on a board with very many links, memory rises for tens

@@ -10,8 +10,8 @@ which every message is received after it was sent. It says how uncertain each co
     tmp/clockmend mend tmp/board/*.trace -o tmp/timeline.tsv
 
 Each command has `--help`. To see smoothing at work, simulate with `--wander 2000`. The exit code is
-1 if the traces are damaged or contradict each other, and 2 for a wrong option or a file that can't
-be read or written.
+1 if the traces are damaged or contradict each other, and 2 for an option that's wrong or doesn't
+suit the traces, or a file that can't be read or written.
 
 ## The timeline
 There's a line for each event, with tabs between its columns:
@@ -63,7 +63,9 @@ at least a step for each message. If the board's replies are quicker than that, 
 growing: choose a step below the messages' latency, and look at `max_shift_ns`.
 
 Events that are put off wait in memory. If more than 65,536 are waiting at once (or `--window`, if
-that's more), other events may be put off with them, even an unaligned core's.
+that's more), it may become too late to write another event at its right time. The command then
+stops with exit code 2, so use a smaller `--step` or a larger `--window`. The `-o` and `--clocks`
+files stay as they were. Standard output may have the timeline's beginning, but has no summary.
 
 ## Long captures
 Boards warm and cool, so over a long capture no one rate fits a clock. `--steady-for NS` says that

@@ -2,7 +2,7 @@
 //
 // That alone could give a receive the same time as its send. Such a receive is put off to the next
 // step, and so is whatever has to follow it. Other cores' events may then come before those, so
-// events are held here and sorted again.
+// events are held here and sorted again. If too many have to be held, the run stops.
 part proofs/grid
 
 import ./events { Value }
@@ -15,6 +15,9 @@ import ./window { Capacity }
 
 pub type Step = Int where 1 <= it <= 1_000_000_000
 
+// An event belongs before one that there was no room to hold any longer.
+pub data TooManyWaiting {}
+
 // The first message that a link sent at this time.
 data Departure { number: Value, time: Int }
 
@@ -25,7 +28,7 @@ pub type Grid {
   pub readonly released: List<Placed> = [],  // by the last call
   floor: Int = Int.min_value(),              // the latest time that has been released
   latest_on_core: [Int; 256] = [Int.min_value(); 256],
-  departures: List<List<Departure>>,  // each link's, from the floor on
+  departures: List<List<Departure>>,  // each link's, from the step before the floor on
   pub readonly added: ProofOnly<List<Placed>> = proof_only([]),
   pub readonly output: ProofOnly<List<Placed>> = proof_only([]),  // all that has been released
 }
@@ -98,10 +101,12 @@ pub fn Grid.new(step: Step, reserve: Capacity, link_count: Size) -> Grid {
 // Takes the next events in order of time, and releases those that can't be held any longer.
 pub fn Grid.pass(edit self, smoothed: [Placed], are_last: Bool) {
   claim @step == old @step
-    and @added == old @added + smoothed
-    and @output == old @output + @released
-  claim @held.size < 2 * @reserve
-  claim if are_last and is_timeline(@added) {
+  claim if succeeds {
+    @added == old @added + smoothed and @output == old @output + @released
+  }
+
+  claim if succeeds { @held.size < 2 * @reserve }
+  claim if succeeds and are_last and is_timeline(@added) {
     every core: u8 { count_on(core, @output) == count_on(core, @added) }
   }
 
@@ -116,11 +121,22 @@ pub fn Grid.pass(edit self, smoothed: [Placed], are_last: Bool) {
 }
 
 fn Grid.add(edit self, placed: Placed) {
-  claim @step == old @step and @added == old @added + [placed] and @output == old @output
+  claim @step == old @step and @output == old @output
+  claim if succeeds { @added == old @added + [placed] }
+
+  // It only fails if nothing keeps the event from the step before one that has been released.
+  claim if fails and is_timeline(@added + [placed]) {
+    any gone in @output {
+      time_of(placed) <= time_of(gone) - @step
+        and is_late_enough(time_of(gone) - @step, placed, @output + @held)
+    }
+  }
 
   proof order.beginnings_are_timelines(@added, [placed])
   earliest = @earliest_time(placed)
   time = earliest.round_up(@step)
+  if time < @floor { fail TooManyWaiting {} }
+
   moved = Placed { ..placed, shift: time - placed.fitted }
   spec all = @output + @held
   prove if is_timeline(@added + [placed]) { is_stepped(all + [moved], @added + [placed]) } by {
@@ -133,6 +149,12 @@ fn Grid.add(edit self, placed: Placed) {
     only_clashes_put_off(self, placed, earliest, time)
   }
 
+  prove if is_timeline(@added + [placed]) {
+    are_moves_needed(all + [moved], @added + [placed], @step)
+  } by {
+    adding_moves_as_needed(all, @added, moved, placed, earliest, @step)
+  }
+
   @added = proof_only(@added + [placed])
   @held.push(moved)
   prove @output + @held == all + [moved]
@@ -143,19 +165,22 @@ fn Grid.add(edit self, placed: Placed) {
   }
 
   prove if is_timeline(@added) { are_sends(@departures, all + [moved]) }
-  prove if is_timeline(@added) { covers_sends(@departures, all + [moved], @floor) }
+  prove if is_timeline(@added) { covers_sends(@departures, all + [moved], @floor - @step) }
 }
 
 fn Grid.earliest_time(self, placed: Placed) -> Int {
-  claim result >= time_of(placed) and result >= @floor
+  claim result >= time_of(placed)
   claim if @is_sound() {
     result == time_of(placed)
       or any earlier in @output + @held { may_hold_until(earlier, placed, result) }
   }
 
-  claim if @is_sound() { is_late_enough(result, placed, @output + @held) }
+  // The sends that have been forgotten are more than a step before the floor.
+  claim if @is_sound() {
+    is_late_enough(max(result, @floor - @step), placed, @output + @held)
+  }
 
-  time = max(placed.time(), max(@floor, @latest_on_core[placed.core]))
+  time = max(placed.time(), @latest_on_core[placed.core])
   (:receive, some(link)) = (placed.event.kind, placed.link) else return time
   sent = departure_time(@departures[link], placed.event.value) else return time
   max(time, sent + 1)
@@ -190,9 +215,13 @@ fn Grid.release(edit self, count: Size) {
   }
 
   spec all = @output + @held
+  prove if is_timeline(@added) { are_moves_needed(all, @added, @step) } by {
+    sorting_keeps_moves_needed(@output + old @held, all, @added, @step)
+  }
+
   prove if is_timeline(@added) { are_moved_from(all, @added) }
   prove if is_timeline(@added) { are_sends(@departures, all) }
-  prove if is_timeline(@added) { covers_sends(@departures, all, @floor) }
+  prove if is_timeline(@added) { covers_sends(@departures, all, @floor - @step) }
 
   @released.extend(@held[..count])
   @output = proof_only(@output + @released)
@@ -202,8 +231,8 @@ fn Grid.release(edit self, count: Size) {
   prove if is_timeline(@added) { order.is_in_order(@output) and @floor >= old @floor }
 
   // The lists are made anew, so that a link which was busy once doesn't keep its memory.
-  floor = @floor
-  @departures = @departures.map(own => own.filter(departure => departure.time >= floor))
+  (floor, step) = (@floor, @step)
+  @departures = @departures.map(own => own.filter(departure => departure.time + step >= floor))
   prove if is_timeline(@added) { are_sends(@departures, all) }
-  prove if is_timeline(@added) { covers_sends(@departures, all, floor) }
+  prove if is_timeline(@added) { covers_sends(@departures, all, floor - step) }
 }

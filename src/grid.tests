@@ -16,7 +16,12 @@ fn stepped(cores: [List<Row>], step: Step, reserve: Capacity) -> (List<Placed>, 
   var merging = merge.Merge.start(edit traces, counted, corrections)
   while merging.next(edit traces) is some(placed) {
     before.push(placed)
-    grid.pass([placed], are_last: false)
+    grid.pass([placed], are_last: false) catch e {
+      // It may only stop once it's too late to give this event its right time.
+      expect nudged(before, step)[before.size - 1].time() < after[after.size - 1].time()
+      fail e
+    }
+
     after.extend(grid.released)
     expect before.size - after.size < 2 * reserve
     expect grid.departures.sum(own => own.size) <= grid.held.size + counted.links.size
@@ -61,11 +66,26 @@ test "a send that has been released still holds back its receive" {
   expect times_by_core([sender, [(50, :receive, 0, 0)]], 100, reserve: 2)[1] == [200]
 }
 
-test "a bystander is put off only when more events are waiting than the reserve holds" {
-  talker = List.filled_by(8, i => (1 + i, [Kind.send, Kind.receive][i % 2], u8(0), i / 2))
-  cores = [talker, [(9, :mark, 0, 0)]]
+// A core that writes to itself four times within one step of 10.
+fn talker() -> List<Row> {
+  List.filled_by(8, i => (1 + i, [Kind.send, Kind.receive][i % 2], u8(0), i / 2))
+}
+
+test "a bystander isn't put off, even when more events are waiting than the reserve holds" {
+  cores = [talker(), [(9, :mark, 0, 0)]]
   expect times_by_core(cores, 10, reserve: 7) == [[10, 20, 20, 30, 30, 40, 40, 50], [10]]
-  expect times_by_core(cores, 10, reserve: 2) == [[10, 20, 20, 30, 30, 40, 40, 50], [40]]
+  expect times_by_core(cores, 10, reserve: 2) fails TooManyWaiting {}
+}
+
+test "any number of events may be put off, if no other has to pass them" {
+  expect times_by_core([talker(), [(31, :mark, 0, 0)]], 10, reserve: 2)
+    == [[10, 20, 20, 30, 30, 40, 40, 50], [40]]
+}
+
+test "a receive may be put off to the step that's being released" {
+  sender = List.filled_by(9, i => (1 + i, Kind.send, u8(1), i))
+  receiver = List.filled_by(9, i => (50 + i, Kind.receive, u8(0), i))
+  expect times_by_core([sender, receiver], 100, reserve: 2)[1] == List.filled(9, 200)
 }
 
 fn is_send_of(send: Placed, receive: Placed) -> Bool {
@@ -82,6 +102,17 @@ fn is_too_soon(placed: Placed, timeline: [Placed]) -> Bool {
   })
 }
 
+// Rounds each time up, and then nudges whatever is too soon.
+fn nudged(timeline: [Placed], step: Step) -> List<Placed> {
+  var model = copy timeline
+  for edit placed in model { placed.shift += (-placed.time()).floor_mod(step) }
+  for at in 0..model.size {
+    while is_too_soon(model[at], model) { model[at].shift += step }
+  }
+
+  model
+}
+
 test "a large reserve agrees with rounding, and then nudging whatever is too soon" (
   acts: List<samples.Step>,
   seed: u64,
@@ -91,22 +122,24 @@ test "a large reserve agrees with rounding, and then nudging whatever is too soo
   step = each(1, 2, 7, 1000, 1_000_000_000)
   (before, after) =
     stepped(rows_by_core(act_out(busy_steps(acts, seed), late, early)), step, 1 << 20)
-  var model = copy before
-  for edit placed in model { placed.shift += (-placed.time()).floor_mod(step) }
-  for at in 0..model.size {
-    while is_too_soon(model[at], model) { model[at].shift += step }
-  }
-
-  expect after == model.sorted_by(placed => placed.time())
+  expect after == nudged(before, step).sorted_by(placed => placed.time())
 }
 
-test "any reserve keeps every event, on a step, in an order that could have happened" (
+test "any reserve gives every event its right time, in order, unless it has to stop" (
   acts: List<samples.Step>,
   seed: u64,
   spare: u8,
 ) {
   step = each(2, 7, 1000, 1_000_000_000)
-  (before, after) = stepped(rows_by_core(act_out(busy_steps(acts, seed))), step, 2 + spare % 8)
+  (before, after) = stepped(
+    rows_by_core(act_out(busy_steps(acts, seed))),
+    step,
+    2 + spare % 8,
+  ) catch TooManyWaiting(_) {
+    return
+  }
+
+  expect nudged(before, step).all(placed => after.has(placed))
   expect after.map(placed => placed.time()).is_sorted()
   expect after.all(placed => placed.time() % step == 0 and not is_too_soon(placed, after))
   for core in 0..3 {

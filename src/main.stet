@@ -6,7 +6,7 @@ import ./bounds { Tolerance }
 import ./census { Misnumbered }
 import ./events
 import ./fit
-import ./grid
+import ./grid { TooManyWaiting }
 import ./machine { Design, Machine }
 import ./mend { TooLong }
 import ./packed { Encoder }
@@ -204,6 +204,10 @@ fn main() -> u8 {
       TooLong(long) => complain(
         2,
         "{long.name} is too long for this --steady-for, which has to be at least {long.least_steady_for}",
+      )
+      TooManyWaiting(_) => complain(
+        2,
+        "too many events are waiting for a later step; try a smaller --step or a larger --window",
       )
       SameOutput(_) => complain(2, "--clocks and --out name the same file")
       io.Error(e) => complain(2, "{e.unquoted()}")

@@ -5,6 +5,7 @@ part proofs/mend
 import ./audit { Audit, Entry }
 import ./bounds { Tolerance }
 import ./census { Census, Tally }
+import ./correction
 import ./events
 import ./fit { Fit, Piece }
 import ./follow
@@ -200,12 +201,12 @@ pub fn Plan.write_timeline<E>(
   }
 
   prove if @census.is_replayed_by(traces) {
-    every placed in output_of(window, stepping) {
-      grid.is_on_step(order.time_of(placed), step)
-        and order.is_recorded(placed, @census, corrections)
+    every entry in outlet.audit.accepted {
+      grid.is_on_step(entry.time, step) and is_shifted_from_fit(entry, self)
     }
   } by {
     stepped_merges_are_timelines(merging, traces, window, stepping)
+    entries_keep_their_fits(outlet.audit.accepted, output_of(window, stepping), self, corrections)
   }
 
   tallies = @census.tallies

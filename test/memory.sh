@@ -13,11 +13,15 @@ allowed_growth_kb=2048
 short=600000
 long=4600000
 
-# Runs the program, and adds its peak to the file named by $length.
-measure() {
-  env time -f "%M $*" -a -o "$length" "$PROGRAM" "$@" > /dev/null 2> errors ||
-    { echo "$*: $(cat errors)"; exit 1; }
+# Runs the program, which has to exit with $1, and adds its peak to the file named by $length.
+measure_exit() {
+  expected=$1 status=0
+  shift
+  env time -q -f "%M $*" -a -o "$length" "$PROGRAM" "$@" > /dev/null 2> errors || status=$?
+  test $status = "$expected" || { echo "$*: exit $status: $(cat errors)"; exit 1; }
 }
+
+measure() { measure_exit 0 "$@"; }
 
 measure_board() {
   rm -rf board
@@ -56,6 +60,7 @@ for length in $short $long; do
   measure mend board/*.trace --step 10
   measure mend board/*.trace --step 1000000000
   measure_board --cores 5 --shape pipeline --silent 1 --bits 4
+  measure_exit 2 mend board/*.trace --step 1000000000
   measure_board --cores 1
   measure dump board/core0.trace
 

@@ -1,6 +1,5 @@
 #!/bin/sh
-# Puts a long timeline on steps with the built program, and checks the rules on its text. At the
-# largest step, more events are put off than can be held.
+# Puts a long timeline on steps with the built program, and checks the rules on its text.
 set -eu
 
 "$PROGRAM" simulate -o board --cores 5 --silent 1 --events 300000 --wander 1000 --loss 1 > /dev/null
@@ -35,7 +34,7 @@ check_step() {
 
 check_step 10
 check_step 1000 --steady-for 1000000 --wander 100 --max-drift 2000
-check_step 1000000000
+check_step 1000000000 --window 300000
 
 # Too many of this board's events are put off for the default window to hold.
 "$PROGRAM" simulate -o busy --cores 5 --silent 1 --events 300000 > /dev/null

@@ -10,14 +10,14 @@ spec fn Grid.is_sound(self) -> Bool {
     and (every placed in all {
       Int.min_value() <= time_of(placed) <= @latest_on_core[placed.core]
     })
-    and is_time_in(all, @floor)
-    and (every core: u8 { is_time_in(all, @latest_on_core[core]) })
+    and (@floor == Int.min_value() or any placed in @output { time_of(placed) == @floor })
+    and (every core: u8 { is_time_on(core, all, @latest_on_core[core]) })
     and are_sends(@departures, all)
-    and covers_sends(@departures, all, @floor)
+    and covers_sends(@departures, all, @floor - @step)
 }
 
-spec fn is_time_in(all: [Placed], time: Int) -> Bool {
-  time == Int.min_value() or any placed in all { time_of(placed) == time }
+spec fn is_time_on(core: u8, all: [Placed], time: Int) -> Bool {
+  time == Int.min_value() or any placed in all { placed.core == core and time_of(placed) == time }
 }
 
 spec fn are_moved_from(all: [Placed], added: [Placed]) -> Bool {
@@ -65,10 +65,10 @@ spec fn are_sends(departures: [List<Departure>], all: [Placed]) -> Bool {
   }
 }
 
-// Whether the departures give the time of each send from the floor on.
-spec fn covers_sends(departures: [List<Departure>], all: [Placed], floor: Int) -> Bool {
+// Whether the departures give the time of each send from `start` on.
+spec fn covers_sends(departures: [List<Departure>], all: [Placed], start: Int) -> Bool {
   every send in all {
-    if send.event.kind is :send and time_of(send) >= floor and send.link is some(link) {
+    if send.event.kind is :send and time_of(send) >= start and send.link is some(link) {
       link < departures.size and any departure in departures[link] {
         departure.number <= send.event.value and departure.time == time_of(send)
       }
@@ -108,7 +108,8 @@ proof fn sorting_the_end(output: [Placed], unsorted: [Placed], sorted: [Placed])
 }
 
 spec fn may_hold_until(earlier: Placed, next: Placed, time: Int) -> Bool {
-  time == time_of(earlier) or (has_to_follow(next, earlier) and time == time_of(earlier) + 1)
+  (earlier.core == next.core and time == time_of(earlier))
+    or (has_to_follow(next, earlier) and time == time_of(earlier) + 1)
 }
 
 // Without a clash, nothing holds an event back past its own step.
@@ -125,4 +126,35 @@ proof fn only_clashes_put_off(grid: Grid, next: Placed, earliest: Int, time: Int
   require is_on_step(time, step), time_of(next) <= earliest <= time < earliest + step
 
   claim has_no_clash(grid.added, step) and time == own
+}
+
+proof fn adding_moves_as_needed(
+  all: [Placed],
+  added: [Placed],
+  moved: Placed,
+  next: Placed,
+  earliest: Int,
+  step: Step,
+) {
+  require are_moves_needed(all, added, step), is_causal(all + [moved]), is_moved_from(moved, next)
+  require every placed in all { is_on_step(time_of(placed), step) }
+  require earliest == time_of(next)
+    or any earlier in all { may_hold_until(earlier, next, earliest) }
+  require is_on_step(time_of(moved), step), earliest <= time_of(moved) < earliest + step
+  claim are_moves_needed(all + [moved], added + [next], step)
+
+  prove if earliest == time_of(next) { is_rounded_from(moved, next, step) }
+  prove every earlier in all {
+    if may_hold_until(earlier, next, earliest) { holds_back(earlier, moved, step) }
+  }
+}
+
+proof fn sorting_keeps_moves_needed(
+  before: [Placed],
+  after: [Placed],
+  added: [Placed],
+  step: Step,
+) {
+  require are_moves_needed(before, added, step), is_permutation(after, before)
+  claim are_moves_needed(after, added, step)
 }

@@ -109,6 +109,18 @@ proof fn stepped_merges_are_timelines(
   if stepping.step > 1 { grid.stepping_keeps_the_rules(stepping) }
 }
 
+proof fn entries_keep_their_fits(
+  entries: [Entry],
+  timeline: [Placed],
+  plan: Plan,
+  corrections: [correction.Correction],
+) {
+  require are_entries_of(entries, timeline, plan.census)
+  require corrections == plan.fits.map(each_fit => each_fit.correction)
+  require every placed in timeline { order.is_recorded(placed, plan.census, corrections) }
+  claim every entry in entries { is_shifted_from_fit(entry, plan) }
+}
+
 // The audit knows a core by its number, and the merge by its position.
 proof fn counts_agree(entries: [Entry], timeline: [Placed], counted: Census, core: Int) {
   require are_entries_of(entries, timeline, counted), 0 <= core < counted.tallies.size
