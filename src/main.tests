@@ -467,30 +467,34 @@ test "--step rounds times up, and the summary counts the moves" with scenarios {
   })
 }
 
+fn write_two_round_trips() {
+  write_file(
+    "a",
+    trace_of(
+      0,
+      [(12, :send, 1, 0), (215, :receive, 1, 0), (1012, :send, 1, 1), (1215, :receive, 1, 1)],
+      megahertz,
+    ),
+  )
+  write_file(
+    "b",
+    trace_of(
+      1,
+      [
+        (475, :mark, 0, 9),
+        (613, :receive, 0, 0),
+        (614, :send, 0, 0),
+        (1613, :receive, 0, 1),
+        (1614, :send, 0, 1),
+      ],
+      megahertz,
+    ),
+  )
+}
+
 test "--step adds to the uncertainty, and leaves the clocks as they are" with scenarios {
   with_tool(() => {
-    write_file(
-      "a",
-      trace_of(
-        0,
-        [(12, :send, 1, 0), (215, :receive, 1, 0), (1012, :send, 1, 1), (1215, :receive, 1, 1)],
-        megahertz,
-      ),
-    )
-    write_file(
-      "b",
-      trace_of(
-        1,
-        [
-          (475, :mark, 0, 9),
-          (613, :receive, 0, 0),
-          (614, :send, 0, 0),
-          (1613, :receive, 0, 1),
-          (1614, :send, 0, 1),
-        ],
-        megahertz,
-      ),
-    )
+    write_two_round_trips()
     plain = run_command("mend a b --clocks plain")
     expect plain == CommandResult {
       stdout: """
@@ -576,6 +580,36 @@ test "--step never shows a message as received when it was sent" with scenarios 
       "3000 0 2 receive 1 0 2100",
     ]
     expect cells[8].join(" ") == "# 0 reference - 3 2102 - - - - - 3 2100"
+  })
+}
+
+fn step_warning(delay: Int) -> Text {
+  "clockmend: warning: --step put off events by up to {delay} ns; try a smaller step\n"
+}
+
+test "--step warns when it has put off a receive" with scenarios {
+  with_tool(() => {
+    write_two_round_trips()
+    expect run_command("mend a b --step 1000000") == CommandResult {
+      stdout: """
+        # time_ns\tcore\tindex\tevent\tpeer\tvalue\tshift_ns
+        0\t1\t0\tmark\t-\t9\t25000
+        1000000\t0\t0\tsend\t1\t0\t988000
+        2000000\t1\t1\treceive\t0\t0\t1887000
+        2000000\t1\t2\tsend\t0\t0\t1886000
+        3000000\t0\t1\treceive\t1\t0\t2785000
+        3000000\t0\t2\tsend\t1\t1\t1988000
+        4000000\t1\t3\treceive\t0\t1\t2887000
+        4000000\t1\t4\tsend\t0\t1\t2886000
+        5000000\t0\t3\treceive\t1\t1\t3785000
+        #  core  status     reference  events  uncertainty_ns  offset_ns  drift_ppm    min_ppm    max_ppm  wander_ns  moved  max_shift_ns
+        #     0  reference          -       4         3786001          -          -          -          -          -      4       3785000
+        #     1  aligned            0       5         2990149    -500000     +0.000  -1000.001  +1002.005          0      5       2887000
+        # events: 9, matched messages: 4, unmatched sends: 0, unmatched receives: 0
+
+        """,
+      stderr: step_warning(3_000_000),
+    }
   })
 }
 

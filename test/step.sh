@@ -55,3 +55,5 @@ cmp clocks expected
 
 "$PROGRAM" mend busy/*.trace --step 1000000 --window 300000 -o timeline 2> errors
 grep -q '^# *4  unaligned .* 999983$' errors
+test "$(tail -n 1 errors)" = \
+  "clockmend: warning: --step put off events by up to 16980000000 ns; try a smaller step"
