@@ -613,6 +613,39 @@ test "--step warns when it has put off a receive" with scenarios {
   })
 }
 
+// Each event's time, by its core and index.
+fn times_in(printed: Str) -> Map<(Text, Text), Int> {
+  lines = cells_of(printed).filter(cells => cells[0] != "#")
+  Map.of(lines, cells => ((cells[1], cells[2]), cells[0].to_int() else panic("it's a time")))
+}
+
+type ShortStep = Int where 1 <= it <= 3000
+
+test "standard error ends by saying how far --step went beyond rounding, if it did" (
+  step: ShortStep,
+  seed: u64,
+) with scenarios {
+  with_tool(() => {
+    for core, rows in samples.rows_by_core(samples.act_out(samples.busy_steps([], seed))) {
+      write_file(["a", "b", "c"][core], trace_of(u8(core), rows))
+    }
+
+    smoothed = times_in(run_command("mend a b c").stdout)
+    outcome = run_command("mend a b c --step {step} -o merged --clocks table")
+    saved = read_file("merged") else panic("it was saved")
+    delay = times_in(saved)
+        .map(
+          (event, time) => time - (smoothed.get(event) else panic("it's in both")).round_up(step)
+        )
+        .max()
+      else 0
+
+    ending = saved.lines().last_items(5).join("\n") + "\n"
+    expect outcome
+      == CommandResult { stderr: if delay > 0 { ending + step_warning(delay) } else { ending } }
+  })
+}
+
 test "--step is a whole number from 1 to a billion" with scenarios {
   with_tool(() => {
     write_lone_marks()
