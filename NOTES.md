@@ -1,11 +1,7 @@
 # Notes
 
 ## Open questions about the spec
-- **What should `--step` do with a message whose two ends round up to the same step?** The ticket's
-  rounding would show it as received when it was sent, which rule 1 forbids. The rule is kept: the
-  receive is put off to the step after its send's, and whatever has to follow it moves just as far as
-  it must. With a step well above the messages' latency, those moves add up along a chain of replies,
-  without limit. If a send and its receive may share a step, rule 1 has to be relaxed.
+None.
 
 ## What must always hold
 1. A message is never shown as received before it was sent, or at the same time.
@@ -29,7 +25,7 @@
     messages need.
 
 ## Other rules
-The owner has settled these eight, and that rule 6 is a ceiling which memory may rise to:
+The owner has settled these nine, and that rule 6 is a ceiling which memory may rise to:
 - The file format is the one in README.md, and the command has its own simulated machine.
 - Messages between the same two cores may be lost, but can't overtake each other. A trace that says
   otherwise is refused.
@@ -41,6 +37,8 @@ The owner has settled these eight, and that rule 6 is a ceiling which memory may
 - The format has no checksum, so about half of all flipped bits are accepted.
 - `--steady-for` may count the core's nanoseconds, the reference's or a perfect clock's, and the
   bounds hold for each. A clock is assumed to get through at least an eighth of NS in every stretch.
+- Rule 1 holds with `--step`, so a receive that would share its send's step goes to the next. A
+  successful run warns exactly when that has happened.
 
 The rest:
 - A send with no receive, or a receive with no send, stays on the timeline and is counted in the

@@ -60,7 +60,12 @@ the `--clocks` file and each `time_ns` less its `shift_ns` are the same whatever
 **A receive is still later than its send.** If both would round to the same step, the receive is put
 off to the next, and whatever has to follow it moves as far as it must. So a chain of replies takes
 at least a step for each message. If the board's replies are quicker than that, the shifts keep
-growing: choose a step below the messages' latency, and look at `max_shift_ns`.
+growing, so choose a step below the messages' latency. A successful run that has put off any receive
+still exits with 0, but ends its standard error with this line:
+
+    clockmend: warning: --step put off events by up to N ns; try a smaller step
+
+N is the most by which any `time_ns` exceeds that event's smoothed time rounded up.
 
 Events that are put off wait in memory. If more than 65,536 are waiting at once (or `--window`, if
 that's more), it may become too late to write another event at its right time. The command then

@@ -26,7 +26,8 @@ pub type Grid {
   reserve: Capacity,  // how many of the latest events are kept back, for others to pass
   held: List<Placed> = [],
   pub readonly released: List<Placed> = [],  // by the last call
-  floor: Int = Int.min_value(),              // the latest time that has been released
+  floor: Int = Int.min_value(),  // the latest time that has been released
+  pub readonly longest_delay: Int = 0,  // the most that an event has been put off, beyond rounding
   latest_on_core: [Int; 256] = [Int.min_value(); 256],
   departures: List<List<Departure>>,  // each link's, from the step before the floor on
   pub readonly added: ProofOnly<List<Placed>> = proof_only([]),
@@ -158,6 +159,10 @@ fn Grid.add(edit self, placed: Placed) {
   @added = proof_only(@added + [placed])
   @held.push(moved)
   prove @output + @held == all + [moved]
+  if earliest > placed.time() {
+    @longest_delay = max(@longest_delay, time - placed.time().round_up(@step))
+  }
+
   @latest_on_core[placed.core] = time
   if placed.event.kind is :send and placed.link is some(link) {
     edit own = @departures[link]

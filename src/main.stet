@@ -67,21 +67,40 @@ fn mend_traces(paths: [Path], out: Path?, clocks: Path?, options: Mending) {
   }
 
   plan = mend.make_plan(edit traces, tolerance, steady_for: options.steady_for)
+  delay = write_outputs(plan, edit traces, out, clocks, options)
+  if delay > 0 {
+    io.print_error(
+      "clockmend: warning: --step put off events by up to {delay} ns; try a smaller step"
+    )
+  }
+}
+
+// Returns the most that --step put an event off.
+fn write_outputs(
+  plan: mend.Plan,
+  edit traces: [TraceFile],
+  out: Path?,
+  clocks: Path?,
+  options: Mending,
+) -> Int {
   if clocks is none { return write_timeline(plan, edit traces, out, options) }
 
   // The timeline is written inside this save, so if either can't be begun, neither is written.
+  var delay = 0
   io.save_or_print(clocks, add => {
     add(report.clocks_heading)
     for core in 0..traces.size {
       add(report.clock_lines(traces[core].header().core, plan.pieces(core)))
     }
 
-    write_timeline(plan, edit traces, out, options)
+    delay = write_timeline(plan, edit traces, out, options)
   })
+
+  delay
 }
 
-fn write_timeline(plan: mend.Plan, edit traces: [TraceFile], out: Path?, options: Mending) {
-  var summary_text = ""
+fn write_timeline(plan: mend.Plan, edit traces: [TraceFile], out: Path?, options: Mending) -> Int {
+  var summary_text = "", delay = 0
   io.save_or_print(out, add => {
     var lines = copy report.timeline_heading.bytes
     summary = plan.write_timeline(edit traces, options.window, options.step, entry => {
@@ -92,12 +111,13 @@ fn write_timeline(plan: mend.Plan, edit traces: [TraceFile], out: Path?, options
       }
     })
 
-    summary_text = report.summary_text(summary)
+    (summary_text, delay) = (report.summary_text(summary), summary.longest_step_delay)
     add(lines)
     add(summary_text)
   })
 
   if out is not none { io.print_error(summary_text.trim_end()) }
+  delay
 }
 
 fn check_outputs(out: Path?, clocks: Path?) {

@@ -45,6 +45,7 @@ pub data CoreSummary { tally: Tally, fit: Fit, smoothing: Smoothing }
 pub data Summary {
   cores: List<CoreSummary>,
   matched_messages: Int,
+  longest_step_delay: Int,  // the most that the step put an event off, beyond rounding it
   audit: ProofOnly<Audit>,  // which has accepted each entry of the timeline
 }
 
@@ -229,7 +230,12 @@ pub fn Plan.write_timeline<E>(
     CoreSummary { tally: tallies[i], fit: @fits[i], smoothing: outlet.smoothings[i] }
   })
 
-  Summary { cores, matched_messages: @matched_messages, audit: proof_only(outlet.audit) }
+  Summary {
+    cores,
+    matched_messages: @matched_messages,
+    longest_step_delay: stepping.longest_delay,
+    audit: proof_only(outlet.audit),
+  }
 }
 
 // Ends a run that has failed its audit. That's proved to happen only if a trace has given different
