@@ -4,7 +4,10 @@ import system { FakeDisk }
 import ./fit { Piece }
 import ./mend { CoreSummary }
 import ./samples
-import ./true_runs { Clusters, TrueTrace, Wiring, cascading_run, clustered_run, warming_run }
+import ./true_runs {
+  Clusters, Message, Sine, TrueClock, TrueTrace, Wiring, cascading_run, clustered_run,
+  perfect_clock, warming_run,
+}
 
 with Fs, Disk, FileInfo, FileControl = FakeDisk.new()
 
@@ -180,4 +183,24 @@ test "however clusters are joined one way, no core is further out than the laten
   outcome = outcome_of(run, if has_wander { 200 } else { 0 })
   expect outcome.worst_bounded_miss() <= 10_000
   expect outcome.worst_miss() <= count * (2 * slow + 400 * size)
+}
+
+test "a burst of losses on one link doesn't misplace a core on another" {
+  var rng = random.new(1), messages = List<Message>()
+  for (sender, receiver) in [(0, 1), (1, 0), (2, 0)] {
+    messages.extend(true_runs.regular_messages(sender, receiver, 60_000, 1_000_000, 200, edit rng))
+  }
+
+  (count, gap) = each((100_000, 500), (100_000, 10), (400_000, 100))
+  for i in 0..count {
+    messages.push(Message { sender: 1, receiver: 0, sent: second + i * gap, latency: none })
+  }
+
+  swaying = TrueClock {
+    ..perfect_clock,
+    sways: [Sine { amplitude: 20e3, period: 20e9, phase: 0.0 }],
+  }
+
+  run = true_runs.run_of([perfect_clock, perfect_clock, swaying], messages)
+  expect outcome_of(run).worst_miss() < 1000
 }
