@@ -1,6 +1,8 @@
+import random
 import system { FakeDisk }
 import ./machine { Design, Shape }
 import ./samples { Row, open_rows, run_board }
+import ./true_runs { Message, perfect_clock, regular_messages, run_of }
 
 with Fs, Disk, FileInfo, FileControl = FakeDisk.new()
 
@@ -53,6 +55,34 @@ test "a backlog that overflows loosens the hull, and loses no message" {
   expect traffic.messages == 100
   expect traffic.delays.corners[0] == Point { x: 0, y: 5000 }
   expect traffic.delays.corners.all(corner => corner.y >= 5000)
+}
+
+type CoreCount = Int where 2 <= it <= 5
+
+// The links are busy at different rates, and none has two messages under way, apart from lost ones.
+test "whatever one link loses, the others forget nothing" (cores: CoreCount, lost: u8, seed: u64) {
+  var rng = random.new(seed), messages = List<Message>()
+  length = 1_000_000
+  for sender in 0..cores {
+    for receiver in 0..cores {
+      count = [0, 0, 2, 100][rng.below(4)]
+      messages.extend(
+        regular_messages(sender, receiver, count, length / max(count, 1), 200, edit rng)
+      )
+    }
+  }
+
+  (from, to, start, gap) =
+    (rng.below(cores), rng.below(cores), rng.below(length / 2), 1 << rng.below(14))
+  for i in 0..Int(lost) {
+    messages.push(Message { sender: from, receiver: to, sent: start + i * gap, latency: none })
+  }
+
+  rows = run_of(List.filled(cores, perfect_clock), messages).map(trace => trace.rows)
+  whole = traffic_of(rows, max_backlog_per_link)
+  for index, traffic in traffic_of(rows, max_backlog: 6) {
+    expect traffic == whole[index] or (traffic.sender == from and traffic.receiver == to)
+  }
 }
 
 test "receives that wait on each other are refused, and one of them is named" {
