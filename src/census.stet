@@ -16,7 +16,8 @@ const possible_cores = 256
 // messages, but can't go back.
 pub data Misnumbered { name: Text, index: Int, kind: Kind, number: Value, previous: Value }
 
-pub data Numbers { first: Value, last: Value }
+// `skipped` is how many numbers are missing between the first and the last, as lost messages' are.
+pub data Numbers { first: Value, last: Value, skipped: Int = 0 }
 
 // The messages from one core to another, or to itself.
 pub data Link { sender: Size, receiver: Size, sent: Numbers, received: Numbers }
@@ -174,7 +175,7 @@ fn count_events(edit trace: TraceFile, edit seen: ByPeer<Numbers>) -> Tally {
 
 inline fn note_number(edit seen: Numbers?, event: Event, trace: TraceFile) {
   number = event.value
-  Numbers { first, last } = seen else {
+  Numbers { first, last, skipped } = seen else {
     seen = Numbers { first: number, last: number }
     return
   }
@@ -190,7 +191,7 @@ inline fn note_number(edit seen: Numbers?, event: Event, trace: TraceFile) {
     }
   }
 
-  seen = Numbers { first, last: number }
+  seen = Numbers { first, last: number, skipped: skipped + (number - last - 1) }
 }
 
 // Returns the index of the event's link. That's none if the event puts no limit on the order: for a

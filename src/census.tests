@@ -22,7 +22,7 @@ test "a link needs both of its ends" {
   ]
 
   sent = Numbers { first: 10, last: 12 }
-  received = Numbers { first: 9, last: 11 }
+  received = Numbers { first: 9, last: 11, skipped: 1 }
   expect census.links == [Link { sender: 0, receiver: 1, sent, received }]
   expect census.link_of(0, message(:send, 255, 11)) == 0
   expect census.link_of(0, message(:send, 255, 12)) is none

@@ -123,7 +123,7 @@ pub fn survey_traffic(
     }
 
     stuck = survey.awaited_links.find_where(link => link is not none) else break
-    if not survey.thin_full_backlogs(census) {
+    if not survey.thin_full_backlogs(stuck, census) {
       trace = traces[survey.core_in_circle(stuck, census)]
       fail Circular { name: trace.name(), index: trace.index }
     }
@@ -219,30 +219,52 @@ fn Survey.wake(edit self, core: Size, link_index: Size) {
   }
 }
 
-// When every core is blocked, makes room by forgetting every other send in the backlogs that hold
-// up a sender. Returns false if there's no such backlog.
-fn Survey.thin_full_backlogs(edit self, census: Census) -> Bool {
+// Breaks the circle of waits that holds up this core, by forgetting every other send in its full
+// backlogs. Returns false if it has none. A backlog elsewhere is only full because its sender was
+// read ahead.
+fn Survey.thin_full_backlogs(edit self, blocked: Size, census: Census) -> Bool {
   claim @keeps_pending(old self) and @traffic == old @traffic and @has_highests_of(old self)
 
-  for core in 0..@awaited_links.size {
-    index = @awaited_links[core] else continue
+  var full = @circle_of_waits(blocked, census).filter_map(core => {
+    index = try @awaited_links[core]
+    is_full = census.links[index].sender == core and @backlogs[index].sends.size >= @max_backlog
+    if is_full { some(index) } else { none }
+  })
+
+  // If losses could have filled some of them, the rest may have been read ahead too.
+  lossy = full.filter(index => census.links[index].received.skipped >= @max_backlog / 2)
+  if not lossy.is_empty() { full = lossy }
+
+  for index in full {
     sends = @backlogs[index].sends
-    if census.links[index].sender == core and sends.size >= @max_backlog {
-      @backlogs[index].sends = Deque.of(List.filled_by(sends.size.ceil_div(2), i => sends[2 * i]))
-      @wake(core, index)
-    }
+    @backlogs[index].sends = Deque.of(List.filled_by(sends.size.ceil_div(2), i => sends[2 * i]))
+    @wake(census.links[index].sender, index)
   }
 
-  not @ready.is_empty()
+  not full.is_empty()
+}
+
+// The cores that hold up this blocked one, and each other.
+fn Survey.circle_of_waits(self, blocked: Size, census: Census) -> List<Size> {
+  var path = List<Size>(), positions: [u8?; 256] = [none; 256], core = blocked
+  loop {
+    if positions[core] is some(start) { return path.split_off(start) }
+    positions[core] = u8(path.size)
+    path.push(core)
+    core = @awaited_core(core, census)
+  }
 }
 
 // A blocked core may only be downstream of the circle, so this follows the waits until it's inside.
 fn Survey.core_in_circle(self, blocked: Size, census: Census) -> Size {
   var core = blocked
-  for _ in @awaited_links {
-    index = @awaited_links[core] else panic("a core that owes a send is blocked too")
-    core = census.links[index].sender
-  }
-
+  for _ in @awaited_links { core = @awaited_core(core, census) }
   core
+}
+
+// A sender whose receiver has finished can only make room for itself.
+fn Survey.awaited_core(self, core: Size, census: Census) -> Size {
+  index = @awaited_links[core] else panic("a core that owes a send is blocked too")
+  Link { sender, receiver, .. } = census.links[index]
+  if core == sender and @awaited_links[receiver] is not none { receiver } else { sender }
 }

@@ -57,6 +57,12 @@ test "a backlog that overflows loosens the hull, and loses no message" {
   expect traffic.delays.corners.all(corner => corner.y >= 5000)
 }
 
+test "lost messages may fill a backlog after its receiver has finished" {
+  sender = List.filled_by(20, i => (i, events.Kind.send, u8(1), i))
+  receiver: List<Row> = [(5, :receive, 0, 0), (99, :receive, 0, 30)]
+  expect traffic_of([sender, receiver], max_backlog: 4)[0].messages == 1
+}
+
 type CoreCount = Int where 2 <= it <= 5
 
 // The links are busy at different rates, and none has two messages under way, apart from lost ones.
