@@ -45,7 +45,8 @@ pub fn capacity_for(links: [Link], cores: Size) -> Capacity {
 
 fn most_messages(link: Link) -> Int {
   Link { sent, received, .. } = link
-  max(min(sent.last, received.last) - max(sent.first, received.first) + 1, 0)
+  overlap = min(sent.last, received.last) - max(sent.first, received.first) + 1
+  min(max(overlap, 0), received.last - received.first + 1 - received.skipped)
 }
 
 pub fn Trail.add(edit self, point: Point) {

@@ -68,3 +68,10 @@ test "busy links share what the quiet ones leave" {
   expect capacity_for(List.filled(256, busy) + List.filled(1 << 15, quiet), 256) == (1 << 14) - 512
   expect capacity_for([busy, quiet], 2) == points_per_core
 }
+
+test "lost messages take no room from other links" {
+  received = Numbers { first: 1, last: 1_000_004, skipped: 1_000_000 }
+  (lossy, busy) =
+    (Link { ..link_with(received.last), received }, List.filled(8, link_with(1 << 20)))
+  expect capacity_for(busy + [lossy], 3) == capacity_for(busy + [link_with(4)], 3)
+}
