@@ -48,11 +48,11 @@ pub fn Correction.joins(self, first: LocalTime, last: LocalTime) -> List<Point> 
   times.map(x => Point { x, y: @offset_at(x) })
 }
 
-// The average slope from a core's first event to its last.
+// The average slope from a core's first event to its last. Over 1 ns, a curve shows only rounding.
 pub fn Correction.slope_between(self, first: LocalTime, last: LocalTime) -> Slope {
   match self {
     :straight(line) => line.slope
-    :curved(_) if first == last => 0
+    :curved(_) if last - first < 2 => 0
     :curved(_) => Int((i128(@offset_at(last) - @offset_at(first)) << slope_bits) / (last - first))
   }
 }

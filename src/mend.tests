@@ -565,6 +565,7 @@ fn check_followed(
 ) {
   (timeline, summary) = mended(open_rows(rows), capacity, max_drift, wander, steady_for: steady_for)
   check_rules(recorded_in(rows), timeline, summary)
+  expect report.summary_text(summary).lines().size == rows.size + 2
 
   var group_wanders = List.filled(rows.size, wander)
   for found in summary.cores {
@@ -630,6 +631,16 @@ test "with --steady-for, a large board is mended however wild its clocks are" (
   rows = wild_rows(1 + Int(last_core), bits, seed)
   steady_for = steady_for_cutting([1 << bits], stretches)
   check_followed(rows, 64, max_drift, wander, steady_for)
+}
+
+test "with --steady-for, traces that last only a few nanoseconds are mended" {
+  check_followed(
+    wild_rows(16, each(1, 2), each(1, 2, 3)),
+    64,
+    each(0, 100_000),
+    each(0, 200),
+    1_000_000,
+  )
 }
 
 // Each clock's rate changes suddenly, by as much as the options allow, a stretch apart.
