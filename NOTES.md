@@ -64,10 +64,13 @@ The rest:
   of them. That can worsen the fit, but the bounds stay true.
 - One-way cores are followed only as far as `--wander` lets a clock bend, or the `wander_ns` of a
   strained group. With none, they keep one straight line, in several pieces.
+- A one-way cluster that has no room between its neighbors is moved as a whole, by one distance for
+  the whole capture.
 - The limit in rule 11 outranks the messages. Where a one-way core's straight line is further out than
   that, as it can be far down a chain of rarely used links, the core stays at the limit, and
   smoothing puts its messages in order.
-- A core whose events all have one time has a piece of no length, and with `--steady-for` no drift.
+- A core whose events all have one time has a piece of no length. With `--steady-for`, a trace that
+  lasts under 2 ns has no drift.
 - `mend -o` won't replace a trace, and `simulate` won't write into a folder that has files.
 - The `--clocks` file is saved last, so a run that can't finish its timeline leaves that file alone.
 - If `mend` is killed, it leaves a hidden file beside each output, until the next run to that name.

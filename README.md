@@ -35,7 +35,7 @@ prints on standard error. Here are its first columns:
 | `reference` | Its clock is the timeline's, for all the cores that messages join it to. |
 | `aligned` | Messages go to the reference and back, by any route, so its clock is bounded on both sides. |
 | `strained` | The same, but no steady clocks explain the messages. `wander_ns` of straying had to be assumed, so the uncertainty and the drift's limits are estimates, and may be too narrow. Try a higher `--max-drift`. |
-| `one-way` | Messages don't go both ways, so its times are a best guess with no bound. |
+| `one-way` | Messages don't go both ways, so its times are a best guess, with no bound on their error. See "The limit on a one-way core". |
 | `unaligned` | It exchanged no messages with another core, and keeps its own clock. |
 
 `uncertainty_ns` is the most that any of a core's times can differ from what the reference's clock
@@ -177,8 +177,14 @@ order, though some may be lost. There's no checksum, so a flipped bit can go unn
 - *Order.* On the timeline, every receive is later than its send, time never runs backward, and each
   core's events keep their order. Smoothing only moves events later.
 - *Steps.* Every `time_ns` is a multiple of `--step`, and `time_ns` less `shift_ns` is the same
-  whatever the step. If no message in the whole capture has its send and receive round to the same
-  step, each time is just rounded up. *Order* and *No loss* hold with any step.
+  whatever the step. No event moves further than it needs: it's just rounded up, or shares a step with
+  an earlier event of its core, or is a receive one step after a send that it has to follow. If no
+  message in the whole capture has its send and receive round to the same step, each time is just
+  rounded up. `--step` only stops a run at an event that belongs before one that it has let go. When
+  it lets them go is only tested. *Order* and *No loss* hold with any step.
+- *One-way cores.* While clocks are being followed, every guess at such a core stays within a given
+  distance of its straight line, at the ends of its pieces. That this amounts to the limit below, for
+  every event, is only tested.
 - *No loss.* Each event that was read is on the timeline once, with what its core recorded.
 - *The audit never stops a run,* unless a trace changes while it's being read. The audit is a last
   check of *Order* and *No loss*, made as the timeline is written.
@@ -191,16 +197,16 @@ order, though some may be lost. There's no checksum, so a flipped bit can go unn
   ceiling on memory as a whole, are only tested.
 
 **Where the proofs stop**
-- They don't show that any time is close to the true one. They put no limit on a clock's correction,
-  or on how far smoothing moves an event, even an unaligned core's. Nor do they limit `--step`, once
-  it has had to put off a receive.
+- They don't show that any time is close to the true one. They put no limit on a straight line or an
+  aligned core's correction, or on how far smoothing moves an event, even an unaligned core's.
 - In the summary, they cover only each core's count of events, and whether it's unaligned. The rest
   is only tested, including the uncertainties and the totals of matched and unmatched messages.
 - They cover the events that were read, and suppose that all three readings of a trace give the same
   ones. Fetching its bytes from the file, and refusing a trace that's cut short, are only tested.
 - They don't show that good traces get past the checks for misnumbered messages, and for receives
   that wait on each other in a circle.
-- Writing the timeline, the summary and the table of clocks as text is only tested.
+- Writing the timeline, the summary and the table of clocks as text is only tested, and so is the
+  warning that `--step` gives.
 - Outside the decoder, they say nothing of a run that overflows or otherwise panics, or never ends.
 
 **The limit on a one-way core.** Its times are a guess, since a link that's only used one way hides
@@ -210,7 +216,8 @@ core gets without it. Each `time_ns` less its `shift_ns` changes by at most
     2 × drift × T  +  4 × wander × (T / NS, rounded up)
 
 and 3 ns of rounding. T is how long the longest trace lasts, drift is `--max-drift`, and wander is
-`--wander`, or a strained group's `wander_ns`. For 10 s with the options above, that's 20.008 ms.
+`--wander`, or a strained group's `wander_ns`. For 10 s with
+`--steady-for 1000000000 --wander 200`, that's 20.008 ms.
 
 **Checked on every run.** Each event still has to pass the audit before it's written, and at the end
 each core's count has to equal its trace's, or the command panics. So order holds even if a trace is
@@ -228,12 +235,16 @@ time backward, which the proof of *Correcting* relies on.
   envelopes' limits are worked out in floating point, and rounded outward.
 - That changing clocks are followed closely, through silences, rings, one-way links and routes that
   change, and that the table of clocks converts every event to within 2 ns.
+- That clusters which are joined one way leave the reference and the aligned cores within 10 µs of
+  their true times, and that the one-way cores of 256-core boards stay within 0.1 s. Those captures
+  last up to 10 s, and their clocks are steady. slow/runaway.py, which is run by hand, tries a thousand.
+- That losses on one link don't make the others forget send times, or misplace their cores.
 - That a receive with no send moves nothing, and that a board whose messages never lead back needs no
   smoothing, unless a link has had to forget some of their times or `--steady-for` is given.
 - That merging, smoothing and stepping move events just as far as slow, plain versions do.
 - That the summary counts the moves of `--step`, and that the table of clocks is the same with it.
 - That arbitrary traces are mended exactly when some order is possible, and that extreme times don't
-  overflow.
+  overflow, on boards of up to 256 cores.
 - That damaged traces are mended or refused without a crash, and that `-o` and `--clocks` save all or
   nothing.
 - That the command's peak memory grows by at most 2 MB from 0.6 to 4.6 million events, on boards of

@@ -1,4 +1,6 @@
 # Reviews
+Each review describes the program as it was at the commit that it names. Both bugs have since been
+fixed, and slow/runaway.py checks their boards.
 
 ## 2027-01-08, at 15a2030
 One bug was found.
