@@ -142,11 +142,6 @@ proof fn adding_moves_as_needed(
     or any earlier in all { may_hold_until(earlier, next, earliest) }
   require is_on_step(time_of(moved), step), earliest <= time_of(moved) < earliest + step
   claim are_moves_needed(all + [moved], added + [next], step)
-
-  prove if earliest == time_of(next) { is_rounded_from(moved, next, step) }
-  prove every earlier in all {
-    if may_hold_until(earlier, next, earliest) { holds_back(earlier, moved, step) }
-  }
 }
 
 proof fn sorting_keeps_moves_needed(
