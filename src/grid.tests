@@ -24,7 +24,9 @@ fn stepped(cores: [List<Row>], step: Step, reserve: Capacity) -> (List<Placed>, 
 
     after.extend(grid.released)
     expect before.size - after.size < 2 * reserve
-    expect grid.departures.sum(own => own.size) <= grid.held.size + counted.links.size
+
+    // Besides its held sends, a link keeps one for the latest released step and the step before.
+    expect grid.departures.sum(own => own.size) <= grid.held.size + 2 * counted.links.size
   }
 
   grid.pass([], are_last: true)
