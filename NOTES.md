@@ -55,7 +55,7 @@ The rest:
   belongs before one that had to be let go, so a long wait that no other event passes is no failure.
 - If thousands of messages are under way on one link (as few as 16, on a board with very many links),
   some of their send times are forgotten. That can worsen the fit, but the bounds stay true. Losses
-  on one link don't make another forget any, unless that one has lost thousands too.
+  on one link don't make another forget any, unless that one has lost many too.
 - Buffers are filled as they're needed, so on a board with very many links, memory rises for tens
   of millions of events before it reaches its limit.
 - With `--steady-for`, as without it, the cores that reach the reference and hear back from it are

@@ -191,21 +191,24 @@ fn Follower.push(edit self, circle: Circle, side: Side) {
   }
 
   shortfalls = cores.filter_map(core => @shortfall(core, side, peer => not circle.has(peer)))
-  var distance = shortfalls.max() else return
+  var distance = i128(shortfalls.max() else return)
 
   // Smoothing only moves events later, so it mustn't get out of a circle toward the reference.
   if side is :ceiling { distance += @most_smoothing_within(circle) }
   if distance <= 0 { return }
+
+  // No core can go further than from one edge of its leeway to the other.
+  change = -side.sign * Int(min(distance, 2 * @leeway))
   for core in cores {
-    @place(core, Guess.trusted(@curve_of(core).moved_by(-side.sign * distance)))
+    @place(core, Guess.trusted(@curve_of(core).moved_by(change)))
   }
 }
 
 // A shift can grow at each core that it's passed through.
-fn Follower.most_smoothing_within(self, circle: Circle) -> Int {
+fn Follower.most_smoothing_within(self, circle: Circle) -> i128 {
   circle.outward
     .filter_map(core => @shortfall(core, :ceiling, peer => circle.has(peer)))
-    .sum(shortfall => max(shortfall, 0))
+    .sum(shortfall => i128(max(shortfall, 0)))
 }
 
 // The most by which one of the core's messages with these peers arrives too soon, on this side.
