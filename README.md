@@ -160,7 +160,8 @@ count with those bits, from the last event's count or else from 0. So a core tha
 whole turn or more has to write a turns record. A clock may run to 2^50 ns, which is 13 days.
 
 A core numbers its messages to each peer one after another, from any start. They arrive in that
-order, though some may be lost. There's no checksum, so a flipped bit can go unnoticed.
+order, though some may be lost, and a trace that says otherwise is refused. There's no checksum, so
+about half of all flipped bits go unnoticed.
 
 ## What's proved, checked and tested
 **Proved**
