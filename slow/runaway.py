@@ -1,5 +1,6 @@
 #!/usr/bin/env python3
-# Mends the boards of REVIEWS.md, with seeds 1 to 100, and compares each event with its true time.
+# Checks that --steady-for doesn't let a guess at one one-way core push the next ever further out.
+# It mends a thousand boards whose clocks are steady, and compares each event with its true time.
 # It takes a few minutes. Run it with the built program as $PROGRAM.
 import multiprocessing, os, random, struct, subprocess, tempfile
 
@@ -17,7 +18,8 @@ def add_message(events, sender, receiver, number, sent, latency):
     events[receiver].append((sent + latency, 3, sender, number))
 
 
-# A board is each core's events, and each clock's offset and rate.
+# A board is each core's events, and each clock's offset and rate. On this one the clocks are perfect,
+# and one core of each cluster writes to the cluster before. Each link is busy for the whole 10 s.
 def clustered_board(count, size, slow, is_chain, seed):
     cores, rand = range(count * size), random.Random(seed).random
     if is_chain:
@@ -31,6 +33,8 @@ def clustered_board(count, size, slow, is_chain, seed):
     return [sorted(own) for own in events], [(0, 1) for _ in cores]
 
 
+# Each core writes to a few of the next eight, and each link is busy for only part of the 10 s. The
+# clocks start within 1 ms of core 0's, and run within 50 ppm of it.
 def cascading_board(cores, seed):
     rand, events = random.Random(seed).random, [[] for _ in range(cores)]
     for a in range(cores):
