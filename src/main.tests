@@ -655,3 +655,242 @@ test "--step is a whole number from 1 to a billion" with scenarios {
     expect read_file("merged") is none and read_file("table") is none
   })
 }
+
+test "dump extends stamps that wrap or sit out whole turns, with or without an end record"
+    with scenarios {
+  with_tool(() => {
+    header: List<u8> = ['M', 'C', 'T', '1', 3, 7, 0x40, 0x42, 0x0f, 0, 0, 0, 0, 0]
+    records: List<u8> = [1, 100, 7, 2, 127, 2, 5, 3, 2, 2, 9, 1, 2, 0, 4, 6, 2, 104, 2, 6]
+    listing = """
+      # core 3: 7-bit stamps at 1000000 Hz
+      # local_ns\tindex\tevent\tpeer\tvalue
+      100000\t0\tmark\t-\t7
+      127000\t1\tsend\t2\t5
+      130000\t2\treceive\t2\t9
+      130000\t3\tmark\t-\t0
+      1000000\t4\tsend\t2\t6
+
+      """
+
+    write_file("a", header + records + [5, 5])
+    expect run_command("dump a") == CommandResult { stdout: listing }
+    write_file("a", header + records)
+    expect run_command("dump a")
+      == CommandResult { ..refusal(1, "a: byte 34: the trace is cut short"), stdout: listing }
+  })
+}
+
+// Writes a trace whose times are in microseconds.
+fn write_trace(name: Str, core: u8, rows: [Row]) {
+  write_file(name, trace_of(core, rows, megahertz))
+}
+
+test "a message that overtakes another is refused" with scenarios {
+  with_tool(() => {
+    write_trace("a", 0, [(10, :send, 1, 0), (20, :send, 1, 1)])
+    write_trace("b", 1, [(30, :receive, 0, 1), (40, :receive, 0, 0)])
+    expect run_command("mend a b")
+      == refusal(1, "b: event 1: a receive of message 0 can't follow one of message 1")
+  })
+}
+
+test "a deadlock's refusal names a receive inside it, and not one that only waits for it"
+    with scenarios {
+  with_tool(() => {
+    write_trace("a", 0, [(5, :receive, 1, 0)])
+    write_trace("b", 1, [(0, :mark, 0, 0), (1, :receive, 2, 0), (2, :send, 2, 0), (3, :send, 0, 0)])
+    write_trace("c", 2, [(1, :receive, 1, 0), (2, :send, 1, 0)])
+    write_trace("d", 3, [(9, :mark, 0, 1)])
+    (traces, named) = each(("a b c d", "c: event 0"), ("a b c", "b: event 1"))
+    expect run_command("mend {traces}")
+      == refusal(1, "{named}: no order is possible, since this receive comes before its own send")
+  })
+}
+
+test "each group has its own reference, and a core that only writes to itself has none"
+    with scenarios {
+  with_tool(() => {
+    write_trace("a", 0, [(10, :send, 2, 0)])
+    write_trace("b", 1, [(100, :send, 2, 0), (190, :receive, 2, 0)])
+    write_trace("c", 2, [(500, :receive, 0, 0), (510, :receive, 1, 0), (520, :send, 1, 0)])
+    write_trace("d", 3, [(7, :receive, 4, 0)])
+    write_trace("e", 4, [(500, :send, 3, 0)])
+    write_trace("f", 5, [(20, :send, 5, 0), (30, :receive, 5, 0), (40, :receive, 9, 3)])
+    expect run_command("mend a b c d e f") == CommandResult {
+      stdout: """
+        # time_ns\tcore\tindex\tevent\tpeer\tvalue\tshift_ns
+        6997\t4\t0\tsend\t3\t0\t0
+        7000\t3\t0\treceive\t4\t0\t0
+        20000\t5\t0\tsend\t5\t0\t0
+        30000\t5\t1\treceive\t5\t0\t0
+        40000\t5\t2\treceive\t9\t3\t0
+        100000\t1\t0\tsend\t2\t0\t0
+        129997\t0\t0\tsend\t2\t0\t0
+        130000\t2\t0\treceive\t0\t0\t0
+        140000\t2\t1\treceive\t1\t0\t0
+        150000\t2\t2\tsend\t1\t0\t0
+        190000\t1\t1\treceive\t2\t0\t0
+        #  core  status     reference  events  uncertainty_ns  offset_ns  drift_ppm    min_ppm    max_ppm  wander_ns  moved  max_shift_ns
+        #     0  one-way            1       1       unbounded     119997     +0.000          -          -          -      0             0
+        #     1  reference          -       2            1001          -          -          -          -          -      0             0
+        #     2  aligned            1       3           42030    -370000     +0.000  -1000.001  +1002.005          0      0             0
+        #     3  reference          -       1            1001          -          -          -          -          -      0             0
+        #     4  one-way            3       1       unbounded    -493003     +0.000          -          -          -      0             0
+        #     5  unaligned          -       3       unbounded          -          -          -          -          -      0             0
+        # events: 11, matched messages: 5, unmatched sends: 0, unmatched receives: 1
+
+        """,
+    }
+  })
+}
+
+test "a clock that drifts more than it may is strained, and both cores are smoothed"
+    with scenarios {
+  with_tool(() => {
+    write_trace("a", 0, [
+      (0, :send, 1, 0),
+      (20, :receive, 1, 0),
+      (1000, :send, 1, 1),
+      (1020, :receive, 1, 1),
+    ])
+    write_trace("b", 1, [
+      (10, :receive, 0, 0),
+      (10, :send, 0, 0),
+      (138, :mark, 0, 1),
+      (1050, :receive, 0, 1),
+      (1050, :send, 0, 1),
+    ])
+    expect run_command("mend a b --max-drift 0") == CommandResult {
+      stdout: """
+        # time_ns\tcore\tindex\tevent\tpeer\tvalue\tshift_ns
+        0\t0\t0\tsend\t1\t0\t0
+        1\t1\t0\treceive\t0\t0\t10002
+        1\t1\t1\tsend\t0\t0\t10002
+        24065\t0\t1\treceive\t1\t0\t4065
+        127001\t1\t2\tmark\t-\t1\t9002
+        1011721\t0\t2\tsend\t1\t1\t11721
+        1031876\t1\t3\treceive\t0\t1\t1877
+        1031876\t1\t4\tsend\t0\t1\t1877
+        1031877\t0\t3\treceive\t1\t1\t11877
+        #  core  status     reference  events  uncertainty_ns  offset_ns  drift_ppm  min_ppm  max_ppm  wander_ns  moved  max_shift_ns
+        #     0  reference          -       4           12878          -          -        -        -          -      3         11877
+        #     1  strained           0       5           42488     -20001     +0.000   -0.001   +0.001      10118      5         10002
+        # events: 9, matched messages: 4, unmatched sends: 0, unmatched receives: 0
+
+        """,
+    }
+  })
+}
+
+// Cores 0 and 5 are the reference's cluster. Cores 1 and 3 are another, which writes to core 0 both
+// slowly and, through core 2, quickly.
+fn write_shortcut_board() {
+  write_trace("a", 0, [
+    (0, :send, 5, 0),
+    (20, :receive, 5, 0),
+    (1000, :receive, 2, 0),
+    (9000, :receive, 1, 0),
+    (9010, :receive, 1, 1),
+    (9020, :receive, 1, 2),
+    (9100, :send, 5, 1),
+    (9120, :receive, 5, 1),
+  ])
+  write_trace("b", 1, [
+    (100, :send, 3, 0),
+    (120, :receive, 3, 0),
+    (400, :send, 0, 0),
+    (410, :send, 0, 1),
+    (420, :send, 0, 2),
+    (500, :send, 2, 0),
+  ])
+  write_trace("c", 2, [(700, :receive, 1, 0), (800, :send, 0, 0)])
+  write_trace("d", 3, [(110, :receive, 1, 0), (110, :send, 1, 0)])
+  write_trace("e", 5, [
+    (10, :receive, 0, 0),
+    (10, :send, 0, 0),
+    (9110, :receive, 0, 1),
+    (9110, :send, 0, 1),
+  ])
+}
+
+test "a one-way cluster's lines move as a whole, to make room for a quicker route" with scenarios {
+  with_tool(() => {
+    write_shortcut_board()
+    expect run_command("mend a b c d e") == CommandResult {
+      stdout: """
+        # time_ns\tcore\tindex\tevent\tpeer\tvalue\tshift_ns
+        0\t0\t0\tsend\t5\t0\t0
+        10000\t5\t0\treceive\t0\t0\t0
+        10000\t5\t1\tsend\t0\t0\t0
+        20000\t0\t1\treceive\t5\t0\t0
+        500094\t1\t0\tsend\t3\t0\t0
+        510094\t3\t0\treceive\t1\t0\t0
+        510094\t3\t1\tsend\t1\t0\t0
+        520094\t1\t1\treceive\t3\t0\t0
+        800094\t1\t2\tsend\t0\t0\t0
+        810094\t1\t3\tsend\t0\t1\t0
+        820094\t1\t4\tsend\t0\t2\t0
+        900094\t1\t5\tsend\t2\t0\t0
+        900097\t2\t0\treceive\t1\t0\t0
+        999997\t2\t1\tsend\t0\t0\t0
+        1000000\t0\t2\treceive\t2\t0\t0
+        9000000\t0\t3\treceive\t1\t0\t0
+        9010000\t0\t4\treceive\t1\t1\t0
+        9020000\t0\t5\treceive\t1\t2\t0
+        9100000\t0\t6\tsend\t5\t1\t0
+        9110000\t5\t2\treceive\t0\t1\t0
+        9110000\t5\t3\tsend\t0\t1\t0
+        9120000\t0\t7\treceive\t5\t1\t0
+        #  core  status     reference  events  uncertainty_ns  offset_ns  drift_ppm    min_ppm    max_ppm  wander_ns  moved  max_shift_ns
+        #     0  reference          -       8            1001          -          -          -          -          -      0             0
+        #     1  one-way            0       6       unbounded     400094     +0.000          -          -          -      0             0
+        #     2  one-way            0       2       unbounded     200097  +1002.004          -          -          -      0             0
+        #     3  one-way            0       2       unbounded     400094     +0.000          -          -          -      0             0
+        #     5  aligned            0       4           12011          0     +0.000  -1000.001  +1002.005          0      0             0
+        # events: 22, matched messages: 11, unmatched sends: 0, unmatched receives: 0
+
+        """,
+    }
+  })
+}
+
+test "a one-way cluster's curves move as a whole, to make room for a quicker route" with scenarios {
+  with_tool(() => {
+    write_shortcut_board()
+    expect run_command("mend a b c d e --steady-for 4000000 --wander 1000") == CommandResult {
+      stdout: """
+        # time_ns\tcore\tindex\tevent\tpeer\tvalue\tshift_ns
+        0\t0\t0\tsend\t5\t0\t0
+        10000\t5\t0\treceive\t0\t0\t0
+        10000\t5\t1\tsend\t0\t0\t0
+        20000\t0\t1\treceive\t5\t0\t0
+        500295\t1\t0\tsend\t3\t0\t0
+        510295\t3\t0\treceive\t1\t0\t0
+        510295\t3\t1\tsend\t1\t0\t0
+        520295\t1\t1\treceive\t3\t0\t0
+        800295\t1\t2\tsend\t0\t0\t0
+        810295\t1\t3\tsend\t0\t1\t0
+        820295\t1\t4\tsend\t0\t2\t0
+        900295\t1\t5\tsend\t2\t0\t0
+        900298\t2\t0\treceive\t1\t0\t0
+        999997\t2\t1\tsend\t0\t0\t0
+        1000000\t0\t2\treceive\t2\t0\t0
+        9000000\t0\t3\treceive\t1\t0\t0
+        9010000\t0\t4\treceive\t1\t1\t0
+        9020000\t0\t5\treceive\t1\t2\t0
+        9100000\t0\t6\tsend\t5\t1\t0
+        9110000\t5\t2\treceive\t0\t1\t0
+        9110000\t5\t3\tsend\t0\t1\t0
+        9120000\t0\t7\treceive\t5\t1\t0
+        #  core  status     reference  events  uncertainty_ns  offset_ns  drift_ppm  min_ppm  max_ppm  wander_ns  moved  max_shift_ns
+        #     0  reference          -       8            1001          -          -        -        -          -      0             0
+        #     1  one-way            0       6       unbounded     400295     +0.000        -        -          -      0             0
+        #     2  one-way            0       2       unbounded     200298  +3019.087        -        -          -      0             0
+        #     3  one-way            0       2       unbounded     400295     +0.000        -        -          -      0             0
+        #     5  aligned            0       4           25140          0     +0.000        -        -       1000      0             0
+        # events: 22, matched messages: 11, unmatched sends: 0, unmatched receives: 0
+
+        """,
+    }
+  })
+}
