@@ -86,7 +86,7 @@ pub fn Encoder.finish(self, edit out: List<u8>) {
   leb128.put(edit out, @count)
 }
 
-// Decodes a file a piece at a time. Each piece has to begin at `offset`.
+// Decodes a file a chunk at a time. Each chunk has to begin at `offset`.
 pub type Decoder {
   pub readonly header: Header,
   pub readonly offset: Int = header_size,
@@ -125,8 +125,8 @@ spec fn Decoder.is_reading(self, file: [u8], position: Int, recorded: [Recorded]
     and layout.has_records(file, position, @ticks, recorded, @count, @header.stamp_bits)
 }
 
-spec fn is_piece(piece: [u8], ends_file: Bool, file: [u8], offset: Int) -> Bool {
-  appears_at(file, piece, offset) and (not ends_file or offset + piece.size == file.size)
+spec fn is_chunk(chunk: [u8], ends_file: Bool, file: [u8], offset: Int) -> Bool {
+  appears_at(file, chunk, offset) and (not ends_file or offset + chunk.size == file.size)
 }
 
 // Whether `out` is `before` and then the events from `first` up to the latest that was decoded.
@@ -163,21 +163,21 @@ pub fn Decoder.new(start: [u8]) -> Decoder {
   Decoder { header: Header { core: start[4], stamp_bits, hertz }, tick: Tick(hertz) }
 }
 
-// Appends the piece's events. Unless the piece ends the file, its last few bytes are left for the
+// Appends the chunk's events. Unless the chunk ends the file, its last few bytes are left for the
 // next one.
-pub fn Decoder.decode(edit self, piece: [u8], ends_file: Bool, edit out: List<Event>) {
-  require ends_file or piece.size > max_record_size
+pub fn Decoder.decode(edit self, chunk: [u8], ends_file: Bool, edit out: List<Event>) {
+  require ends_file or chunk.size > max_record_size
   require @offset <= 1 << 62  // No file is read past this.
   claim @header == old @header and @tick == old @tick
-  claim out.size - old out.size <= piece.size
+  claim out.size - old out.size <= chunk.size
   claim has_added_in_order(out, old out, (old self).now(), @now())
 
   // A good file is never refused, and each event gets the time of its true count, however many
-  // turns its core was quiet for and wherever the pieces are cut.
+  // turns its core was quiet for and wherever the chunks are cut.
   claim every file: List<u8> {
     every recorded: List<Recorded> {
       if (old self).is_reading(file, old @offset, recorded)
-          and is_piece(piece, ends_file, file, old @offset) {
+          and is_chunk(chunk, ends_file, file, old @offset) {
         succeeds
           and @is_reading(file, @offset, recorded)
           and (@is_finished or not ends_file)
@@ -187,49 +187,49 @@ pub fn Decoder.decode(edit self, piece: [u8], ends_file: Bool, edit out: List<Ev
   }
 
   var at: Size = 0
-  while not @is_finished and (ends_file or at < piece.size - max_record_size) {
-    invariant out.size - old out.size <= at <= piece.size
+  while not @is_finished and (ends_file or at < chunk.size - max_record_size) {
+    invariant out.size - old out.size <= at <= chunk.size
     invariant every file: List<u8> {
       every recorded: List<Recorded> {
         if (old self).is_reading(file, @offset, recorded)
-            and is_piece(piece, ends_file, file, @offset) {
+            and is_chunk(chunk, ends_file, file, @offset) {
           @is_reading(file, @offset + at, recorded)
             and @has_added(out, old out, old @count, recorded)
-            and at <= piece.size
+            and at <= chunk.size
         }
       }
     }
 
     prove every file: List<u8> {
       every recorded: List<Recorded> {
-        if @is_reading(file, @offset + at, recorded) and is_piece(piece, ends_file, file, @offset) {
-          @has_next_record(piece, at, file, recorded)
+        if @is_reading(file, @offset + at, recorded) and is_chunk(chunk, ends_file, file, @offset) {
+          @has_next_record(chunk, at, file, recorded)
         }
       }
     } by {
-      next_record_is_in_piece(self, piece, ends_file, at, file, recorded)
+      next_record_is_in_chunk(self, chunk, ends_file, at, file, recorded)
     }
 
     start = at
-    @decode_record(piece, edit at, edit out) catch problem {
+    @decode_record(chunk, edit at, edit out) catch problem {
       fail Damaged { offset: @offset + start, problem }
     }
   }
 
   @offset += at
-  if @is_finished and at < piece.size { fail Damaged { offset: @offset, problem: :trailing_bytes } }
+  if @is_finished and at < chunk.size { fail Damaged { offset: @offset, problem: :trailing_bytes } }
 }
 
-inline fn Decoder.decode_record(edit self, piece: [u8], edit at: Size, edit out: List<Event>) {
+inline fn Decoder.decode_record(edit self, chunk: [u8], edit at: Size, edit out: List<Event>) {
   claim @header == old @header and @tick == old @tick and @offset == old @offset
   claim old at <= at
-    and at <= max(old at, piece.size)
+    and at <= max(old at, chunk.size)
     and if succeeds { old at < at } else { out == old out }
   claim (old self).now() <= @now()
   claim out == old out
     or (out.last() is some(added) and out == old out + [added] and added.time == @now())
   claim every turns: Ticks {
-    if appears_at(piece, layout.turns_record(turns), old at)
+    if appears_at(chunk, layout.turns_record(turns), old at)
         and old @ticks + (turns << @header.stamp_bits) <= counter.max_ticks {
       succeeds
         and at == old at + layout.turns_record(turns).size
@@ -241,7 +241,7 @@ inline fn Decoder.decode_record(edit self, piece: [u8], edit at: Size, edit out:
   }
 
   claim every event: Recorded {
-    if appears_at(piece, layout.event_record(event, @header.stamp_bits), old at)
+    if appears_at(chunk, layout.event_record(event, @header.stamp_bits), old at)
         and (old self).can_extend_to(event.ticks) {
       succeeds
         and at == old at + layout.event_record(event, @header.stamp_bits).size
@@ -255,7 +255,7 @@ inline fn Decoder.decode_record(edit self, piece: [u8], edit at: Size, edit out:
   }
 
   claim if 0 <= old @count <= events.max_value
-      and appears_at(piece, layout.end_record(old @count), old at) {
+      and appears_at(chunk, layout.end_record(old @count), old at) {
     succeeds
       and at == old at + layout.end_record(old @count).size
       and @is_finished
@@ -263,33 +263,33 @@ inline fn Decoder.decode_record(edit self, piece: [u8], edit at: Size, edit out:
       and @count == old @count
   }
 
-  match read_byte(piece, edit at) {
-    packed.mark_tag => out.push(@decode_event(:mark, piece, edit at))
-    packed.send_tag => out.push(@decode_event(:send, piece, edit at))
-    packed.receive_tag => out.push(@decode_event(:receive, piece, edit at))
+  match read_byte(chunk, edit at) {
+    packed.mark_tag => out.push(@decode_event(:mark, chunk, edit at))
+    packed.send_tag => out.push(@decode_event(:send, chunk, edit at))
+    packed.receive_tag => out.push(@decode_event(:receive, chunk, edit at))
     packed.turns_tag => {
-      turns = read_number(piece, edit at)
+      turns = read_number(chunk, edit at)
       if turns > (counter.max_ticks - @ticks) >> @header.stamp_bits { fail Problem.too_late }
       @ticks += turns << @header.stamp_bits
     }
     packed.end_tag => {
-      if read_number(piece, edit at) != @count { fail Problem.wrong_count }
+      if read_number(chunk, edit at) != @count { fail Problem.wrong_count }
       @is_finished = true
     }
     else => fail Problem.unknown_tag
   }
 }
 
-inline fn Decoder.decode_event(edit self, kind: Kind, piece: [u8], edit at: Size) -> Event {
+inline fn Decoder.decode_event(edit self, kind: Kind, chunk: [u8], edit at: Size) -> Event {
   claim @header == old @header
     and @tick == old @tick
     and @offset == old @offset
     and @is_finished == old @is_finished
-  claim old at <= at <= max(old at, piece.size)
+  claim old at <= at <= max(old at, chunk.size)
   claim old @ticks <= @ticks and if succeeds { result.time == @now() }
   claim every event: Recorded {
     if event.kind == kind
-        and appears_at(piece, layout.fields(event, @header.stamp_bits), old at)
+        and appears_at(chunk, layout.fields(event, @header.stamp_bits), old at)
         and (old self).can_extend_to(event.ticks) {
       succeeds
         and at == old at + layout.fields(event, @header.stamp_bits).size
@@ -310,9 +310,9 @@ inline fn Decoder.decode_event(edit self, kind: Kind, piece: [u8], edit at: Size
     counter.extending_recovers_the_count(@ticks, ticks, bits)
   }
 
-  stamp = read_stamp(piece, bits, edit at)
-  peer = if kind is :mark { 0 } else { read_byte(piece, edit at) }
-  value = read_number(piece, edit at)
+  stamp = read_stamp(chunk, bits, edit at)
+  peer = if kind is :mark { 0 } else { read_byte(chunk, edit at) }
+  value = read_number(chunk, edit at)
 
   @ticks = Ticks.of(counter.extend(@ticks, stamp, bits)) else fail Problem.too_late
   time = @tick.time_of(@ticks) else fail Problem.too_late
@@ -320,35 +320,35 @@ inline fn Decoder.decode_event(edit self, kind: Kind, piece: [u8], edit at: Size
   Event { time, value, kind, peer }
 }
 
-inline fn read_stamp(piece: [u8], bits: StampBits, edit at: Size) -> u32 {
+inline fn read_stamp(chunk: [u8], bits: StampBits, edit at: Size) -> u32 {
   claim every ticks: Ticks {
-    if appears_at(piece, layout.stamp_bytes(ticks, bits), old at) {
+    if appears_at(chunk, layout.stamp_bytes(ticks, bits), old at) {
       succeeds and result == counter.stamp_of(ticks, bits) and at == old at + (bits + 7) / 8
     }
   }
 
   var stamp = u32(0)
-  for i in 0..stamp_size(bits) { stamp |= u32(read_byte(piece, edit at)) << (8 * i) }
+  for i in 0..stamp_size(bits) { stamp |= u32(read_byte(chunk, edit at)) << (8 * i) }
   if Int(stamp) >> bits != 0 { fail Problem.wide_stamp }
   stamp
 }
 
-inline fn read_byte(piece: [u8], edit at: Size) -> u8 {
-  byte = piece.get(at) else fail Problem.cut_short
+inline fn read_byte(chunk: [u8], edit at: Size) -> u8 {
+  byte = chunk.get(at) else fail Problem.cut_short
   at += 1
   byte
 }
 
-inline fn read_number(piece: [u8], edit at: Size) -> Value {
+inline fn read_number(chunk: [u8], edit at: Size) -> Value {
   claim every value: Value {
-    if appears_at(piece, leb128.encoding(value), old at) {
+    if appears_at(chunk, leb128.encoding(value), old at) {
       succeeds and result == value and at == old at + leb128.encoding(value).size
     }
   }
 
   var end: Int = at
-  number = leb128.read(piece, edit end) else {
-    fail if piece.size - at < leb128.max_size { Problem.cut_short } else { Problem.large_number }
+  number = leb128.read(chunk, edit end) else {
+    fail if chunk.size - at < leb128.max_size { Problem.cut_short } else { Problem.large_number }
   }
 
   at = end

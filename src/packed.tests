@@ -7,17 +7,17 @@ fn file_of(records: [u8]) -> List<u8> {
   file
 }
 
-fn decode_in_pieces(file: [u8], piece_size: Int) -> List<Event> {
+fn decode_in_chunks(file: [u8], chunk_size: Int) -> List<Event> {
   var decoder = Decoder(file), decoded = List<Event>()
   while not decoder.is_finished {
-    piece = file[decoder.offset..].first_items(piece_size)
-    decoder.decode(piece, piece.size < piece_size, edit decoded)
+    chunk = file[decoder.offset..].first_items(chunk_size)
+    decoder.decode(chunk, chunk.size < chunk_size, edit decoded)
   }
 
   decoded
 }
 
-fn decode_all(file: [u8]) -> List<Event> { decode_in_pieces(file, 1000) }
+fn decode_all(file: [u8]) -> List<Event> { decode_in_chunks(file, 1000) }
 
 // A mark at 0xffe, a send after the stamp wraps, two idle turns, a receive, and the end.
 const sample: List<u8> = [1, 0xfe, 0x0f, 9, 2, 1, 0, 3, 0xac, 2, 4, 2, 3, 1, 0, 4, 0, 5, 3]
@@ -38,7 +38,7 @@ test "padded varints and needless turns records are read too" {
 
 data Step { gap: u32, kind: Kind, peer: Core, value: Value }
 
-test "what's written reads back, in pieces of any size" (
+test "what's written reads back, in chunks of any size" (
   stamp_bits: StampBits,
   steps: List<Step>,
   spare: u8,
@@ -53,7 +53,7 @@ test "what's written reads back, in pieces of any size" (
   }
 
   encoder.finish(edit file)
-  expect decode_in_pieces(file, max_record_size + 1 + spare) == expected
+  expect decode_in_chunks(file, max_record_size + 1 + spare) == expected
 }
 
 test "a trace that's cut short anywhere is refused" {

@@ -1,9 +1,9 @@
-// Reads a core's trace from disk a piece at a time, as often as it's needed.
+// Reads a core's trace from disk a chunk at a time, as often as it's needed.
 import io
 import ./events { Core, Event }
 import ./packed { Decoder, Header }
 
-const piece_size = 8192
+const chunk_size = 8192
 
 pub data BadTrace { name: Text, offset: Int, problem: packed.Problem }
 
@@ -20,7 +20,7 @@ pub type TraceFile {
   damage: packed.Damaged? = none,                                // just after the batch
   pub readonly passed: ProofOnly<List<Event>> = proof_only([]),  // since the last rewind
 }
-  claim @index == @passed.size and @at <= @batch.size <= piece_size
+  claim @index == @passed.size and @at <= @batch.size <= chunk_size
   claim @decoder.header == @at_start.header
   claim events.is_in_time_order(@passed + @batch[@at..])
   claim every event in @passed + @batch[@at..] { event.time <= @decoder.now() }
@@ -114,13 +114,13 @@ fn TraceFile.read_batch(edit self) {
 
   @batch.clear()
   @at = 0
-  var piece = [u8(0); piece_size]
+  var chunk = [u8(0); chunk_size]
   while @batch.is_empty() and not @decoder.is_finished and @damage is none {
-    size = @file.read_at(@decoder.offset, edit piece)
+    size = @file.read_at(@decoder.offset, edit chunk)
 
     // Each pass over the trace relies on what the earlier ones found.
     if @file.stat() != @stat { fail @file.error(:changed) }
-    @decoder.decode(piece[..size], size < piece_size, edit @batch) catch damage { @damage = damage }
+    @decoder.decode(chunk[..size], size < chunk_size, edit @batch) catch damage { @damage = damage }
   }
 
   if @batch.is_empty() and @damage is some(damage) { fail bad_trace(@file, damage) }

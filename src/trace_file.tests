@@ -21,7 +21,7 @@ fn TraceFile.read_rest(edit self) -> List<Event> {
   all
 }
 
-test "a trace of several pieces is read whole, and again after a rewind" {
+test "a trace of several chunks is read whole, and again after a rewind" {
   io.save("t", marks(5000))
   expected = List.filled_by(5000, i => Event { time: 100 * i, value: i, kind: :mark })
   var trace = open("t")
@@ -30,9 +30,9 @@ test "a trace of several pieces is read whole, and again after a rewind" {
   expect trace.read_rest() == expected
 }
 
-type FewPieces = Int where 0 <= it <= 5000
+type FewChunks = Int where 0 <= it <= 5000
 
-test "every event before the damage is read, and then the trace is refused" (count: FewPieces) {
+test "every event before the damage is read, and then the trace is refused" (count: FewChunks) {
   whole = marks(count)
   offset = whole.size - if count < 128 { 2 } else { 3 }
 
@@ -47,7 +47,7 @@ test "every event before the damage is read, and then the trace is refused" (cou
   }
 }
 
-test "extra bytes are noticed, even at the edge of a piece" {
+test "extra bytes are noticed, even at the edge of a chunk" {
   io.save("t", marks(each(2070..2085)) + [0])
   var trace = open("t")
   expect trace.read_rest() fails BadTrace { problem: :trailing_bytes, .. }
