@@ -1,4 +1,4 @@
-// Bounds each clock against the reference, for the cores in the reference's circle.
+// Bounds each clock against the reference, for the cores in the reference's cluster.
 //
 // A message can't arrive before it's sent, so the earliest that its send can be is a floor for the
 // receiver's clock, and the latest that its receive can be is a ceiling for the sender's. Passing
@@ -6,7 +6,7 @@
 import ./census { Tally }
 import ./corridor { Corridor }
 import ./hull { Point, Slope, Slopes, slope_bits }
-import ./network { Circle, Network }
+import ./network { Cluster, Network }
 
 // The bounds are true after every round. Later rounds only tighten them, and by less each time.
 const max_rounds = 4
@@ -21,7 +21,7 @@ pub fn Tolerance.mutual_wander(self) -> Int {
   2 * (@wander + Int(stretch))
 }
 
-// There's a corridor for each core in the circle. `wander` is what had to be allowed to get them.
+// There's a corridor for each core in the cluster. `wander` is what had to be allowed to get them.
 pub data Bounds { corridors: List<Corridor?>, wander: Int }
 
 type Contradiction { overlap: Int }
@@ -30,14 +30,14 @@ type Contradiction { overlap: Int }
 pub fn find_bounds(
   network: Network,
   tallies: [Tally],
-  circle: Circle,
+  cluster: Cluster,
   tolerance: Tolerance,
 ) -> Bounds {
   var wander = tolerance.wander, needs_margin = false
   loop {
-    corridors = propagate(network, tallies, circle, Tolerance { ..tolerance, wander }) catch e {
+    corridors = propagate(network, tallies, cluster, Tolerance { ..tolerance, wander }) catch e {
       // Each link of a round trip takes up some of the overlap, so start low.
-      wander += max(wander / 2, e.overlap.ceil_div(4 * circle.outward.size))
+      wander += max(wander / 2, e.overlap.ceil_div(4 * cluster.outward.size))
       needs_margin = true
       continue
     }
@@ -53,15 +53,15 @@ pub fn find_bounds(
 fn propagate(
   network: Network,
   tallies: [Tally],
-  circle: Circle,
+  cluster: Cluster,
   tolerance: Tolerance,
 ) -> List<Corridor?> {
   var corridors: List<Corridor?> = List.filled(tallies.size, none)
   origin = Point { x: 0, y: 0 }
-  corridors[circle.outward[0]] = Corridor([origin], [origin], Slopes.within(0))
+  corridors[cluster.outward[0]] = Corridor([origin], [origin], Slopes.within(0))
 
   // Going outward gives every core a floor, and going inward gives it a ceiling.
-  order = circle.outward[1..] + circle.inward[1..]
+  order = cluster.outward[1..] + cluster.inward[1..]
   for _ in 0..max_rounds {
     for core in order {
       narrowed = corridor_of(core, network, tallies, corridors, tolerance)

@@ -11,7 +11,7 @@ fn bounds_of(cores: [List<Row>], wander: Int = 0) -> Bounds {
   var traces = open_rows(cores)
   counted = census.take_census(edit traces)
   links = Network(cores.size, survey.survey_traffic(edit traces, counted))
-  find_bounds(links, counted.tallies, links.circle(0), Tolerance { max_slope: 0, wander })
+  find_bounds(links, counted.tallies, links.cluster(0), Tolerance { max_slope: 0, wander })
 }
 
 fn Bounds.offsets(self, core: Size) -> (Int, Int)? {

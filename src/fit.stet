@@ -6,7 +6,7 @@ import ./census { Tally }
 import ./correction { Correction }
 import ./corridor { Corridor, Line }
 import ./hull { Point, Slope, Slopes, slope_bits }
-import ./network { Circle, Network }
+import ./network { Cluster, Network }
 
 const settling_rounds = 4
 
@@ -87,10 +87,10 @@ pub fn fit_clocks(network: Network, tallies: [Tally], tolerance: Tolerance) -> L
     if fit.standing is :unaligned { fit.correction == :straight(Line {}) }
   }
 
-  // Cores that are joined by messages make a group. The lowest core of its largest circle is its
-  // reference, since only the cores in that circle can be bounded.
-  circle_sizes = List.filled_by(tallies.size, core => network.circle(core).outward.size)
-  candidates = List.filled_by(tallies.size, core => core).sorted_by(core => -circle_sizes[core])
+  // Cores that are joined by messages make a group. The lowest core of its largest cluster is its
+  // reference, since only the cores in that cluster can be bounded.
+  cluster_sizes = List.filled_by(tallies.size, core => network.cluster(core).outward.size)
+  candidates = List.filled_by(tallies.size, core => core).sorted_by(core => -cluster_sizes[core])
 
   var fitter = Fitter {
     network,
@@ -108,7 +108,7 @@ pub fn fit_clocks(network: Network, tallies: [Tally], tolerance: Tolerance) -> L
     }
 
     if fitter.lines[core] is none and not fitter.network.is_isolated(core) {
-      fitter.fit_circle(core)
+      fitter.fit_cluster(core)
       fitter.fit_rest_of_group(core)
     }
   }
@@ -119,14 +119,14 @@ pub fn fit_clocks(network: Network, tallies: [Tally], tolerance: Tolerance) -> L
   })
 }
 
-fn Fitter.fit_circle(edit self, reference: Size) {
+fn Fitter.fit_cluster(edit self, reference: Size) {
   proved require @is_settled(), reference < @lines.size, not @network.is_isolated(reference)
   claim @is_settled() and @keeps_lines_of(old self) and @lines[reference] is not none
 
-  circle = @network.circle(reference)
-  found = bounds.find_bounds(@network, @tallies, circle, @tolerance)
-  others = circle.outward[1..]
-  corridors = others.map(core => found.corridors[core] else panic("the circle is bounded"))
+  cluster = @network.cluster(reference)
+  found = bounds.find_bounds(@network, @tallies, cluster, @tolerance)
+  others = cluster.outward[1..]
+  corridors = others.map(core => found.corridors[core] else panic("the cluster is bounded"))
 
   @lines[reference] = Line {}
   for i, core in others {
@@ -138,7 +138,7 @@ fn Fitter.fit_circle(edit self, reference: Size) {
     }
 
     // Each link's latency loosens a bound, so the truth is likely nearer the one with fewer links.
-    (hops_out, hops_back) = circle.hops(core)
+    (hops_out, hops_back) = cluster.hops(core)
     @lines[core] = corridors[i].dividing_line(hops_out, hops_back)
     @allowed_slopes[core] = corridors[i].slopes
   }
@@ -169,8 +169,8 @@ fn Fitter.fit_circle(edit self, reference: Size) {
 fn worst_error(line: Line, corridor: Corridor, tally: Tally) -> Int {
   var worst = 0
   for time in [tally.first_time, tally.last_time] {
-    lowest = corridor.lowest(time) else panic("a core in the circle has a floor")
-    highest = corridor.highest(time) else panic("a core in the circle has a ceiling")
+    lowest = corridor.lowest(time) else panic("a core in the cluster has a floor")
+    highest = corridor.highest(time) else panic("a core in the cluster has a ceiling")
     worst = max(worst, max(line.offset_at(time) - lowest, highest - line.offset_at(time)))
   }
 
@@ -178,43 +178,43 @@ fn worst_error(line: Line, corridor: Corridor, tally: Tally) -> Int {
   worst + Line { slope: corridor.slopes.high }.convert(tally.resolution) + 2
 }
 
-// Adds the other circles one at a time, taking first the one with the best evidence.
+// Adds the other clusters one at a time, taking first the one with the best evidence.
 fn Fitter.fit_rest_of_group(edit self, reference: Size) {
   proved require @is_settled()
   claim @is_settled() and @keeps_lines_of(old self)
 
-  var circles = List<Circle>()
+  var clusters = List<Cluster>()
   while @network.best_known(core => @lines[core] is not none) is some(next) {
-    circle = @network.circle(next)
-    @settle(circle.outward)
-    for core in circle.outward { @standings[core] = :one_way(reference) }
-    circles.push(circle)
+    cluster = @network.cluster(next)
+    @settle(cluster.outward)
+    for core in cluster.outward { @standings[core] = :one_way(reference) }
+    clusters.push(cluster)
   }
 
-  @make_room(circles, reference)
+  @make_room(clusters, reference)
 }
 
-// A circle that was placed between two others may have had no room. So this works away from the
-// reference, moving the circles that lead to it earlier, and then the rest later.
-fn Fitter.make_room(edit self, take circles: List<Circle>, reference: Size) {
+// A cluster that was placed between two others may have had no room. So this works away from the
+// reference, moving the clusters that lead to it earlier, and then the rest later.
+fn Fitter.make_room(edit self, take clusters: List<Cluster>, reference: Size) {
   proved require @is_settled()
   claim @is_settled() and @keeps_lines_of(old self)
 
-  circles.sort_by_int(circle => circle.reach_count())
-  for circle in circles {
-    if circle.reaches(reference) { @move(circle, -@shortfall(circle, @network.outgoing)) }
+  clusters.sort_by_int(cluster => cluster.reach_count())
+  for cluster in clusters {
+    if cluster.reaches(reference) { @move(cluster, -@shortfall(cluster, @network.outgoing)) }
   }
 
-  for circle in reverse circles { @move(circle, @shortfall(circle, @network.incoming)) }
+  for cluster in reverse clusters { @move(cluster, @shortfall(cluster, @network.incoming)) }
 }
 
-// The most by which a message to or from another circle arrives too soon, on these links.
-fn Fitter.shortfall(self, circle: Circle, links: [List<Size>]) -> Int {
+// The most by which a message to or from another cluster arrives too soon, on these links.
+fn Fitter.shortfall(self, cluster: Cluster, links: [List<Size>]) -> Int {
   var most = 0
-  for core in circle.outward {
+  for core in cluster.outward {
     for index in links[core] {
       link = @network.traffic[index]
-      if circle.has(link.sender) and circle.has(link.receiver) { continue }
+      if cluster.has(link.sender) and cluster.has(link.receiver) { continue }
       (sender, receiver) = (@line_of(link.sender), @line_of(link.receiver))
       for Point { x: sent, y: delay } in link.delays.corners {
         most = max(most, sender.convert(sent) + clearance - receiver.convert(sent + delay))
@@ -225,11 +225,11 @@ fn Fitter.shortfall(self, circle: Circle, links: [List<Size>]) -> Int {
   most
 }
 
-fn Fitter.move(edit self, circle: Circle, distance: Int) {
+fn Fitter.move(edit self, cluster: Cluster, distance: Int) {
   proved require @is_settled()
   claim @is_settled() and @keeps_lines_of(old self)
 
-  for core in circle.outward {
+  for core in cluster.outward {
     line = @line_of(core)
     @lines[core] = Line { ..line, offset: line.offset + distance }
   }

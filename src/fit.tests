@@ -37,7 +37,7 @@ test "one round trip puts the other clock halfway" {
   expect fits[2..].all(fit => fit == Fit { correction: :straight(Line {}), standing: :unaligned })
 }
 
-test "each group's reference is in its largest circle" {
+test "each group's reference is in its largest cluster" {
   fits = fits_of(open_rows([
     [(0, :send, 2, 0)],
     [(0, :send, 2, 0), (90, :receive, 2, 0)],
@@ -117,7 +117,7 @@ test "a core's drift stays within its bounds, however its neighbors pull at it" 
 
   for edit row in rows[3] { row.0 -= row.0 * 900 / 1_000_000 }
   fit = fits_of(open_rows(rows))[1]
-  :bounded(bound) = fit.standing else panic("it's in the circle")
+  :bounded(bound) = fit.standing else panic("it's in the cluster")
   expect bound.allows(fit.line().slope)
 }
 

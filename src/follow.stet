@@ -8,7 +8,7 @@ import ./fit { Bound, Fit, clearance }
 import ./guess { Guess, doubt_at }
 import ./hull { Point, slope_bits }
 import ./limits { Limits }
-import ./network { Circle, Network, Side }
+import ./network { Cluster, Network, Side }
 import ./steadiness { SteadyFor, Steadiness }
 
 const placing_rounds = 3
@@ -67,8 +67,8 @@ pub fn follow_clocks(
   var fits = copy straight_fits
   for reference, straight in straight_fits {
     if straight.standing is not :reference { continue }
-    circle = network.circle(reference)
-    found = limits.find_limits(network, tallies, circle, tolerance, steady_for)
+    cluster = network.cluster(reference)
+    found = limits.find_limits(network, tallies, cluster, tolerance, steady_for)
     var follower = Follower {
       network,
       tallies,
@@ -79,7 +79,7 @@ pub fn follow_clocks(
       guesses: List.filled(straight_fits.size, none),
     }
 
-    follower.follow_circle(circle)
+    follower.follow_cluster(cluster)
     follower.follow_rest_of_group(reference)
     for core, guessed in follower.guesses {
       correction = Correction.curved(guessed?.curve else continue)
@@ -112,13 +112,13 @@ fn errors_of(correction: Correction, core: Size, tally: Tally, found: Limits) ->
 
 // Going by floors alone makes each clock too early, by the latency of each link on its route. Going
 // by ceilings makes it too late. So the truth is likely nearer the one with fewer links.
-fn Follower.follow_circle(edit self, circle: Circle) {
-  (reference, others) = (circle.outward[0], circle.outward[1..])
+fn Follower.follow_cluster(edit self, cluster: Cluster) {
+  (reference, others) = (cluster.outward[0], cluster.outward[1..])
   @place(reference, Guess.trusted(Curve(Grid { start: 0, step: 1, pieces: 1 }, [0, 0])))
-  (earliest, latest) = (@one_sided_guesses(circle, :floor), @one_sided_guesses(circle, :ceiling))
+  (earliest, latest) = (@one_sided_guesses(cluster, :floor), @one_sided_guesses(cluster, :ceiling))
   for core in others {
-    (some(floor), some(ceiling)) = (earliest[core], latest[core]) else panic("it's in the circle")
-    (hops_out, hops_back) = circle.hops(core)
+    (some(floor), some(ceiling)) = (earliest[core], latest[core]) else panic("it's in the cluster")
+    (hops_out, hops_back) = cluster.hops(core)
     @place(
       core,
       Guess.trusted(guess.between(floor, ceiling, hops_out, hops_back, @steadiness).curve),
@@ -128,37 +128,37 @@ fn Follower.follow_circle(edit self, circle: Circle) {
   @settle(others)
 }
 
-fn Follower.one_sided_guesses(self, circle: Circle, side: Side) -> List<Guess?> {
+fn Follower.one_sided_guesses(self, cluster: Cluster, side: Side) -> List<Guess?> {
   var guesses = @guesses
   for round in 0..placing_rounds {
-    for core in circle.route(side, round) { guesses[core] = @guess_from(side, core, guesses) }
+    for core in cluster.route(side, round) { guesses[core] = @guess_from(side, core, guesses) }
   }
 
   guesses
 }
 
-// Adds the other circles one at a time, taking first the one with the best evidence.
+// Adds the other clusters one at a time, taking first the one with the best evidence.
 fn Follower.follow_rest_of_group(edit self, reference: Size) {
-  var circles = List<Circle>()
+  var clusters = List<Cluster>()
   while @network.best_known(core => @guesses[core] is not none) is some(next) {
-    circle = @network.circle(next)
+    cluster = @network.cluster(next)
     for _ in 0..placing_rounds {
-      for core in circle.outward { @place(core, @guess_among_neighbors(core)) }
+      for core in cluster.outward { @place(core, @guess_among_neighbors(core)) }
     }
 
-    @settle(circle.outward)
-    circles.push(circle)
+    @settle(cluster.outward)
+    clusters.push(cluster)
   }
 
-  // A circle that was placed between two others may have had no room. So this works away from the
-  // reference, moving the circles that lead to it earlier, and then the rest later.
-  circles.sort_by_int(circle => circle.reach_count())
-  for circle in circles {
-    if circle.reaches(reference) { @push(circle, :ceiling) }
+  // A cluster that was placed between two others may have had no room. So this works away from the
+  // reference, moving the clusters that lead to it earlier, and then the rest later.
+  clusters.sort_by_int(cluster => cluster.reach_count())
+  for cluster in clusters {
+    if cluster.reaches(reference) { @push(cluster, :ceiling) }
   }
 
-  for circle in reverse circles {
-    if not circle.reaches(reference) { @push(circle, :floor) }
+  for cluster in reverse clusters {
+    if not cluster.reaches(reference) { @push(cluster, :floor) }
   }
 }
 
@@ -178,10 +178,10 @@ fn Follower.settle(edit self, cores: [Size]) {
   }
 }
 
-// Moves a circle clear of its messages with other circles on this side. Several cores go by one
+// Moves a cluster clear of its messages with other clusters on this side. Several cores go by one
 // distance at all times, since moving each by itself would make them contradict each other.
-fn Follower.push(edit self, circle: Circle, side: Side) {
-  cores = circle.outward
+fn Follower.push(edit self, cluster: Cluster, side: Side) {
+  cores = cluster.outward
   if cores is [core] {
     @place(
       core,
@@ -190,11 +190,11 @@ fn Follower.push(edit self, circle: Circle, side: Side) {
     return
   }
 
-  shortfalls = cores.filter_map(core => @shortfall(core, side, peer => not circle.has(peer)))
+  shortfalls = cores.filter_map(core => @shortfall(core, side, peer => not cluster.has(peer)))
   var distance = i128(shortfalls.max() else return)
 
-  // Smoothing only moves events later, so it mustn't get out of a circle toward the reference.
-  if side is :ceiling { distance += @most_smoothing_within(circle) }
+  // Smoothing only moves events later, so it mustn't get out of a cluster toward the reference.
+  if side is :ceiling { distance += @most_smoothing_within(cluster) }
   if distance <= 0 { return }
 
   // No core can go further than from one edge of its leeway to the other.
@@ -205,9 +205,9 @@ fn Follower.push(edit self, circle: Circle, side: Side) {
 }
 
 // A shift can grow at each core that it's passed through.
-fn Follower.most_smoothing_within(self, circle: Circle) -> i128 {
-  circle.outward
-    .filter_map(core => @shortfall(core, :ceiling, peer => circle.has(peer)))
+fn Follower.most_smoothing_within(self, cluster: Cluster) -> i128 {
+  cluster.outward
+    .filter_map(core => @shortfall(core, :ceiling, peer => cluster.has(peer)))
     .sum(shortfall => i128(max(shortfall, 0)))
 }
 

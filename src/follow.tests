@@ -5,7 +5,7 @@ import ./fit { Piece }
 import ./mend { CoreSummary }
 import ./samples
 import ./true_runs {
-  Clusters, Message, Sine, TrueClock, TrueTrace, Wiring, cascading_run, clustered_run,
+  ClusteredBoard, Message, Sine, TrueClock, TrueTrace, Wiring, cascading_run, clustered_run,
   perfect_clock, warming_run,
 }
 
@@ -130,11 +130,11 @@ test "a link that takes turns in each direction is followed throughout" {
 
 test "clusters that each write to the one before leave the reference where it is" {
   board = each(
-    Clusters { wiring: :ring, count: 4, size: 8, slow: 100_000 },
-    Clusters { wiring: :ring, count: 8, size: 8, slow: 100_000 },
-    Clusters { wiring: :ring, count: 2, size: 32, slow: 200 },
-    Clusters { wiring: :ring, count: 4, size: 4, slow: 1_000_000 },
-    Clusters { wiring: :two_way_chain, count: 3, size: 16, slow: 100_000 },
+    ClusteredBoard { wiring: :ring, count: 4, size: 8, slow: 100_000 },
+    ClusteredBoard { wiring: :ring, count: 8, size: 8, slow: 100_000 },
+    ClusteredBoard { wiring: :ring, count: 2, size: 32, slow: 200 },
+    ClusteredBoard { wiring: :ring, count: 4, size: 4, slow: 1_000_000 },
+    ClusteredBoard { wiring: :two_way_chain, count: 3, size: 16, slow: 100_000 },
   )
   run = clustered_run(board, 1, first => (first, first - board.size))
   outcome = outcome_of(run, each(200, 0))
@@ -175,7 +175,7 @@ test "however clusters are joined one way, no core is further out than the laten
   seed: u64,
 ) {
   var rng = random.new(seed)
-  run = clustered_run(Clusters { wiring, count, size, slow, seconds: 3 }, seed, first => {
+  run = clustered_run(ClusteredBoard { wiring, count, size, slow, seconds: 3 }, seed, first => {
     (own, earlier) = (first + rng.below(size), first - 1 - rng.below(min(first, 2 * size)))
     if rng.below(4) == 0 { (earlier, own) } else { (own, earlier) }
   })

@@ -1,17 +1,17 @@
-// Bounds each clock in the reference's circle when its rate may change. As in `bounds`, floors and
+// Bounds each clock in the reference's cluster when its rate may change. As in `bounds`, floors and
 // ceilings are passed from core to core, but here each is an envelope and not a set of lines.
 import ./bounds { Tolerance }
 import ./census { Tally }
 import ./envelope { Envelope }
 import ./hull { Point }
-import ./network { Circle, Network, Side }
+import ./network { Cluster, Network, Side }
 import ./steadiness { SteadyFor, Steadiness }
 
 // The limits are true after every round. Later rounds carry them into silences, and along routes
 // that only exist for part of the capture.
 const rounds = 3
 
-// Each core in the circle but the reference has both sides. `wander` is what had to be allowed.
+// Each core in the cluster but the reference has both sides. `wander` is what had to be allowed.
 pub type Limits {
   pub readonly wander: Int,
   pub readonly steadiness: Steadiness,
@@ -25,7 +25,7 @@ type Contradiction {}
 pub fn find_limits(
   network: Network,
   tallies: [Tally],
-  circle: Circle,
+  cluster: Cluster,
   tolerance: Tolerance,
   steady_for: SteadyFor,
 ) -> Limits {
@@ -34,11 +34,11 @@ pub fn find_limits(
     var limits = Limits {
       wander,
       steadiness: Steadiness(Tolerance { ..tolerance, wander }, steady_for),
-      reference: circle.outward[0],
+      reference: cluster.outward[0],
       sides: List.filled(tallies.size, [none, none]),
     }
 
-    limits.propagate(network, tallies, circle) catch _ {
+    limits.propagate(network, tallies, cluster) catch _ {
       // Each try can take a pass over every trail, so the steps grow quickly.
       (wander, step) = (wander + step, 4 * step)
       needs_margin = true
@@ -53,11 +53,11 @@ pub fn find_limits(
   }
 }
 
-fn Limits.propagate(edit self, network: Network, tallies: [Tally], circle: Circle) {
+fn Limits.propagate(edit self, network: Network, tallies: [Tally], cluster: Cluster) {
   for round in 0..rounds {
     // The sides take turns, so that a contradiction is met early.
-    inward = circle.route(:ceiling, round)
-    for i, core in circle.route(:floor, round) {
+    inward = cluster.route(:ceiling, round)
+    for i, core in cluster.route(:floor, round) {
       @narrow(core, :floor, network, tallies)
       @narrow(inward[i], :ceiling, network, tallies)
     }
@@ -93,7 +93,7 @@ inline fn Limits.limit_at(self, core: Size, side: Side, time: Int) -> Int? {
 
 // The most that a piece of this core's correction can misplace an event.
 pub fn Limits.worst_error(self, core: Size, from: Point, to: Point, resolution: Int) -> Int {
-  [some(floor), some(ceiling)] = @sides[core] else panic("a core in the circle has both sides")
+  [some(floor), some(ceiling)] = @sides[core] else panic("a core in the cluster has both sides")
   too_late = floor.most_above(Point { ..from, y: -from.y }, Point { ..to, y: -to.y })
   too_early = ceiling.most_above(
     Point { ..from, x: from.x + resolution },

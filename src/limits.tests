@@ -14,7 +14,7 @@ fn limits_of(take traces: List<TraceFile>, wander: Int, steady_for: SteadyFor) -
   counted = census.take_census(edit traces)
   links = Network(traces.size, survey.survey_traffic(edit traces, counted, stretch: steady_for / 4))
   tolerance = Tolerance { max_slope: fit.slope_for_drift(1000), wander }
-  find_limits(links, counted.tallies, links.circle(0), tolerance, steady_for)
+  find_limits(links, counted.tallies, links.cluster(0), tolerance, steady_for)
 }
 
 // There's an instant round trip every millisecond, and core 1's clock gains for 20 and then loses.

@@ -12,7 +12,7 @@ import ./mend { TooLong }
 import ./packed { Encoder }
 import ./report
 import ./steadiness { SteadyFor }
-import ./survey { Circular }
+import ./survey { Deadlock }
 import ./trace_file { BadTrace, SameCore, TraceFile }
 import ./window
 
@@ -215,7 +215,7 @@ fn main() -> u8 {
         1,
         "{bad.name}: event {bad.index}: a {bad.kind.name} of message {bad.number} can't follow one of message {bad.previous}",
       )
-      Circular(at) => complain(
+      Deadlock(at) => complain(
         1,
         "{at.name}: event {at.index}: no order is possible, since this receive comes before its own send",
       )

@@ -363,7 +363,7 @@ test "any traces are mended if they can be put in order, and refused if not" (
     (timeline, summary) = mended(open_rows(rows), 4, max_drift, wander, backlog_limit)
     check_rules(recorded_in(rows), timeline, summary)
   } else {
-    expect mended(open_rows(rows), 4, max_drift, wander, backlog_limit) fails survey.Circular { .. }
+    expect mended(open_rows(rows), 4, max_drift, wander, backlog_limit) fails survey.Deadlock { .. }
   }
 }
 

@@ -56,21 +56,21 @@ pub fn Network.is_isolated(self, core: Size) -> Bool {
 
 // The cores that this one can reach by a chain of messages, and hear back from. Each list begins
 // with the core itself, and has the nearest first.
-pub type Circle {
+pub type Cluster {
   pub readonly outward: List<Size>,
   pub readonly inward: List<Size>,
   hops_out: Map<Size, Int>,
   hops_back: Map<Size, Int>,
 }
 
-pub fn Network.circle(self, core: Size) -> Circle {
+pub fn Network.cluster(self, core: Size) -> Cluster {
   claim every member in result.outward {
     member == core or (member < @outgoing.size and not @is_isolated(member))
   }
 
   hops_out = reach(core, @outgoing, link => @traffic[link].receiver)
   hops_back = reach(core, @incoming, link => @traffic[link].sender)
-  Circle {
+  Cluster {
     outward: hops_out.keys().filter(other => hops_back.has(other)),
     inward: hops_back.keys().filter(other => hops_out.has(other)),
     hops_out,
@@ -111,20 +111,20 @@ fn reach(start: Size, links: [List<Size>], far_end: fn(Size) -> Size) -> Map<Siz
 
 // How many of the links on the shortest round trip through this member are on the way out to it,
 // and how many on the way back.
-pub fn Circle.hops(self, member: Size) -> (Int, Int) {
+pub fn Cluster.hops(self, member: Size) -> (Int, Int) {
   (
     @hops_out.get(member) else panic("it's a member"),
     @hops_back.get(member) else panic("it's a member"),
   )
 }
 
-// Whether a chain of messages leads from the circle to this core.
-pub fn Circle.reaches(self, core: Size) -> Bool { @hops_out.has(core) }
+// Whether a chain of messages leads from the cluster to this core.
+pub fn Cluster.reaches(self, core: Size) -> Bool { @hops_out.has(core) }
 
-pub fn Circle.has(self, core: Size) -> Bool { @reaches(core) and @hops_back.has(core) }
+pub fn Cluster.has(self, core: Size) -> Bool { @reaches(core) and @hops_back.has(core) }
 
-// How many cores it reaches. That's more than for any other circle that it writes to.
-pub fn Circle.reach_count(self) -> Int { @hops_out.size }
+// How many cores it reaches. That's more than for any other cluster that it writes to.
+pub fn Cluster.reach_count(self) -> Int { @hops_out.size }
 
 // Of the cores that aren't placed, the one that exchanged the most messages with those that are.
 pub fn Network.best_known(self, is_placed: fn(Size) -> Bool) -> Size? {
@@ -182,9 +182,9 @@ pub inline fn Network.each_message(self, core: Size, side: Side, visit: fn(Size,
   }
 }
 
-// An order in which to pass one side on from the circle's first core to the others. Every other
+// An order in which to pass one side on from the cluster's first core to the others. Every other
 // round goes backward, since the shortest routes may not have lasted for the whole capture.
-pub fn Circle.route(self, side: Side, round: Int) -> List<Size> {
+pub fn Cluster.route(self, side: Side, round: Int) -> List<Size> {
   others = if side is :floor { @outward[1..] } else { @inward[1..] }
   if round % 2 == 0 { copy others } else { others.reversed() }
 }

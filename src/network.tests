@@ -2,12 +2,12 @@ fn network_of(links: [(Size, Size, Int)]) -> Network {
   Network(6, links.map(((sender, receiver, messages)) => Traffic { sender, receiver, messages }))
 }
 
-test "a circle has the cores that messages reach and return from" {
+test "a cluster has the cores that messages reach and return from" {
   network = network_of([(0, 1, 1), (1, 2, 1), (2, 3, 1), (3, 1, 1), (3, 4, 1)])
-  circle = network.circle(1)
-  expect circle.outward == [1, 2, 3] and circle.inward == [1, 3, 2]
-  expect circle.hops(2) == (1, 2)
-  expect network.circle(0).outward == [0] and network.circle(0).inward == [0]
+  cluster = network.cluster(1)
+  expect cluster.outward == [1, 2, 3] and cluster.inward == [1, 3, 2]
+  expect cluster.hops(2) == (1, 2)
+  expect network.cluster(0).outward == [0] and network.cluster(0).inward == [0]
 }
 
 test "messages to itself, or that were never matched, leave a core isolated" {

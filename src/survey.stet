@@ -18,7 +18,7 @@ const max_backlog_in_all = 1 << 20
 pub type BacklogLimit = Int where 2 <= it <= max_backlog_per_link
 
 // This receive can only come after a send that can only come after it.
-pub data Circular { name: Text, index: Int }
+pub data Deadlock { name: Text, index: Int }
 
 // A link's matched messages. Each is a point whose x is its send time, and whose y is how long it
 // seems to take, going by the two cores' own clocks. There's a trail if the clocks' rates may
@@ -125,7 +125,7 @@ pub fn survey_traffic(
     stuck = survey.awaited_links.find_where(link => link is not none) else break
     if not survey.thin_full_backlogs(stuck, census) {
       trace = traces[survey.core_in_circle(stuck, census)]
-      fail Circular { name: trace.name(), index: trace.index }
+      fail Deadlock { name: trace.name(), index: trace.index }
     }
   }
 

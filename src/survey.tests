@@ -95,12 +95,12 @@ test "receives that wait on each other are refused, and one of them is named" {
   bystander: List<Row> = [(0, :receive, 1, 0)]
   one: List<Row> = [(0, :mark, 0, 0), (1, :receive, 2, 0), (2, :send, 2, 0), (3, :send, 0, 0)]
   two: List<Row> = [(1, :receive, 1, 0), (2, :send, 1, 0)]
-  expect traffic_of([bystander, one, two]) fails Circular { name: "./core1", index: 1 }
+  expect traffic_of([bystander, one, two]) fails Deadlock { name: "./core1", index: 1 }
 }
 
 test "a core may write to itself, but not receive first" {
   expect traffic_of([[(0, :send, 0, 0), (1, :receive, 0, 0)]])[0].messages == 1
-  expect traffic_of([[(0, :receive, 0, 0), (1, :send, 0, 0)]]) fails Circular { index: 0, .. }
+  expect traffic_of([[(0, :receive, 0, 0), (1, :send, 0, 0)]]) fails Deadlock { index: 0, .. }
 }
 
 test "a trail keeps a slow stretch's messages, which the hull forgets" {

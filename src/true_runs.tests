@@ -209,11 +209,15 @@ pub fn regular_messages(
 pub type Wiring = ring | two_way_chain
 
 // Messages take 200 ns or more within a cluster, and `slow` or more between two.
-pub data Clusters { wiring: Wiring, count: Int, size: Int, slow: Int, seconds: Int = 10 }
+pub data ClusteredBoard { wiring: Wiring, count: Int, size: Int, slow: Int, seconds: Int = 10 }
 
 // The clocks are perfect, and each link carries 50 messages a second. `bridge` is given the first
 // core of each cluster after the first, and returns the sender and receiver that join it on.
-pub fn clustered_run(board: Clusters, seed: u64, bridge: fn(Int) -> (Int, Int)) -> List<TrueTrace> {
+pub fn clustered_run(
+  board: ClusteredBoard,
+  seed: u64,
+  bridge: fn(Int) -> (Int, Int),
+) -> List<TrueTrace> {
   var rng = random.new(seed), links = List<(Int, Int, Int)>()
   cores = board.count * board.size
   for core in 0..cores {
