@@ -5,7 +5,7 @@ import ./hull { slope_bits }
 
 // The times at which the pieces begin and end, which are called knots. The last knot may be a few
 // nanoseconds after the core's last event.
-pub data Grid { start: LocalTime, step: Int, pieces: Size } where step >= 1 and pieces >= 1
+pub data Grid { start: LocalTime, spacing: Int, pieces: Size } where spacing >= 1 and pieces >= 1
 
 // The fewest equal pieces that cover these times, and are no longer than `longest`.
 pub fn Grid.covering(first: LocalTime, last: LocalTime, longest: Int) -> Grid {
@@ -13,24 +13,24 @@ pub fn Grid.covering(first: LocalTime, last: LocalTime, longest: Int) -> Grid {
 
   // A line's offset can change by 1 ns in any time, which would be too steep for a piece of 1 ns.
   span = max(last - first, min(2, longest))
-  step = span.ceil_div(span.ceil_div(longest))
-  Grid { start: first, step, pieces: span.ceil_div(step) }
+  spacing = span.ceil_div(span.ceil_div(longest))
+  Grid { start: first, spacing, pieces: span.ceil_div(spacing) }
 }
 
-pub inline fn Grid.knot(self, index: Int) -> Int { @start + index * @step }
+pub inline fn Grid.knot(self, index: Int) -> Int { @start + index * @spacing }
 
 // The piece that has this time, and how far into it that is. A time outside them counts as their
 // nearer end.
 pub inline fn Grid.locate(self, time: Int) -> (Size, Int) {
-  elapsed = (time - @start).clamp(0, @pieces * @step)
-  piece = min(elapsed / @step, @pieces - 1)
-  (piece, elapsed - piece * @step)
+  elapsed = (time - @start).clamp(0, @pieces * @spacing)
+  piece = min(elapsed / @spacing, @pieces - 1)
+  (piece, elapsed - piece * @spacing)
 }
 
 // It has an offset for each knot. No offset changes more than half as fast as time passes.
 pub type Curve { pub readonly grid: Grid, pub readonly offsets: List<Int> }
   where offsets.size == grid.pieces + 1
-    and every i in 0..grid.pieces { 2 * (offsets[i + 1] - offsets[i]).abs() <= grid.step }
+    and every i in 0..grid.pieces { 2 * (offsets[i + 1] - offsets[i]).abs() <= grid.spacing }
 
 pub fn Curve.new(grid: Grid, take offsets: List<Int>) -> Curve { Curve { grid, offsets } }
 
@@ -40,7 +40,7 @@ pub fn Curve.moved_by(self, distance: Int) -> Curve {
 
 pub spec fn Curve.is_within(self, distance: Int, line: Line) -> Bool {
   every knot, offset in @offsets {
-    time = @grid.start + knot * @grid.step
+    time = @grid.start + knot * @grid.spacing
     (offset - line.offset - ((line.slope * time) >> slope_bits)).abs() <= distance
   }
 }
@@ -60,19 +60,19 @@ pub inline fn Curve.offset_at(self, time: Int) -> Int {
 
   (piece, into) = @grid.locate(time)
   rise = @offsets[piece + 1] - @offsets[piece]
-  @offsets[piece] + (rise.mul_div(into, @grid.step, :floor) else panic("it's part of the rise"))
+  @offsets[piece] + (rise.mul_div(into, @grid.spacing, :floor) else panic("it's part of the rise"))
 }
 
 pub spec fn Curve.converted(self, time: Int) -> Int {
-  elapsed = min(max(time - @grid.start, 0), @grid.pieces * @grid.step)
-  piece = min(elapsed / @grid.step, @grid.pieces - 1)
-  time - elapsed + @reached(piece, elapsed - piece * @grid.step)
+  elapsed = min(max(time - @grid.start, 0), @grid.pieces * @grid.spacing)
+  piece = min(elapsed / @grid.spacing, @grid.pieces - 1)
+  time - elapsed + @reached(piece, elapsed - piece * @grid.spacing)
 }
 
 // How far the corrected time has come from the grid's start, this far into a piece.
 spec fn Curve.reached(self, piece: Int, into: Int) -> Int {
   (some(from), some(to)) = (@offsets.get(piece), @offsets.get(piece + 1)) else return 0
-  piece * @grid.step + into + from + ((to - from) * into).floor_div(@grid.step)
+  piece * @grid.spacing + into + from + ((to - from) * into).floor_div(@grid.spacing)
 }
 
 // Following a clock never swaps two of its events, even across a join.
@@ -81,32 +81,32 @@ pub proof fn converting_keeps_order(curve: Curve, earlier: LocalTime, later: Loc
   claim curve.converted(earlier) <= curve.converted(later)
 
   spec grid = curve.grid
-  spec a = min(max(earlier - grid.start, 0), grid.pieces * grid.step)
-  spec b = min(max(later - grid.start, 0), grid.pieces * grid.step)
-  spec first = min(a / grid.step, grid.pieces - 1)
-  spec last = min(b / grid.step, grid.pieces - 1)
-  pieces_keep_order(curve, first, a - first * grid.step, last, b - last * grid.step)
+  spec a = min(max(earlier - grid.start, 0), grid.pieces * grid.spacing)
+  spec b = min(max(later - grid.start, 0), grid.pieces * grid.spacing)
+  spec first = min(a / grid.spacing, grid.pieces - 1)
+  spec last = min(b / grid.spacing, grid.pieces - 1)
+  pieces_keep_order(curve, first, a - first * grid.spacing, last, b - last * grid.spacing)
 }
 
 proof fn pieces_keep_order(curve: Curve, first: Int, into_first: Int, last: Int, into_last: Int) {
   require 0 <= first <= last < curve.grid.pieces, first < last or into_first <= into_last
-  require 0 <= into_first <= curve.grid.step, 0 <= into_last <= curve.grid.step
+  require 0 <= into_first <= curve.grid.spacing, 0 <= into_last <= curve.grid.spacing
   claim curve.reached(first, into_first) <= curve.reached(last, into_last)
   decreases last - first
 
   spec rise = curve.offsets[first + 1] - curve.offsets[first]
   if first == last {
-    a_piece_keeps_order(rise, curve.grid.step, into_first, into_last)
+    a_piece_keeps_order(rise, curve.grid.spacing, into_first, into_last)
   } else {
-    a_piece_keeps_order(rise, curve.grid.step, into_first, curve.grid.step)
+    a_piece_keeps_order(rise, curve.grid.spacing, into_first, curve.grid.spacing)
 
     // The pieces join without a jump.
-    prove curve.reached(first, curve.grid.step) == curve.reached(first + 1, 0)
+    prove curve.reached(first, curve.grid.spacing) == curve.reached(first + 1, 0)
     pieces_keep_order(curve, first + 1, 0, last, into_last)
   }
 }
 
-proof fn a_piece_keeps_order(rise: Int, step: Int, earlier: Int, later: Int) {
-  require step >= 1, rise >= -step, earlier <= later
-  claim earlier + (rise * earlier).floor_div(step) <= later + (rise * later).floor_div(step)
+proof fn a_piece_keeps_order(rise: Int, spacing: Int, earlier: Int, later: Int) {
+  require spacing >= 1, rise >= -spacing, earlier <= later
+  claim earlier + (rise * earlier).floor_div(spacing) <= later + (rise * later).floor_div(spacing)
 }

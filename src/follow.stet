@@ -114,7 +114,7 @@ fn errors_of(correction: Correction, core: Size, tally: Tally, found: Limits) ->
 // by ceilings makes it too late. So the truth is likely nearer the one with fewer links.
 fn Follower.follow_cluster(edit self, cluster: Cluster) {
   (reference, others) = (cluster.outward[0], cluster.outward[1..])
-  @place(reference, Guess.trusted(Curve(Grid { start: 0, step: 1, pieces: 1 }, [0, 0])))
+  @place(reference, Guess.trusted(Curve(Grid { start: 0, spacing: 1, pieces: 1 }, [0, 0])))
   (earliest, latest) = (@one_sided_guesses(cluster, :floor), @one_sided_guesses(cluster, :ceiling))
   for core in others {
     (some(floor), some(ceiling)) = (earliest[core], latest[core]) else panic("it's in the cluster")
@@ -255,7 +255,7 @@ fn Follower.guess_from(self, side: Side, core: Size, guesses: [Guess?]) -> Guess
   @network.each_message(core, side, (peer, own_time, peer_time) => {
     neighbor = guesses[peer] else return
     if doubt_at(neighbor.curve.grid, neighbor.doubts, peer_time)
-        <= doubt_at(grid, doubts, own_time) + 2 * grid.step {
+        <= doubt_at(grid, doubts, own_time) + 2 * grid.spacing {
       points.push(point_of(side, own_time, peer_time, neighbor.curve))
     }
   })
@@ -274,11 +274,11 @@ fn Follower.doubts_from(self, side: Side, core: Size, guesses: [Guess?]) -> List
     doubt = doubt_at(neighbor.curve.grid, neighbor.doubts, peer_time)
     (piece, into) = grid.locate(own_time)
     doubts[piece] = min(doubts[piece], doubt + into)
-    doubts[piece + 1] = min(doubts[piece + 1], doubt + grid.step - into)
+    doubts[piece + 1] = min(doubts[piece + 1], doubt + grid.spacing - into)
   })
 
-  for i in 0..grid.pieces { doubts[i + 1] = min(doubts[i + 1], doubts[i] + grid.step) }
-  for i in reverse 0..grid.pieces { doubts[i] = min(doubts[i], doubts[i + 1] + grid.step) }
+  for i in 0..grid.pieces { doubts[i + 1] = min(doubts[i + 1], doubts[i] + grid.spacing) }
+  for i in reverse 0..grid.pieces { doubts[i] = min(doubts[i], doubts[i + 1] + grid.spacing) }
   if doubts[0] == unknown { none } else { doubts }
 }
 

@@ -90,7 +90,7 @@ fn rounded(number: F64) -> Int { number.round().to_int() else panic("it's a time
 
 // The highest curve under these heights that's no steeper than a clock can be.
 fn curve_under(take heights: List<Int>, side: Side, grid: Grid, steadiness: Steadiness) -> Curve {
-  most = min(Int((i128(steadiness.steepest()) * grid.step) >> slope_bits) + 1, grid.step / 2)
+  most = min(Int((i128(steadiness.steepest()) * grid.spacing) >> slope_bits) + 1, grid.spacing / 2)
   for i in 0..grid.pieces { heights[i + 1] = min(heights[i + 1], heights[i] + most) }
   for i in reverse 0..grid.pieces { heights[i] = min(heights[i], heights[i + 1] + most) }
   Curve(grid, heights.map(height => side.sign * height))
@@ -109,10 +109,10 @@ pub fn between(
   knots = List.filled_by(grid.pieces + 1, knot => knot)
   rooms = knots.map(knot => ceiling.curve.offsets[knot] - floor.curve.offsets[knot])
   usual_rooms =
-    usual(rooms, knots.map(knot => floor.doubts[knot] + ceiling.doubts[knot]), grid.step)
+    usual(rooms, knots.map(knot => floor.doubts[knot] + ceiling.doubts[knot]), grid.spacing)
   offsets = knots.map(knot => {
-    pull_up = F64(below) * F64(max(floor.doubts[knot], grid.step)).powi(2)
-    pull_down = F64(above) * F64(max(ceiling.doubts[knot], grid.step)).powi(2)
+    pull_up = F64(below) * F64(max(floor.doubts[knot], grid.spacing)).powi(2)
+    pull_down = F64(above) * F64(max(ceiling.doubts[knot], grid.spacing)).powi(2)
     usual_room = F64(usual_rooms[knot])
     extra_room = F64(rooms[knot]) - usual_room
     floor.curve.offsets[knot] + rounded(
@@ -128,11 +128,11 @@ pub fn between(
 
 // What the room at each knot should be, going by the nearest knots at which both sides are sure.
 // Latencies can change with the load, so no one figure would do.
-fn usual(rooms: [Int], doubts: [Int], step: Int) -> List<Int> {
+fn usual(rooms: [Int], doubts: [Int], spacing: Int) -> List<Int> {
   least_doubt = doubts.min() else panic("a grid has knots")
   sure = List
     .filled_by(rooms.size, x => Point { x, y: rooms[x] })
-    .filter(knot => doubts[knot.x] <= 2 * (least_doubt + step))
+    .filter(knot => doubts[knot.x] <= 2 * (least_doubt + spacing))
   var medians = List<Point>()
   for batch in sure.chunks(knots_per_median) {
     medians.push(Point {
@@ -166,7 +166,7 @@ pub fn clear_of(points: [Point], side: Side, curve: Curve, steadiness: Steadines
     distance = excess(curve, side, point)
 
     // A point that's exactly at a knot moves only that one.
-    for knot in piece + Int(into == curve.grid.step)..=piece + Int(into > 0) {
+    for knot in piece + Int(into == curve.grid.spacing)..=piece + Int(into > 0) {
       heights[knot] = min(heights[knot], side.sign * curve.offsets[knot] - distance)
     }
   }

@@ -2,7 +2,7 @@ import ./bounds { Tolerance }
 import ./fit
 
 const millisecond = 1_000_000
-const grid = Grid { start: 0, step: millisecond, pieces: 10 }
+const grid = Grid { start: 0, spacing: millisecond, pieces: 10 }
 
 const steady =
   Steadiness(Tolerance { max_slope: fit.slope_for_drift(1000), wander: 100 }, 4 * millisecond)

@@ -6,7 +6,7 @@ import ./bounds { Tolerance }
 import ./census { Misnumbered }
 import ./events
 import ./fit
-import ./grid { TooManyWaiting }
+import ./stepper { TooManyWaiting }
 import ./machine { Design, Machine }
 import ./mend { TooLong }
 import ./packed { Encoder }
@@ -31,7 +31,7 @@ data Mending {
   max_drift: fit.Ppm = 1000,         // how far a clock's rate may be from the reference's
   wander: Wander = 0,                // how far a clock may stray from a steady rate
   steady_for: SteadyFor?,            // follow clocks whose drift and wander hold only this long
-  step: grid.Step = 1,               // round each time up to a multiple of this
+  step: stepper.Step = 1,            // round each time up to a multiple of this
   window: window.Capacity = 65_536,  // how many events to hold for smoothing
 }
 

@@ -626,7 +626,7 @@ test "standard error ends by saying how far --step went beyond rounding, if it d
   seed: u64,
 ) with scenarios {
   with_tool(() => {
-    for core, rows in samples.rows_by_core(samples.act_out(samples.busy_steps([], seed))) {
+    for core, rows in samples.rows_by_core(samples.act_out(samples.busy_actions([], seed))) {
       write_file(["a", "b", "c"][core], trace_of(u8(core), rows))
     }
 

@@ -9,7 +9,7 @@ import ./correction
 import ./events
 import ./fit { Fit, Piece }
 import ./follow
-import ./grid { Grid }
+import ./stepper { Stepper }
 import ./merge { Merge, Placed }
 import ./network { Network }
 import ./order
@@ -140,7 +140,7 @@ pub fn Plan.write_timeline<E>(
   self,
   edit traces: [TraceFile],
   capacity: Capacity,
-  step: grid.Step,
+  step: stepper.Step,
   write: fn(Entry) fails E,
 ) -> Summary {
   // Each core has as many entries as the census counted events, and keeps its fit.
@@ -161,14 +161,14 @@ pub fn Plan.write_timeline<E>(
   // step.
   claim if succeeds and @census.is_replayed_by(traces) {
     every entry in result.audit.accepted {
-      grid.is_on_step(entry.time, step) and is_shifted_from_fit(entry, self)
+      stepper.is_on_step(entry.time, step) and is_shifted_from_fit(entry, self)
     }
   }
 
   corrections = @fits.map(each_fit => each_fit.correction)
   var merging = Merge.start(edit traces, @census, corrections)
   var window = Window(capacity, @census.links.size), outlet = Outlet(@census)
-  var stepping = Grid(step, max(capacity, least_reserve), @census.links.size)
+  var stepping = Stepper(step, max(capacity, least_reserve), @census.links.size)
   loop {
     invariant merging.is_in_step(traces)
       and identical(merging.census, @census)
@@ -203,7 +203,7 @@ pub fn Plan.write_timeline<E>(
 
   prove if @census.is_replayed_by(traces) {
     every entry in outlet.audit.accepted {
-      grid.is_on_step(entry.time, step) and is_shifted_from_fit(entry, self)
+      stepper.is_on_step(entry.time, step) and is_shifted_from_fit(entry, self)
     }
   } by {
     stepped_merges_are_timelines(merging, traces, window, stepping)

@@ -4,7 +4,7 @@ import ./counter
 import ./events { Core, Kind, LocalTime }
 import ./machine { Design, Shape }
 import ./report
-import ./samples { Step, Who, act_out, busy_steps, open_rows, rows_by_core, run_board }
+import ./samples { Action, Who, act_out, busy_actions, open_rows, rows_by_core, run_board }
 import ./true_runs { TrueClock, TrueTrace, bursty_run, random_run, sway }
 
 with Fs, Disk, FileInfo, FileControl = FakeDisk.new()
@@ -16,7 +16,7 @@ fn mended(
   wander: Int = 0,
   backlog_limit: survey.BacklogLimit = survey.max_backlog_per_link,
   steady_for: SteadyFor? = none,
-  step: grid.Step = 1,
+  step: stepper.Step = 1,
 ) -> (List<Entry>, Summary) {
   tolerance = Tolerance { max_slope: fit.slope_for_drift(max_drift), wander }
   plan = make_plan(edit traces, tolerance, backlog_limit, steady_for)
@@ -97,14 +97,14 @@ fn piece_at(pieces: [Piece], time: Int) -> Piece {
 }
 
 test "the rules hold however wrong the clocks are" (
-  steps: List<Step>,
+  actions: List<Action>,
   seed: u64,
   late: Who,
   early: Who,
   spare: u8,
   max_drift: fit.Ppm,
 ) {
-  rows = rows_by_core(act_out(busy_steps(steps, seed), late, early))
+  rows = rows_by_core(act_out(busy_actions(actions, seed), late, early))
   (timeline, summary) = mended(open_rows(rows), 2 + spare, max_drift)
   check_rules(recorded_in(rows), timeline, summary)
 }
@@ -118,7 +118,7 @@ test "the rules hold when the clocks' rates are wildly apart" (
   max_drift: fit.Ppm,
   wander: LocalTime,
 ) {
-  rows = rows_by_core(act_out(busy_steps([], seed)))
+  rows = rows_by_core(act_out(busy_actions([], seed)))
   files = List.filled_by(3, core => samples.trace_of(u8(core), rows[core], rates[core]))
   (timeline, summary) = mended(samples.open_files(files), 16, max_drift, wander)
   check_rules(recorded_in(rows), timeline, summary)
@@ -171,7 +171,7 @@ fn check_true_run(
   backlog_limit: survey.BacklogLimit = survey.max_backlog_per_link,
   wander: Int = 0,
   steady_for: SteadyFor? = none,
-  step: grid.Step = 1,
+  step: stepper.Step = 1,
 ) -> Summary {
   files = samples.open_files(run.map(trace => trace.file()))
   (timeline, summary) = mended(files, 64, max_drift, wander, backlog_limit, steady_for, step)
@@ -704,7 +704,7 @@ fn check_step(
   files: [List<u8>],
   recorded: Recorded,
   capacity: Capacity,
-  step: grid.Step,
+  step: stepper.Step,
   steady_for: SteadyFor? = none,
 ) {
   (plain, plain_summary) = mended(samples.open_files(files), capacity, 1000, steady_for: steady_for)
@@ -734,21 +734,21 @@ test "a step keeps the rules, and changes only times and shifts" (
   late: Who,
   early: Who,
   spare: u8,
-  step: grid.Step,
+  step: stepper.Step,
   is_followed: Bool,
 ) {
-  rows = rows_by_core(act_out(busy_steps([], seed), late, early))
+  rows = rows_by_core(act_out(busy_actions([], seed), late, early))
   files = List.filled_by(3, core => samples.trace_of(u8(core), rows[core]))
   check_step(files, recorded_in(rows), 2 + spare, step, if is_followed { 1_000_000 } else { none })
 }
 
-test "a step keeps the rules at extreme times" (cores: CoreCount, step: grid.Step, seed: u64) {
+test "a step keeps the rules at extreme times" (cores: CoreCount, step: stepper.Step, seed: u64) {
   rows = arbitrary_rows(cores, seed)
   if not can_be_ordered(rows) { return }
   files = List.filled_by(cores, core => samples.trace_of(u8(core), rows[core]))
   check_step(files, recorded_in(rows), 4, step)
 }
 
-test "the uncertainty holds with any step" (cores: FewCores, step: grid.Step, seed: u64) {
+test "the uncertainty holds with any step" (cores: FewCores, step: stepper.Step, seed: u64) {
   _ = check_true_run(random_run(cores, 60 * cores, 200, seed), 200, step: step)
 }

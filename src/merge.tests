@@ -1,7 +1,7 @@
 import system { FakeDisk }
 import ./census
 import ./corridor { Line }
-import ./samples { Row, Step, Who, act_out, busy_steps, open_rows, rows_by_core }
+import ./samples { Row, Action, Who, act_out, busy_actions, open_rows, rows_by_core }
 
 with Fs, Disk, FileInfo, FileControl = FakeDisk.new()
 
@@ -32,12 +32,12 @@ test "a receive is moved off its own send's time, but not off a later send's" {
 }
 
 test "agrees with working out the times in their true order" (
-  steps: List<Step>,
+  actions: List<Action>,
   seed: u64,
   late: Who,
   early: Who,
 ) {
-  history = act_out(busy_steps(steps, seed), late, early)
+  history = act_out(busy_actions(actions, seed), late, early)
   rows = rows_by_core(history)
   var expected = List<(Int, Int, Int)>(), shifts = [0; 3], recorded = [0; 3], counts = [0; 3]
   for at, (core, (time, kind, peer, number)) in history {

@@ -1,4 +1,4 @@
-// The rules of order, for the claims of the merge, the window and the grid.
+// The rules of order, for the claims of the merge, the window and the stepper.
 import ./census { Census }
 import ./correction { Correction }
 import ./events

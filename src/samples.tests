@@ -59,17 +59,17 @@ pub fn run_board(design: Design) -> Board {
 
 pub fn Board.open(self) -> List<TraceFile> { open_files(@files) }
 
-// A step of a made-up run on three cores, whose clocks jump ahead by any amount.
+// What one core does next in a made-up run on three cores, whose clocks jump ahead by any amount.
 pub type Act = mark | send | send_and_lose | receive | relay
 pub type Who = Int where 0 <= it <= 2
-pub data Step { act: Act, core: Who, peer: Who, gap: u16 }
+pub data Action { act: Act, core: Who, peer: Who, gap: u16 }
 
 // Returns each core's row, in an order in which they could have happened. Core 1's trace misses the
 // first `late` of them, and core 2's the last `early`.
-pub fn act_out(steps: [Step], late: Who = 0, early: Who = 0) -> List<(Who, Row)> {
+pub fn act_out(actions: [Action], late: Who = 0, early: Who = 0) -> List<(Who, Row)> {
   var history = List<(Who, Row)>(), times = [0; 3], counts = [[0; 3]; 3]
   var mail = List<(Who, Who, Int)>()
-  for Step { act, core, peer, gap } in steps {
+  for Action { act, core, peer, gap } in actions {
     times[core] += gap
     if act is :mark { history.push((core, (times[core], :mark, 0, gap))) }
     if act is :receive | :relay and mail.find_where(letter => letter.1 == core) is some(at) {
@@ -95,10 +95,10 @@ pub fn act_out(steps: [Step], late: Who = 0, early: Who = 0) -> List<(Who, Row)>
   history
 }
 
-// Generated lists are too short for messages to pile up, so a seed adds more steps.
-pub fn busy_steps(first: [Step], seed: u64) -> List<Step> {
+// Generated lists are too short for messages to pile up, so a seed adds more actions.
+pub fn busy_actions(first: [Action], seed: u64) -> List<Action> {
   var rng = random.new(seed)
-  first + List.filled_by(rng.below(80), _ => Step {
+  first + List.filled_by(rng.below(80), _ => Action {
     act: Act.all[rng.below(Act.all.size)],
     core: rng.below(3),
     peer: rng.below(3),

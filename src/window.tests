@@ -2,7 +2,7 @@ import system { FakeDisk }
 import ./census
 import ./correction { Correction }
 import ./corridor { Line }
-import ./samples { Row, Step, Who, act_out, busy_steps, open_rows, rows_by_core }
+import ./samples { Row, Action, Who, act_out, busy_actions, open_rows, rows_by_core }
 
 with Fs, Disk, FileInfo, FileControl = FakeDisk.new()
 
@@ -55,12 +55,12 @@ fn follows(later: Placed, send: Placed, rows: [List<Row>]) -> Bool {
 }
 
 test "a large window agrees with nudging events until none can move" (
-  steps: List<Step>,
+  actions: List<Action>,
   seed: u64,
   late: Who,
   early: Who,
 ) {
-  rows = rows_by_core(act_out(busy_steps(steps, seed), late, early))
+  rows = rows_by_core(act_out(busy_actions(actions, seed), late, early))
   (before, after) = smoothed(rows, 1 << 20)
   var model = copy before, has_moved = true
   while has_moved {
@@ -84,11 +84,11 @@ test "a large window agrees with nudging events until none can move" (
 }
 
 test "any window keeps every event, in an order that could have happened" (
-  steps: List<Step>,
+  actions: List<Action>,
   seed: u64,
   spare: u8,
 ) {
-  rows = rows_by_core(act_out(busy_steps(steps, seed)))
+  rows = rows_by_core(act_out(busy_actions(actions, seed)))
   (before, after) = smoothed(rows, 2 + spare % 32)
   expect after.map(placed => placed.time()).is_sorted()
   for core in 0..3 {

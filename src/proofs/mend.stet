@@ -84,7 +84,7 @@ proof fn smoothed_merges_are_timelines(merging: Merge, traces: [TraceFile], smoo
   window.smoothing_keeps_the_rules(smoothing)
 }
 
-spec fn output_of(smoothing: Window, stepping: Grid) -> [Placed] {
+spec fn output_of(smoothing: Window, stepping: Stepper) -> [Placed] {
   if stepping.step > 1 { stepping.output[..] } else { smoothing.output() }
 }
 
@@ -92,7 +92,7 @@ proof fn stepped_merges_are_timelines(
   merging: Merge,
   traces: [TraceFile],
   smoothing: Window,
-  stepping: Grid,
+  stepping: Stepper,
 ) {
   require merging.is_in_step(traces),
     merging.census.is_replayed_by(traces),
@@ -100,13 +100,13 @@ proof fn stepped_merges_are_timelines(
     stepping.step == 1 or stepping.added == smoothing.output()
   claim is_timeline_of(output_of(smoothing, stepping), merging.census)
   claim every placed in output_of(smoothing, stepping) {
-    grid.is_on_step(order.time_of(placed), stepping.step)
+    stepper.is_on_step(order.time_of(placed), stepping.step)
       and order.is_recorded(placed, merging.census, merging.corrections)
   }
 
   merge.merging_keeps_the_rules(merging, traces)
   window.smoothing_keeps_the_rules(smoothing)
-  if stepping.step > 1 { grid.stepping_keeps_the_rules(stepping) }
+  if stepping.step > 1 { stepper.stepping_keeps_the_rules(stepping) }
 }
 
 proof fn entries_keep_their_fits(

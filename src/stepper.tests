@@ -3,7 +3,7 @@ import ./census
 import ./correction { Correction }
 import ./corridor { Line }
 import ./events { Kind }
-import ./samples { Row, Who, act_out, busy_steps, open_rows, rows_by_core }
+import ./samples { Row, Who, act_out, busy_actions, open_rows, rows_by_core }
 
 with Fs, Disk, FileInfo, FileControl = FakeDisk.new()
 
@@ -11,26 +11,26 @@ with Fs, Disk, FileInfo, FileControl = FakeDisk.new()
 fn stepped(cores: [List<Row>], step: Step, reserve: Capacity) -> (List<Placed>, List<Placed>) {
   var traces = open_rows(cores), before = List<Placed>(), after = List<Placed>()
   counted = census.take_census(edit traces)
-  var grid = Grid(step, reserve, counted.links.size)
+  var stepping = Stepper(step, reserve, counted.links.size)
   corrections = List.filled(cores.size, Correction.straight(Line {}))
   var merging = merge.Merge.start(edit traces, counted, corrections)
   while merging.next(edit traces) is some(placed) {
     before.push(placed)
-    grid.pass([placed], are_last: false) catch e {
+    stepping.pass([placed], are_last: false) catch e {
       // It may only stop once it's too late to give this event its right time.
       expect nudged(before, step)[before.size - 1].time() < after[after.size - 1].time()
       fail e
     }
 
-    after.extend(grid.released)
+    after.extend(stepping.released)
     expect before.size - after.size < 2 * reserve
 
     // Besides its held sends, a link keeps one for the latest released step and the step before.
-    expect grid.departures.sum(own => own.size) <= grid.held.size + 2 * counted.links.size
+    expect stepping.departures.sum(own => own.size) <= stepping.held.size + 2 * counted.links.size
   }
 
-  grid.pass([], are_last: true)
-  after.extend(grid.released)
+  stepping.pass([], are_last: true)
+  after.extend(stepping.released)
   (before, after)
 }
 
@@ -45,9 +45,9 @@ test "a time is rounded up, even if it's negative, and the move adds to its shif
   (time, expected) = each((2001, 3000), (2000, 2000), (-2500, -2000), (-2000, -2000), (-1, 0))
   event = events.Event { time: 0, value: 0, kind: :mark }
   mark = Placed { fitted: time - 7, shift: 7, core: 0, link: none, index: 0, event }
-  var grid = Grid(1000, 2, 0)
-  grid.pass([mark], are_last: true)
-  expect grid.released == [Placed { ..mark, shift: 7 + expected - time }]
+  var stepping = Stepper(1000, 2, 0)
+  stepping.pass([mark], are_last: true)
+  expect stepping.released == [Placed { ..mark, shift: 7 + expected - time }]
 }
 
 test "a receive is put off past its send, with only what has to follow it" {
@@ -116,25 +116,25 @@ fn nudged(timeline: [Placed], step: Step) -> List<Placed> {
 }
 
 test "a large reserve agrees with rounding, and then nudging whatever is too soon" (
-  acts: List<samples.Step>,
+  actions: List<samples.Action>,
   seed: u64,
   late: Who,
   early: Who,
 ) {
   step = each(1, 2, 7, 1000, 1_000_000_000)
   (before, after) =
-    stepped(rows_by_core(act_out(busy_steps(acts, seed), late, early)), step, 1 << 20)
+    stepped(rows_by_core(act_out(busy_actions(actions, seed), late, early)), step, 1 << 20)
   expect after == nudged(before, step).sorted_by(placed => placed.time())
 }
 
 test "any reserve gives every event its right time, in order, unless it has to stop" (
-  acts: List<samples.Step>,
+  actions: List<samples.Action>,
   seed: u64,
   spare: u8,
 ) {
   step = each(2, 7, 1000, 1_000_000_000)
   (before, after) = stepped(
-    rows_by_core(act_out(busy_steps(acts, seed))),
+    rows_by_core(act_out(busy_actions(actions, seed))),
     step,
     2 + spare % 8,
   ) catch TooManyWaiting(_) {

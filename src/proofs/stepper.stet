@@ -1,7 +1,7 @@
 // Why putting events on steps keeps the rules of order.
-part of grid
+part of stepper
 
-spec fn Grid.is_sound(self) -> Bool {
+spec fn Stepper.is_sound(self) -> Bool {
   all = @output + @held
   order.is_in_order(@output)
     and is_stepped(all, @added)
@@ -113,19 +113,19 @@ spec fn may_hold_until(earlier: Placed, next: Placed, time: Int) -> Bool {
 }
 
 // Without a clash, nothing holds an event back past its own step.
-proof fn only_clashes_put_off(grid: Grid, next: Placed, earliest: Int, time: Int) {
-  spec all = grid.output + grid.held
-  spec step = grid.step
+proof fn only_clashes_put_off(stepping: Stepper, next: Placed, earliest: Int, time: Int) {
+  spec all = stepping.output + stepping.held
+  spec step = stepping.step
   spec own = rounded(time_of(next), step)
 
-  require is_timeline(grid.added),
-    is_timeline(grid.added + [next]),
-    has_no_clash(grid.added + [next], step)
+  require is_timeline(stepping.added),
+    is_timeline(stepping.added + [next]),
+    has_no_clash(stepping.added + [next], step)
   require earliest == time_of(next)
     or any earlier in all { may_hold_until(earlier, next, earliest) }
   require is_on_step(time, step), time_of(next) <= earliest <= time < earliest + step
 
-  claim has_no_clash(grid.added, step) and time == own
+  claim has_no_clash(stepping.added, step) and time == own
 }
 
 proof fn adding_moves_as_needed(

@@ -3,7 +3,7 @@
 // That alone could give a receive the same time as its send. Such a receive is put off to the next
 // step, and so is whatever has to follow it. Other cores' events may then come before those, so
 // events are held here and sorted again. If too many have to be held, the run stops.
-part proofs/grid
+part proofs/stepper
 
 import ./events { Value }
 import ./merge { Placed }
@@ -21,7 +21,7 @@ pub data TooManyWaiting {}
 // The first message that a link sent at this time.
 data Departure { number: Value, time: Int }
 
-pub type Grid {
+pub type Stepper {
   pub readonly step: Step,
   reserve: Capacity,  // how many of the latest events are kept back, for others to pass
   held: List<Placed> = [],
@@ -84,23 +84,23 @@ spec fn has_no_clash(timeline: [Placed], step: Step) -> Bool {
 }
 
 // The rules of order still hold, and events only move later.
-pub proof fn stepping_keeps_the_rules(grid: Grid) {
-  require is_timeline(grid.added)
-  claim is_timeline(grid.output)
-  claim every placed in grid.output {
-    is_on_step(time_of(placed), grid.step)
-      and any original in grid.added { is_moved_from(placed, original) }
+pub proof fn stepping_keeps_the_rules(stepping: Stepper) {
+  require is_timeline(stepping.added)
+  claim is_timeline(stepping.output)
+  claim every placed in stepping.output {
+    is_on_step(time_of(placed), stepping.step)
+      and any original in stepping.added { is_moved_from(placed, original) }
   }
 }
 
-pub fn Grid.new(step: Step, reserve: Capacity, link_count: Size) -> Grid {
+pub fn Stepper.new(step: Step, reserve: Capacity, link_count: Size) -> Stepper {
   claim result.step == step and result.added.size == 0 and result.output.size == 0
 
-  Grid { step, reserve, departures: List.filled(link_count, List<Departure>()) }
+  Stepper { step, reserve, departures: List.filled(link_count, List<Departure>()) }
 }
 
 // Takes the next events in order of time, and releases those that can't be held any longer.
-pub fn Grid.pass(edit self, smoothed: [Placed], are_last: Bool) {
+pub fn Stepper.pass(edit self, smoothed: [Placed], are_last: Bool) {
   claim @step == old @step
   claim if succeeds {
     @added == old @added + smoothed and @output == old @output + @released
@@ -121,7 +121,7 @@ pub fn Grid.pass(edit self, smoothed: [Placed], are_last: Bool) {
   }
 }
 
-fn Grid.add(edit self, placed: Placed) {
+fn Stepper.add(edit self, placed: Placed) {
   claim @step == old @step and @output == old @output
   claim if succeeds { @added == old @added + [placed] }
 
@@ -173,7 +173,7 @@ fn Grid.add(edit self, placed: Placed) {
   prove if is_timeline(@added) { covers_sends(@departures, all + [moved], @floor - @step) }
 }
 
-fn Grid.earliest_time(self, placed: Placed) -> Int {
+fn Stepper.earliest_time(self, placed: Placed) -> Int {
   claim result >= time_of(placed)
   claim if @is_sound() {
     result == time_of(placed)
@@ -208,7 +208,7 @@ fn departure_time(departures: [Departure], number: Value) -> Int? {
 }
 
 // Releases this many of the earliest events.
-fn Grid.release(edit self, count: Size) {
+fn Stepper.release(edit self, count: Size) {
   proved require @released.size == 0
   claim @step == old @step and @added == old @added and @output == old @output + @released
   claim @held.size == old @held.size - count
