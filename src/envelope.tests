@@ -1,6 +1,6 @@
 import random { Rng }
-import ./bounds { Tolerance }
 import ./fit
+import ./tolerance { Tolerance }
 
 const second = 1_000_000_000
 

@@ -1,12 +1,13 @@
 // Chooses a straight line for each core's clock, and says how far it can be trusted.
 part proofs/fit
 
-import ./bounds { Tolerance }
 import ./census { Tally }
 import ./correction { Correction }
 import ./corridor { Corridor, Line }
 import ./hull { Point, Slope, Slopes, slope_bits }
+import ./line_bounds
 import ./network { Cluster, Network }
+import ./tolerance { Tolerance }
 
 const settling_rounds = 4
 
@@ -124,7 +125,7 @@ fn Fitter.fit_cluster(edit self, reference: Size) {
   claim @is_settled() and @keeps_lines_of(old self) and @lines[reference] is not none
 
   cluster = @network.cluster(reference)
-  found = bounds.find_bounds(@network, @tallies, cluster, @tolerance)
+  found = line_bounds.find(@network, @tallies, cluster, @tolerance)
   others = cluster.outward[1..]
   corridors = others.map(core => found.corridors[core] else panic("the cluster is bounded"))
 

@@ -3,6 +3,7 @@ import ./census
 import ./machine { Design, Shape }
 import ./samples { Board, Row, open_rows, run_board }
 import ./survey
+import ./tolerance { Tolerance }
 import ./trace_file { TraceFile }
 
 with Fs, Disk, FileInfo, FileControl = FakeDisk.new()

@@ -1,15 +1,15 @@
 // Replaces each core's straight line with a curve, for clocks whose rates may change.
-import ./bounds { Tolerance }
 import ./census { Tally }
 import ./correction { Correction }
 import ./curve { Curve, Grid }
+import ./curve_bounds { CurveBounds }
 import ./events
 import ./fit { Bound, Fit, clearance }
 import ./guess { Guess, doubt_at }
 import ./hull { Point, slope_bits }
-import ./limits { Limits }
 import ./network { Cluster, Network, Side }
 import ./steadiness { SteadyFor, Steadiness }
+import ./tolerance { Tolerance }
 
 const placing_rounds = 3
 const settling_rounds = 3
@@ -68,7 +68,7 @@ pub fn follow_clocks(
   for reference, straight in straight_fits {
     if straight.standing is not :reference { continue }
     cluster = network.cluster(reference)
-    found = limits.find_limits(network, tallies, cluster, tolerance, steady_for)
+    found = curve_bounds.find(network, tallies, cluster, tolerance, steady_for)
     var follower = Follower {
       network,
       tallies,
@@ -102,7 +102,7 @@ pub fn follow_clocks(
   fits
 }
 
-fn errors_of(correction: Correction, core: Size, tally: Tally, found: Limits) -> List<Int> {
+fn errors_of(correction: Correction, core: Size, tally: Tally, found: CurveBounds) -> List<Int> {
   joins = correction.joins(tally.first_time, tally.last_time)
   List.filled_by(
     joins.size - 1,

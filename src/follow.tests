@@ -4,6 +4,7 @@ import system { FakeDisk }
 import ./fit { Piece }
 import ./mend { CoreSummary }
 import ./samples
+import ./tolerance { Tolerance }
 import ./true_runs {
   ClusteredBoard, Message, Sine, TrueClock, TrueTrace, Wiring, cascading_run, clustered_run,
   perfect_clock, warming_run,

@@ -1,5 +1,5 @@
-import ./bounds { Tolerance }
 import ./fit
+import ./tolerance { Tolerance }
 
 const millisecond = 1_000_000
 const grid = Grid { start: 0, spacing: millisecond, pieces: 10 }

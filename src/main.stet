@@ -2,17 +2,17 @@ import cli
 import file_details
 import io
 import system
-import ./bounds { Tolerance }
 import ./census { Misnumbered }
 import ./events
 import ./fit
-import ./stepper { TooManyWaiting }
 import ./machine { Design, Machine }
 import ./mend { TooLong }
 import ./packed { Encoder }
 import ./report
 import ./steadiness { SteadyFor }
+import ./stepper { TooManyWaiting }
 import ./survey { Deadlock }
+import ./tolerance { Tolerance }
 import ./trace_file { BadTrace, SameCore, TraceFile }
 import ./window
 

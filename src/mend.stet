@@ -3,18 +3,18 @@
 part proofs/mend
 
 import ./audit { Audit, Entry }
-import ./bounds { Tolerance }
 import ./census { Census, Tally }
 import ./correction
 import ./events
 import ./fit { Fit, Piece }
 import ./follow
-import ./stepper { Stepper }
 import ./merge { Merge, Placed }
 import ./network { Network }
 import ./order
 import ./steadiness { SteadyFor }
+import ./stepper { Stepper }
 import ./survey
+import ./tolerance { Tolerance }
 import ./trace_file { TraceFile }
 import ./window { Capacity, Window }
 

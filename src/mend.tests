@@ -5,6 +5,7 @@ import ./events { Core, Kind, LocalTime }
 import ./machine { Design, Shape }
 import ./report
 import ./samples { Action, Who, act_out, busy_actions, open_rows, rows_by_core, run_board }
+import ./tolerance { Tolerance }
 import ./true_runs { TrueClock, TrueTrace, bursty_run, random_run, sway }
 
 with Fs, Disk, FileInfo, FileControl = FakeDisk.new()

@@ -1,9 +1,9 @@
 // What --steady-for promises of a core's offset from its reference, as a function of the core's own
 // time. In every window, it stays within `wander` of some line whose slope is within `max_slope`.
 // All the limits here follow from that, and are in nanoseconds.
-import ./bounds { Tolerance }
 import ./events
 import ./hull { Slope, slope_bits }
+import ./tolerance { Tolerance }
 
 pub type SteadyFor = Int where 1_000_000 <= it <= 1 << 50
 

@@ -1,20 +1,20 @@
 import system { FakeDisk }
 import ./census
 import ./samples { Row, open_rows }
-
 import ./survey
+import ./tolerance { Tolerance }
 
 with Fs, Disk, FileInfo, FileControl = FakeDisk.new()
 
 // The clocks aren't allowed to drift, so that the bounds can be worked by hand.
-fn bounds_of(cores: [List<Row>], wander: Int = 0) -> Bounds {
+fn bounds_of(cores: [List<Row>], wander: Int = 0) -> LineBounds {
   var traces = open_rows(cores)
   counted = census.take_census(edit traces)
   links = Network(cores.size, survey.survey_traffic(edit traces, counted))
-  find_bounds(links, counted.tallies, links.cluster(0), Tolerance { max_slope: 0, wander })
+  find(links, counted.tallies, links.cluster(0), Tolerance { max_slope: 0, wander })
 }
 
-fn Bounds.offsets(self, core: Size) -> (Int, Int)? {
+fn LineBounds.offsets(self, core: Size) -> (Int, Int)? {
   found = try @corridors[core]
   (try found.lowest(0), try found.highest(0))
 }

@@ -1,18 +1,19 @@
-// Bounds each clock in the reference's cluster when its rate may change. As in `bounds`, floors and
-// ceilings are passed from core to core, but here each is an envelope and not a set of lines.
-import ./bounds { Tolerance }
+// Bounds the curve that each clock in the reference's cluster can have, if its rate may change. As
+// in `line_bounds`, floors and ceilings are passed from core to core, but here each is an envelope
+// and not a set of lines.
 import ./census { Tally }
 import ./envelope { Envelope }
 import ./hull { Point }
 import ./network { Cluster, Network, Side }
 import ./steadiness { SteadyFor, Steadiness }
+import ./tolerance { Tolerance }
 
-// The limits are true after every round. Later rounds carry them into silences, and along routes
+// The bounds are true after every round. Later rounds carry them into silences, and along routes
 // that only exist for part of the capture.
 const rounds = 3
 
 // Each core in the cluster but the reference has both sides. `wander` is what had to be allowed.
-pub type Limits {
+pub type CurveBounds {
   pub readonly wander: Int,
   pub readonly steadiness: Steadiness,
   reference: Size,
@@ -22,30 +23,30 @@ pub type Limits {
 type Contradiction {}
 
 // If no such clocks can explain the messages, this allows more and more wander until some can.
-pub fn find_limits(
+pub fn find(
   network: Network,
   tallies: [Tally],
   cluster: Cluster,
   tolerance: Tolerance,
   steady_for: SteadyFor,
-) -> Limits {
+) -> CurveBounds {
   var wander = tolerance.wander, step = wander / 2 + 1, needs_margin = false
   loop {
-    var limits = Limits {
+    var bounds = CurveBounds {
       wander,
       steadiness: Steadiness(Tolerance { ..tolerance, wander }, steady_for),
       reference: cluster.outward[0],
       sides: List.filled(tallies.size, [none, none]),
     }
 
-    limits.propagate(network, tallies, cluster) catch _ {
+    bounds.propagate(network, tallies, cluster) catch _ {
       // Each try can take a pass over every trail, so the steps grow quickly.
       (wander, step) = (wander + step, 4 * step)
       needs_margin = true
       continue
     }
 
-    if not needs_margin { return limits }
+    if not needs_margin { return bounds }
 
     // The messages show only the least that the clocks wandered, so allow for as much again.
     wander *= 2
@@ -53,7 +54,7 @@ pub fn find_limits(
   }
 }
 
-fn Limits.propagate(edit self, network: Network, tallies: [Tally], cluster: Cluster) {
+fn CurveBounds.propagate(edit self, network: Network, tallies: [Tally], cluster: Cluster) {
   for round in 0..rounds {
     // The sides take turns, so that a contradiction is met early.
     inward = cluster.route(:ceiling, round)
@@ -64,14 +65,14 @@ fn Limits.propagate(edit self, network: Network, tallies: [Tally], cluster: Clus
   }
 }
 
-fn Limits.narrow(edit self, core: Size, side: Side, network: Network, tallies: [Tally]) {
+fn CurveBounds.narrow(edit self, core: Size, side: Side, network: Network, tallies: [Tally]) {
   var points = List<Point>()
   network.each_message(core, side, (peer, own_time, peer_time) => {
     // The receive may have been at the end of its tick, and 1 more covers the rounding of times.
     x = own_time + if side is :floor { tallies[core].resolution } else { 0 }
     theirs = peer_time + if side is :ceiling { tallies[peer].resolution } else { 0 }
-    if @limit_at(peer, side, theirs) is some(limit) {
-      points.push(Point { x, y: side.sign * (theirs - x) + limit + 1 })
+    if @bound_at(peer, side, theirs) is some(bound) {
+      points.push(Point { x, y: side.sign * (theirs - x) + bound + 1 })
     }
   })
 
@@ -85,14 +86,14 @@ fn Limits.narrow(edit self, core: Size, side: Side, network: Network, tallies: [
   @sides[core][Int(side)] = found
 }
 
-inline fn Limits.limit_at(self, core: Size, side: Side, time: Int) -> Int? {
+inline fn CurveBounds.bound_at(self, core: Size, side: Side, time: Int) -> Int? {
   if core == @reference { return 0 }
   envelope = try @sides[core][Int(side)]
   envelope.highest(time)
 }
 
 // The most that a piece of this core's correction can misplace an event.
-pub fn Limits.worst_error(self, core: Size, from: Point, to: Point, resolution: Int) -> Int {
+pub fn CurveBounds.worst_error(self, core: Size, from: Point, to: Point, resolution: Int) -> Int {
   [some(floor), some(ceiling)] = @sides[core] else panic("a core in the cluster has both sides")
   too_late = floor.most_above(Point { ..from, y: -from.y }, Point { ..to, y: -to.y })
   too_early = ceiling.most_above(

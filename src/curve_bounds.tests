@@ -3,6 +3,7 @@ import ./census
 import ./fit
 import ./samples
 import ./survey
+import ./tolerance { Tolerance }
 import ./trace_file { TraceFile }
 import ./true_runs { random_run, sway }
 
@@ -10,11 +11,11 @@ with Fs, Disk, FileInfo, FileControl = FakeDisk.new()
 
 const millisecond = 1_000_000
 
-fn limits_of(take traces: List<TraceFile>, wander: Int, steady_for: SteadyFor) -> Limits {
+fn bounds_of(take traces: List<TraceFile>, wander: Int, steady_for: SteadyFor) -> CurveBounds {
   counted = census.take_census(edit traces)
   links = Network(traces.size, survey.survey_traffic(edit traces, counted, stretch: steady_for / 4))
   tolerance = Tolerance { max_slope: fit.slope_for_drift(1000), wander }
-  find_limits(links, counted.tallies, links.cluster(0), tolerance, steady_for)
+  find(links, counted.tallies, links.cluster(0), tolerance, steady_for)
 }
 
 // There's an instant round trip every millisecond, and core 1's clock gains for 20 and then loses.
@@ -31,29 +32,29 @@ fn turning_clock() -> List<TraceFile> {
 
 // In 8 ms around the turn, the offset is 200 from a line. Each of the two clocks can take half.
 test "more wander is allowed only if the messages need it" {
-  expect limits_of(turning_clock(), 100, 8 * millisecond).wander == 100
-  expect 50 < limits_of(turning_clock(), 0, 8 * millisecond).wander <= 300
+  expect bounds_of(turning_clock(), 100, 8 * millisecond).wander == 100
+  expect 50 < bounds_of(turning_clock(), 0, 8 * millisecond).wander <= 300
 }
 
 test "a piece's error is its distance from the truth, and what the clocks may stray" {
-  limits = limits_of(turning_clock(), 100, 8 * millisecond)
+  bounds = bounds_of(turning_clock(), 100, 8 * millisecond)
   (from, to) = (Point { x: 5_000_500, y: -500 }, Point { x: 7_000_700, y: -700 })
-  expect 400 <= limits.worst_error(1, from, to, 2) <= 420
-  expect 1400 <= limits.worst_error(1, from, Point { ..to, y: each(300, -1700) }, 2) <= 1420
+  expect 400 <= bounds.worst_error(1, from, to, 2) <= 420
+  expect 1400 <= bounds.worst_error(1, from, Point { ..to, y: each(300, -1700) }, 2) <= 1420
 }
 
 type FewCores = Int where 2 <= it <= 8
 
-test "clocks that keep the promise are within their limits" (cores: FewCores, seed: u64) {
+test "clocks that keep the promise are within their bounds" (cores: FewCores, seed: u64) {
   (run, steady_for, wander) = sway(random_run(cores, 100 * cores, 100, seed), seed)
-  limits = limits_of(samples.open_files(run.map(trace => trace.file())), wander, steady_for)
-  expect limits.wander == wander
+  bounds = bounds_of(samples.open_files(run.map(trace => trace.file())), wander, steady_for)
+  expect bounds.wander == wander
   for core, trace in run {
     for true_time in trace.true_times {
       own = Int(trace.clock.reading(true_time) / 1_000_000_000)
       offset = Int(run[0].clock.reading(true_time) / 1_000_000_000) - own
       for side in Side.all {
-        if limits.limit_at(core, side, own) is some(limit) { expect side.sign * offset <= limit }
+        if bounds.bound_at(core, side, own) is some(bound) { expect side.sign * offset <= bound }
       }
     }
   }

@@ -1,4 +1,5 @@
-// Bounds each clock against the reference, for the cores in the reference's cluster.
+// Bounds the straight line that each clock in the reference's cluster can have, if its rate is
+// steady.
 //
 // A message can't arrive before it's sent, so the earliest that its send can be is a floor for the
 // receiver's clock, and the latest that its receive can be is a ceiling for the sender's. Passing
@@ -7,32 +8,23 @@ import ./census { Tally }
 import ./corridor { Corridor }
 import ./hull { Point, Slope, Slopes, slope_bits }
 import ./network { Cluster, Network }
+import ./tolerance { Tolerance }
 
 // The bounds are true after every round. Later rounds only tighten them, and by less each time.
 const max_rounds = 4
 
-// `wander` is how many nanoseconds each clock may stray from a steady rate.
-pub data Tolerance { max_slope: Slope, wander: Int }
-
-// How far two clocks can stray from each other, in the reference's nanoseconds. A slow clock's own
-// are longer.
-pub fn Tolerance.mutual_wander(self) -> Int {
-  stretch = (i128(@wander) * @max_slope + (1 << slope_bits) - 1) >> slope_bits
-  2 * (@wander + Int(stretch))
-}
-
 // There's a corridor for each core in the cluster. `wander` is what had to be allowed to get them.
-pub data Bounds { corridors: List<Corridor?>, wander: Int }
+pub data LineBounds { corridors: List<Corridor?>, wander: Int }
 
 type Contradiction { overlap: Int }
 
 // If no steady clocks can explain the messages, this allows more and more wander until some can.
-pub fn find_bounds(
+pub fn find(
   network: Network,
   tallies: [Tally],
   cluster: Cluster,
   tolerance: Tolerance,
-) -> Bounds {
+) -> LineBounds {
   var wander = tolerance.wander, needs_margin = false
   loop {
     corridors = propagate(network, tallies, cluster, Tolerance { ..tolerance, wander }) catch e {
@@ -42,7 +34,7 @@ pub fn find_bounds(
       continue
     }
 
-    if not needs_margin { return Bounds { corridors, wander } }
+    if not needs_margin { return LineBounds { corridors, wander } }
 
     // The messages show only the least that the clocks wandered, so allow for as much again.
     wander *= 2
