@@ -30,39 +30,39 @@ pub fn find(
   tolerance: Tolerance,
   steady_for: SteadyFor,
 ) -> CurveBounds {
-  var wander = tolerance.wander, step = wander / 2 + 1, needs_margin = false
-  loop {
-    var bounds = CurveBounds {
-      wander,
-      steadiness: Steadiness(Tolerance { ..tolerance, wander }, steady_for),
-      reference: cluster.outward[0],
-      sides: List.filled(tallies.size, [none, none]),
-    }
-
-    bounds.propagate(network, tallies, cluster) catch _ {
-      // Each try can take a pass over every trail, so the steps grow quickly.
-      (wander, step) = (wander + step, 4 * step)
-      needs_margin = true
-      continue
-    }
-
-    if not needs_margin { return bounds }
-
-    // The messages show only the least that the clocks wandered, so allow for as much again.
-    wander *= 2
-    needs_margin = false
-  }
+  // Unlike a corridor, envelopes that cross give no overlap to go by. And each try can take a pass
+  // over every trail, so the increases grow faster than those for lines.
+  var increase = tolerance.wander / 2 + 1
+  tolerance.strain_until_bounded(
+    tried => propagate(network, tallies, cluster, tried, steady_for),
+    (_, _) => replace(edit increase, 4 * increase),
+  )
 }
 
-fn CurveBounds.propagate(edit self, network: Network, tallies: [Tally], cluster: Cluster) {
+fn propagate(
+  network: Network,
+  tallies: [Tally],
+  cluster: Cluster,
+  tolerance: Tolerance,
+  steady_for: SteadyFor,
+) -> CurveBounds {
+  var bounds = CurveBounds {
+    wander: tolerance.wander,
+    steadiness: Steadiness(tolerance, steady_for),
+    reference: cluster.outward[0],
+    sides: List.filled(tallies.size, [none, none]),
+  }
+
   for round in 0..rounds {
     // The sides take turns, so that a contradiction is met early.
     inward = cluster.route(:ceiling, round)
     for i, core in cluster.route(:floor, round) {
-      @narrow(core, :floor, network, tallies)
-      @narrow(inward[i], :ceiling, network, tallies)
+      bounds.narrow(core, :floor, network, tallies)
+      bounds.narrow(inward[i], :ceiling, network, tallies)
     }
   }
+
+  bounds
 }
 
 fn CurveBounds.narrow(edit self, core: Size, side: Side, network: Network, tallies: [Tally]) {

@@ -25,21 +25,13 @@ pub fn find(
   cluster: Cluster,
   tolerance: Tolerance,
 ) -> LineBounds {
-  var wander = tolerance.wander, needs_margin = false
-  loop {
-    corridors = propagate(network, tallies, cluster, Tolerance { ..tolerance, wander }) catch e {
+  tolerance.strain_until_bounded(
+    tried => propagate(network, tallies, cluster, tried),
+    (wander, contradiction) => {
       // Each link of a round trip takes up some of the overlap, so start low.
-      wander += max(wander / 2, e.overlap.ceil_div(4 * cluster.outward.size))
-      needs_margin = true
-      continue
-    }
-
-    if not needs_margin { return LineBounds { corridors, wander } }
-
-    // The messages show only the least that the clocks wandered, so allow for as much again.
-    wander *= 2
-    needs_margin = false
-  }
+      max(wander / 2, contradiction.overlap.ceil_div(4 * cluster.outward.size))
+    },
+  )
 }
 
 fn propagate(
@@ -47,7 +39,7 @@ fn propagate(
   tallies: [Tally],
   cluster: Cluster,
   tolerance: Tolerance,
-) -> List<Corridor?> {
+) -> LineBounds {
   var corridors: List<Corridor?> = List.filled(tallies.size, none)
   origin = Point { x: 0, y: 0 }
   corridors[cluster.outward[0]] = Corridor([origin], [origin], Slopes.within(0))
@@ -62,7 +54,7 @@ fn propagate(
     }
   }
 
-  corridors
+  LineBounds { corridors, wander: tolerance.wander }
 }
 
 fn corridor_of(
