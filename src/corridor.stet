@@ -36,14 +36,20 @@ pub type Corridor {
   mirrored_floor: Hull,  // upside down, so that a lower hull serves for both
 }
 
-pub fn Corridor.new(floor: [Point], take ceiling: List<Point>, allowed: Slopes) -> Corridor {
+// The floor's points are given upside down.
+pub fn Corridor.new(
+  take mirrored_floor: List<Point>,
+  take ceiling: List<Point>,
+  allowed: Slopes,
+) -> Corridor {
+  has_both_sides = not mirrored_floor.is_empty() and not ceiling.is_empty()
   var corridor = Corridor {
     slopes: allowed,
     ceiling: Hull.of(ceiling),
-    mirrored_floor: Hull.of(floor.map(point => Point { x: point.x, y: -point.y })),
+    mirrored_floor: Hull.of(mirrored_floor),
   }
 
-  if not corridor.ceiling.is_empty() and not floor.is_empty() { corridor.narrow_slopes() }
+  if has_both_sides { corridor.narrow_slopes() }
   corridor
 }
 

@@ -3,8 +3,12 @@ const wide = Slopes.within(one / 2)
 
 fn points_of(pairs: [(Int, Int)]) -> List<Point> { pairs.map(((x, y)) => Point { x, y }) }
 
+fn between(floor: [Point], ceiling: [Point], allowed: Slopes) -> Corridor {
+  Corridor(floor.map(point => Point { ..point, y: -point.y }), ceiling, allowed)
+}
+
 test "a level corridor, worked by hand" {
-  corridor = Corridor(points_of([(0, 96), (1024, 96)]), points_of([(0, 104), (1024, 104)]), wide)
+  corridor = between(points_of([(0, 96), (1024, 96)]), points_of([(0, 104), (1024, 104)]), wide)
   expect corridor.overlap == 0
   expect corridor.slopes == Slopes { low: -one / 128, high: one / 128 }
   expect corridor.middle() == Line { offset: 100, slope: 0 }
@@ -13,16 +17,16 @@ test "a level corridor, worked by hand" {
 }
 
 test "a floor that bulges through the ceiling is split evenly" {
-  corridor = Corridor(points_of([(512, 30)]), points_of([(0, 10), (1024, 10)]), wide)
+  corridor = between(points_of([(512, 30)]), points_of([(0, 10), (1024, 10)]), wide)
   expect corridor.overlap == 20
   expect corridor.middle() == Line { offset: 20, slope: 0 }
 }
 
 test "with one side, the line lies along it and the other side is unbounded" {
-  corridor = Corridor(points_of([(0, 5), (100, 0), (1024, 21), (1030, -50)]), [], wide)
+  corridor = between(points_of([(0, 5), (100, 0), (1024, 21), (1030, -50)]), [], wide)
   expect corridor.middle() == Line { offset: 5, slope: one / 64 }
   expect corridor.highest(0) is none
-  expect Corridor([], points_of([(7, 3)]), wide).middle() == Line { offset: 3, slope: 0 }
+  expect between([], points_of([(7, 3)]), wide).middle() == Line { offset: 3, slope: 0 }
 }
 
 // Each point is placed at a distance from a hidden line, on the side that its flag gives.
@@ -43,7 +47,7 @@ test "any line that fits is within the bounds, and so is the middle one" (
     }
   }
 
-  corridor = Corridor(floor, ceiling, Slopes.within(one / 8))
+  corridor = between(floor, ceiling, Slopes.within(one / 8))
   expect corridor.overlap == 0
   expect corridor.slopes.low <= hidden.slope <= corridor.slopes.high
   if corridor.lowest(x) is some(lowest) { expect lowest <= hidden.offset_at(x) }
@@ -62,8 +66,8 @@ test "neither a fast clock nor a slow one is favored" (
   above: List<(Instant, i8)>,
 ) {
   (floor, ceiling) = (scaled(below, 1), scaled(above, 1))
-  slopes = Corridor(floor, ceiling, wide).slopes
-  upside_down = Corridor(scaled(above, -1), scaled(below, -1), wide).slopes
+  slopes = between(floor, ceiling, wide).slopes
+  upside_down = between(scaled(above, -1), scaled(below, -1), wide).slopes
   expect (upside_down.low, upside_down.high) == (-slopes.high, -slopes.low)
 }
 

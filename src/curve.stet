@@ -63,6 +63,9 @@ pub inline fn Curve.offset_at(self, time: Int) -> Int {
   @offsets[piece] + (rise.mul_div(into, @grid.spacing, :floor) else panic("it's part of the rise"))
 }
 
+// Converts a time on the core's clock to one on the reference's.
+pub inline fn Curve.convert(self, time: Int) -> Int { time + @offset_at(time) }
+
 pub spec fn Curve.converted(self, time: Int) -> Int {
   elapsed = min(max(time - @grid.start, 0), @grid.pieces * @grid.spacing)
   piece = min(elapsed / @grid.spacing, @grid.pieces - 1)

@@ -66,16 +66,13 @@ fn propagate(
 }
 
 fn CurveBounds.narrow(edit self, core: Size, side: Side, network: Network, tallies: [Tally]) {
-  var points = List<Point>()
-  network.each_message(core, side, (peer, own_time, peer_time) => {
-    // The receive may have been at the end of its tick, and 1 more covers the rounding of times.
-    x = own_time + if side is :floor { tallies[core].resolution } else { 0 }
-    theirs = peer_time + if side is :ceiling { tallies[peer].resolution } else { 0 }
-    if @bound_at(peer, side, theirs) is some(bound) {
-      points.push(Point { x, y: side.sign * (theirs - x) + bound + 1 })
-    }
-  })
-
+  points = network.bounding_points(
+    core,
+    side,
+    :trail,
+    tallies,
+    (peer, time) => @bound_at(peer, side, time),
+  )
   var found = Envelope(points, @steadiness)
   if @sides[core][Int(side.opposite())] is some(opposite) {
     Tally { first_time, last_time, resolution, .. } = tallies[core]

@@ -6,13 +6,10 @@ import ./correction { Correction }
 import ./corridor { Corridor, Line }
 import ./hull { Point, Slope, Slopes, slope_bits }
 import ./line_bounds
-import ./network { Cluster, Network }
+import ./network { Cluster, Network, Side }
 import ./tolerance { Tolerance }
 
 const settling_rounds = 4
-
-// How far inside its limits a line is kept, so that rounding can't make a message arrive too soon.
-pub const clearance = 3
 
 pub type Standing =
   | unaligned                 // it exchanged no messages, and keeps its own clock
@@ -203,24 +200,21 @@ fn Fitter.make_room(edit self, take clusters: List<Cluster>, reference: Size) {
 
   clusters.sort_by_int(cluster => cluster.reach_count())
   for cluster in clusters {
-    if cluster.reaches(reference) { @move(cluster, -@shortfall(cluster, @network.outgoing)) }
+    if cluster.reaches(reference) { @move(cluster, -@shortfall(cluster, :ceiling)) }
   }
 
-  for cluster in reverse clusters { @move(cluster, @shortfall(cluster, @network.incoming)) }
+  for cluster in reverse clusters { @move(cluster, @shortfall(cluster, :floor)) }
 }
 
-// The most by which a message to or from another cluster arrives too soon, on these links.
-fn Fitter.shortfall(self, cluster: Cluster, links: [List<Size>]) -> Int {
+// The most by which one of the cluster's messages with another arrives too soon, on this side.
+fn Fitter.shortfall(self, cluster: Cluster, side: Side) -> Int {
   var most = 0
   for core in cluster.outward {
-    for index in links[core] {
-      link = @network.traffic[index]
-      if cluster.has(link.sender) and cluster.has(link.receiver) { continue }
-      (sender, receiver) = (@line_of(link.sender), @line_of(link.receiver))
-      for Point { x: sent, y: delay } in link.delays.corners {
-        most = max(most, sender.convert(sent) + clearance - receiver.convert(sent + delay))
-      }
-    }
+    @network.each_message(core, side, :hull, (peer, own_time, peer_time) => {
+      if cluster.has(peer) { return }
+      (own, theirs) = (@line_of(core).convert(own_time), @line_of(peer).convert(peer_time))
+      most = max(most, side.shortfall(own, theirs))
+    })
   }
 
   most
@@ -251,23 +245,16 @@ fn Fitter.settle(edit self, cores: [Size]) {
 }
 
 fn Fitter.room_among_neighbors(self, core: Size) -> Corridor {
-  var floor = List<Point>(), ceiling = List<Point>()
-  for index in @network.incoming[core] {
-    link = @network.traffic[index]
-    sender = @lines[link.sender] else continue
-    for Point { x: sent, y: delay } in link.delays.corners {
-      received = sent + delay
-      floor.push(Point { x: received, y: sender.convert(sent) + clearance - received })
-    }
-  }
+  Corridor(@points(:floor, core), @points(:ceiling, core), @allowed_slopes[core])
+}
 
-  for index in @network.outgoing[core] {
-    link = @network.traffic[index]
-    receiver = @lines[link.receiver] else continue
-    for Point { x: sent, y: delay } in link.delays.corners {
-      ceiling.push(Point { x: sent, y: receiver.convert(sent + delay) - clearance - sent })
+fn Fitter.points(self, side: Side, core: Size) -> List<Point> {
+  var points = List<Point>()
+  @network.each_message(core, side, :hull, (peer, own_time, peer_time) => {
+    if @lines[peer] is some(line) {
+      points.push(side.clearing_point(own_time, line.convert(peer_time)))
     }
-  }
+  })
 
-  Corridor(floor, ceiling, @allowed_slopes[core])
+  points
 }

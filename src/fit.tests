@@ -49,7 +49,7 @@ test "each group's reference is in its largest cluster" {
   expect fits[0].standing == :one_way(1) and fits[1].standing == :reference
   expect fits[2].standing is :bounded(Bound { reference: 1, .. })
   expect fits[3].standing == :reference and fits[4].standing == :one_way(3)
-  expect fits[4].line().convert(500) == 7 - clearance
+  expect fits[4].line().convert(500) == 7 - network.clearance
 }
 
 // The most that the line misplaces any of the core's events, on core 0's clock.

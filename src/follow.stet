@@ -4,7 +4,7 @@ import ./correction { Correction }
 import ./curve { Curve, Grid }
 import ./curve_bounds { CurveBounds }
 import ./events
-import ./fit { Bound, Fit, clearance }
+import ./fit { Bound, Fit }
 import ./guess { Guess, doubt_at }
 import ./hull { Point, slope_bits }
 import ./network { Cluster, Network, Side }
@@ -216,10 +216,10 @@ fn Follower.most_smoothing_within(self, cluster: Cluster) -> i128 {
 fn Follower.shortfall(self, core: Size, side: Side, counts: fn(Size) -> Bool) -> Int? {
   own = @curve_of(core)
   var most: Int? = none
-  @network.each_message(core, side, (peer, own_time, peer_time) => {
+  @network.each_message(core, side, :trail, (peer, own_time, peer_time) => {
     if not counts(peer) { return }
-    excess = guess.excess(own, side, point_of(side, own_time, peer_time, @curve_of(peer)))
-    most = max(most else excess, excess)
+    shortfall = side.shortfall(own.convert(own_time), @curve_of(peer).convert(peer_time))
+    most = max(most else shortfall, shortfall)
   })
 
   most
@@ -252,11 +252,11 @@ fn Follower.guess_from(self, side: Side, core: Size, guesses: [Guess?]) -> Guess
   grid = @grids[core]
   doubts = try @doubts_from(side, core, guesses)
   var points = List<Point>()
-  @network.each_message(core, side, (peer, own_time, peer_time) => {
+  @network.each_message(core, side, :trail, (peer, own_time, peer_time) => {
     neighbor = guesses[peer] else return
     if doubt_at(neighbor.curve.grid, neighbor.doubts, peer_time)
         <= doubt_at(grid, doubts, own_time) + 2 * grid.spacing {
-      points.push(point_of(side, own_time, peer_time, neighbor.curve))
+      points.push(side.clearing_point(own_time, neighbor.curve.convert(peer_time)))
     }
   })
 
@@ -269,7 +269,7 @@ fn Follower.guess_from(self, side: Side, core: Size, guesses: [Guess?]) -> Guess
 fn Follower.doubts_from(self, side: Side, core: Size, guesses: [Guess?]) -> List<Int>? {
   (grid, unknown) = (@grids[core], 1 << 62)
   var doubts = List.filled(grid.pieces + 1, unknown)
-  @network.each_message(core, side, (peer, own_time, peer_time) => {
+  @network.each_message(core, side, :trail, (peer, own_time, peer_time) => {
     neighbor = guesses[peer] else return
     doubt = doubt_at(neighbor.curve.grid, neighbor.doubts, peer_time)
     (piece, into) = grid.locate(own_time)
@@ -284,19 +284,11 @@ fn Follower.doubts_from(self, side: Side, core: Size, guesses: [Guess?]) -> List
 
 fn Follower.points(self, side: Side, core: Size) -> List<Point> {
   var points = List<Point>()
-  @network.each_message(core, side, (peer, own_time, peer_time) => {
+  @network.each_message(core, side, :trail, (peer, own_time, peer_time) => {
     if @guesses[peer] is some(neighbor) {
-      points.push(point_of(side, own_time, peer_time, neighbor.curve))
+      points.push(side.clearing_point(own_time, neighbor.curve.convert(peer_time)))
     }
   })
 
   points
-}
-
-// The offset that would leave this message just enough time.
-inline fn point_of(side: Side, own_time: Int, peer_time: Int, peer: Curve) -> Point {
-  Point {
-    x: own_time,
-    y: side.sign * (peer_time + peer.offset_at(peer_time) - own_time) - clearance,
-  }
 }

@@ -153,7 +153,7 @@ fn height_along(points: [Point], x: Int) -> Int {
 }
 
 // How far the curve is on the wrong side of the point.
-pub inline fn excess(curve: Curve, side: Side, point: Point) -> Int {
+inline fn excess(curve: Curve, side: Side, point: Point) -> Int {
   side.sign * curve.offset_at(point.x) - point.y
 }
 

@@ -64,28 +64,17 @@ fn corridor_of(
   corridors: [Corridor?],
   tolerance: Tolerance,
 ) -> Corridor {
-  // Both clocks may have strayed, and 1 more covers the rounding of times and slopes.
-  slack = tolerance.mutual_wander() + 1
-  var floor = List<Point>(), ceiling = List<Point>()
-  for index in network.incoming[core] {
-    link = network.traffic[index]
-    sender = corridors[link.sender] else continue
-    for Point { x: sent, y: delay } in link.delays.corners {
-      received = sent + delay + tallies[core].resolution
-      earliest = sent + (sender.lowest(sent) else break)
-      floor.push(Point { x: received, y: earliest - received - slack })
-    }
-  }
+  // Both clocks may have strayed from their lines.
+  stray = tolerance.mutual_wander()
+  floor = network.bounding_points(core, :floor, :hull, tallies, (peer, time) => {
+    sender = try corridors[peer]
+    stray - try sender.lowest(time)
+  })
 
-  for index in network.outgoing[core] {
-    link = network.traffic[index]
-    receiver = corridors[link.receiver] else continue
-    for Point { x: sent, y: delay } in link.delays.corners {
-      received = sent + delay + tallies[link.receiver].resolution
-      latest = received + (receiver.highest(received) else break)
-      ceiling.push(Point { x: sent, y: latest - sent + slack })
-    }
-  }
+  ceiling = network.bounding_points(core, :ceiling, :hull, tallies, (peer, time) => {
+    receiver = try corridors[peer]
+    stray + try receiver.highest(time)
+  })
 
   Corridor(floor, ceiling, Slopes.within(tolerance.max_slope))
 }

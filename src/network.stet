@@ -1,4 +1,5 @@
 // Who exchanged messages with whom.
+import ./census { Tally }
 import ./hull { Point }
 import ./survey { Traffic }
 
@@ -167,13 +168,27 @@ pub fn Side.opposite(self) -> Side {
   if self is :floor { :ceiling } else { :floor }
 }
 
-// Visits the messages that the core's trails have on this side, with the core at the other end, and
-// the times that this core and that one recorded.
-pub inline fn Network.each_message(self, core: Size, side: Side, visit: fn(Size, Int, Int)) {
+// Which of a link's messages to go by. Its hull has those that limit a straight line, and its trail
+// those that limit a curve.
+pub type Evidence = hull | trail
+
+// Visits the core's messages on this side, with the core at the other end, and the times that this
+// core and that one recorded.
+pub inline fn Network.each_message(
+  self,
+  core: Size,
+  side: Side,
+  evidence: Evidence,
+  visit: fn(Size, Int, Int),
+) {
   for index in if side is :floor { @incoming[core] } else { @outgoing[core] } {
     link = @traffic[index]
-    trail = link.trail else panic("the survey was asked for trails")
-    for Point { x: sent, y: delay } in trail.points {
+    delays: [Point] = match evidence {
+      :hull => link.delays.corners
+      :trail => link.trail?.points else panic("the survey was asked for trails")
+    }
+
+    for Point { x: sent, y: delay } in delays {
       match side {
         :floor => visit(link.sender, sent + delay, sent)
         :ceiling => visit(link.receiver, sent, sent + delay)
@@ -181,6 +196,43 @@ pub inline fn Network.each_message(self, core: Size, side: Side, visit: fn(Size,
     }
   }
 }
+
+// Passes the bounds of a core's peers on to it, as points that its offset can't be beyond on this
+// side. `bound_at` gives a peer's at one of its times, if it has one. A floor is upside down in
+// both.
+pub inline fn Network.bounding_points(
+  self,
+  core: Size,
+  side: Side,
+  evidence: Evidence,
+  tallies: [Tally],
+  bound_at: fn(Size, Int) -> Int?,
+) -> List<Point> {
+  var points = List<Point>()
+  @each_message(core, side, evidence, (peer, own_time, peer_time) => {
+    // The receive may have been at the end of its tick, and 1 more covers the rounding of times.
+    x = own_time + if side is :floor { tallies[core].resolution } else { 0 }
+    theirs = peer_time + if side is :ceiling { tallies[peer].resolution } else { 0 }
+    if bound_at(peer, theirs) is some(bound) {
+      points.push(Point { x, y: side.sign * (theirs - x) + bound + 1 })
+    }
+  })
+
+  points
+}
+
+// How far inside its limits a correction is kept, so that rounding can't make a message arrive too
+// soon.
+pub const clearance = 3
+
+// The offset that would leave a message just enough time, given its peer's corrected time. It's
+// upside down for a floor.
+pub inline fn Side.clearing_point(self, own_time: Int, corrected_peer_time: Int) -> Point {
+  Point { x: own_time, y: @sign * (corrected_peer_time - own_time) - clearance }
+}
+
+// How much too soon a message arrives, given the corrected times of this side's core and its peer.
+pub inline fn Side.shortfall(self, own: Int, peer: Int) -> Int { @sign * (own - peer) + clearance }
 
 // An order in which to pass one side on from the cluster's first core to the others. Every other
 // round goes backward, since the shortest routes may not have lasted for the whole capture.
