@@ -7,6 +7,7 @@ import ./corridor { Corridor, Line }
 import ./hull { Point, Slope, Slopes, slope_bits }
 import ./line_bounds
 import ./network { Cluster, Network, Side }
+import ./one_way
 import ./tolerance { Tolerance }
 
 const settling_rounds = 4
@@ -176,34 +177,36 @@ fn worst_error(line: Line, corridor: Corridor, tally: Tally) -> Int {
   worst + Line { slope: corridor.slopes.high }.convert(tally.resolution) + 2
 }
 
-// Adds the other clusters one at a time, taking first the one with the best evidence.
 fn Fitter.fit_rest_of_group(edit self, reference: Size) {
   proved require @is_settled()
   claim @is_settled() and @keeps_lines_of(old self)
 
-  var clusters = List<Cluster>()
-  while @network.best_known(core => @lines[core] is not none) is some(next) {
-    cluster = @network.cluster(next)
+  clusters = one_way.clusters_to_place(@network, reference)
+  for cluster in clusters {
+    invariant @is_settled() and @keeps_lines_of(old self)
+
     @settle(cluster.outward)
     for core in cluster.outward { @standings[core] = :one_way(reference) }
-    clusters.push(cluster)
   }
 
-  @make_room(clusters, reference)
+  one_way.make_room(clusters, reference, (cluster, side) => {
+    invariant @is_settled() and @keeps_lines_of(old self)
+
+    @push(cluster, side)
+  })
 }
 
-// A cluster that was placed between two others may have had no room. So this works away from the
-// reference, moving the clusters that lead to it earlier, and then the rest later.
-fn Fitter.make_room(edit self, take clusters: List<Cluster>, reference: Size) {
+// Moves all of a cluster's lines by one distance, which is as far as its messages on this side
+// need.
+fn Fitter.push(edit self, cluster: Cluster, side: Side) {
   proved require @is_settled()
   claim @is_settled() and @keeps_lines_of(old self)
 
-  clusters.sort_by_int(cluster => cluster.reach_count())
-  for cluster in clusters {
-    if cluster.reaches(reference) { @move(cluster, -@shortfall(cluster, :ceiling)) }
+  change = -side.sign * @shortfall(cluster, side)
+  for core in cluster.outward {
+    line = @line_of(core)
+    @lines[core] = Line { ..line, offset: line.offset + change }
   }
-
-  for cluster in reverse clusters { @move(cluster, @shortfall(cluster, :floor)) }
 }
 
 // The most by which one of the cluster's messages with another arrives too soon, on this side.
@@ -218,16 +221,6 @@ fn Fitter.shortfall(self, cluster: Cluster, side: Side) -> Int {
   }
 
   most
-}
-
-fn Fitter.move(edit self, cluster: Cluster, distance: Int) {
-  proved require @is_settled()
-  claim @is_settled() and @keeps_lines_of(old self)
-
-  for core in cluster.outward {
-    line = @line_of(core)
-    @lines[core] = Line { ..line, offset: line.offset + distance }
-  }
 }
 
 fn Fitter.line_of(self, core: Size) -> Line { @lines[core] else panic("it has been placed") }

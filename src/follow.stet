@@ -8,6 +8,7 @@ import ./fit { Bound, Fit }
 import ./guess { Guess, doubt_at }
 import ./hull { Point, slope_bits }
 import ./network { Cluster, Network, Side }
+import ./one_way
 import ./steadiness { SteadyFor, Steadiness }
 import ./tolerance { Tolerance }
 
@@ -137,29 +138,17 @@ fn Follower.one_sided_guesses(self, cluster: Cluster, side: Side) -> List<Guess?
   guesses
 }
 
-// Adds the other clusters one at a time, taking first the one with the best evidence.
 fn Follower.follow_rest_of_group(edit self, reference: Size) {
-  var clusters = List<Cluster>()
-  while @network.best_known(core => @guesses[core] is not none) is some(next) {
-    cluster = @network.cluster(next)
+  clusters = one_way.clusters_to_place(@network, reference)
+  for cluster in clusters {
     for _ in 0..placing_rounds {
       for core in cluster.outward { @place(core, @guess_among_neighbors(core)) }
     }
 
     @settle(cluster.outward)
-    clusters.push(cluster)
   }
 
-  // A cluster that was placed between two others may have had no room. So this works away from the
-  // reference, moving the clusters that lead to it earlier, and then the rest later.
-  clusters.sort_by_int(cluster => cluster.reach_count())
-  for cluster in clusters {
-    if cluster.reaches(reference) { @push(cluster, :ceiling) }
-  }
-
-  for cluster in reverse clusters {
-    if not cluster.reaches(reference) { @push(cluster, :floor) }
-  }
+  one_way.make_room(clusters, reference, (cluster, side) => @push(cluster, side))
 }
 
 // Moves each core in turn to the middle of the room that its placed neighbors leave it.
@@ -178,8 +167,10 @@ fn Follower.settle(edit self, cores: [Size]) {
   }
 }
 
-// Moves a cluster clear of its messages with other clusters on this side. Several cores go by one
-// distance at all times, since moving each by itself would make them contradict each other.
+// Moves a cluster clear of its messages with other clusters on this side, as far as its leeway
+// allows. Unlike a line, a lone core's curve need only move where those messages are. Several cores
+// go by one distance at all times, since moving each by itself would make them contradict each
+// other.
 fn Follower.push(edit self, cluster: Cluster, side: Side) {
   cores = cluster.outward
   if cores is [core] {

@@ -1,4 +1,5 @@
-fn network_of(links: [(Size, Size, Int)]) -> Network {
+// Each link is a sender, a receiver and a count of messages.
+pub fn network_of(links: [(Size, Size, Int)]) -> Network {
   Network(6, links.map(((sender, receiver, messages)) => Traffic { sender, receiver, messages }))
 }
 
