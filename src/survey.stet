@@ -36,6 +36,10 @@ data Sent { number: Value, time: LocalTime }
 // The sends that have been read, from the latest one that a receive has used.
 type Backlog { sends: Deque<Sent> = Deque(), highest: Int = -1 }
 
+// Cores that each wait for the next, and the last for the first. `lead_in` is how many waits were
+// followed to get to the first.
+data Cycle { cores: List<Size>, lead_in: Size }
+
 type Survey {
   traffic: List<Traffic>,
   backlogs: List<Backlog>,
@@ -123,10 +127,14 @@ pub fn survey_traffic(
     }
 
     stuck = survey.awaited_links.find_where(link => link is not none) else break
-    if not survey.thin_full_backlogs(stuck, census) {
-      trace = traces[survey.core_in_circle(stuck, census)]
+    cycle = survey.cycle_behind(stuck, census)
+    links = survey.links_to_thin(cycle, census)
+    if links.is_empty() {
+      trace = traces[cycle.core_to_name(traces.size)]
       fail Deadlock { name: trace.name(), index: trace.index }
     }
+
+    survey.thin_backlogs(links, census)
   }
 
   take survey.traffic
@@ -219,47 +227,18 @@ fn Survey.wake(edit self, core: Size, link_index: Size) {
   }
 }
 
-// Breaks the circle of waits that holds up this core, by forgetting every other send in its full
-// backlogs. Returns false if it has none. A backlog elsewhere is only full because its sender was
-// read ahead.
-fn Survey.thin_full_backlogs(edit self, blocked: Size, census: Census) -> Bool {
-  claim @keeps_pending(old self) and @traffic == old @traffic and @has_highests_of(old self)
-
-  var full = @circle_of_waits(blocked, census).filter_map(core => {
-    index = try @awaited_links[core]
-    is_full = census.links[index].sender == core and @backlogs[index].sends.size >= @max_backlog
-    if is_full { some(index) } else { none }
-  })
-
-  // If losses could have filled some of them, the rest may have been read ahead too.
-  lossy = full.filter(index => census.links[index].received.skipped >= @max_backlog / 2)
-  if not lossy.is_empty() { full = lossy }
-
-  for index in full {
-    sends = @backlogs[index].sends
-    @backlogs[index].sends = Deque.of(List.filled_by(sends.size.ceil_div(2), i => sends[2 * i]))
-    @wake(census.links[index].sender, index)
-  }
-
-  not full.is_empty()
-}
-
-// The cores that hold up this blocked one, and each other.
-fn Survey.circle_of_waits(self, blocked: Size, census: Census) -> List<Size> {
+// The cycle of waits that holds up this blocked core, which may only be downstream of it.
+fn Survey.cycle_behind(self, blocked: Size, census: Census) -> Cycle {
   var path = List<Size>(), positions: [u8?; 256] = [none; 256], core = blocked
   loop {
-    if positions[core] is some(start) { return path.split_off(start) }
+    if positions[core] is some(start) {
+      return Cycle { cores: path.split_off(start), lead_in: start }
+    }
+
     positions[core] = u8(path.size)
     path.push(core)
     core = @awaited_core(core, census)
   }
-}
-
-// A blocked core may only be downstream of the circle, so this follows the waits until it's inside.
-fn Survey.core_in_circle(self, blocked: Size, census: Census) -> Size {
-  var core = blocked
-  for _ in @awaited_links { core = @awaited_core(core, census) }
-  core
 }
 
 // A sender whose receiver has finished can only make room for itself.
@@ -267,4 +246,37 @@ fn Survey.awaited_core(self, core: Size, census: Census) -> Size {
   index = @awaited_links[core] else panic("a core that owes a send is blocked too")
   Link { sender, receiver, .. } = census.links[index]
   if core == sender and @awaited_links[receiver] is not none { receiver } else { sender }
+}
+
+// Every core of a deadlock is at a receive that can't be ordered. A refusal names the one that's
+// reached by following a wait for each trace, which is always enough to get inside.
+fn Cycle.core_to_name(self, trace_count: Size) -> Size {
+  @cores[(trace_count - @lead_in) % @cores.size]
+}
+
+// The links whose full backlogs hold up the cycle. If there are none, all its cores are waiting to
+// receive, and it's a deadlock. A backlog elsewhere is only full because its sender was read ahead.
+fn Survey.links_to_thin(self, cycle: Cycle, census: Census) -> List<Size> {
+  full = cycle.cores.filter_map(core => {
+    index = try @awaited_links[core]
+    is_full = census.links[index].sender == core and @backlogs[index].sends.size >= @max_backlog
+    if is_full { some(index) } else { none }
+  })
+
+  // Thinning frees half of a backlog, so a link has to lose that many messages to fill it again by
+  // losses alone. If any has, the rest are spared, since they may only have been read ahead too.
+  freed_by_thinning = @max_backlog / 2
+  lossy = full.filter(index => census.links[index].received.skipped >= freed_by_thinning)
+  if lossy.is_empty() { full } else { lossy }
+}
+
+// Forgets every other send on these links, so that their senders can go on.
+fn Survey.thin_backlogs(edit self, links: [Size], census: Census) {
+  claim @keeps_pending(old self) and @traffic == old @traffic and @has_highests_of(old self)
+
+  for index in links {
+    sends = @backlogs[index].sends
+    @backlogs[index].sends = Deque.of(List.filled_by(sends.size.ceil_div(2), i => sends[2 * i]))
+    @wake(census.links[index].sender, index)
+  }
 }
