@@ -6,7 +6,7 @@ import ./census { Misnumbered }
 import ./events
 import ./fit
 import ./machine { Design, Machine }
-import ./mend { TooLong }
+import ./mend { Plan, Summary, TooLong }
 import ./packed { Encoder }
 import ./report
 import ./steadiness { SteadyFor }
@@ -57,8 +57,8 @@ const write_size = 1 << 16
 type WouldReplaceTrace { option: Text }
 type SameOutput {}
 
-fn mend_traces(paths: [Path], out: Path?, clocks: Path?, options: Mending) {
-  check_outputs(out, clocks)
+fn mend_traces(paths: [Path], options: Mending) {
+  check_outputs(options)
 
   var traces = trace_file.open_all(paths)
   tolerance = Tolerance {
@@ -67,64 +67,69 @@ fn mend_traces(paths: [Path], out: Path?, clocks: Path?, options: Mending) {
   }
 
   plan = mend.make_plan(edit traces, tolerance, steady_for: options.steady_for)
-  delay = write_outputs(plan, edit traces, out, clocks, options)
-  if delay > 0 {
-    io.print_error(
-      "clockmend: warning: --step put off events by up to {delay} ns; try a smaller step"
-    )
+  summary = write_outputs(plan, edit traces, options)
+  if report.step_warning(summary) is some(warning) {
+    io.print_error("clockmend: warning: {warning}")
   }
 }
 
-// Returns the most that --step put an event off.
-fn write_outputs(
-  plan: mend.Plan,
-  edit traces: [TraceFile],
-  out: Path?,
-  clocks: Path?,
-  options: Mending,
-) -> Int {
-  if clocks is none { return write_timeline(plan, edit traces, out, options) }
+fn write_outputs(plan: Plan, edit traces: [TraceFile], options: Mending) -> Summary {
+  clocks = options.clocks else return write_timeline(plan, edit traces, options)
 
   // The timeline is written inside this save, so if either can't be begun, neither is written.
-  var delay = 0
-  io.save_or_print(clocks, add => {
+  with_output(clocks, add => {
     add(report.clocks_heading)
     for core in 0..traces.size {
       add(report.clock_lines(traces[core].header().core, plan.pieces(core)))
     }
 
-    delay = write_timeline(plan, edit traces, out, options)
+    write_timeline(plan, edit traces, options)
   })
-
-  delay
 }
 
-fn write_timeline(plan: mend.Plan, edit traces: [TraceFile], out: Path?, options: Mending) -> Int {
-  var summary_text = "", delay = 0
-  io.save_or_print(out, add => {
-    var lines = copy report.timeline_heading.bytes
-    summary = plan.write_timeline(edit traces, options.window, options.step, entry => {
-      report.add_timeline_line(edit lines, entry)
-      if lines.size >= write_size {
-        add(lines)
-        lines.clear()
-      }
-    })
-
-    (summary_text, delay) = (report.summary_text(summary), summary.longest_step_delay)
-    add(lines)
-    add(summary_text)
-  })
-
-  if out is not none { io.print_error(summary_text.trim_end()) }
-  delay
+fn write_timeline(plan: Plan, edit traces: [TraceFile], options: Mending) -> Summary {
+  summary = with_output(options.out, add => add_timeline(plan, edit traces, options, add))
+  if options.out is not none { io.print_error(report.summary_text(summary).trim_end()) }
+  summary
 }
 
-fn check_outputs(out: Path?, clocks: Path?) {
+// Passes the timeline's text to `add`, from its heading to its summary.
+fn add_timeline(
+  plan: Plan,
+  edit traces: [TraceFile],
+  options: Mending,
+  add: fn([u8]) fails io.Error,
+) -> Summary {
+  var lines = copy report.timeline_heading.bytes
+  summary = plan.write_timeline(edit traces, options.window, options.step, entry => {
+    report.add_timeline_line(edit lines, entry)
+    if lines.size >= write_size {
+      add(lines)
+      lines.clear()
+    }
+  })
+
+  add(lines)
+  add(report.summary_text(summary))
+  summary
+}
+
+// Saves what `fill` adds, or prints it if there's no file, and returns what `fill` does.
+fn with_output<T, E>(
+  file: cli.File?,
+  fill: fn(fn([u8]) fails io.Error) -> T fails E | io.Error,
+) -> T {
+  var outcome: T? = none
+  io.save_or_print(file?.path(), add => { outcome = some(fill(add)) })
+  outcome else panic("an output that was written has been filled")
+}
+
+fn check_outputs(options: Mending) {
+  out = options.out?.path()
   if out is some(path) and is_trace(path) { fail WouldReplaceTrace { option: "--out" } }
-  clocks_path = clocks else return
-  if is_trace(clocks_path) { fail WouldReplaceTrace { option: "--clocks" } }
-  if out is some(path) and is_same_place(path, clocks_path) { fail SameOutput {} }
+  clocks = options.clocks?.path() else return
+  if is_trace(clocks) { fail WouldReplaceTrace { option: "--clocks" } }
+  if out is some(path) and is_same_place(path, clocks) { fail SameOutput {} }
 }
 
 // Neither file has to exist yet, even if it's named by a link.
@@ -189,12 +194,7 @@ fn simulate_board(folder: Path, design: Design) {
 
 fn run(command: Command) {
   match command {
-    :mend(files, options) => mend_traces(
-      files.map(file => file.path()),
-      options.out?.path(),
-      options.clocks?.path(),
-      options,
-    )
+    :mend(files, options) => mend_traces(files.map(file => file.path()), options)
     :dump(trace) => dump(trace.path())
     :simulate(destination, design) => simulate_board(destination.out.path(), design)
   }

@@ -90,6 +90,12 @@ fn drift(slope: Slope, rounding: Round) -> Text {
   signed(F64(parts_per_billion) / 1000.0)
 }
 
+// It's none unless --step moved some event further than rounding would.
+pub fn step_warning(summary: Summary) -> Text? {
+  if summary.longest_step_delay == 0 { return none }
+  "--step put off events by up to {summary.longest_step_delay} ns; try a smaller step"
+}
+
 pub fn dump_heading(header: Header) -> Text {
   "# core {header.core}: {header.stamp_bits}-bit stamps at {header.hertz} Hz\n"
     + "# local_ns\tindex\tevent\tpeer\tvalue\n"
