@@ -21,13 +21,14 @@ import ./window { Capacity, Window }
 // A trace may span this many times --steady-for, which limits how many pieces a correction has.
 const max_stretches = 4096
 
-// This many events can wait for a later step without moving others, however small the window is.
+// This many events can wait for a later step without stopping the run, however small the window is.
 const least_reserve = 65_536
 
 // This is the longest trace.
 pub data TooLong { name: Text, least_steady_for: Int }
 
-// Once there's a plan, nothing in the traces can stop the timeline from being written.
+// Once there's a plan, the traces are known to be whole, and to have an order. The timeline can
+// still be stopped by a file that fails or changes, or by too many events waiting for a later step.
 pub type Plan {
   census: Census,
   fits: List<Fit>,
@@ -176,22 +177,17 @@ pub fn Plan.write_timeline<E>(
     invariant not window.is_finished
       and window.added == merging.timeline
       and identical(outlet.census, @census)
-    invariant stepping.step == step and if step > 1 { stepping.added == window.output() }
-    invariant outlet.has_written(output_of(window, stepping))
+    invariant stepping.step == step and stepping.added == window.output()
+    invariant outlet.has_written(stepping.output)
 
     next = merging.next(edit traces)
     if next is some(placed) { window.add(placed) } else { window.finish() }
-
-    // Every time is on a step of 1 already.
-    if step > 1 { stepping.pass(window.released(), are_last: next is none) }
-    prove if @census.is_replayed_by(traces) {
-      is_timeline_of(output_of(window, stepping), @census)
-    } by {
+    stepping.pass(window.released(), are_last: next is none)
+    prove if @census.is_replayed_by(traces) { is_timeline_of(stepping.output, @census) } by {
       stepped_merges_are_timelines(merging, traces, window, stepping)
     }
 
-    ready = if step > 1 { stepping.released[..] } else { window.released() }
-    if not outlet.release(ready, write) {
+    if not outlet.release(stepping.ready(window.released()), write) {
       stop(
         "an event was about to be written out of order",
         proof_only(@census.is_replayed_by(traces)),
@@ -207,7 +203,7 @@ pub fn Plan.write_timeline<E>(
     }
   } by {
     stepped_merges_are_timelines(merging, traces, window, stepping)
-    entries_keep_their_fits(outlet.audit.accepted, output_of(window, stepping), self, corrections)
+    entries_keep_their_fits(outlet.audit.accepted, stepping.output, self, corrections)
   }
 
   tallies = @census.tallies
@@ -219,7 +215,7 @@ pub fn Plan.write_timeline<E>(
     }
   } by {
     smoothed_merges_are_timelines(merging, traces, window)
-    counts_agree(outlet.audit.accepted, output_of(window, stepping), @census, core)
+    counts_agree(outlet.audit.accepted, stepping.output, @census, core)
   }
 
   if tallies.any(tally => outlet.audit.count(tally.core) != tally.events) {

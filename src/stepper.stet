@@ -25,8 +25,8 @@ pub type Stepper {
   pub readonly step: Step,
   reserve: Capacity,  // how many of the latest events are kept back, for others to pass
   held: List<Placed> = [],
-  pub readonly released: List<Placed> = [],  // by the last call
-  floor: Int = Int.min_value(),  // the latest time that has been released
+  released: List<Placed> = [],          // by the last call
+  floor: Int = Int.min_value(),         // the latest time that has been released
   pub readonly longest_delay: Int = 0,  // the most that an event has been put off, beyond rounding
   latest_on_core: [Int; 256] = [Int.min_value(); 256],
   departures: List<List<Departure>>,  // each link's, from the step before the floor on
@@ -34,7 +34,8 @@ pub type Stepper {
   pub readonly output: ProofOnly<List<Placed>> = proof_only([]),  // all that has been released
 }
   claim every placed in @output + @held { is_on_step(time_of(placed), @step) }
-  claim if is_timeline(@added) { @is_sound() }
+  claim if @step == 1 { @output == @added and @held.size == 0 }
+  claim if @step > 1 and is_timeline(@added) { @is_sound() }
 
   // No event moves further than rounding, its core's order and its messages need.
   claim if is_timeline(@added) { are_moves_needed(@output + @held, @added, @step) }
@@ -100,15 +101,22 @@ pub fn Stepper.new(step: Step, reserve: Capacity, link_count: Size) -> Stepper {
 }
 
 // Takes the next events in order of time, and releases those that can't be held any longer.
-pub fn Stepper.pass(edit self, smoothed: [Placed], are_last: Bool) {
+pub inline fn Stepper.pass(edit self, smoothed: [Placed], are_last: Bool) {
   claim @step == old @step
   claim if succeeds {
-    @added == old @added + smoothed and @output == old @output + @released
+    @added == old @added + smoothed and @output == old @output + @ready(smoothed)
   }
 
   claim if succeeds { @held.size < 2 * @reserve }
   claim if succeeds and are_last and is_timeline(@added) {
     every core: u8 { count_on(core, @output) == count_on(core, @added) }
+  }
+
+  // Every time is on a step of 1 already, so no event has to be held, or even copied.
+  if @step == 1 {
+    @added = proof_only(@added + smoothed)
+    @output = proof_only(@output + smoothed)
+    return
   }
 
   for placed in smoothed { @add(placed) }
@@ -121,7 +129,13 @@ pub fn Stepper.pass(edit self, smoothed: [Placed], are_last: Bool) {
   }
 }
 
+// The events that the last call of `pass` released, given those that it took.
+pub inline fn Stepper.ready(self, smoothed: [Placed]) -> [Placed] {
+  if @step == 1 { smoothed } else { @released[..] }
+}
+
 fn Stepper.add(edit self, placed: Placed) {
+  proved require @step > 1
   claim @step == old @step and @output == old @output
   claim if succeeds { @added == old @added + [placed] }
 
@@ -209,7 +223,7 @@ fn departure_time(departures: [Departure], number: Value) -> Int? {
 
 // Releases this many of the earliest events.
 fn Stepper.release(edit self, count: Size) {
-  proved require @released.size == 0
+  proved require @step > 1, @released.size == 0
   claim @step == old @step and @added == old @added and @output == old @output + @released
   claim @held.size == old @held.size - count
 

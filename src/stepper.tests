@@ -22,7 +22,7 @@ fn stepped(cores: [List<Row>], step: Step, reserve: Capacity) -> (List<Placed>, 
       fail e
     }
 
-    after.extend(stepping.released)
+    after.extend(stepping.ready([placed]))
     expect before.size - after.size < 2 * reserve
 
     // Besides its held sends, a link keeps one for the latest released step and the step before.
@@ -30,7 +30,7 @@ fn stepped(cores: [List<Row>], step: Step, reserve: Capacity) -> (List<Placed>, 
   }
 
   stepping.pass([], are_last: true)
-  after.extend(stepping.released)
+  after.extend(stepping.ready([]))
   (before, after)
 }
 
@@ -47,7 +47,7 @@ test "a time is rounded up, even if it's negative, and the move adds to its shif
   mark = Placed { fitted: time - 7, shift: 7, core: 0, link: none, index: 0, event }
   var stepping = Stepper(1000, 2, 0)
   stepping.pass([mark], are_last: true)
-  expect stepping.released == [Placed { ..mark, shift: 7 + expected - time }]
+  expect stepping.ready([mark]) == [Placed { ..mark, shift: 7 + expected - time }]
 }
 
 test "a receive is put off past its send, with only what has to follow it" {

@@ -84,10 +84,6 @@ proof fn smoothed_merges_are_timelines(merging: Merge, traces: [TraceFile], smoo
   window.smoothing_keeps_the_rules(smoothing)
 }
 
-spec fn output_of(smoothing: Window, stepping: Stepper) -> [Placed] {
-  if stepping.step > 1 { stepping.output[..] } else { smoothing.output() }
-}
-
 proof fn stepped_merges_are_timelines(
   merging: Merge,
   traces: [TraceFile],
@@ -97,16 +93,16 @@ proof fn stepped_merges_are_timelines(
   require merging.is_in_step(traces),
     merging.census.is_replayed_by(traces),
     smoothing.added == merging.timeline,
-    stepping.step == 1 or stepping.added == smoothing.output()
-  claim is_timeline_of(output_of(smoothing, stepping), merging.census)
-  claim every placed in output_of(smoothing, stepping) {
+    stepping.added == smoothing.output()
+  claim is_timeline_of(stepping.output, merging.census)
+  claim every placed in stepping.output {
     stepper.is_on_step(order.time_of(placed), stepping.step)
       and order.is_recorded(placed, merging.census, merging.corrections)
   }
 
   merge.merging_keeps_the_rules(merging, traces)
   window.smoothing_keeps_the_rules(smoothing)
-  if stepping.step > 1 { stepper.stepping_keeps_the_rules(stepping) }
+  stepper.stepping_keeps_the_rules(stepping)
 }
 
 proof fn entries_keep_their_fits(

@@ -118,7 +118,8 @@ proof fn only_clashes_put_off(stepping: Stepper, next: Placed, earliest: Int, ti
   spec step = stepping.step
   spec own = rounded(time_of(next), step)
 
-  require is_timeline(stepping.added),
+  require step > 1,
+    is_timeline(stepping.added),
     is_timeline(stepping.added + [next]),
     has_no_clash(stepping.added + [next], step)
   require earliest == time_of(next)
