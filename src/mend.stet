@@ -136,7 +136,8 @@ fn check_spans(traces: [TraceFile], tallies: [Tally], steady_for: SteadyFor) {
 
 pub fn Plan.pieces(self, core: Size) -> List<Piece> { @fits[core].pieces(@census.tallies[core]) }
 
-// Passes each entry of the timeline to `write`, in order.
+// Passes each entry of the timeline to `write`, in order. Events go through four stages: they're
+// merged, smoothed, put on steps, and audited on their way out.
 pub fn Plan.write_timeline<E>(
   self,
   edit traces: [TraceFile],
@@ -168,26 +169,20 @@ pub fn Plan.write_timeline<E>(
 
   corrections = @fits.map(each_fit => each_fit.correction)
   var merging = Merge.start(edit traces, @census, corrections)
-  var window = Window(capacity, @census.links.size), outlet = Outlet(@census)
+  var window = Window(capacity, @census.links.size)
   var stepping = Stepper(step, max(capacity, least_reserve), @census.links.size)
+  var outlet = Outlet(@census)
   loop {
-    invariant merging.is_in_step(traces)
-      and identical(merging.census, @census)
-      and merging.corrections == corrections
-    invariant not window.is_finished
-      and window.added == merging.timeline
-      and identical(outlet.census, @census)
-    invariant stepping.step == step and stepping.added == window.output()
-    invariant outlet.has_written(stepping.output)
+    invariant @has_stages(traces, merging, window, stepping) and @has_outlet(outlet, stepping)
+    invariant not window.is_finished and stepping.step == step
 
     next = merging.next(edit traces)
     if next is some(placed) { window.add(placed) } else { window.finish() }
-    stepping.pass(window.released(), are_last: next is none)
-    prove if @census.is_replayed_by(traces) { is_timeline_of(stepping.output, @census) } by {
-      stepped_merges_are_timelines(merging, traces, window, stepping)
-    }
+    smoothed = window.released()
+    stepping.pass(smoothed, are_last: next is none)
 
-    if not outlet.release(stepping.ready(window.released()), write) {
+    proof stages_keep_the_rules(self, traces, merging, window, stepping)
+    if not outlet.release(stepping.ready(smoothed), write) {
       stop(
         "an event was about to be written out of order",
         proof_only(@census.is_replayed_by(traces)),
@@ -197,39 +192,24 @@ pub fn Plan.write_timeline<E>(
     if next is none { break }
   }
 
-  prove if @census.is_replayed_by(traces) {
-    every entry in outlet.audit.accepted {
-      stepper.is_on_step(entry.time, step) and is_shifted_from_fit(entry, self)
+  proof entries_match_the_stages(self, traces, merging, window, stepping, outlet)
+  outlet.check_counts(proof_only(@has_same_events(traces)))
+  @summary(outlet, stepping.longest_delay)
+}
+
+fn Plan.summary(self, outlet: Outlet, longest_step_delay: Int) -> Summary {
+  cores = List.filled_by(@census.tallies.size, core => {
+    CoreSummary {
+      tally: @census.tallies[core],
+      fit: @fits[core],
+      smoothing: outlet.smoothings[core],
     }
-  } by {
-    stepped_merges_are_timelines(merging, traces, window, stepping)
-    entries_keep_their_fits(outlet.audit.accepted, stepping.output, self, corrections)
-  }
-
-  tallies = @census.tallies
-  spec is_unchanged =
-    @was_read_alike and @census.is_replayed_by(traces) and @census.has_ends_of(traces)
-  prove every core, tally in tallies {
-    if is_unchanged {
-      audit.count_on(tally.core, outlet.audit.accepted) == tally.events
-    }
-  } by {
-    smoothed_merges_are_timelines(merging, traces, window)
-    counts_agree(outlet.audit.accepted, stepping.output, @census, core)
-  }
-
-  if tallies.any(tally => outlet.audit.count(tally.core) != tally.events) {
-    stop("the timeline is missing some events", proof_only(is_unchanged))
-  }
-
-  cores = List.filled_by(tallies.size, i => {
-    CoreSummary { tally: tallies[i], fit: @fits[i], smoothing: outlet.smoothings[i] }
   })
 
   Summary {
     cores,
     matched_messages: @matched_messages,
-    longest_step_delay: stepping.longest_delay,
+    longest_step_delay,
     audit: proof_only(outlet.audit),
   }
 }
@@ -242,6 +222,7 @@ fn stop(reason: Str, are_traces_unchanged: ProofOnly<Bool>) -> never {
   panic("{reason}")
 }
 
+// The last stage, which audits each event and counts its core's shifts.
 type Outlet {
   census: read Census,
   audit: Audit,
@@ -308,6 +289,16 @@ inline fn Outlet.release<E>(edit self, released: [Placed], write: fn(Entry) fail
   }
 
   true
+}
+
+// The audit's last check: each core has as many entries as its trace has events.
+fn Outlet.check_counts(self, are_traces_unchanged: ProofOnly<Bool>) {
+  proved require if are_traces_unchanged { @has_every_event() }
+  claim @has_every_event()
+
+  if @census.tallies.any(tally => @audit.count(tally.core) != tally.events) {
+    stop("the timeline is missing some events", are_traces_unchanged)
+  }
 }
 
 // The most that any of the core's times on the timeline can differ from what its reference's clock

@@ -70,39 +70,97 @@ spec fn Outlet.has_written(self, timeline: [Placed]) -> Bool {
     and are_last_sends(@audit.last_sends, @census.links.size, @census)
 }
 
-proof fn smoothed_merges_are_timelines(merging: Merge, traces: [TraceFile], smoothing: Window) {
-  require merging.is_in_step(traces),
-    merging.census.is_replayed_by(traces),
-    smoothing.added == merging.timeline
-  claim is_timeline_of(smoothing.output(), merging.census)
-  claim if smoothing.is_finished {
-    every core: u8 {
-      order.count_on(core, smoothing.output()) == order.count_on(core, merging.timeline)
-    }
-  }
-
-  window.smoothing_keeps_the_rules(smoothing)
+spec fn Outlet.has_every_event(self) -> Bool {
+  every tally in @census.tallies { audit.count_on(tally.core, @audit.accepted) == tally.events }
 }
 
-proof fn stepped_merges_are_timelines(
-  merging: Merge,
+// Whether all three passes over the traces have found the same events.
+spec fn Plan.has_same_events(self, traces: [TraceFile]) -> Bool {
+  @was_read_alike and @census.is_replayed_by(traces) and @census.has_ends_of(traces)
+}
+
+// Whether the merge follows this plan, and each later stage has taken all that the last released.
+spec fn Plan.has_stages(
+  self,
   traces: [TraceFile],
+  merging: Merge,
+  smoothing: Window,
+  stepping: Stepper,
+) -> Bool {
+  merging.is_in_step(traces)
+    and identical(merging.census, @census)
+    and merging.corrections == @fits.map(each_fit => each_fit.correction)
+    and smoothing.added == merging.timeline
+    and stepping.added == smoothing.output()
+}
+
+spec fn Plan.has_outlet(self, outlet: Outlet, stepping: Stepper) -> Bool {
+  identical(outlet.census, @census) and outlet.has_written(stepping.output)
+}
+
+proof fn stages_keep_the_rules(
+  plan: Plan,
+  traces: [TraceFile],
+  merging: Merge,
   smoothing: Window,
   stepping: Stepper,
 ) {
-  require merging.is_in_step(traces),
-    merging.census.is_replayed_by(traces),
-    smoothing.added == merging.timeline,
-    stepping.added == smoothing.output()
-  claim is_timeline_of(stepping.output, merging.census)
-  claim every placed in stepping.output {
-    stepper.is_on_step(order.time_of(placed), stepping.step)
-      and order.is_recorded(placed, merging.census, merging.corrections)
+  require plan.has_stages(traces, merging, smoothing, stepping)
+  claim if plan.census.is_replayed_by(traces) { is_timeline_of(stepping.output, plan.census) }
+  claim if plan.census.is_replayed_by(traces) {
+    every placed in stepping.output {
+      stepper.is_on_step(order.time_of(placed), stepping.step)
+        and order.is_recorded(placed, plan.census, merging.corrections)
+    }
   }
 
-  merge.merging_keeps_the_rules(merging, traces)
-  window.smoothing_keeps_the_rules(smoothing)
-  stepper.stepping_keeps_the_rules(stepping)
+  if plan.census.is_replayed_by(traces) {
+    merge.merging_keeps_the_rules(merging, traces)
+    window.smoothing_keeps_the_rules(smoothing)
+    stepper.stepping_keeps_the_rules(stepping)
+  }
+}
+
+proof fn entries_match_the_stages(
+  plan: Plan,
+  traces: [TraceFile],
+  merging: Merge,
+  smoothing: Window,
+  stepping: Stepper,
+  outlet: Outlet,
+) {
+  require plan.has_stages(traces, merging, smoothing, stepping), plan.has_outlet(outlet, stepping)
+
+  // Each stage has come to its end.
+  require if plan.has_same_events(traces) {
+    every core, own in plan.census.recorded { order.count_on(core, merging.timeline) == own.size }
+  }
+
+  require smoothing.is_finished
+  require if order.is_timeline(stepping.added) {
+    every core: u8 {
+      order.count_on(core, stepping.output) == order.count_on(core, stepping.added)
+    }
+  }
+
+  claim if plan.census.is_replayed_by(traces) {
+    every entry in outlet.audit.accepted {
+      stepper.is_on_step(entry.time, stepping.step) and is_shifted_from_fit(entry, plan)
+    }
+  } by {
+    stages_keep_the_rules(plan, traces, merging, smoothing, stepping)
+    entries_keep_their_fits(outlet.audit.accepted, stepping.output, plan, merging.corrections)
+  }
+
+  claim if plan.has_same_events(traces) { outlet.has_every_event() } by {
+    merge.merging_keeps_the_rules(merging, traces)
+    window.smoothing_keeps_the_rules(smoothing)
+    prove every core, tally in plan.census.tallies {
+      audit.count_on(tally.core, outlet.audit.accepted) == tally.events
+    } by {
+      counts_agree(outlet.audit.accepted, stepping.output, plan.census, core)
+    }
+  }
 }
 
 proof fn entries_keep_their_fits(
