@@ -214,9 +214,9 @@ fn Fitter.shortfall(self, cluster: Cluster, side: Side) -> Int {
   var most = 0
   for core in cluster.outward {
     @network.each_message(core, side, :hull, (peer, own_time, peer_time) => {
-      if cluster.has(peer) { return }
       (own, theirs) = (@line_of(core).convert(own_time), @line_of(peer).convert(peer_time))
-      most = max(most, side.shortfall(own, theirs))
+      shortfall = side.shortfall(own, theirs)
+      if shortfall > most and not cluster.has(peer) { most = shortfall }
     })
   }
 
