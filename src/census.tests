@@ -1,5 +1,5 @@
 import system { FakeDisk }
-import ./samples { open_files, open_rows, trace_of }
+import ./samples { open_files, open_rows, receive, send, trace_of }
 
 with Fs, Disk, FileInfo, FileControl = FakeDisk.new()
 
@@ -7,13 +7,8 @@ fn message(kind: Kind, peer: Core, value: Value) -> Event { Event { time: 0, val
 
 test "a link needs both of its ends" {
   var traces = open_files([
-    trace_of(255, [(5, :receive, 3, 9), (6, :receive, 3, 11), (7, :receive, 4, 0)]),
-    trace_of(3, [
-      (1, :send, 255, 10),
-      (2, :send, 255, 11),
-      (300, :send, 255, 12),
-      (301, :send, 4, 0),
-    ]),
+    trace_of(255, [receive(5, 3, 9), receive(6, 3, 11), receive(7, 4, 0)]),
+    trace_of(3, [send(1, 255, 10), send(2, 255, 11), send(300, 255, 12), send(301, 4, 0)]),
   ])
   census = take_census(edit traces)
   expect census.tallies == [
@@ -32,18 +27,18 @@ test "a link needs both of its ends" {
 }
 
 test "a send can't skip or repeat a number" {
-  var traces = open_rows([[(0, :send, 1, 5), (1, :send, 2, 0), (2, :send, 1, each(4, 5, 7))]])
+  var traces = open_rows([[send(0, 1, 5), send(1, 2, 0), send(2, 1, each(4, 5, 7))]])
   expect take_census(edit traces) fails Misnumbered { index: 2, kind: :send, previous: 5, .. }
 }
 
 test "a message can't arrive twice, or after a later one" {
-  var traces = open_rows([[(0, :receive, 1, 2), (1, :receive, 1, 5), (2, :receive, 1, each(4, 5))]])
+  var traces = open_rows([[receive(0, 1, 2), receive(1, 1, 5), receive(2, 1, each(4, 5))]])
   expect take_census(edit traces) fails Misnumbered { index: 2, kind: :receive, previous: 5, .. }
 }
 
 test "every core may have a link to every core, itself included" {
   rows =
-    List.filled_by(512, i => (0, if i < 256 { Kind.send } else { Kind.receive }, u8(i % 256), 0))
+    List.filled_by(512, i => if i < 256 { send(0, u8(i), 0) } else { receive(0, u8(i - 256), 0) })
   var traces = open_rows(List.filled(256, rows))
   census = take_census(edit traces)
   expect census.links.size == 65_536

@@ -1,7 +1,7 @@
 import system { FakeDisk }
 import ./census
 import ./fit
-import ./samples
+import ./samples { Row, receive, send }
 import ./survey
 import ./tolerance { Tolerance }
 import ./trace_file { TraceFile }
@@ -20,11 +20,11 @@ fn bounds_of(take traces: List<TraceFile>, wander: Int, steady_for: SteadyFor) -
 
 // There's an instant round trip every millisecond, and core 1's clock gains for 20 and then loses.
 fn turning_clock() -> List<TraceFile> {
-  var rows = List.filled(2, List<samples.Row>())
+  var rows = List.filled(2, List<Row>())
   for i in 0..=40 {
     (time, gain) = (i * millisecond, 100 * (20 - (i - 20).abs()))
-    rows[0].extend([(time, :send, 1, i), (time, :receive, 1, i)])
-    rows[1].extend([(time + gain, :receive, 0, i), (time + gain, :send, 0, i)])
+    rows[0].extend([send(time, 1, i), receive(time, 1, i)])
+    rows[1].extend([receive(time + gain, 0, i), send(time + gain, 0, i)])
   }
 
   samples.open_rows(rows)

@@ -1,7 +1,7 @@
 import system { FakeDisk }
 import ./census
 import ./machine { Design, Shape }
-import ./samples { Board, Row, open_rows, run_board }
+import ./samples { Board, Row, mark, open_rows, receive, run_board, send }
 import ./survey
 import ./tolerance { Tolerance }
 import ./trace_file { TraceFile }
@@ -25,9 +25,9 @@ fn Bound.allows(self, slope: Slope) -> Bool {
 
 test "one round trip puts the other clock halfway" {
   fits = fits_of(open_rows([
-    [(1000, :send, 1, 0), (1300, :receive, 1, 0)],
-    [(100, :receive, 0, 0), (200, :send, 0, 0)],
-    [(5, :mark, 0, 0)],
+    [send(1000, 1, 0), receive(1300, 1, 0)],
+    [receive(100, 0, 0), send(200, 0, 0)],
+    [mark(5, 0)],
     [],
   ]))
   expect fits[0] == Fit { correction: :straight(Line {}), standing: :reference }
@@ -40,11 +40,11 @@ test "one round trip puts the other clock halfway" {
 
 test "each group's reference is in its largest cluster" {
   fits = fits_of(open_rows([
-    [(0, :send, 2, 0)],
-    [(0, :send, 2, 0), (90, :receive, 2, 0)],
-    [(0, :receive, 0, 0), (10, :receive, 1, 0), (20, :send, 1, 0)],
-    [(7, :receive, 4, 0)],
-    [(500, :send, 3, 0)],
+    [send(0, 2, 0)],
+    [send(0, 2, 0), receive(90, 2, 0)],
+    [receive(0, 0, 0), receive(10, 1, 0), send(20, 1, 0)],
+    [receive(7, 4, 0)],
+    [send(500, 3, 0)],
   ]))
   expect fits[0].standing == :one_way(1) and fits[1].standing == :reference
   expect fits[2].standing is :bounded(Bound { reference: 1, .. })
@@ -112,11 +112,11 @@ test "a core's drift stays within its bounds, however its neighbors pull at it" 
   trips = [(0, 0, 0), (1000, 2, 0), (1_002_000, 0, 1), (1_003_000, 2, 1), (2_004_000, 1, 0)]
   for (time, core, number) in trips {
     (asker, next) = (u8(core), u8(core + 1))
-    rows[asker].extend([(time, :send, next, number), (time + 20, :receive, next, number)])
-    rows[next].extend([(time + 10, :receive, asker, number), (time + 10, :send, asker, number)])
+    rows[asker].extend([send(time, next, number), receive(time + 20, next, number)])
+    rows[next].extend([receive(time + 10, asker, number), send(time + 10, asker, number)])
   }
 
-  for edit row in rows[3] { row.0 -= row.0 * 900 / 1_000_000 }
+  for edit row in rows[3] { row.time -= row.time * 900 / 1_000_000 }
   fit = fits_of(open_rows(rows))[1]
   :bounded(bound) = fit.standing else panic("it's in the cluster")
   expect bound.allows(fit.line().slope)
@@ -124,8 +124,8 @@ test "a core's drift stays within its bounds, however its neighbors pull at it" 
 
 test "a round trip within one tick shows no drift" {
   fits = fits_of(samples.open_files([
-    samples.trace_of(0, [(5, :send, 1, 0), (5, :receive, 1, 0)], 1_000_000),
-    samples.trace_of(1, [(9, :receive, 0, 0), (9, :send, 0, 0)], 1_000_000),
+    samples.trace_of(0, [send(5, 1, 0), receive(5, 1, 0)], 1_000_000),
+    samples.trace_of(1, [receive(9, 0, 0), send(9, 0, 0)], 1_000_000),
   ]))
   expect fits[1].line() == Line { offset: -4000, slope: 0 }
 }

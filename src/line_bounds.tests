@@ -1,6 +1,6 @@
 import system { FakeDisk }
 import ./census
-import ./samples { Row, open_rows }
+import ./samples { Row, open_rows, receive, send }
 import ./survey
 import ./tolerance { Tolerance }
 
@@ -24,9 +24,9 @@ const margin = 5
 
 test "a one-way ring is bounded on both sides" {
   bounds = bounds_of([
-    [(1000, :send, 1, 0), (1900, :receive, 2, 0)],
-    [(100, :receive, 0, 0), (200, :send, 2, 0)],
-    [(5000, :receive, 1, 0), (5300, :send, 0, 0)],
+    [send(1000, 1, 0), receive(1900, 2, 0)],
+    [receive(100, 0, 0), send(200, 2, 0)],
+    [receive(5000, 1, 0), send(5300, 0, 0)],
   ])
   expect bounds.wander == 0
   expect bounds.offsets(1) == (900 - margin - 2, 1400 + 2 * margin + 2)
@@ -35,8 +35,8 @@ test "a one-way ring is bounded on both sides" {
 
 test "a reply that took longer to write than to wait for needs wander" {
   cores: List<List<Row>> = [
-    [(0, :send, 1, 0), (1000, :receive, 1, 0)],
-    [(0, :receive, 0, 0), (5000, :send, 0, 0)],
+    [send(0, 1, 0), receive(1000, 1, 0)],
+    [receive(0, 0, 0), send(5000, 0, 0)],
   ]
 
   // Each of the four times would have to be off by nearly 1000.

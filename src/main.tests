@@ -2,13 +2,12 @@
 import server/scenarios {
   CommandResult, check_all_or_nothing, read_file, read_file_bytes, run_command, write_file,
 }
-import ./events { Kind }
-import ./samples { Row, trace_of }
+import ./samples { Row, mark, receive, send, trace_of }
 
 fn with_tool(scene: fn()) {
   scenarios.run(main, autostart: false, () => {
-    write_file("a", trace_of(0, [(200, :mark, 0, 7), (300, :send, 1, 0), (900, :receive, 1, 0)]))
-    write_file("b", trace_of(1, [(10, :receive, 0, 0), (110, :send, 0, 0)]))
+    write_file("a", trace_of(0, [mark(200, 7), send(300, 1, 0), receive(900, 1, 0)]))
+    write_file("b", trace_of(1, [receive(10, 0, 0), send(110, 0, 0)]))
     scene()
   })
 }
@@ -99,7 +98,7 @@ const summary = """
 
 test "mend prints or saves a timeline, whatever order the traces are named in" with scenarios {
   with_tool(() => {
-    write_file("c", trace_of(9, [(40, :send, 8, 0)]))
+    write_file("c", trace_of(9, [send(40, 8, 0)]))
     expect run_command("mend a b c") == CommandResult { stdout: timeline + summary }
     expect run_command("mend c b a -o merged") == CommandResult { stderr: summary }
     expect read_file("merged") == timeline + summary
@@ -110,19 +109,19 @@ test "the summary shows drift, smoothing, and clocks that can't be bounded" with
   with_tool(() => {
     // Core 1's clock gains 100 ns in 1 ms, and core 2 only listens.
     write_file("a", trace_of(0, [
-      (0, :send, 1, 0),
-      (20, :receive, 1, 0),
-      (1_000_000, :send, 1, 1),
-      (1_000_020, :receive, 1, 1),
+      send(0, 1, 0),
+      receive(20, 1, 0),
+      send(1_000_000, 1, 1),
+      receive(1_000_020, 1, 1),
     ]))
     write_file("b", trace_of(1, [
-      (10, :receive, 0, 0),
-      (10, :send, 0, 0),
-      (1_000_110, :receive, 0, 1),
-      (1_000_110, :send, 0, 1),
-      (1_000_200, :send, 2, 0),
+      receive(10, 0, 0),
+      send(10, 0, 0),
+      receive(1_000_110, 0, 1),
+      send(1_000_110, 0, 1),
+      send(1_000_200, 2, 0),
     ]))
-    write_file("c", trace_of(2, [(0, :receive, 1, 0)]))
+    write_file("c", trace_of(2, [receive(0, 1, 0)]))
     rows = run_command("mend a b c -o merged").stderr
       .lines()
       .map(line => line.words().map(word => "{word}"))
@@ -138,16 +137,11 @@ test "the summary shows drift, smoothing, and clocks that can't be bounded" with
 test "the limits of a drift are rounded outward" with scenarios {
   with_tool(() => {
     // Core 1's clock gains 12.3454 ppm.
-    for core, (name, end) in [("a", 1_000_000_000_000), ("b", 1_000_012_345_400)] {
-      (first, second): (Kind, Kind) = if core == 0 { (:send, :receive) } else { (:receive, :send) }
-      peer = u8(1 - core)
-      write_file(name, trace_of(u8(core), [
-        (0, first, peer, 0),
-        (0, second, peer, 0),
-        (end, first, peer, 1),
-        (end, second, peer, 1),
-      ]))
-    }
+    (end, fast_end) = (1_000_000_000_000, 1_000_012_345_400)
+    asker = [send(0, 1, 0), receive(0, 1, 0), send(end, 1, 1), receive(end, 1, 1)]
+    replier = [receive(0, 0, 0), send(0, 0, 0), receive(fast_end, 0, 1), send(fast_end, 0, 1)]
+    write_file("a", trace_of(0, asker))
+    write_file("b", trace_of(1, replier))
 
     row = run_command("mend a b -o merged").stderr.lines()[2].words().map(word => "{word}")
     expect row[8..10].join(" ") == "+12.345 +12.346"
@@ -157,8 +151,8 @@ test "the limits of a drift are rounded outward" with scenarios {
 test "the summary names a reference by its number, and counts receives with no send"
     with scenarios {
   with_tool(() => {
-    write_file("a", trace_of(7, [(0, :send, 200, 5), (1, :receive, 3, 0)]))
-    write_file("b", trace_of(200, [(0, :receive, 7, 4), (9, :receive, 7, 5), (9, :receive, 7, 6)]))
+    write_file("a", trace_of(7, [send(0, 200, 5), receive(1, 3, 0)]))
+    write_file("b", trace_of(200, [receive(0, 7, 4), receive(9, 7, 5), receive(9, 7, 6)]))
     lines = run_command("mend a b -o merged").stderr.lines()
     expect lines[2].words().map(word => "{word}")[1..4].join(" ") == "200 one-way 7"
     expect lines[3] == "# events: 5, matched messages: 1, unmatched sends: 0, unmatched receives: 3"
@@ -171,11 +165,11 @@ test "traces that can't be merged are refused, and nothing is written" with scen
       (trace_of(0, []), "a and b are both traces of core 0"),
       (copy trace_of(1, [])[..15], "b: byte 14: the trace is cut short"),
       (
-        trace_of(1, [(0, :send, 0, 0), (1, :send, 0, 2)]),
+        trace_of(1, [send(0, 0, 0), send(1, 0, 2)]),
         "b: event 1: a send of message 2 can't follow one of message 0",
       ),
       (
-        trace_of(1, [(0, :receive, 1, 0), (1, :send, 1, 0)]),
+        trace_of(1, [receive(0, 1, 0), send(1, 1, 0)]),
         "b: event 0: no order is possible, since this receive comes before its own send",
       ),
     )
@@ -225,7 +219,7 @@ const clocks_heading = "# core\tfrom_ns\tto_ns\tfrom_offset_ns\tto_offset_ns\tun
 test "--clocks saves a piece for each core that has events, and changes nothing else"
     with scenarios {
   with_tool(() => {
-    write_file("c", trace_of(9, [(40, :send, 8, 0)]))
+    write_file("c", trace_of(9, [send(40, 8, 0)]))
     expect run_command("mend c b a --clocks table") == CommandResult { stdout: timeline + summary }
     pieces = "0\t200\t900\t0\t0\t2\n1\t10\t110\t540\t540\t261\n"
     expect read_file("table") == clocks_heading + pieces + "9\t40\t40\t0\t0\tunbounded\n"
@@ -279,8 +273,8 @@ fn cells_of(text: Str) -> List<List<Text>> {
 
 test "with --steady-for, an unaligned core keeps its own clock in one piece" with scenarios {
   with_tool(() => {
-    write_file("a", trace_of(0, [(10, :mark, 0, 1), (5000, :mark, 0, 2)], megahertz))
-    write_file("b", trace_of(3, [(20, :mark, 0, 7)], megahertz))
+    write_file("a", trace_of(0, [mark(10, 1), mark(5000, 2)], megahertz))
+    write_file("b", trace_of(3, [mark(20, 7)], megahertz))
     write_file("c", trace_of(5, [], megahertz))
     expect run_command("mend a b c --steady-for 1000000 --clocks table") == CommandResult {
       stdout: """
@@ -340,8 +334,8 @@ const round_trips: [[Int; 4]] = [
 fn write_turning_board() {
   var asker = List<Row>(), replier = List<Row>()
   for i, [asked, heard, replied, answered] in round_trips {
-    asker.extend([(asked, :send, 1, 20 + i), (answered, :receive, 1, 20 + i)])
-    replier.extend([(heard, :receive, 0, 20 + i), (replied, :send, 0, 20 + i)])
+    asker.extend([send(asked, 1, 20 + i), receive(answered, 1, 20 + i)])
+    replier.extend([receive(heard, 0, 20 + i), send(replied, 0, 20 + i)])
   }
 
   write_file("a", trace_of(0, asker, megahertz))
@@ -389,15 +383,15 @@ test "a clock that turns more sharply than --wander allows is still strained" wi
 test "a --steady-for that's too short for a trace is refused, with the least that suits all"
     with scenarios {
   with_tool(() => {
-    write_file("a", trace_of(0, [(0, :mark, 0, 1), (4_500_000, :mark, 0, 2)], megahertz))
-    write_file("b", trace_of(1, [(77, :mark, 0, 1), (5_000_077, :mark, 0, 2)], megahertz))
+    write_file("a", trace_of(0, [mark(0, 1), mark(4_500_000, 2)], megahertz))
+    write_file("b", trace_of(1, [mark(77, 1), mark(5_000_077, 2)], megahertz))
     expect run_command(
       "mend a b --steady-for {each(1_000_000, 1_220_703)} -o merged --clocks table"
     ) == refusal(2, "b is too long for this --steady-for, which has to be at least 1220704")
     expect read_file("merged") is none and read_file("table") is none
     expect run_command("mend a b --steady-for 1220704").exit_code == 0
 
-    write_file("a", trace_of(0, [(0, :mark, 0, 1), (4_096_000, :mark, 0, 2)], megahertz))
+    write_file("a", trace_of(0, [mark(0, 1), mark(4_096_000, 2)], megahertz))
     expect run_command("mend a --steady-for 1000000").exit_code == 0
   })
 }
@@ -415,19 +409,9 @@ test "--steady-for is from a million to 2^50" with scenarios {
 fn write_lone_marks() {
   write_file(
     "a",
-    trace_of(
-      0,
-      [
-        (0, :mark, 0, 1),
-        (10, :mark, 0, 2),
-        (11, :mark, 0, 3),
-        (19, :mark, 0, 4),
-        (301, :mark, 0, 5),
-      ],
-      megahertz,
-    ),
+    trace_of(0, [mark(0, 1), mark(10, 2), mark(11, 3), mark(19, 4), mark(301, 5)], megahertz),
   )
-  write_file("b", trace_of(3, [(25, :mark, 0, 7)], megahertz))
+  write_file("b", trace_of(3, [mark(25, 7)], megahertz))
 }
 
 test "--step rounds times up, and the summary counts the moves" with scenarios {
@@ -472,7 +456,7 @@ fn write_two_round_trips() {
     "a",
     trace_of(
       0,
-      [(12, :send, 1, 0), (215, :receive, 1, 0), (1012, :send, 1, 1), (1215, :receive, 1, 1)],
+      [send(12, 1, 0), receive(215, 1, 0), send(1012, 1, 1), receive(1215, 1, 1)],
       megahertz,
     ),
   )
@@ -480,13 +464,7 @@ fn write_two_round_trips() {
     "b",
     trace_of(
       1,
-      [
-        (475, :mark, 0, 9),
-        (613, :receive, 0, 0),
-        (614, :send, 0, 0),
-        (1613, :receive, 0, 1),
-        (1614, :send, 0, 1),
-      ],
+      [mark(475, 9), receive(613, 0, 0), send(614, 0, 0), receive(1613, 0, 1), send(1614, 0, 1)],
       megahertz,
     ),
   )
@@ -545,8 +523,8 @@ test "--step adds to the uncertainty, and leaves the clocks as they are" with sc
 
 test "--step rounds sends with no receive, beside a core with no events" with scenarios {
   with_tool(() => {
-    write_file("a", trace_of(0, [(5, :send, 1, 0), (405, :send, 1, 1)], megahertz))
-    write_file("b", trace_of(1, [(100, :mark, 0, 2)], megahertz))
+    write_file("a", trace_of(0, [send(5, 1, 0), send(405, 1, 1)], megahertz))
+    write_file("b", trace_of(1, [mark(100, 2)], megahertz))
     write_file("c", trace_of(2, [], megahertz))
     expect run_command("mend a b c --step 7") == CommandResult {
       stdout: """
@@ -567,7 +545,7 @@ test "--step rounds sends with no receive, beside a core with no events" with sc
 
 test "--step never shows a message as received when it was sent" with scenarios {
   with_tool(() => {
-    write_file("c", trace_of(9, [(950, :mark, 0, 0)]))
+    write_file("c", trace_of(9, [mark(950, 0)]))
     cells = cells_of(
       run_command("mend a b c --step 1000 --window {each(2, 65_536, Int.max_value())}").stdout
     )
@@ -687,8 +665,8 @@ fn write_trace(name: Str, core: u8, rows: [Row]) {
 
 test "a message that overtakes another is refused" with scenarios {
   with_tool(() => {
-    write_trace("a", 0, [(10, :send, 1, 0), (20, :send, 1, 1)])
-    write_trace("b", 1, [(30, :receive, 0, 1), (40, :receive, 0, 0)])
+    write_trace("a", 0, [send(10, 1, 0), send(20, 1, 1)])
+    write_trace("b", 1, [receive(30, 0, 1), receive(40, 0, 0)])
     expect run_command("mend a b")
       == refusal(1, "b: event 1: a receive of message 0 can't follow one of message 1")
   })
@@ -697,10 +675,10 @@ test "a message that overtakes another is refused" with scenarios {
 test "a deadlock's refusal names a receive inside it, and not one that only waits for it"
     with scenarios {
   with_tool(() => {
-    write_trace("a", 0, [(5, :receive, 1, 0)])
-    write_trace("b", 1, [(0, :mark, 0, 0), (1, :receive, 2, 0), (2, :send, 2, 0), (3, :send, 0, 0)])
-    write_trace("c", 2, [(1, :receive, 1, 0), (2, :send, 1, 0)])
-    write_trace("d", 3, [(9, :mark, 0, 1)])
+    write_trace("a", 0, [receive(5, 1, 0)])
+    write_trace("b", 1, [mark(0, 0), receive(1, 2, 0), send(2, 2, 0), send(3, 0, 0)])
+    write_trace("c", 2, [receive(1, 1, 0), send(2, 1, 0)])
+    write_trace("d", 3, [mark(9, 1)])
     (traces, named) = each(("a b c d", "c: event 0"), ("a b c", "b: event 1"))
     expect run_command("mend {traces}")
       == refusal(1, "{named}: no order is possible, since this receive comes before its own send")
@@ -710,12 +688,12 @@ test "a deadlock's refusal names a receive inside it, and not one that only wait
 test "each group has its own reference, and a core that only writes to itself has none"
     with scenarios {
   with_tool(() => {
-    write_trace("a", 0, [(10, :send, 2, 0)])
-    write_trace("b", 1, [(100, :send, 2, 0), (190, :receive, 2, 0)])
-    write_trace("c", 2, [(500, :receive, 0, 0), (510, :receive, 1, 0), (520, :send, 1, 0)])
-    write_trace("d", 3, [(7, :receive, 4, 0)])
-    write_trace("e", 4, [(500, :send, 3, 0)])
-    write_trace("f", 5, [(20, :send, 5, 0), (30, :receive, 5, 0), (40, :receive, 9, 3)])
+    write_trace("a", 0, [send(10, 2, 0)])
+    write_trace("b", 1, [send(100, 2, 0), receive(190, 2, 0)])
+    write_trace("c", 2, [receive(500, 0, 0), receive(510, 1, 0), send(520, 1, 0)])
+    write_trace("d", 3, [receive(7, 4, 0)])
+    write_trace("e", 4, [send(500, 3, 0)])
+    write_trace("f", 5, [send(20, 5, 0), receive(30, 5, 0), receive(40, 9, 3)])
     expect run_command("mend a b c d e f") == CommandResult {
       stdout: """
         # time_ns\tcore\tindex\tevent\tpeer\tvalue\tshift_ns
@@ -747,18 +725,13 @@ test "each group has its own reference, and a core that only writes to itself ha
 test "a clock that drifts more than it may is strained, and both cores are smoothed"
     with scenarios {
   with_tool(() => {
-    write_trace("a", 0, [
-      (0, :send, 1, 0),
-      (20, :receive, 1, 0),
-      (1000, :send, 1, 1),
-      (1020, :receive, 1, 1),
-    ])
+    write_trace("a", 0, [send(0, 1, 0), receive(20, 1, 0), send(1000, 1, 1), receive(1020, 1, 1)])
     write_trace("b", 1, [
-      (10, :receive, 0, 0),
-      (10, :send, 0, 0),
-      (138, :mark, 0, 1),
-      (1050, :receive, 0, 1),
-      (1050, :send, 0, 1),
+      receive(10, 0, 0),
+      send(10, 0, 0),
+      mark(138, 1),
+      receive(1050, 0, 1),
+      send(1050, 0, 1),
     ])
     expect run_command("mend a b --max-drift 0") == CommandResult {
       stdout: """
@@ -786,31 +759,26 @@ test "a clock that drifts more than it may is strained, and both cores are smoot
 // slowly and, through core 2, quickly.
 fn write_shortcut_board() {
   write_trace("a", 0, [
-    (0, :send, 5, 0),
-    (20, :receive, 5, 0),
-    (1000, :receive, 2, 0),
-    (9000, :receive, 1, 0),
-    (9010, :receive, 1, 1),
-    (9020, :receive, 1, 2),
-    (9100, :send, 5, 1),
-    (9120, :receive, 5, 1),
+    send(0, 5, 0),
+    receive(20, 5, 0),
+    receive(1000, 2, 0),
+    receive(9000, 1, 0),
+    receive(9010, 1, 1),
+    receive(9020, 1, 2),
+    send(9100, 5, 1),
+    receive(9120, 5, 1),
   ])
   write_trace("b", 1, [
-    (100, :send, 3, 0),
-    (120, :receive, 3, 0),
-    (400, :send, 0, 0),
-    (410, :send, 0, 1),
-    (420, :send, 0, 2),
-    (500, :send, 2, 0),
+    send(100, 3, 0),
+    receive(120, 3, 0),
+    send(400, 0, 0),
+    send(410, 0, 1),
+    send(420, 0, 2),
+    send(500, 2, 0),
   ])
-  write_trace("c", 2, [(700, :receive, 1, 0), (800, :send, 0, 0)])
-  write_trace("d", 3, [(110, :receive, 1, 0), (110, :send, 1, 0)])
-  write_trace("e", 5, [
-    (10, :receive, 0, 0),
-    (10, :send, 0, 0),
-    (9110, :receive, 0, 1),
-    (9110, :send, 0, 1),
-  ])
+  write_trace("c", 2, [receive(700, 1, 0), send(800, 0, 0)])
+  write_trace("d", 3, [receive(110, 1, 0), send(110, 1, 0)])
+  write_trace("e", 5, [receive(10, 0, 0), send(10, 0, 0), receive(9110, 0, 1), send(9110, 0, 1)])
 }
 
 test "a one-way cluster's lines move as a whole, to make room for a quicker route" with scenarios {

@@ -4,7 +4,9 @@ import ./counter
 import ./events { Core, Kind, LocalTime }
 import ./machine { Design, Shape }
 import ./report
-import ./samples { Action, Who, act_out, busy_actions, open_rows, rows_by_core, run_board }
+import ./samples {
+  Action, Row, Who, act_out, busy_actions, mark, open_rows, receive, rows_by_core, run_board, send,
+}
 import ./tolerance { Tolerance }
 import ./true_runs { TrueClock, TrueTrace, bursty_run, random_run, sway }
 
@@ -29,8 +31,8 @@ fn mended(
 // Each core's events, as a kind, a peer and a value.
 type Recorded = List<List<(Kind, Core, Int)>>
 
-fn recorded_in(rows: [List<samples.Row>]) -> Recorded {
-  rows.map(own => own.map(((_, kind, peer, value)) => (kind, peer, value)))
+fn recorded_in(rows: [List<Row>]) -> Recorded {
+  rows.map(own => own.map(row => (row.kind, row.peer, row.value)))
 }
 
 fn recorded_on(board: samples.Board) -> Recorded {
@@ -271,8 +273,8 @@ test "the uncertainty holds days after the only messages, at the most drift that
 // is at 100,000 ns, when it's the other way round.
 test "the uncertainty holds when two clocks stray as far as they may, in opposite ways" {
   traces = open_rows([
-    [(9000, :send, 1, 0), (9000, :receive, 1, 0)],
-    [(11_000, :receive, 0, 0), (11_000, :send, 0, 0), (99_000, :mark, 0, 0)],
+    [send(9000, 1, 0), receive(9000, 1, 0)],
+    [receive(11_000, 0, 0), send(11_000, 0, 0), mark(99_000, 0)],
   ])
   (timeline, summary) = mended(traces, 16, 0, wander: 1000)
   expect summary.cores[1].uncertainty() is some(uncertainty)
@@ -305,13 +307,13 @@ test "a board whose clocks wander is smoothed, and keeps the rules" {
 test "a chain of all 256 cores, each as late as it can be, doesn't overflow" {
   late = (1 << 50) - 1
   rows = List.filled_by(256, core => {
-    var own = List<samples.Row>()
-    if core > 0 { own.push((0, :receive, u8(core - 1), 0)) }
+    var own = List<Row>()
+    if core > 0 { own.push(receive(0, u8(core - 1), 0)) }
     if core < 255 {
-      own.extend([(late, :send, u8(core + 1), 0), (late, :receive, u8(core + 1), 0)])
+      own.extend([send(late, u8(core + 1), 0), receive(late, u8(core + 1), 0)])
     }
 
-    if core > 0 { own.push((late + 1, :send, u8(core - 1), 0)) }
+    if core > 0 { own.push(send(late + 1, u8(core - 1), 0)) }
     own
   })
 
@@ -321,7 +323,7 @@ test "a chain of all 256 cores, each as late as it can be, doesn't overflow" {
 
 // Traces that no board need have made. Each core's sends, receives and times are drawn by
 // themselves, so only their numbering is sure to be right.
-fn arbitrary_rows(cores: Int, seed: u64) -> List<List<samples.Row>> {
+fn arbitrary_rows(cores: Int, seed: u64) -> List<List<Row>> {
   var rng = random.new(seed)
   List.filled_by(cores, _ => {
     var next_numbers = List.filled_by(2 * cores, _ => rng.below(2)), time = 0
@@ -330,20 +332,20 @@ fn arbitrary_rows(cores: Int, seed: u64) -> List<List<samples.Row>> {
       (peer, is_receive) = (rng.below(cores), rng.below(2) == 0)
       edit number = next_numbers[2 * peer + Int(is_receive)]
       number += if is_receive { 1 + rng.below(2) } else { 1 }
-      (time, if is_receive { Kind.receive } else { Kind.send }, u8(peer), number)
+      if is_receive { receive(time, u8(peer), number) } else { send(time, u8(peer), number) }
     })
   })
 }
 
 // Takes any event that no untaken send has to come before, until none is left to take.
-fn can_be_ordered(rows: [List<samples.Row>]) -> Bool {
+fn can_be_ordered(rows: [List<Row>]) -> Bool {
   var left = copy rows
   for _ in 0..rows.sum(own => own.size) {
     core = List.filled_by(left.size, core => core).find_where(core => {
-      (_, kind, peer, number) = left[core].first() else return false
+      Row { kind, peer, value: number, .. } = left[core].first() else return false
       kind is :send
         or not samples.has_send(rows, peer, core, number)
-        or not left[peer].any(row => row.1 is :send and row.2 == core and row.3 <= number)
+        or not left[peer].any(row => row.kind is :send and row.peer == core and row.value <= number)
     }) else return false
 
     left[core].remove(0)
@@ -373,8 +375,8 @@ test "a ring of all 256 cores, as wrong as it can be, doesn't overflow" {
   (late, wander) = (1 << 50, each(0, 1 << 50))
   rows = List.filled_by(256, core => {
     (previous, next) = (u8((core + 255) % 256), u8((core + 1) % 256))
-    var own: List<samples.Row> = [(0, :receive, previous, 0), (late, :send, next, 0)]
-    if core == 0 { own = [(0, :send, next, 0), (0, :receive, previous, 0)] }
+    var own: List<Row> = [receive(0, previous, 0), send(late, next, 0)]
+    if core == 0 { own = [send(0, next, 0), receive(0, previous, 0)] }
     own
   })
 
@@ -387,9 +389,9 @@ test "a ring of all 256 cores, as wrong as it can be, doesn't overflow" {
 test "a core that exchanged no messages doesn't move the others" {
   hour = 3_600_000_000_000
   traces = open_rows([
-    [(1000, :send, 1, 0), (1600, :receive, 1, 0), (2000, :receive, 2, 1)],
-    [(300, :receive, 0, 0), (400, :send, 0, 0)],
-    [(hour, :send, 0, 0)],
+    [send(1000, 1, 0), receive(1600, 1, 0), receive(2000, 2, 1)],
+    [receive(300, 0, 0), send(400, 0, 0)],
+    [send(hour, 0, 0)],
   ])
   (timeline, summary) = mended(traces, 16, 1000)
   expect summary.cores[2].fit.standing is :unaligned
@@ -397,15 +399,14 @@ test "a core that exchanged no messages doesn't move the others" {
 }
 
 // Turns each receive whose send isn't in the sender's trace into a mark.
-fn without_unsent_receives(rows: [List<samples.Row>]) -> List<List<samples.Row>> {
+fn without_unsent_receives(rows: [List<Row>]) -> List<List<Row>> {
   List.filled_by(rows.size, core => rows[core].map(row => {
-    (time, kind, peer, number) = row
-    was_sent = samples.has_send(rows, peer, core, number)
-    if kind is :receive and not was_sent { (time, Kind.mark, u8(0), number) } else { row }
+    was_sent = samples.has_send(rows, row.peer, core, row.value)
+    if row.kind is :receive and not was_sent { mark(row.time, row.value) } else { row }
   }))
 }
 
-fn mended_times(rows: [List<samples.Row>]) -> List<(Int, Core, Int)> {
+fn mended_times(rows: [List<Row>]) -> List<(Int, Core, Int)> {
   (timeline, _) = mended(open_rows(rows), 1 << 20, 1000)
   timeline.map(entry => (entry.time, entry.core, entry.index)).sorted()
 }
@@ -421,8 +422,8 @@ test "a receive with no send moves events no more than a mark would" (cores: Cor
 // round trip is at 100 ms and the mark at 1 s, and both clocks stray by 1 ms at each.
 test "the uncertainty holds when a slow clock strays as far as it may" {
   traces = open_rows([
-    [(99_000_000, :send, 1, 0), (99_000_000, :receive, 1, 0)],
-    [(100_900_000, :receive, 0, 0), (100_900_000, :send, 0, 0), (998_000_000, :mark, 0, 0)],
+    [send(99_000_000, 1, 0), receive(99_000_000, 1, 0)],
+    [receive(100_900_000, 0, 0), send(100_900_000, 0, 0), mark(998_000_000, 0)],
   ])
   (timeline, summary) = mended(traces, 16, 1000, wander: 1_000_000)
   uncertainty = summary.cores[1].uncertainty() else panic("it's aligned")
@@ -448,15 +449,15 @@ test "the uncertainty holds with every clock at the limits of its drift and its 
   // An event's value says which of the two times it's at.
   rows = List.filled_by(cores, core => {
     (own, previous, next) = (readings[core], u8.wrap(core - 1), u8(core + 1))
-    all: List<samples.Row> = [
-      (own[1], :receive, previous, 1),
-      (own[1], :send, next, 1),
-      (own[1], :receive, next, 1),
-      (own[1], :send, previous, 1),
-      (own[0], :mark, 0, 0),
+    all: List<Row> = [
+      receive(own[1], previous, 1),
+      send(own[1], next, 1),
+      receive(own[1], next, 1),
+      send(own[1], previous, 1),
+      mark(own[0], 0),
     ]
 
-    all.filter(((_, _, peer, _)) => peer < cores).sorted_by(row => row.0)
+    all.filter(row => row.peer < cores).sorted_by(row => row.time)
   })
 
   (timeline, summary) = mended(open_rows(rows), 16, max_drift, wander)
@@ -474,9 +475,9 @@ test "the uncertainty holds with every clock at the limits of its drift and its 
 test "a guess at a one-way core's clock doesn't move the reference" {
   second = 1_000_000_000
   traces = open_rows([
-    [(1000, :receive, 2, 0), (second, :receive, 1, 0), (second + 10, :receive, 1, 1)],
-    [(400, :send, 0, 0), (410, :send, 0, 1), (500, :send, 2, 0)],
-    [(700, :receive, 1, 0), (800, :send, 0, 0)],
+    [receive(1000, 2, 0), receive(second, 1, 0), receive(second + 10, 1, 1)],
+    [send(400, 0, 0), send(410, 0, 1), send(500, 2, 0)],
+    [receive(700, 1, 0), send(800, 0, 0)],
   ])
   reference =
     mended(traces, 16, 1000, steady_for: each(none, some(1_000_000), some(second))).1.cores[0]
@@ -492,14 +493,14 @@ test "a board whose messages never lead back needs no smoothing" (
 ) {
   var rng = random.new(seed), ranks = List.filled_by(cores, core => core)
   rng.shuffle(edit ranks)
-  var rows = List.filled(cores, List<samples.Row>()), times = List.filled(cores, 0)
+  var rows = List.filled(cores, List<Row>()), times = List.filled(cores, 0)
   for _ in 0..8 * cores {
     (sender, receiver) = (u8(rng.below(cores)), u8(rng.below(cores)))
     if ranks[sender] >= ranks[receiver] { continue }
-    number = rows[sender].count(row => row.2 == receiver)
+    number = rows[sender].count(row => row.peer == receiver)
     for (core, kind, peer) in [(sender, Kind.send, receiver), (receiver, Kind.receive, sender)] {
       times[core] += rng.below(1 << rng.below(40))
-      rows[core].push((times[core], kind, peer, number))
+      rows[core].push(Row { time: times[core], kind, peer, value: number })
     }
   }
 
@@ -558,7 +559,7 @@ fn steady_for_cutting(times: [Int], stretches: Int) -> SteadyFor {
 
 // Checks the rules, and README.md's limit on a one-way core.
 fn check_followed(
-  rows: [List<samples.Row>],
+  rows: [List<Row>],
   capacity: Capacity,
   max_drift: fit.Ppm,
   wander: Int,
@@ -574,7 +575,7 @@ fn check_followed(
   }
 
   (_, plain) = mended(open_rows(rows), capacity, max_drift, wander)
-  longest = rows.filter_map(own => own.last().map(last => last.0 - own[0].0)).max() else 0
+  longest = rows.filter_map(own => own.last().map(last => last.time - own[0].time)).max() else 0
   for Entry { time, core, event, shift, .. } in timeline {
     :one_way(reference) = summary.cores[core].fit.standing else continue
     limit = 2 * i128(max_drift) * longest / 1_000_000
@@ -592,27 +593,29 @@ test "with --steady-for, any traces that can be put in order are mended" (
 ) {
   rows = arbitrary_rows(cores, seed)
   if not can_be_ordered(rows) { return }
-  steady_for = steady_for_cutting(rows.map(own => own.last()?.0 else 0), stretches)
+  steady_for = steady_for_cutting(rows.map(own => own.last()?.time else 0), stretches)
   check_followed(rows, 4, max_drift, wander, steady_for)
 }
 
 // Each core writes to the next few, and sometimes to the last few. Its clock jumps at random, by up
 // to 2^bits ns in all.
-fn wild_rows(cores: Int, bits: Int, seed: u64) -> List<List<samples.Row>> {
-  var rng = random.new(seed), rows = List.filled(cores, List<samples.Row>())
+fn wild_rows(cores: Int, bits: Int, seed: u64) -> List<List<Row>> {
+  var rng = random.new(seed), rows = List.filled(cores, List<Row>())
   (forward, back_percent) = ([1, -1][rng.below(2)], rng.below(2) * rng.below(30))
   for _ in 0..8 * cores {
     sender = rng.below(cores)
     direction = if rng.below(100) < back_percent { -forward } else { forward }
     receiver = sender + direction * (1 + rng.below(3))
     if not (0 <= receiver < cores) { continue }
-    number = rows[sender].count(row => row.1 is :send and row.2 == receiver)
-    rows[sender].push((0, :send, u8(receiver), number))
-    rows[receiver].push((0, :receive, u8(sender), number))
+    number = rows[sender].count(row => row.kind is :send and row.peer == receiver)
+    rows[sender].push(send(0, u8(receiver), number))
+    rows[receiver].push(receive(0, u8(sender), number))
   }
 
   for edit own in rows {
-    for i, time in List.filled_by(own.size, _ => rng.below(1 << bits)).sorted() { own[i].0 = time }
+    for i, time in List.filled_by(own.size, _ => rng.below(1 << bits)).sorted() {
+      own[i].time = time
+    }
   }
 
   rows
@@ -667,9 +670,9 @@ test "the uncertainty holds when rates change as sharply as they may" (
     })
   })
 
-  var rows = List.filled(cores, List<samples.Row>()), number = 0
+  var rows = List.filled(cores, List<Row>()), number = 0
   for i in 0..200 {
-    for core in 0..cores { rows[core].push((readings[core][i], :mark, 0, i)) }
+    for core in 0..cores { rows[core].push(mark(readings[core][i], i)) }
     if i != 100 and rng.below(rarity * rarity) > 0 { continue }
     for hop in 0..2 * (cores - 1) {
       (from, to) = if hop < cores - 1 {
@@ -678,8 +681,8 @@ test "the uncertainty holds when rates change as sharply as they may" (
         (2 * cores - 2 - hop, 2 * cores - 3 - hop)
       }
 
-      rows[from].push((readings[from][i], :send, u8(to), number))
-      rows[to].push((readings[to][i], :receive, u8(from), number))
+      rows[from].push(send(readings[from][i], u8(to), number))
+      rows[to].push(receive(readings[to][i], u8(from), number))
     }
 
     number += 1

@@ -1,7 +1,9 @@
 import system { FakeDisk }
 import ./census
 import ./corridor { Line }
-import ./samples { Row, Action, Who, act_out, busy_actions, open_rows, rows_by_core }
+import ./samples {
+  Action, CoreRow, Row, Who, act_out, busy_actions, mark, open_rows, receive, rows_by_core, send,
+}
 
 with Fs, Disk, FileInfo, FileControl = FakeDisk.new()
 
@@ -19,15 +21,13 @@ fn merged(cores: [List<Row>]) -> List<(Int, Int, Int)> {
 }
 
 test "an early receive waits for its send, and the shift fades afterward" {
-  expect merged([
-    [(100, :send, 1, 0)],
-    [(0, :receive, 0, 0), (1280, :mark, 0, 0), (128_000, :mark, 0, 0)],
-  ]) == [(100, 0, 0), (101, 1, 0), (1280 + 91, 1, 1), (128_000, 1, 2)]
+  expect merged([[send(100, 1, 0)], [receive(0, 0, 0), mark(1280, 0), mark(128_000, 0)]])
+    == [(100, 0, 0), (101, 1, 0), (1280 + 91, 1, 1), (128_000, 1, 2)]
 }
 
 test "a receive is moved off its own send's time, but not off a later send's" {
-  expect merged([[(5, :send, 1, 0)], [(5, :receive, 0, 0)]]) == [(5, 0, 0), (6, 1, 0)]
-  expect merged([[(4, :send, 1, 0), (5, :send, 1, 1)], [(5, :receive, 0, 0), (9, :receive, 0, 1)]])
+  expect merged([[send(5, 1, 0)], [receive(5, 0, 0)]]) == [(5, 0, 0), (6, 1, 0)]
+  expect merged([[send(4, 1, 0), send(5, 1, 1)], [receive(5, 0, 0), receive(9, 0, 1)]])
     == [(4, 0, 0), (5, 0, 1), (5, 1, 0), (9, 1, 1)]
 }
 
@@ -40,12 +40,18 @@ test "agrees with working out the times in their true order" (
   history = act_out(busy_actions(actions, seed), late, early)
   rows = rows_by_core(history)
   var expected = List<(Int, Int, Int)>(), shifts = [0; 3], recorded = [0; 3], counts = [0; 3]
-  for at, (core, (time, kind, peer, number)) in history {
+  for at, CoreRow { core, row } in history {
+    Row { time, kind, peer, value: number } = row
     var shift = max(shifts[core] - (time / 128 - recorded[core] / 128), 0)
     is_matched = kind is :receive and samples.has_send(rows, peer, core, number)
-    for earlier, (sender, (_, other_kind, to, sent)) in history[..at] {
-      if is_matched and other_kind is :send and sender == peer and to == core and sent <= number {
-        shift = max(shift, expected[earlier].0 + 1 - time)
+    for earlier, CoreRow { core: sender, row: other } in history[..at] {
+      if is_matched
+          and other.kind is :send
+          and sender == peer
+          and other.peer == core
+          and other.value <= number {
+        (sent_at, _, _) = expected[earlier]
+        shift = max(shift, sent_at + 1 - time)
       }
     }
 
@@ -56,6 +62,6 @@ test "agrees with working out the times in their true order" (
   }
 
   timeline = merged(rows)
-  expect timeline.map(entry => entry.0).is_sorted()
+  expect timeline.map(((time, _, _)) => time).is_sorted()
   expect timeline.sorted() == expected.sorted()
 }

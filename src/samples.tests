@@ -7,14 +7,24 @@ import ./machine { Clock, Design, Happening, Machine }
 import ./packed { Encoder, Header }
 import ./trace_file { TraceFile }
 
-// A time, a kind, a peer and a value.
-pub type Row = (Int, Kind, Core, Int)
+// An event as its core records it, with its time in ticks.
+pub data Row { time: Int, kind: Kind, peer: Core, value: Int }
 
-// A trace with 8-bit stamps. The rows' times are in ticks.
+pub fn mark(time: Int, label: Int) -> Row { Row { time, kind: :mark, peer: 0, value: label } }
+
+pub fn send(time: Int, to: Core, number: Int) -> Row {
+  Row { time, kind: :send, peer: to, value: number }
+}
+
+pub fn receive(time: Int, from: Core, number: Int) -> Row {
+  Row { time, kind: :receive, peer: from, value: number }
+}
+
+// A trace with 8-bit stamps.
 pub fn trace_of(core: Core, rows: [Row], hertz: Hertz = 1_000_000_000) -> List<u8> {
   var file = List<u8>()
   var encoder = Encoder.start(Header { core, stamp_bits: 8, hertz }, edit file)
-  for (time, kind, peer, value) in rows { encoder.add(time, kind, peer, value, edit file) }
+  for Row { time, kind, peer, value } in rows { encoder.add(time, kind, peer, value, edit file) }
   encoder.finish(edit file)
   file
 }
@@ -36,9 +46,7 @@ pub fn open_rows(cores: [List<Row>]) -> List<TraceFile> {
 
 // Whether the sender's rows have the send of this message.
 pub fn has_send(cores: [List<Row>], sender: Int, receiver: Int, number: Int) -> Bool {
-  cores[sender].any(
-    ((_, kind, peer, value)) => kind is :send and peer == receiver and value == number
-  )
+  cores[sender].any(row => row.kind is :send and row.peer == receiver and row.value == number)
 }
 
 // A simulated run, with the truth about it.
@@ -64,32 +72,39 @@ pub type Act = mark | send | send_and_lose | receive | relay
 pub type Who = Int where 0 <= it <= 2
 pub data Action { act: Act, core: Who, peer: Who, gap: u16 }
 
+pub data CoreRow { core: Who, row: Row }
+
+data Letter { sender: Who, receiver: Who, number: Int }
+
 // Returns each core's row, in an order in which they could have happened. Core 1's trace misses the
 // first `late` of them, and core 2's the last `early`.
-pub fn act_out(actions: [Action], late: Who = 0, early: Who = 0) -> List<(Who, Row)> {
-  var history = List<(Who, Row)>(), times = [0; 3], counts = [[0; 3]; 3]
-  var mail = List<(Who, Who, Int)>()
+pub fn act_out(actions: [Action], late: Who = 0, early: Who = 0) -> List<CoreRow> {
+  var history = List<CoreRow>(), times = [0; 3], counts = [[0; 3]; 3]
+  var mail = List<Letter>()
   for Action { act, core, peer, gap } in actions {
     times[core] += gap
-    if act is :mark { history.push((core, (times[core], :mark, 0, gap))) }
-    if act is :receive | :relay and mail.find_where(letter => letter.1 == core) is some(at) {
-      (sender, _, number) = mail.remove(at)
-      history.push((core, (times[core], :receive, u8(sender), number)))
+    if act is :mark { history.push(CoreRow { core, row: mark(times[core], gap) }) }
+    if act is :receive | :relay and mail.find_where(letter => letter.receiver == core) is some(at) {
+      Letter { sender, number, .. } = mail.remove(at)
+      history.push(CoreRow { core, row: receive(times[core], u8(sender), number) })
     }
 
     if act is :send | :send_and_lose | :relay {
-      history.push((core, (times[core], :send, u8(peer), counts[core][peer])))
-      if act is not :send_and_lose { mail.push((core, peer, counts[core][peer])) }
+      history.push(CoreRow { core, row: send(times[core], u8(peer), counts[core][peer]) })
+      if act is not :send_and_lose {
+        mail.push(Letter { sender: core, receiver: peer, number: counts[core][peer] })
+      }
+
       counts[core][peer] += 1
     }
   }
 
   for _ in 0..late {
-    if history.find_where(entry => entry.0 == 1) is some(at) { history.remove(at) }
+    if history.find_where(entry => entry.core == 1) is some(at) { history.remove(at) }
   }
 
   for _ in 0..early {
-    if history.find_last_where(entry => entry.0 == 2) is some(at) { history.remove(at) }
+    if history.find_last_where(entry => entry.core == 2) is some(at) { history.remove(at) }
   }
 
   history
@@ -106,6 +121,6 @@ pub fn busy_actions(first: [Action], seed: u64) -> List<Action> {
   })
 }
 
-pub fn rows_by_core(history: [(Who, Row)]) -> List<List<Row>> {
-  List.filled_by(3, core => history.filter(entry => entry.0 == core).map(entry => entry.1))
+pub fn rows_by_core(history: [CoreRow]) -> List<List<Row>> {
+  List.filled_by(3, core => history.filter(entry => entry.core == core).map(entry => entry.row))
 }

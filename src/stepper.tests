@@ -3,7 +3,7 @@ import ./census
 import ./correction { Correction }
 import ./corridor { Line }
 import ./events { Kind }
-import ./samples { Row, Who, act_out, busy_actions, open_rows, rows_by_core }
+import ./samples { Row, Who, act_out, busy_actions, mark, open_rows, receive, rows_by_core, send }
 
 with Fs, Disk, FileInfo, FileControl = FakeDisk.new()
 
@@ -51,42 +51,42 @@ test "a time is rounded up, even if it's negative, and the move adds to its shif
 }
 
 test "a receive is put off past its send, with only what has to follow it" {
-  asker: List<Row> = [(1, :send, 1, 0), (4, :receive, 1, 0), (15, :mark, 0, 0), (31, :mark, 0, 0)]
-  replier: List<Row> = [(2, :receive, 0, 0), (3, :send, 0, 0)]
-  bystander: List<Row> = [(5, :mark, 0, 0), (16, :receive, 0, 9)]
+  asker: List<Row> = [send(1, 1, 0), receive(4, 1, 0), mark(15, 0), mark(31, 0)]
+  replier: List<Row> = [receive(2, 0, 0), send(3, 0, 0)]
+  bystander: List<Row> = [mark(5, 0), receive(16, 0, 9)]
   expect times_by_core([asker, replier, bystander], 10) == [[10, 30, 30, 40], [20, 20], [10, 20]]
 }
 
 test "a receive may share a step with a later send on its link" {
-  sender: List<Row> = [(10, :send, 1, 0), (11, :send, 1, 1)]
-  receiver: List<Row> = [(12, :receive, 0, 0), (13, :receive, 0, 1)]
+  sender: List<Row> = [send(10, 1, 0), send(11, 1, 1)]
+  receiver: List<Row> = [receive(12, 0, 0), receive(13, 0, 1)]
   expect times_by_core([sender, receiver], 10) == [[10, 20], [20, 30]]
 }
 
 test "a send that has been released still holds back its receive" {
-  sender = List.filled_by(9, i => (1 + i, Kind.send, u8(1), i))
-  expect times_by_core([sender, [(50, :receive, 0, 0)]], 100, reserve: 2)[1] == [200]
+  sender = List.filled_by(9, i => send(1 + i, 1, i))
+  expect times_by_core([sender, [receive(50, 0, 0)]], 100, reserve: 2)[1] == [200]
 }
 
 // A core that writes to itself four times within one step of 10.
 fn talker() -> List<Row> {
-  List.filled_by(8, i => (1 + i, [Kind.send, Kind.receive][i % 2], u8(0), i / 2))
+  List.filled_by(8, i => if i % 2 == 0 { send(1 + i, 0, i / 2) } else { receive(1 + i, 0, i / 2) })
 }
 
 test "a bystander isn't put off, even when more events are waiting than the reserve holds" {
-  cores = [talker(), [(9, :mark, 0, 0)]]
+  cores = [talker(), [mark(9, 0)]]
   expect times_by_core(cores, 10, reserve: 7) == [[10, 20, 20, 30, 30, 40, 40, 50], [10]]
   expect times_by_core(cores, 10, reserve: 2) fails TooManyWaiting {}
 }
 
 test "any number of events may be put off, if no other has to pass them" {
-  expect times_by_core([talker(), [(31, :mark, 0, 0)]], 10, reserve: 2)
+  expect times_by_core([talker(), [mark(31, 0)]], 10, reserve: 2)
     == [[10, 20, 20, 30, 30, 40, 40, 50], [40]]
 }
 
 test "a receive may be put off to the step that's being released" {
-  sender = List.filled_by(9, i => (1 + i, Kind.send, u8(1), i))
-  receiver = List.filled_by(9, i => (50 + i, Kind.receive, u8(0), i))
+  sender = List.filled_by(9, i => send(1 + i, 1, i))
+  receiver = List.filled_by(9, i => receive(50 + i, 0, i))
   expect times_by_core([sender, receiver], 100, reserve: 2)[1] == List.filled(9, 200)
 }
 

@@ -1,7 +1,7 @@
 import random
 import system { FakeDisk }
 import ./machine { Design, Shape }
-import ./samples { Row, open_rows, run_board }
+import ./samples { Row, mark, open_rows, receive, run_board, send }
 import ./true_runs { Message, perfect_clock, regular_messages, run_of }
 
 with Fs, Disk, FileInfo, FileControl = FakeDisk.new()
@@ -13,8 +13,8 @@ fn traffic_of(cores: [List<Row>], max_backlog: Int = 100) -> List<Traffic> {
 }
 
 test "lost messages and those outside a trace aren't paired" {
-  sender: List<Row> = [(100, :send, 1, 5), (200, :send, 1, 6), (300, :send, 1, 7)]
-  receiver: List<Row> = [(1, :receive, 0, 4), (20, :receive, 0, 6), (21, :receive, 0, 9)]
+  sender: List<Row> = [send(100, 1, 5), send(200, 1, 6), send(300, 1, 7)]
+  receiver: List<Row> = [receive(1, 0, 4), receive(20, 0, 6), receive(21, 0, 9)]
   delays = Hull.of([Point { x: 200, y: -180 }])
   expect traffic_of([sender, receiver]) == [Traffic { sender: 0, receiver: 1, messages: 1, delays }]
 }
@@ -43,14 +43,14 @@ test "the hulls are those of all the messages, paired by a map" (shape: Shape, s
 
 test "a backlog that overflows loosens the hull, and loses no message" {
   // Core 1 takes none of core 0's messages until core 2 has passed on the last thing that it sent.
-  var sender = List<Row>(), receiver: List<Row> = [(0, :receive, 2, 0)]
+  var sender = List<Row>(), receiver: List<Row> = [receive(0, 2, 0)]
   for i in 0..100 {
-    sender.push((10 * i, :send, 1, i))
-    receiver.push((5000 + 10 * i, :receive, 0, i))
+    sender.push(send(10 * i, 1, i))
+    receiver.push(receive(5000 + 10 * i, 0, i))
   }
 
-  sender.push((1000, :send, 2, 0))
-  relay: List<Row> = [(0, :receive, 0, 0), (1, :send, 1, 0)]
+  sender.push(send(1000, 2, 0))
+  relay: List<Row> = [receive(0, 0, 0), send(1, 1, 0)]
   traffic = traffic_of([sender, receiver, relay], max_backlog: each(2, 3, 16))[0]
   expect traffic.messages == 100
   expect traffic.delays.corners[0] == Point { x: 0, y: 5000 }
@@ -58,8 +58,8 @@ test "a backlog that overflows loosens the hull, and loses no message" {
 }
 
 test "lost messages may fill a backlog after its receiver has finished" {
-  sender = List.filled_by(20, i => (i, events.Kind.send, u8(1), i))
-  receiver: List<Row> = [(5, :receive, 0, 0), (99, :receive, 0, 30)]
+  sender = List.filled_by(20, i => send(i, 1, i))
+  receiver: List<Row> = [receive(5, 0, 0), receive(99, 0, 30)]
   expect traffic_of([sender, receiver], max_backlog: 4)[0].messages == 1
 }
 
@@ -92,21 +92,21 @@ test "whatever one link loses, the others forget nothing" (cores: CoreCount, los
 }
 
 test "receives that wait on each other are refused, and one of them is named" {
-  bystander: List<Row> = [(0, :receive, 1, 0)]
-  one: List<Row> = [(0, :mark, 0, 0), (1, :receive, 2, 0), (2, :send, 2, 0), (3, :send, 0, 0)]
-  two: List<Row> = [(1, :receive, 1, 0), (2, :send, 1, 0)]
+  bystander: List<Row> = [receive(0, 1, 0)]
+  one: List<Row> = [mark(0, 0), receive(1, 2, 0), send(2, 2, 0), send(3, 0, 0)]
+  two: List<Row> = [receive(1, 1, 0), send(2, 1, 0)]
   expect traffic_of([bystander, one, two]) fails Deadlock { name: "./core1", index: 1 }
 }
 
 test "a core may write to itself, but not receive first" {
-  expect traffic_of([[(0, :send, 0, 0), (1, :receive, 0, 0)]])[0].messages == 1
-  expect traffic_of([[(0, :receive, 0, 0), (1, :send, 0, 0)]]) fails Deadlock { index: 0, .. }
+  expect traffic_of([[send(0, 0, 0), receive(1, 0, 0)]])[0].messages == 1
+  expect traffic_of([[receive(0, 0, 0), send(1, 0, 0)]]) fails Deadlock { index: 0, .. }
 }
 
 test "a trail keeps a slow stretch's messages, which the hull forgets" {
   var traces = open_rows([
-    [(0, :send, 1, 0), (100, :send, 1, 1), (200, :send, 1, 2)],
-    [(10, :receive, 0, 0), (150, :receive, 0, 1), (210, :receive, 0, 2)],
+    [send(0, 1, 0), send(100, 1, 1), send(200, 1, 2)],
+    [receive(10, 0, 0), receive(150, 0, 1), receive(210, 0, 2)],
   ])
   counted = census.take_census(edit traces)
   traffic = survey_traffic(edit traces, counted, stretch: 150)[0]

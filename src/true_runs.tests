@@ -38,7 +38,7 @@ pub data TrueTrace {
 
 pub fn TrueTrace.record(edit self, true_time: Int, kind: events.Kind, peer: Core, value: Int) {
   ticks = Int(@clock.reading(true_time) * @clock.hertz / billion / billion)
-  @rows.push((ticks, kind, peer, value))
+  @rows.push(Row { time: ticks, kind, peer, value })
   @true_times.push(true_time)
 }
 
@@ -287,7 +287,7 @@ pub fn sway(run: [TrueTrace], seed: u64) -> (List<TrueTrace>, Int, Int) {
 
 fn TrueTrace.on_clock(self, take clock: TrueClock) -> TrueTrace {
   var trace = TrueTrace { core: @core, clock }
-  for i, (_, kind, peer, value) in @rows { trace.record(@true_times[i], kind, peer, value) }
+  for i, Row { kind, peer, value, .. } in @rows { trace.record(@true_times[i], kind, peer, value) }
   trace
 }
 

@@ -2,7 +2,9 @@ import system { FakeDisk }
 import ./census
 import ./correction { Correction }
 import ./corridor { Line }
-import ./samples { Row, Action, Who, act_out, busy_actions, open_rows, rows_by_core }
+import ./samples {
+  Action, Row, Who, act_out, busy_actions, mark, open_rows, receive, rows_by_core, send,
+}
 
 with Fs, Disk, FileInfo, FileControl = FakeDisk.new()
 
@@ -29,18 +31,18 @@ fn shifts_on(core: Int, timeline: [Placed]) -> List<Int> {
   timeline.filter(placed => placed.core == core).map(placed => placed.shift)
 }
 
-fn marks_at(times: [Int]) -> List<Row> { times.map(time => (time, :mark, 0, 0)) }
+fn marks_at(times: [Int]) -> List<Row> { times.map(time => mark(time, 0)) }
 
 test "a jump becomes a ramp, as far back as the window reaches" {
-  sender: List<Row> = [(5129, :send, 1, 0)]
-  receiver = marks_at([0, 3840, 4480, 4992]) + [(5120, :receive, 0, 0)]
+  sender: List<Row> = [send(5129, 1, 0)]
+  receiver = marks_at([0, 3840, 4480, 4992]) + [receive(5120, 0, 0)]
   expect shifts_on(1, smoothed([sender, receiver], 100).1) == [0, 0, 5, 9, 10]
   expect shifts_on(1, smoothed([sender, receiver], 3).1) == [0, 0, 0, 9, 10]
 }
 
 test "a send stops short of its receive, and holds back what came before it" {
-  other: List<Row> = [(1284, :receive, 1, 0), (1400, :send, 1, 0)]
-  jumper = marks_at([1024]) + [(1280, :send, 0, 0), (1300, :receive, 0, 0)]
+  other: List<Row> = [receive(1284, 1, 0), send(1400, 1, 0)]
+  jumper = marks_at([1024]) + [send(1280, 0, 0), receive(1300, 0, 0)]
   expect shifts_on(1, smoothed([other, jumper], 100).1) == [1, 3, 101]
 }
 
