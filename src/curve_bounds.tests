@@ -1,21 +1,16 @@
 import system { FakeDisk }
-import ./census
-import ./fit
 import ./samples { Row, receive, send }
-import ./survey
-import ./tolerance { Tolerance }
+import ./stages { surveyed, tolerance_of }
 import ./trace_file { TraceFile }
-import ./true_runs { random_run, sway }
+import ./true_runs { open_run, random_run, sway }
 
 with Fs, Disk, FileInfo, FileControl = FakeDisk.new()
 
 const millisecond = 1_000_000
 
 fn bounds_of(take traces: List<TraceFile>, wander: Int, steady_for: SteadyFor) -> CurveBounds {
-  counted = census.take_census(edit traces)
-  links = Network(traces.size, survey.survey_traffic(edit traces, counted, stretch: steady_for / 4))
-  tolerance = Tolerance { max_slope: fit.slope_for_drift(1000), wander }
-  find(links, counted.tallies, links.cluster(0), tolerance, steady_for)
+  (links, tallies) = surveyed(traces, stretch: steady_for / 4)
+  find(links, tallies, links.cluster(0), tolerance_of(1000, wander), steady_for)
 }
 
 // There's an instant round trip every millisecond, and core 1's clock gains for 20 and then loses.
@@ -47,7 +42,7 @@ type FewCores = Int where 2 <= it <= 8
 
 test "clocks that keep the promise are within their bounds" (cores: FewCores, seed: u64) {
   (run, steady_for, wander) = sway(random_run(cores, 100 * cores, 100, seed), seed)
-  bounds = bounds_of(samples.open_files(run.map(trace => trace.file())), wander, steady_for)
+  bounds = bounds_of(open_run(run), wander, steady_for)
   expect bounds.wander == wander
   for core, trace in run {
     for true_time in trace.true_times {

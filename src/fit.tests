@@ -1,17 +1,14 @@
 import system { FakeDisk }
-import ./census
 import ./machine { Design, Shape }
 import ./samples { Board, Row, mark, open_rows, receive, run_board, send }
-import ./survey
-import ./tolerance { Tolerance }
+import ./stages { surveyed, tolerance_of }
 import ./trace_file { TraceFile }
 
 with Fs, Disk, FileInfo, FileControl = FakeDisk.new()
 
 fn fits_of(take traces: List<TraceFile>, max_drift: Ppm = 1000) -> List<Fit> {
-  counted = census.take_census(edit traces)
-  links = Network(traces.size, survey.survey_traffic(edit traces, counted))
-  fit_clocks(links, counted.tallies, Tolerance { max_slope: slope_for_drift(max_drift), wander: 0 })
+  (links, tallies) = surveyed(traces)
+  fit_clocks(links, tallies, tolerance_of(max_drift, 0))
 }
 
 fn Fit.line(self) -> Line {

@@ -4,28 +4,28 @@ import system { FakeDisk }
 import ./fit { Piece }
 import ./mend { CoreSummary }
 import ./samples
-import ./tolerance { Tolerance }
+import ./stages { mended }
 import ./true_runs {
   ClusteredBoard, Message, Sine, TrueClock, TrueTrace, Wiring, cascading_run, clustered_run,
-  perfect_clock, warming_run,
+  open_run, perfect_clock, warming_run,
 }
 
 with Fs, Disk, FileInfo, FileControl = FakeDisk.new()
 
 const second = 1_000_000_000
 
-// `misses` has how far each event is from the truth, with its true time and its core.
-data Outcome { cores: List<CoreSummary>, misses: List<(Int, Int, u8)>, moved_events: Int }
+// How far an event is from the truth.
+data Miss { distance: Int, true_time: Int, core: u8 }
+
+data Outcome { cores: List<CoreSummary>, misses: List<Miss>, moved_events: Int }
 
 // The defaults are README.md's options. Core 0 has to be the reference.
 fn outcome_of(run: [TrueTrace], wander: Int = 200, steady_for: SteadyFor? = second) -> Outcome {
-  var traces = samples.open_files(run.map(trace => trace.file())), misses = List<(Int, Int, u8)>()
-  tolerance = Tolerance { max_slope: fit.slope_for_drift(1000), wander }
-  plan = mend.make_plan(edit traces, tolerance, steady_for: steady_for)
-  summary = plan.write_timeline(edit traces, 65_536, 1, entry => {
+  (timeline, summary) = mended(open_run(run), 65_536, 1000, wander, steady_for: steady_for)
+  misses = timeline.map(entry => {
     true_time = run[entry.core].true_times[entry.index]
-    miss = (entry.time - Int(run[0].clock.reading(true_time) / second)).abs()
-    misses.push((miss, true_time, entry.core))
+    distance = (entry.time - Int(run[0].clock.reading(true_time) / second)).abs()
+    Miss { distance, true_time, core: entry.core }
   })
 
   expect summary.cores[0].fit.standing is :reference
@@ -41,13 +41,19 @@ fn outcome_of(run: [TrueTrace], wander: Int = 200, steady_for: SteadyFor? = seco
 
 // The worst miss between these seconds.
 fn Outcome.worst_miss(self, from: Int = 0, to: Int = 61) -> Int {
-  @misses.filter(((_, time, _)) => from * second <= time < to * second).map(miss => miss.0).max()
+  @misses
+      .filter(miss => from * second <= miss.true_time < to * second)
+      .map(miss => miss.distance)
+      .max()
     else panic("there are marks")
 }
 
 // The worst miss on the reference and the aligned cores.
 fn Outcome.worst_bounded_miss(self) -> Int {
-  @misses.filter(miss => @cores[miss.2].fit.standing is not :one_way(_)).map(miss => miss.0).max()
+  @misses
+      .filter(miss => @cores[miss.core].fit.standing is not :one_way(_))
+      .map(miss => miss.distance)
+      .max()
     else panic("the reference has events")
 }
 
@@ -55,7 +61,7 @@ fn Outcome.worst_uncertainty(self) -> Int {
   @cores.map(core => core.uncertainty() else panic("it's bounded")).max() else 0
 }
 
-test "the ticket's board is followed closely" {
+test "four busy cores that warm and cool for a minute are followed closely" {
   outcome = outcome_of(warming_run(4, 42_000, each(1, 2), (_, _, _) => true))
   expect outcome.moved_events < outcome.misses.size / 100
   expect outcome.worst_miss() < 1000 and outcome.worst_uncertainty() < 5000
@@ -148,13 +154,9 @@ const coarse_boards = embed "../test/boards/"
 
 test "clusters with coarse clocks and few messages stay near the times that they recorded" {
   (_, lines) = coarse_boards[each(0..3)]
-  var traces =
-    samples.open_files(lines.words().map(line => codec.from_base64(line) else panic("it's base64")))
-  tolerance = Tolerance { max_slope: fit.slope_for_drift(1000), wander: 2000 }
-  plan = mend.make_plan(edit traces, tolerance, steady_for: 50_000_000)
-  _ = plan.write_timeline(edit traces, 65_536, 1, entry => {
-    expect (entry.time - entry.event.time).abs() <= 2_000_000
-  })
+  files = lines.words().map(line => codec.from_base64(line) else panic("it's base64"))
+  (timeline, _) = mended(samples.open_files(files), 65_536, 1000, 2000, steady_for: 50_000_000)
+  for entry in timeline { expect (entry.time - entry.event.time).abs() <= 2_000_000 }
 }
 
 test "a large board's one-way cores stay near their true times" {

@@ -1,17 +1,13 @@
 import system { FakeDisk }
-import ./census
 import ./samples { Row, open_rows, receive, send }
-import ./survey
-import ./tolerance { Tolerance }
+import ./stages { surveyed }
 
 with Fs, Disk, FileInfo, FileControl = FakeDisk.new()
 
 // The clocks aren't allowed to drift, so that the bounds can be worked by hand.
 fn bounds_of(cores: [List<Row>], wander: Int = 0) -> LineBounds {
-  var traces = open_rows(cores)
-  counted = census.take_census(edit traces)
-  links = Network(cores.size, survey.survey_traffic(edit traces, counted))
-  find(links, counted.tallies, links.cluster(0), Tolerance { max_slope: 0, wander })
+  (links, tallies) = surveyed(open_rows(cores))
+  find(links, tallies, links.cluster(0), Tolerance { max_slope: 0, wander })
 }
 
 fn LineBounds.offsets(self, core: Size) -> (Int, Int)? {

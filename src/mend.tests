@@ -7,26 +7,10 @@ import ./report
 import ./samples {
   Action, Row, Who, act_out, busy_actions, mark, open_rows, receive, rows_by_core, run_board, send,
 }
-import ./tolerance { Tolerance }
-import ./true_runs { TrueClock, TrueTrace, bursty_run, random_run, sway }
+import ./stages { mended }
+import ./true_runs { TrueClock, TrueTrace, bursty_run, open_run, random_run, sway }
 
 with Fs, Disk, FileInfo, FileControl = FakeDisk.new()
-
-fn mended(
-  take traces: List<TraceFile>,
-  capacity: Capacity,
-  max_drift: fit.Ppm,
-  wander: Int = 0,
-  backlog_limit: survey.BacklogLimit = survey.max_backlog_per_link,
-  steady_for: SteadyFor? = none,
-  step: stepper.Step = 1,
-) -> (List<Entry>, Summary) {
-  tolerance = Tolerance { max_slope: fit.slope_for_drift(max_drift), wander }
-  plan = make_plan(edit traces, tolerance, backlog_limit, steady_for)
-  var timeline = List<Entry>()
-  summary = plan.write_timeline(edit traces, capacity, step, entry => timeline.push(entry))
-  (timeline, summary)
-}
 
 // Each core's events, as a kind, a peer and a value.
 type Recorded = List<List<(Kind, Core, Int)>>
@@ -176,7 +160,7 @@ fn check_true_run(
   steady_for: SteadyFor? = none,
   step: stepper.Step = 1,
 ) -> Summary {
-  files = samples.open_files(run.map(trace => trace.file()))
+  files = open_run(run)
   (timeline, summary) = mended(files, 64, max_drift, wander, backlog_limit, steady_for, step)
   check_rules(recorded_in(run.map(trace => trace.rows)), timeline, summary)
 
@@ -479,8 +463,8 @@ test "a guess at a one-way core's clock doesn't move the reference" {
     [send(400, 0, 0), send(410, 0, 1), send(500, 2, 0)],
     [receive(700, 1, 0), send(800, 0, 0)],
   ])
-  reference =
-    mended(traces, 16, 1000, steady_for: each(none, some(1_000_000), some(second))).1.cores[0]
+  (_, summary) = mended(traces, 16, 1000, steady_for: each(none, some(1_000_000), some(second)))
+  reference = summary.cores[0]
   expect reference.fit.standing is :reference
   expect reference.smoothing == Smoothing {}
 }
@@ -531,7 +515,7 @@ test "clocks whose rates change are within their uncertainties, and keep their s
 
   (run, steady_for, wander) = sway(steady_run, seed)
   followed = check_true_run(run, 1000, backlog_limit, wander, steady_for)
-  (_, straight) = mended(samples.open_files(run.map(trace => trace.file())), 64, 1000)
+  (_, straight) = mended(open_run(run), 64, 1000)
   expect followed.cores.map(found => status_of(found))
     == straight.cores.map(found => status_of(found))
 }

@@ -1,33 +1,24 @@
 import system { FakeDisk }
-import ./census
-import ./corridor { Line }
 import ./samples {
   Action, CoreRow, Row, Who, act_out, busy_actions, mark, open_rows, receive, rows_by_core, send,
 }
+import ./stages { merged }
 
 with Fs, Disk, FileInfo, FileControl = FakeDisk.new()
 
 // Returns each event's time, core and index, with the clocks left as they are.
-fn merged(cores: [List<Row>]) -> List<(Int, Int, Int)> {
-  var traces = open_rows(cores), timeline = List<(Int, Int, Int)>()
-  counted = census.take_census(edit traces)
-  corrections = List.filled(cores.size, Correction.straight(Line {}))
-  var merging = Merge.start(edit traces, counted, corrections)
-  while merging.next(edit traces) is some(placed) {
-    timeline.push((placed.time(), placed.core, placed.index))
-  }
-
-  timeline
+fn merged_times(cores: [List<Row>]) -> List<(Int, Int, Int)> {
+  merged(cores).timeline.map(placed => (placed.time(), Int(placed.core), placed.index))
 }
 
 test "an early receive waits for its send, and the shift fades afterward" {
-  expect merged([[send(100, 1, 0)], [receive(0, 0, 0), mark(1280, 0), mark(128_000, 0)]])
+  expect merged_times([[send(100, 1, 0)], [receive(0, 0, 0), mark(1280, 0), mark(128_000, 0)]])
     == [(100, 0, 0), (101, 1, 0), (1280 + 91, 1, 1), (128_000, 1, 2)]
 }
 
 test "a receive is moved off its own send's time, but not off a later send's" {
-  expect merged([[send(5, 1, 0)], [receive(5, 0, 0)]]) == [(5, 0, 0), (6, 1, 0)]
-  expect merged([[send(4, 1, 0), send(5, 1, 1)], [receive(5, 0, 0), receive(9, 0, 1)]])
+  expect merged_times([[send(5, 1, 0)], [receive(5, 0, 0)]]) == [(5, 0, 0), (6, 1, 0)]
+  expect merged_times([[send(4, 1, 0), send(5, 1, 1)], [receive(5, 0, 0), receive(9, 0, 1)]])
     == [(4, 0, 0), (5, 0, 1), (5, 1, 0), (9, 1, 1)]
 }
 
@@ -61,7 +52,7 @@ test "agrees with working out the times in their true order" (
     counts[core] += 1
   }
 
-  timeline = merged(rows)
+  timeline = merged_times(rows)
   expect timeline.map(((time, _, _)) => time).is_sorted()
   expect timeline.sorted() == expected.sorted()
 }

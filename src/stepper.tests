@@ -1,32 +1,26 @@
 import system { FakeDisk }
-import ./census
-import ./correction { Correction }
-import ./corridor { Line }
 import ./events { Kind }
 import ./samples { Row, Who, act_out, busy_actions, mark, open_rows, receive, rows_by_core, send }
+import ./stages { Merged, merged }
 
 with Fs, Disk, FileInfo, FileControl = FakeDisk.new()
 
 // Returns the timeline before and after it's put on steps, with the clocks left as they are.
 fn stepped(cores: [List<Row>], step: Step, reserve: Capacity) -> (List<Placed>, List<Placed>) {
-  var traces = open_rows(cores), before = List<Placed>(), after = List<Placed>()
-  counted = census.take_census(edit traces)
-  var stepping = Stepper(step, reserve, counted.links.size)
-  corrections = List.filled(cores.size, Correction.straight(Line {}))
-  var merging = merge.Merge.start(edit traces, counted, corrections)
-  while merging.next(edit traces) is some(placed) {
-    before.push(placed)
+  Merged { timeline: before, link_count } = merged(cores)
+  var stepping = Stepper(step, reserve, link_count), after = List<Placed>()
+  for at, placed in before {
     stepping.pass([placed], are_last: false) catch e {
       // It may only stop once it's too late to give this event its right time.
-      expect nudged(before, step)[before.size - 1].time() < after[after.size - 1].time()
+      expect nudged(before[..at + 1], step)[at].time() < after[after.size - 1].time()
       fail e
     }
 
     after.extend(stepping.ready([placed]))
-    expect before.size - after.size < 2 * reserve
+    expect at + 1 - after.size < 2 * reserve
 
     // Besides its held sends, a link keeps one for the latest released step and the step before.
-    expect stepping.departures.sum(own => own.size) <= stepping.held.size + 2 * counted.links.size
+    expect stepping.departures.sum(own => own.size) <= stepping.held.size + 2 * link_count
   }
 
   stepping.pass([], are_last: true)

@@ -6,6 +6,7 @@ import random { Rng }
 import ./counter { Hertz }
 import ./events { Core }
 import ./samples { Row }
+import ./trace_file { TraceFile }
 
 const billion = 1_000_000_000
 
@@ -42,7 +43,9 @@ pub fn TrueTrace.record(edit self, true_time: Int, kind: events.Kind, peer: Core
   @true_times.push(true_time)
 }
 
-pub fn TrueTrace.file(self) -> List<u8> { samples.trace_of(@core, @rows, @clock.hertz) }
+pub fn open_run(run: [TrueTrace]) -> List<TraceFile> {
+  samples.open_files(run.map(trace => samples.trace_of(trace.core, trace.rows, trace.clock.hertz)))
+}
 
 // A one-way link, with the numbers of the messages that are under way and when each is due.
 data Wire { sender: Size, receiver: Size, latency: Int, next_number: Int, mail: Deque<(Int, Int)> }

@@ -1,25 +1,19 @@
 import system { FakeDisk }
-import ./census
-import ./correction { Correction }
-import ./corridor { Line }
 import ./samples {
   Action, Row, Who, act_out, busy_actions, mark, open_rows, receive, rows_by_core, send,
 }
+import ./stages { Merged, merged }
 
 with Fs, Disk, FileInfo, FileControl = FakeDisk.new()
 
 // Returns the timeline before and after smoothing, with the clocks left as they are.
 fn smoothed(cores: [List<Row>], capacity: Capacity) -> (List<Placed>, List<Placed>) {
-  var traces = open_rows(cores), before = List<Placed>(), after = List<Placed>()
-  counted = census.take_census(edit traces)
-  var window = Window(capacity, counted.links.size)
-  corrections = List.filled(cores.size, Correction.straight(Line {}))
-  var merging = merge.Merge.start(edit traces, counted, corrections)
-  while merging.next(edit traces) is some(placed) {
-    before.push(placed)
+  Merged { timeline: before, link_count } = merged(cores)
+  var window = Window(capacity, link_count), after = List<Placed>()
+  for at, placed in before {
     window.add(placed)
     after.extend(window.released())
-    expect before.size - after.size < capacity and window.held.size <= capacity
+    expect at + 1 - after.size < capacity and window.held.size <= capacity
   }
 
   window.finish()
@@ -27,8 +21,9 @@ fn smoothed(cores: [List<Row>], capacity: Capacity) -> (List<Placed>, List<Place
   (before, after)
 }
 
-fn shifts_on(core: Int, timeline: [Placed]) -> List<Int> {
-  timeline.filter(placed => placed.core == core).map(placed => placed.shift)
+fn shifts_on(core: Int, cores: [List<Row>], capacity: Capacity) -> List<Int> {
+  (_, after) = smoothed(cores, capacity)
+  after.filter(placed => placed.core == core).map(placed => placed.shift)
 }
 
 fn marks_at(times: [Int]) -> List<Row> { times.map(time => mark(time, 0)) }
@@ -36,14 +31,14 @@ fn marks_at(times: [Int]) -> List<Row> { times.map(time => mark(time, 0)) }
 test "a jump becomes a ramp, as far back as the window reaches" {
   sender: List<Row> = [send(5129, 1, 0)]
   receiver = marks_at([0, 3840, 4480, 4992]) + [receive(5120, 0, 0)]
-  expect shifts_on(1, smoothed([sender, receiver], 100).1) == [0, 0, 5, 9, 10]
-  expect shifts_on(1, smoothed([sender, receiver], 3).1) == [0, 0, 0, 9, 10]
+  expect shifts_on(1, [sender, receiver], 100) == [0, 0, 5, 9, 10]
+  expect shifts_on(1, [sender, receiver], 3) == [0, 0, 0, 9, 10]
 }
 
 test "a send stops short of its receive, and holds back what came before it" {
   other: List<Row> = [receive(1284, 1, 0), send(1400, 1, 0)]
   jumper = marks_at([1024]) + [send(1280, 0, 0), receive(1300, 0, 0)]
-  expect shifts_on(1, smoothed([other, jumper], 100).1) == [1, 3, 101]
+  expect shifts_on(1, [other, jumper], 100) == [1, 3, 101]
 }
 
 // Whether `later` has to come after `send`.
