@@ -131,40 +131,28 @@ pub fn warming_run(
   seed: u64,
   may_send: fn(Int, Int, Int) -> Bool,
 ) -> List<TrueTrace> {
-  var rng = random.new(seed), happenings = List<(Int, Int, events.Kind, Int, Int)>()
-  var links = Map<(Int, Int), (Int, Int)>()
+  var rng = random.new(seed), sent = List<Message>(), last_arrivals = Map<(Int, Int), Int>()
   for now in List.filled_by(messages, _ => rng.below(60 * billion)).sorted() {
     sender = rng.below(cores)
     receiver = (sender + 1 + rng.below(cores - 1)) % cores
     if not may_send(sender, receiver, now / billion) { continue }
-    (number, last_arrival) = links.get((sender, receiver)) else (0, 0)
     wait = (-290.0 * (1.0 - rng.float()).ln()).to_int() else panic("it's small")
-    arrival = max(now + 300 + wait, last_arrival)
-    happenings.extend([
-      (now, sender, :send, receiver, number),
-      (arrival, receiver, :receive, sender, number),
-    ])
-    links[(sender, receiver)] = (number + 1, arrival)
+    edit arrival = last_arrivals.get_or_insert((sender, receiver), 0)
+    arrival = max(now + 300 + wait, arrival)
+    sent.push(Message { sender, receiver, sent: now, latency: arrival - now })
   }
 
-  var traces = List.filled_by(cores, core => {
-    for tenth in 0..=600 { happenings.push((tenth * billion / 10, core, :mark, 0, 0)) }
+  clocks = List.filled_by(cores, _ => {
     sine = Sine { amplitude: 20_000.0, period: 20e9 + 40e9 * rng.float(), phase: tau * rng.float() }
-    clock = TrueClock {
+    TrueClock {
       hertz: billion,
       head_start: rng.below(billion),
       parts_per_billion: rng.between(-100_000, 100_000),
       sways: [sine],
     }
-
-    TrueTrace { core: u8(core), clock }
   })
 
-  for (time, core, kind, peer, number) in happenings.sorted_by(happening => happening.0) {
-    traces[core].record(time, kind, u8(peer), number)
-  }
-
-  traces
+  run_of(clocks, sent, mark_times: List.filled_by(601, tenth => tenth * billion / 10))
 }
 
 // A message, by its true times. It has no latency if it's lost.
@@ -172,22 +160,29 @@ pub data Message { sender: Int, receiver: Int, sent: Int, latency: Int? }
 
 pub const perfect_clock = TrueClock { hertz: 100_000_000, head_start: 0, parts_per_billion: 0 }
 
-// No message may overtake another on its link.
-pub fn run_of(clocks: [TrueClock], messages: [Message]) -> List<TrueTrace> {
-  var happenings = List<(Int, Int, events.Kind, Int, Int)>(), counts = Map<(Int, Int), Int>()
+data TrueEvent { time: Int, core: Int, kind: events.Kind, peer: Int = 0, number: Int = 0 }
+
+// No message may overtake another on its link. Every core has a mark at each of `mark_times`.
+pub fn run_of(clocks: [TrueClock], messages: [Message], mark_times: [Int] = []) -> List<TrueTrace> {
+  var history = List<TrueEvent>(), counts = Map<(Int, Int), Int>()
   for Message { sender, receiver, sent, latency } in messages.sorted_by(message => message.sent) {
     edit number = counts.get_or_insert((sender, receiver), 0)
-    happenings.push((sent, sender, :send, receiver, number))
+    history.push(TrueEvent { time: sent, core: sender, kind: :send, peer: receiver, number })
     if latency is some(wait) {
-      happenings.push((sent + wait, receiver, :receive, sender, number))
+      time = sent + wait
+      history.push(TrueEvent { time, core: receiver, kind: :receive, peer: sender, number })
     }
 
     number += 1
   }
 
+  for time in mark_times {
+    for core in 0..clocks.size { history.push(TrueEvent { time, core, kind: :mark }) }
+  }
+
   var traces =
     List.filled_by(clocks.size, core => TrueTrace { core: u8(core), clock: clocks[core] })
-  for (time, core, kind, peer, number) in happenings.sorted_by(happening => happening.0) {
+  for TrueEvent { time, core, kind, peer, number } in history.sorted_by(event => event.time) {
     traces[core].record(time, kind, u8(peer), number)
   }
 
