@@ -1,6 +1,7 @@
 #!/bin/sh
 # Follows changing clocks with the built program, and checks its table and its memory.
 set -eu
+. "$(dirname "$0")/helpers.sh"
 
 # These clocks turn around every 4 to 20 ms, and their rates then change by up to 1000 ppm.
 "$PROGRAM" simulate -o board --cores 5 --silent 1 --events 200000 --wander 1000 > /dev/null
@@ -32,10 +33,7 @@ for core in 0 1 2 3 4; do
   ' clocks pairs
 done
 
-if ! env time -f %M -o peak true 2> /dev/null; then
-  echo "it needs GNU time, to measure memory" > "$SKIP_FILE"
-  exit 0
-fi
+skip_without_gnu_time
 
 # The least --steady-for that's allowed makes the most pieces, and keeps the most messages.
 "$PROGRAM" simulate -o long --cores 8 --events 20000000 > /dev/null

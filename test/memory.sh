@@ -2,11 +2,9 @@
 # A longer trace doesn't need more memory. Each command's peak is compared with its own on a shorter
 # run, so no size here depends on the machine.
 set -eu
+. "$(dirname "$0")/helpers.sh"
 
-if ! env time -f %M -o peak true 2> /dev/null; then
-  echo "it needs GNU time, to measure memory" > "$SKIP_FILE"
-  exit 0
-fi
+skip_without_gnu_time
 
 # The long runs have 4 million events more, so keeping one byte for each would be twice this.
 allowed_growth_kb=2048
@@ -15,10 +13,9 @@ long=4600000
 
 # Runs the program, which has to exit with $1, and adds its peak to the file named by $length.
 measure_exit() {
-  expected=$1 status=0
+  exit_code=$1
   shift
-  env time -q -f "%M $*" -a -o "$length" "$PROGRAM" "$@" > /dev/null 2> errors || status=$?
-  test $status = "$expected" || { echo "$*: exit $status: $(cat errors)"; exit 1; }
+  expect_exit "$exit_code" env time -q -f "%M $*" -a -o "$length" "$PROGRAM" "$@" > /dev/null
 }
 
 measure() { measure_exit 0 "$@"; }
@@ -66,7 +63,7 @@ for length in $short $long; do
 
   for core in 0 1 2; do backed_up_trace $core > "backed-up$core"; done
   measure mend backed-up0 backed-up1 backed-up2 -o /dev/null
-  grep -q "matched messages: $((length / 2 + 1))," errors
+  grep -q "matched messages: $((length / 2 + 1))," err
   measure mend backed-up0 backed-up1 backed-up2 --step 10
 done
 

@@ -1,6 +1,7 @@
 #!/bin/sh
 # Puts a long timeline on steps with the built program, and checks the rules on its text.
 set -eu
+. "$(dirname "$0")/helpers.sh"
 
 "$PROGRAM" simulate -o board --cores 5 --silent 1 --events 300000 --wander 1000 --loss 1 > /dev/null
 
@@ -18,17 +19,14 @@ check_step() {
   unshifted plain > expected
   unshifted timeline | cmp - expected
 
+  expect_order timeline 300000
   awk -v step="$step" '
     function fail(why) { print "--step " step ": " why ": " $0; exit 1 }
     /^# +[0-9]/ && ($12 != moved[$2] || $13 != largest[$2]) { fail("a wrong summary") }
     /^#/ { next }
     $1 % step { fail("not on a step") }
-    count++ && $1 < now { fail("time runs backward") }
-    $3 != events[$2]++ { fail("out of order") }
-    $4 == "send" { sent[$2, $5, $6] = $1 }
-    $4 == "receive" && !(($5, $2, $6) in sent && sent[$5, $2, $6] < $1) { fail("too soon") }
     $7 > largest[$2] { largest[$2] = $7 }
-    { now = $1; moved[$2] += $7 > 0 }
+    { moved[$2] += $7 > 0 }
   ' timeline
 }
 
@@ -40,11 +38,9 @@ check_step 1000000000 --window 300000
 "$PROGRAM" simulate -o busy --cores 5 --silent 1 --events 300000 > /dev/null
 
 check_stops() {
-  status=0
-  "$PROGRAM" mend busy/*.trace --step 1000000 "$@" > printed 2> errors || status=$?
-  test $status = 2 || { echo "it exited with $status, and should have stopped"; exit 1; }
-  grep -e --step errors | grep -q -e --window
-  if grep status printed errors; then exit 1; fi
+  expect_exit 2 "$PROGRAM" mend busy/*.trace --step 1000000 "$@" > printed
+  grep -e --step err | grep -q -e --window
+  if grep status printed err; then exit 1; fi
 }
 
 echo earlier | tee timeline clocks > expected
@@ -53,7 +49,7 @@ check_stops --clocks clocks
 cmp timeline expected
 cmp clocks expected
 
-"$PROGRAM" mend busy/*.trace --step 1000000 --window 300000 -o timeline 2> errors
-grep -q '^# *4  unaligned .* 999983$' errors
-test "$(tail -n 1 errors)" = \
+"$PROGRAM" mend busy/*.trace --step 1000000 --window 300000 -o timeline 2> err
+grep -q '^# *4  unaligned .* 999983$' err
+test "$(tail -n 1 err)" = \
   "clockmend: warning: --step put off events by up to 16980000000 ns; try a smaller step"
