@@ -48,8 +48,6 @@ A *group* is a set of cores that messages join, and a *cluster* is a set that ca
   lasts under 2 ns has no drift.
 - A time can be negative, if the event came before the reference's counter was 0.
 - Smoothing may move the reference's events too.
-- Clocks are fitted one at a time. Where links carry only short bursts, smoothing may then move
-  events, even by milliseconds. The uncertainty includes that.
 
 **Options**
 - `--wander` is in nanoseconds of the clock that strays.
