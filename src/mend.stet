@@ -174,7 +174,6 @@ pub fn Plan.write_timeline<E>(
   var outlet = Outlet(@census)
   loop {
     invariant @has_stages(traces, merging, window, stepping) and @has_outlet(outlet, stepping)
-    invariant not window.is_finished and stepping.step == step
 
     next = merging.next(edit traces)
     if next is some(placed) { window.add(placed) } else { window.finish() }

@@ -145,8 +145,6 @@ pub proof fn positions_follow_indexes(timeline: [Placed], at: Int) {
 
   spec placed = timeline[at]
   claim count_on(placed.core, timeline[..at]) == count_below(placed.core, placed.index, timeline)
-
-  prove timeline == timeline[..at] + timeline[at..]
 }
 
 pub proof fn beginnings_are_timelines(beginning: [Placed], rest: [Placed]) {

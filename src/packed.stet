@@ -188,6 +188,7 @@ pub fn Decoder.decode(edit self, chunk: [u8], ends_file: Bool, edit out: List<Ev
 
   var at: Size = 0
   while not @is_finished and (ends_file or at < chunk.size - max_record_size) {
+    // Each event takes at least a byte.
     invariant out.size - old out.size <= at <= chunk.size
     invariant every file: List<u8> {
       every recorded: List<Recorded> {
@@ -307,6 +308,7 @@ inline fn Decoder.decode_event(edit self, kind: Kind, chunk: [u8], edit at: Size
       counter.extend(@ticks, counter.stamp_of(ticks, bits), bits) == ticks
     }
   } by {
+    // Within one turn, only one count has that stamp.
     counter.extending_recovers_the_count(@ticks, ticks, bits)
   }
 

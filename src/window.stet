@@ -64,6 +64,7 @@ pub inline fn Window.add(edit self, placed: Placed) {
   prove if is_timeline(@added + [placed]) {
     is_smoothed(earlier + [placed], @added + [placed], time_of(placed))
   } by {
+    // The new event is no earlier than the horizon that smoothing has kept to.
     adding_keeps_the_rules(earlier, @added, @horizon(), placed)
   }
 
@@ -121,6 +122,7 @@ fn smooth(edit held: [Placed], edit arrivals: [Deque<Arrival>], horizon: Int) {
   // The sort is stable, so a core's events keep their order when they share a time.
   if has_moved { held.sort_by_int(placed => placed.time()) }
   prove if can_smooth(old held, horizon) { is_in_order(held) } by {
+    // If nothing has moved, they're still in the order that they came in.
     if has_moved { sorting_keeps_the_rules(held, unsorted) }
   }
 }

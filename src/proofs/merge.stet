@@ -240,8 +240,5 @@ proof fn passing_keeps_the_traces_order(merge: Merge, head: Placed, following: P
   if merge.can_pass(head, following) and following is some(next) {
     recorded_events_are_valid(merge, next)
     order.indexes_give_the_order(head, next, merge.census, merge.corrections)
-    prove every placed in merge.timeline { is_recorded_before(placed, next) } by {
-      order.indexes_give_the_order(placed, next, merge.census, merge.corrections)
-    }
   }
 }
